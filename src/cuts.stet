@@ -1,0 +1,83 @@
+// Decides where each part ends.
+
+import ./boundaries { Boundary }
+import ./markup { Markup }
+import ./message { Message, Range }
+import ./options { Options }
+import ./problem { Problem }
+
+// A part that hasn't been written out yet.
+pub data Piece { range: Range, shown: Range }
+
+pub type Cutter {
+  text: Str,
+  options: Options,
+  pub readonly markup: Markup,
+  boundaries: List<Boundary>,
+}
+
+// A place where a part could end. What lies between shown_end and end is white space to drop.
+type Stop { end: Size, shown_end: Size, cost: Int }
+
+pub fn Cutter.new(message: Message, options: Options) -> Cutter {
+  Cutter {
+    text: message.text,
+    options,
+    markup: Markup(message, options),
+    boundaries: boundaries.find(message.text),
+  }
+}
+
+// Returns the piece that begins at start, whose text may cost up to room.
+pub fn Cutter.piece_from(self, start: Size, room: Int) -> Piece fails Problem {
+  var shown_start = start
+  loop {
+    stop = @best_stop(shown_start, room)
+    if stop.shown_end > shown_start or stop.end == @text.size {
+      return Piece {
+        range: Range { start, end: stop.end },
+        shown: Range { start: shown_start, end: stop.shown_end },
+      }
+    }
+
+    // Services refuse a blank message, so this white space is dropped and the piece goes on.
+    shown_start = stop.end
+  }
+}
+
+fn Cutter.best_stop(self, start: Size, room: Int) -> Stop fails Problem {
+  stops = @stops_that_fit(start, room)
+  furthest = stops.last() else fail :no_room(start)
+  if furthest.end == @text.size { return furthest }
+  stops.max_by(stop => @merit(stop, room)) else panic("there's a furthest stop")
+}
+
+// Returns a stop after each character, up to the first one that doesn't fit.
+fn Cutter.stops_that_fit(self, start: Size, room: Int) -> List<Stop> {
+  var stops = List<Stop>(), end = start, shown_end = start
+  while @text.bytes.decode_char(end) is some((c, size)) {
+    end += size
+    if @options.keeps_spaces or not boundaries.is_gap(c) { shown_end = end }
+    cost = @markup.cost(Range { start, end: shown_end })
+    if cost > room { break }
+    stops.push(Stop { end, shown_end, cost })
+  }
+
+  stops
+}
+
+// The best stop has the best boundary, and then shows the most text. The last two keys choose
+// within a run of white space, so that a cut at a line's end leaves the next line its indentation.
+fn Cutter.merit(self, stop: Stop, room: Int) -> (Int, Int, Int, Int) {
+  boundary = @boundaries[stop.end]
+  is_full_enough = i128(stop.cost) * 100 >= i128(room) * @options.min_fill
+  worth = if is_full_enough { boundary } else { worth_when_early(boundary) }
+  (worth.rank, stop.shown_end, boundary.rank, stop.end)
+}
+
+// A part is only left mostly empty to keep a word or a grapheme whole.
+table worth_when_early(boundary: Boundary) -> Boundary {
+  :char                                     => :char
+  :grapheme or :joint                       => :grapheme
+  :word or :sentence or :line or :paragraph => :word
+}
