@@ -4,6 +4,7 @@
 - **How are styles and spans marked?** The spec names no markup language, so they're byte ranges over plain text, and each style brings its own two markers. "The original" is that plain text.
 - **Is the white space at a cut sent?** By default it isn't, since `*bold *` isn't bold in most chat services. It stays in the part's range, and an option sends it too.
 - **Is "part two of five" in words?** It's taken as `part 2 of 5`, since the spec speaks of the total's digits.
+- **What if no total is exact?** Where digits differ in cost, room for "10" can make 11 parts while room for "11" makes 10. The larger room is then kept, and "fits in a part" is judged with it, so each part has a little to spare.
 
 ## Rules that always hold
 1. No part costs more than the limit, with its numbering and markers, even when the total gains a digit.

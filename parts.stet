@@ -1,10 +1,12 @@
-// Splits a long message into parts that each fit a limit.
+// Splits a long message into numbered parts that each fit a limit.
 
 pub module
 
 import ./src/cuts { Cutter }
 import ./src/message
+import ./src/numbering { Numbering }
 import ./src/options
+import ./src/plan
 import ./src/problem
 
 pub type Percent = options.Percent
@@ -25,13 +27,13 @@ pub data Part {
 
 // Returns the parts in order. An empty message has none.
 pub fn split(original: Message, settings: Options) -> List<Part> fails Problem {
+  pattern = Numbering.parse(settings.numbering)
   cutter = Cutter(original, settings)
-  var parts = List<Part>(), start: Size = 0
-  while start < original.text.size {
-    piece = cutter.piece_from(start, settings.limit)
-    text = cutter.markup.write(piece.shown)
+  settled = plan.settle(cutter, pattern, settings)
+  var parts = List<Part>()
+  for index, piece in settled.pieces {
+    text = settled.numbering.write(cutter.markup.write(piece.shown), index + 1, settled.pieces.size)
     parts.push(Part { text, range: piece.range, shown: piece.shown })
-    start = piece.range.end
   }
 
   parts

@@ -10,7 +10,7 @@ import ./problem { Problem }
 pub data Piece { range: Range, shown: Range }
 
 pub type Cutter {
-  text: Str,
+  pub readonly text: Str,
   options: Options,
   pub readonly markup: Markup,
   boundaries: List<Boundary>,

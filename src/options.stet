@@ -6,6 +6,10 @@ pub data Options {
   // The most that one part may cost.
   limit: Size,
   cost: fn(Char) -> u32 = one_each,
+  // What each part looks like. Write {{ or }} for a brace.
+  numbering: Text = `{text} ({part}/{total})`,
+  // Whether a message that fits in one part is numbered too.
+  numbers_lone_part: Bool = false,
   // A paragraph, a line or a sentence is only preferred to a later word if it fills this much of
   // the part's room. Otherwise a short heading would get a part to itself.
   min_fill: Percent = 50,

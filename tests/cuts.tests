@@ -3,7 +3,7 @@
 import parts { Message, Options, Range }
 
 fn texts(text: Str, options: Options) -> List<Text> {
-  parts.split(Message { text }, options).map(part => part.text)
+  parts.split(Message { text }, Options { ..options, numbering: `{text}` }).map(part => part.text)
 }
 
 fn cut(text: Str, limit: Size) -> Text { texts(text, Options { limit }).join("|") }
@@ -39,7 +39,8 @@ test "a flag or an accented letter is only cut if it's too long for a part" {
 }
 
 test "white space at a cut is in the range, but isn't sent or counted" {
-  [first, second] = parts.split(Message { text: "one   two\n" }, Options { limit: 3 }) else {
+  options = Options { limit: 3, numbering: `{text}` }
+  [first, second] = parts.split(Message { text: "one   two\n" }, options) else {
     panic("expected two parts")
   }
 

@@ -1,0 +1,47 @@
+// Cuts a whole message, leaving each part room for its numbering.
+
+import ./cuts { Cutter, Piece }
+import ./numbering { Numbering }
+import ./options { Options }
+import ./problem { Problem }
+
+pub data Plan { pieces: List<Piece>, numbering: Numbering }
+
+// The room in each part depends on the total, and the total depends on the room. So this begins by
+// reserving nothing for the total, and cuts again until the reserve is just what the total costs.
+pub fn settle(cutter: Cutter, pattern: Numbering, options: Options) -> Plan fails Problem {
+  if not options.numbers_lone_part and lone_piece(cutter, options) is some(piece) {
+    return Plan { pieces: [piece], numbering: Numbering.blank() }
+  }
+
+  var reserve = 0, tried = Set<Int>()
+  loop {
+    pieces = cut_all(cutter, pattern, reserve, options)
+    needed = pattern.cost_of_total(pieces.size, options)
+    tried.add(reserve)
+
+    // If 11 costs less than 10, no reserve may be exact. Then one with room to spare has to do.
+    if needed <= reserve and tried.has(needed) { return Plan { pieces, numbering: pattern } }
+    reserve = needed
+  }
+}
+
+// Returns the whole message as one piece, if it fits without numbering.
+fn lone_piece(cutter: Cutter, options: Options) -> Piece? fails Problem {
+  if cutter.text.is_empty() { return none }
+  piece = cutter.piece_from(0, options.limit)
+  if piece.range.end == cutter.text.size { piece } else { none }
+}
+
+fn cut_all(cutter: Cutter, pattern: Numbering, reserve: Int, options: Options) -> List<Piece>
+    fails Problem {
+  var pieces = List<Piece>(), start: Size = 0
+  while start < cutter.text.size {
+    room = options.limit - pattern.cost_without_total(pieces.size + 1, options) - reserve
+    piece = cutter.piece_from(start, room)
+    start = piece.range.end
+    pieces.push(piece)
+  }
+
+  pieces
+}
