@@ -1,4 +1,5 @@
-// Splits a long message into numbered parts that each fit a limit.
+// Splits a long message into numbered parts that each fit a limit. A style that crosses a cut is
+// closed before it and reopened after it.
 
 pub module
 
@@ -13,6 +14,8 @@ pub type Percent = options.Percent
 
 pub type Message = message.Message
 pub type Range = message.Range
+pub type Style = message.Style
+pub type Styled = message.Styled
 pub type Options = options.Options
 pub type Problem = problem.Problem
 

@@ -19,7 +19,8 @@ pub type Cutter {
 // A place where a part could end. What lies between shown_end and end is white space to drop.
 type Stop { end: Size, shown_end: Size, cost: Int }
 
-pub fn Cutter.new(message: Message, options: Options) -> Cutter {
+pub fn Cutter.new(message: Message, options: Options) -> Cutter fails Problem {
+  if message.bad_range() is some(range) { fail :bad_range(range) }
   Cutter {
     text: message.text,
     options,

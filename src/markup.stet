@@ -1,16 +1,72 @@
-// Writes out any range of a message, and says in constant time what that would cost.
+// Writes out any range of a message with its styles, and says in constant time what that would
+// cost.
+//
+// The whole message is written out once, markers and all. A range is then a slice of that, with the
+// styles at its start opened before it, and the styles at its end closed after it.
 
-import ./message { Message, Range }
+import ./message { Message, Range, Styled }
 import ./options { Options }
 
 pub type Markup {
-  text: Text,
-  // For each byte offset, the cost of the characters that end at or before it.
+  marked: Text,
+  // For each byte offset in marked, the cost of the characters that end at or before it.
   cost_before: List<Int>,
+  runs: List<Run>,
+  // For each byte of the message's text, the index of its run.
+  run_at: List<Size>,
 }
 
+// A stretch of the text whose styles don't change.
+type Run {
+  // How many bytes of markers come before it in marked.
+  shift: Size,
+  opening: Markers,
+  closing: Markers,
+}
+
+type Markers { text: Text, cost: Int }
+
 pub fn Markup.new(message: Message, options: Options) -> Markup {
-  Markup { text: message.text, cost_before: running_costs(message.text, options) }
+  var styled = message.styled.filter(each => each.range.start < each.range.end)
+  styled.sort_by(each => each.range.outer_first())
+
+  var marked = "", runs = List<Run>(), run_at = List<Size>()
+  var active = List<Styled>(), next: Size = 0, start: Size = 0
+  while start < message.text.size {
+    // Markers have to nest, so a style that outlives one around it is closed too, and reopened.
+    kept = active.find_where(each => each.range.end == start) else active.size
+    marked.add(closers(active[kept..]))
+    active.retain(each => each.range.end > start)
+    while next < styled.size and styled[next].range.start == start {
+      active.push(styled[next])
+      next += 1
+    }
+
+    marked.add(openers(active[kept..]))
+
+    var end = styled.get(next)?.range.start else message.text.size
+    for each in active { end = min(end, each.range.end) }
+    run_at.grow_by(end - start, runs.size)
+    runs.push(Run {
+      shift: marked.size - start,
+      opening: Markers(openers(active), options),
+      closing: Markers(closers(active), options),
+    })
+
+    marked.add(message.text[start..end])
+    start = end
+  }
+
+  cost_before = running_costs(marked, options)
+  Markup { marked, cost_before, runs, run_at }
+}
+
+fn openers(styled: [Styled]) -> Text { styled.map(each => each.style.open).join("") }
+
+fn closers(styled: [Styled]) -> Text { styled.reversed().map(each => each.style.close).join("") }
+
+fn Markers.new(take text: Text, options: Options) -> Markers {
+  Markers { cost: options.cost_of(text), text }
 }
 
 fn running_costs(text: Str, options: Options) -> List<Int> {
@@ -24,8 +80,19 @@ fn running_costs(text: Str, options: Options) -> List<Int> {
   costs
 }
 
-pub fn Markup.write(self, range: Range) -> Text { @text[range.start..range.end] }
+pub fn Markup.write(self, range: Range) -> Text {
+  if range.start == range.end { return "" }
+  first = @runs[@run_at[range.start]]
+  last = @runs[@run_at[range.end - 1]]
+  first.opening.text
+    + @marked[range.start + first.shift..range.end + last.shift]
+    + last.closing.text
+}
 
 pub fn Markup.cost(self, range: Range) -> Int {
-  @cost_before[range.end] - @cost_before[range.start]
+  if range.start == range.end { return 0 }
+  first = @runs[@run_at[range.start]]
+  last = @runs[@run_at[range.end - 1]]
+  inside = @cost_before[range.end + last.shift] - @cost_before[range.start + first.shift]
+  first.opening.cost + inside + last.closing.cost
 }

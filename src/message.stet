@@ -1,6 +1,27 @@
-// The text that's to be split.
+// A text, and the ranges of it that are marked.
 
 // Byte offsets in a message's text, from start up to but not including end.
 pub data Range { start: Size, end: Size }
 
-pub data Message { text: Text = "" }
+// The markers that turn a style on and off, such as <b> and </b>.
+pub data Style { open: Text, close: Text }
+
+pub data Styled { range: Range, style: Style }
+
+// The text has no markers in it. Styles may come in any order, and may nest or overlap.
+pub data Message { text: Text = "", styled: List<Styled> = [] }
+
+// Appends some text. Its styles are listed from the outermost to the innermost.
+pub fn Message.add(edit self, text: Str, styles: [Style] = []) {
+  range = Range { start: @text.size, end: @text.size + text.size }
+  @text.add(text)
+  for style in styles { @styled.push(Styled { range, style }) }
+}
+
+// Returns a marked range that's backward, runs past the text or has an end inside a character.
+internal fn Message.bad_range(self) -> Range? {
+  @styled.map(each => each.range).first_where(range => @text.slice(range.start, range.end) is none)
+}
+
+// The sort key that puts each range before those that it contains.
+internal fn Range.outer_first(self) -> (Int, Int) { (@start, -@end) }

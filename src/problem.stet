@@ -1,10 +1,15 @@
+import ./message { Range }
+
 // Why a message can't be split.
 pub type Problem =
-  // The character at this offset doesn't fit in a part, even with nothing but the numbering.
+  // The character at this offset doesn't fit in a part, even with only its markers and the
+  // numbering.
   | no_room(Size)
   // At this offset, the numbering has a stray brace, an unknown name or a second {text}.
   | bad_pattern(Size)
   | pattern_lacks_text
+  // A marked range is backward, runs past the text or has an end inside a character.
+  | bad_range(Range)
 
 Problem is Shown {
   fn text(self) -> Text {
@@ -14,6 +19,8 @@ Problem is Shown {
         "the brace at byte {at} of the numbering " + `isn't {part}, {total} or the only {text}`
       }
       :pattern_lacks_text => `the numbering has no {text}`
+      :bad_range(range) =>
+        "bytes {range.start}..{range.end} aren't a range of the text's characters"
     }
   }
 }
