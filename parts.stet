@@ -26,6 +26,9 @@ pub data Part {
   range: Range,
   // The same, without the white space that was dropped at a cut.
   shown: Range,
+  // The unbreakable spans that were too long for a part, and are cut at this one's end. Outer ones
+  // come first.
+  cut_spans: List<Range>,
 }
 
 // Returns the parts in order. An empty message has none.
@@ -36,7 +39,7 @@ pub fn split(original: Message, settings: Options) -> List<Part> fails Problem {
   var parts = List<Part>()
   for index, piece in settled.pieces {
     text = settled.numbering.write(cutter.markup.write(piece.shown), index + 1, settled.pieces.size)
-    parts.push(Part { text, range: piece.range, shown: piece.shown })
+    parts.push(Part { text, range: piece.range, shown: piece.shown, cut_spans: piece.cut_spans })
   }
 
   parts

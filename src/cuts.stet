@@ -5,15 +5,17 @@ import ./markup { Markup }
 import ./message { Message, Range }
 import ./options { Options }
 import ./problem { Problem }
+import ./spans { Spans }
 
 // A part that hasn't been written out yet.
-pub data Piece { range: Range, shown: Range }
+pub data Piece { range: Range, shown: Range, cut_spans: List<Range> }
 
 pub type Cutter {
   pub readonly text: Str,
   options: Options,
   pub readonly markup: Markup,
   boundaries: List<Boundary>,
+  spans: Spans,
 }
 
 // A place where a part could end. What lies between shown_end and end is white space to drop.
@@ -26,18 +28,25 @@ pub fn Cutter.new(message: Message, options: Options) -> Cutter fails Problem {
     options,
     markup: Markup(message, options),
     boundaries: boundaries.find(message.text),
+    spans: Spans(message),
   }
 }
 
-// Returns the piece that begins at start, whose text may cost up to room.
-pub fn Cutter.piece_from(self, start: Size, room: Int) -> Piece fails Problem {
+// Returns the piece that begins at start, whose text may cost up to room. `resumed` has the spans
+// that the piece before it cut.
+pub fn Cutter.piece_from(self, start: Size, resumed: [Range], room: Int) -> Piece fails Problem {
   var shown_start = start
   loop {
-    stop = @best_stop(shown_start, room)
+    stops = @stops_that_fit(shown_start, room)
+    furthest = stops.last() else fail :no_room(shown_start)
+    nearby = resumed + @spans.starting_in(Range { start, end: furthest.end })
+    reach = Range { start: shown_start, end: furthest.end }
+    stop = if reach.end == @text.size { furthest } else { @best_stop(stops, reach, nearby, room) }
     if stop.shown_end > shown_start or stop.end == @text.size {
       return Piece {
         range: Range { start, end: stop.end },
         shown: Range { start: shown_start, end: stop.shown_end },
+        cut_spans: nearby.filter(span => span.is_cut_at(stop.end)),
       }
     }
 
@@ -46,19 +55,26 @@ pub fn Cutter.piece_from(self, start: Size, room: Int) -> Piece fails Problem {
   }
 }
 
-fn Cutter.best_stop(self, start: Size, room: Int) -> Stop fails Problem {
-  stops = @stops_that_fit(start, room)
-  furthest = stops.last() else fail :no_room(start)
-  if furthest.end == @text.size { return furthest }
-  stops.max_by(stop => @merit(stop, room)) else panic("there's a furthest stop")
+// `reach` is all that the piece could hold. A span may only be cut if it takes up all of that, and
+// still goes on. One that begins later waits for the next piece, which it can have to itself.
+fn Cutter.best_stop(self, stops: [Stop], reach: Range, nearby: [Range], room: Int) -> Stop {
+  spared = nearby.filter(span => span.start > reach.start or span.end <= reach.end)
+  is_barred = spans.coverage(
+    spared.map(span => Range { start: span.start + 1, end: span.end }),
+    Range { start: reach.start, end: reach.end + 1 },
+  )
+
+  allowed = stops.filter(stop => not is_barred[stop.end - reach.start])
+  allowed.max_by(stop => @merit(stop, room)) else panic("spans nest, so some stop is outside them")
 }
 
 // Returns a stop after each character, up to the first one that doesn't fit.
 fn Cutter.stops_that_fit(self, start: Size, room: Int) -> List<Stop> {
   var stops = List<Stop>(), end = start, shown_end = start
   while @text.bytes.decode_char(end) is some((c, size)) {
+    is_shown = @options.keeps_spaces or @spans.is_covered[end] or not boundaries.is_gap(c)
     end += size
-    if @options.keeps_spaces or not boundaries.is_gap(c) { shown_end = end }
+    if is_shown { shown_end = end }
     cost = @markup.cost(Range { start, end: shown_end })
     if cost > room { break }
     stops.push(Stop { end, shown_end, cost })

@@ -1,6 +1,7 @@
 // Cuts a whole message, leaving each part room for its numbering.
 
 import ./cuts { Cutter, Piece }
+import ./message { Range }
 import ./numbering { Numbering }
 import ./options { Options }
 import ./problem { Problem }
@@ -29,17 +30,18 @@ pub fn settle(cutter: Cutter, pattern: Numbering, options: Options) -> Plan fail
 // Returns the whole message as one piece, if it fits without numbering.
 fn lone_piece(cutter: Cutter, options: Options) -> Piece? fails Problem {
   if cutter.text.is_empty() { return none }
-  piece = cutter.piece_from(0, options.limit)
+  piece = cutter.piece_from(0, [], options.limit)
   if piece.range.end == cutter.text.size { piece } else { none }
 }
 
 fn cut_all(cutter: Cutter, pattern: Numbering, reserve: Int, options: Options) -> List<Piece>
     fails Problem {
-  var pieces = List<Piece>(), start: Size = 0
+  var pieces = List<Piece>(), start: Size = 0, resumed = List<Range>()
   while start < cutter.text.size {
     room = options.limit - pattern.cost_without_total(pieces.size + 1, options) - reserve
-    piece = cutter.piece_from(start, room)
+    piece = cutter.piece_from(start, resumed, room)
     start = piece.range.end
+    resumed = piece.cut_spans
     pieces.push(piece)
   }
 

@@ -10,6 +10,8 @@ pub type Problem =
   | pattern_lacks_text
   // A marked range is backward, runs past the text or has an end inside a character.
   | bad_range(Range)
+  // Two unbreakable spans overlap, and neither holds the other.
+  | tangled_spans(Range, Range)
 
 Problem is Shown {
   fn text(self) -> Text {
@@ -21,6 +23,9 @@ Problem is Shown {
       :pattern_lacks_text => `the numbering has no {text}`
       :bad_range(range) =>
         "bytes {range.start}..{range.end} aren't a range of the text's characters"
+      :tangled_spans(a, b) => {
+        "the unbreakable spans {a.start}..{a.end} and {b.start}..{b.end} overlap without nesting"
+      }
     }
   }
 }

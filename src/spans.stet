@@ -1,0 +1,48 @@
+// Looks up a message's unbreakable spans.
+
+import ./message { Message, Range }
+import ./problem { Problem }
+
+pub type Spans {
+  sorted: List<Range>,
+  // For each byte of the text, whether it's in a span.
+  pub readonly is_covered: List<Bool>,
+}
+
+pub fn Spans.new(message: Message) -> Spans fails Problem {
+  var sorted = message.unbreakable.filter(span => span.start < span.end)
+  sorted.sort_by(span => span.outer_first())
+  sorted.dedup()
+  check_nesting(sorted)
+  Spans { is_covered: coverage(sorted, Range { start: 0, end: message.text.size }), sorted }
+}
+
+// If two spans overlap and neither holds the other, each might fit in a part while no cut could
+// spare both.
+fn check_nesting(sorted: [Range]) fails Problem {
+  var around = List<Range>()
+  for span in sorted {
+    while around.last() is some(outer) and outer.end <= span.start { _ = around.pop() }
+    if around.last() is some(outer) and outer.end < span.end { fail :tangled_spans(outer, span) }
+    around.push(span)
+  }
+}
+
+// Returns the spans whose first byte is in the window, outer ones first.
+pub fn Spans.starting_in(self, window: Range) -> [Range] {
+  first = @sorted.partition_point(span => span.start < window.start)
+  rest = @sorted[first..]
+  rest[..rest.partition_point(span => span.start < window.end)]
+}
+
+// For each offset in the window, returns whether one of the ranges includes it.
+pub fn coverage(ranges: [Range], window: Range) -> List<Bool> {
+  var is_covered = List.filled(window.end - window.start, false)
+  for range in ranges {
+    for at in max(range.start, window.start)..min(range.end, window.end) {
+      is_covered[at - window.start] = true
+    }
+  }
+
+  is_covered
+}

@@ -1,0 +1,81 @@
+// When an unbreakable span is cut, and how that's reported.
+
+import parts { Message, Options, Part, Range, Style }
+
+fn range(start: Size, end: Size) -> Range { Range { start, end } }
+
+// Square brackets mark the unbreakable spans.
+fn bracketed(source: Str) -> Message {
+  var message = Message {}, starts = List<Size>()
+  for c in source.chars {
+    match c {
+      '[' => starts.push(message.text.size)
+      ']' => {
+        message.unbreakable.push(range(starts.pop() else panic("no ["), message.text.size))
+      }
+      else => message.text.push_char(c)
+    }
+  }
+
+  message
+}
+
+fn unnumbered(message: Message, limit: Size) -> List<Part> {
+  parts.split(message, Options { limit, numbering: `{text}` })
+}
+
+// Joins the parts with bars, and gives each a ! for every span that it reports.
+fn report(split: [Part]) -> Text {
+  split.map(part => part.text + "!".repeat(part.cut_spans.size)).join("|")
+}
+
+fn cut(source: Str, limit: Size) -> Text { report(unnumbered(bracketed(source), limit)) }
+
+test cut {
+  "call [555 0100] now", 10 => "call|555 0100|now"
+  "tel:[555 0100].", 8      => "tel:|555 0100|."
+  "[ab][cd][ef]", 5         => "abcd|ef"
+  "[One.\n\nTwo] a b c", 12 => "One.\n\nTwo a|b c"
+  "   [a b]", 3             => "a b"
+  "[a ] [ b]", 2            => "a | b"
+  "x [aa bb cc dd] y", 7    => "x|aa bb !|cc dd y"
+  "[abcdefg]", 3            => "abc!|def!|g"
+  "[abcd e]fgh", 4          => "abcd!| efg|h"
+  "[aa [b c] dd]", 5        => "aa !|b c !|dd"
+  "[a [bcdefg] h]", 4       => "a !|bcde!!|fg h"
+  "[[abc]]", 2              => "ab!|c"
+  "a[]b", 1                 => "a|b"
+}
+
+test "each cut names its spans, outer ones first" {
+  expect unnumbered(bracketed("[a [bcdefg] h]"), 4).map(part => part.cut_spans)
+    == [[range(0, 10)], [range(0, 10), range(2, 8)], []]
+}
+
+test "a span has to fit with its markers and the numbering" {
+  var message = Message { text: "Run " }
+  message.add_unbreakable("ls -l", [Style { open: "`", close: "`" }])
+  message.add(" now, please")
+  expect report(parts.split(message, Options { limit: 13 }))
+    == "Run (1/4)|`ls -l` (2/4)|now, (3/4)|please (4/4)"
+  expect report(parts.split(message, Options { limit: 12 }))
+    == "Run (1/5)|`ls ` (2/5)!|`-l` (3/5)|now, (4/5)|please (5/5)"
+}
+
+test "a span that just fits is cut once the total gains a digit" {
+  options = Options { limit: 6, numbering: `{text}/{total}` }
+  nine = parts.split(bracketed("[abcd]" + " xxx".repeat(8)), options)
+  expect nine[0].text == "abcd/9" and nine[0].cut_spans.is_empty()
+  more = parts.split(bracketed("[abcd]" + " xxx".repeat(9)), options)
+  expect more[0].text == "abc/11" and more[0].cut_spans == [range(0, 4)]
+}
+
+test "spans that overlap without nesting are refused" {
+  message = Message { text: "abcdef", unbreakable: [range(3, 6), range(1, 2), range(0, 4)] }
+  expect unnumbered(message, 99) fails :tangled_spans(range(0, 4), range(3, 6))
+}
+
+test "a span that isn't a range of the text is refused" {
+  span = each(range(3, 2), range(0, 4), range(1, 3))
+  expect unnumbered(Message { text: "éa", unbreakable: [span] }, 99) fails :bad_range(span)
+}
