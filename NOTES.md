@@ -2,13 +2,13 @@
 
 ## Open questions about the spec
 - **How are styles and spans marked?** The spec names no markup language, so they're byte ranges over plain text, and each style brings its own two markers. "The original" is that plain text.
-- **Is the white space at a cut sent?** By default it isn't, since `*bold *` isn't bold in most chat services. It stays in the part's range, and an option sends it too.
+- **Is the white space at a cut sent?** By default it isn't, since `*bold *` isn't bold in most chat services. It's dropped from both ends of every part, unless it's in an unbreakable span. It stays in the part's range, and an option sends it too.
 - **Is "part two of five" in words?** It's taken as `part 2 of 5`, since the spec speaks of the total's digits.
 - **What if no total is exact?** Where digits differ in cost, room for "10" can make 11 parts while room for "11" makes 10. The larger room is then kept, and "fits in a part" is judged with it, so each part has a little to spare.
 
 ## Rules that always hold
 1. No part costs more than the limit, with its numbering and markers, even when the total gains a digit.
-2. The parts' ranges cover my text exactly once, in order, and nothing but white space at a cut is left out.
+2. The parts' ranges cover my text exactly once, in order, and nothing but white space at a part's ends is left out.
 3. An unbreakable span is cut only if it couldn't fit in a part alone.
 4. I'm told of every cut in an unbreakable span.
 5. Every character keeps its styles, and every part closes the styles that it opens.

@@ -24,7 +24,7 @@ pub data Part {
   text: Text,
   // The bytes of the message's text that this part carries.
   range: Range,
-  // The same, without the white space that was dropped at a cut.
+  // The same, without the white space that was dropped from its two ends.
   shown: Range,
   // The unbreakable spans that were too long for a part, and are cut at this one's end. Outer ones
   // come first.

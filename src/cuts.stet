@@ -35,24 +35,34 @@ pub fn Cutter.new(message: Message, options: Options) -> Cutter fails Problem {
 // Returns the piece that begins at start, whose text may cost up to room. `resumed` has the spans
 // that the piece before it cut.
 pub fn Cutter.piece_from(self, start: Size, resumed: [Range], room: Int) -> Piece fails Problem {
-  var shown_start = start
-  loop {
-    stops = @stops_that_fit(shown_start, room)
-    furthest = stops.last() else fail :no_room(shown_start)
-    nearby = resumed + @spans.starting_in(Range { start, end: furthest.end })
-    reach = Range { start: shown_start, end: furthest.end }
-    stop = if reach.end == @text.size { furthest } else { @best_stop(stops, reach, nearby, room) }
-    if stop.shown_end > shown_start or stop.end == @text.size {
-      return Piece {
-        range: Range { start, end: stop.end },
-        shown: Range { start: shown_start, end: stop.shown_end },
-        cut_spans: nearby.filter(span => span.is_cut_at(stop.end)),
-      }
-    }
-
-    // Services refuse a blank message, so this white space is dropped and the piece goes on.
-    shown_start = stop.end
+  shown_start = @skip_spaces(start)
+  if shown_start == @text.size and room >= 0 {
+    shown = Range { start: shown_start, end: shown_start }
+    return Piece { range: Range { start, end: shown_start }, shown, cut_spans: [] }
   }
+
+  stops = @stops_that_fit(shown_start, room)
+  furthest = stops.last() else fail :no_room(shown_start)
+  reach = Range { start: shown_start, end: furthest.end }
+  nearby = resumed + @spans.starting_in(reach)
+  stop = if reach.end == @text.size { furthest } else { @best_stop(stops, reach, nearby, room) }
+  Piece {
+    range: Range { start, end: stop.end },
+    shown: Range { start: shown_start, end: stop.shown_end },
+    cut_spans: nearby.filter(span => span.is_cut_at(stop.end)),
+  }
+}
+
+// Indentation is dropped even where it would fit. Otherwise less room could make for fewer parts,
+// and the total might never match the room that was reserved for it.
+fn Cutter.skip_spaces(self, start: Size) -> Size {
+  var at = start
+  while @text.bytes.decode_char(at) is some((c, size)) and @may_drop(c, at) { at += size }
+  at
+}
+
+fn Cutter.may_drop(self, c: Char, at: Size) -> Bool {
+  boundaries.is_gap(c) and not @options.keeps_spaces and not @spans.is_covered[at]
 }
 
 // `reach` is all that the piece could hold. A span may only be cut if it takes up all of that, and
@@ -72,9 +82,8 @@ fn Cutter.best_stop(self, stops: [Stop], reach: Range, nearby: [Range], room: In
 fn Cutter.stops_that_fit(self, start: Size, room: Int) -> List<Stop> {
   var stops = List<Stop>(), end = start, shown_end = start
   while @text.bytes.decode_char(end) is some((c, size)) {
-    is_shown = @options.keeps_spaces or @spans.is_covered[end] or not boundaries.is_gap(c)
+    if not @may_drop(c, end) { shown_end = end + size }
     end += size
-    if is_shown { shown_end = end }
     cost = @markup.cost(Range { start, end: shown_end })
     if cost > room { break }
     stops.push(Stop { end, shown_end, cost })
@@ -83,13 +92,12 @@ fn Cutter.stops_that_fit(self, start: Size, room: Int) -> List<Stop> {
   stops
 }
 
-// The best stop has the best boundary, and then shows the most text. The last two keys choose
-// within a run of white space, so that a cut at a line's end leaves the next line its indentation.
-fn Cutter.merit(self, stop: Stop, room: Int) -> (Int, Int, Int, Int) {
+// The best stop has the best boundary, and then comes last.
+fn Cutter.merit(self, stop: Stop, room: Int) -> (Int, Int) {
   boundary = @boundaries[stop.end]
   is_full_enough = i128(stop.cost) * 100 >= i128(room) * @options.min_fill
   worth = if is_full_enough { boundary } else { worth_when_early(boundary) }
-  (worth.rank, stop.shown_end, boundary.rank, stop.end)
+  (worth.rank, stop.end)
 }
 
 // A part is only left mostly empty to keep a word or a grapheme whole.

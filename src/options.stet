@@ -13,7 +13,7 @@ pub data Options {
   // A paragraph, a line or a sentence is only preferred to a later word if it fills this much of
   // the part's room. Otherwise a short heading would get a part to itself.
   min_fill: Percent = 50,
-  // Whether the white space at a cut is sent, and so counts against the limit.
+  // Whether the white space at a part's two ends is sent, and so counts against the limit.
   keeps_spaces: Bool = false,
 }
 

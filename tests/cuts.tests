@@ -54,10 +54,14 @@ test "white space can be kept" {
     == ["one ", "two\n\n", "six"]
 }
 
-test "a line keeps its indentation, unless that would leave a part blank" {
-  expect cut("if a:\n  run()", 8) == "if a:|  run()"
+test "white space is dropped from a part's start, whether or not it would fit" {
+  expect cut("if a:\n  run()", 8) == "if a:|run()"
   expect cut("if a:\n    run()", 8) == "if a:|run()"
   expect cut("\n\n\n\n\n\nab", 2) == "ab"
+}
+
+test "indentation doesn't make a message need more parts than it would with less room" {
+  expect cut("     a bc", each(4, 5, 6)) == "a bc"
 }
 
 test "an empty message has no parts, and a blank one has an empty part" {

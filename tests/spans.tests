@@ -37,6 +37,7 @@ test cut {
   "[ab][cd][ef]", 5         => "abcd|ef"
   "[One.\n\nTwo] a b c", 12 => "One.\n\nTwo a|b c"
   "   [a b]", 3             => "a b"
+  "[if a:\n  run()]", 8     => "if a:\n!|  run()"
   "[a ] [ b]", 2            => "a | b"
   "x [aa bb cc dd] y", 7    => "x|aa bb !|cc dd y"
   "[abcdefg]", 3            => "abc!|def!|g"

@@ -1,0 +1,58 @@
+// Splits messages of a few megabytes, in shapes that would be slow if any step were quadratic.
+
+import parts { Message, Options, Range, Style }
+
+const size = 2_000_000
+const bold = Style { open: "<b>", close: "</b>" }
+
+data Broken { name: Text, part: Int }
+
+fn check(name: Str, message: Message, options: Options) {
+  began = Clock.monotonic()
+  split = parts.split(message, options)
+  Console.print("{name}: {split.size} parts in {Clock.monotonic() - began}")
+
+  var at = 0
+  for index, part in split {
+    if part.range.start != at or options.cost_of(part.text) > options.limit {
+      fail Broken { name, part: index + 1 }
+    }
+
+    at = part.range.end
+  }
+
+  if at != message.text.size { fail Broken { name, part: split.size } }
+}
+
+fn prose() -> Message {
+  var message = Message {}
+  while message.text.size < size {
+    message.add("Gale warning for the café pier. ")
+    message.add("Boats stay in until noon", [bold])
+    message.add(", so call ")
+    message.add_unbreakable("555 0100", [bold])
+    message.add(".\n\n")
+  }
+
+  message
+}
+
+fn free(_c: Char) -> u32 { 0 }
+
+fn main() {
+  var message = prose()
+  check("prose", message, Options { limit: 160 })
+  check("prose, in huge parts", message, Options { limit: size / 3, min_fill: 0 })
+  check("prose that costs nothing", message, Options { limit: 0, cost: free })
+  message.unbreakable.push(Range { start: 0, end: message.text.size })
+  check("prose in one span", message, Options { limit: 40 })
+  check("one word", Message { text: "x".repeat(size) }, Options { limit: 40 })
+  check("one grapheme", Message { text: "e" + "\u{301}".repeat(size / 2) }, Options { limit: 40 })
+  check("flags", Message { text: "🇫🇷".repeat(size / 8) }, Options { limit: 40 })
+  check("white space", Message { text: "a" + " \n".repeat(size / 2) + "b" }, Options { limit: 40 })
+  check(
+    "spaces after a stop",
+    Message { text: "a." + " ".repeat(size) + "b" },
+    Options { limit: 40 },
+  )
+}

@@ -1,0 +1,122 @@
+// A slow, plain account of what a split should be, written from SPEC.md and README.md. It calls
+// nothing of the package's, and measures a part by writing it out.
+
+import parts { Message, Options, Range, Styled }
+
+pub fn cost(text: Str, options: Options) -> Int {
+  var sum = 0
+  for c in text.chars { sum += options.cost(c) }
+  sum
+}
+
+// The styles of the character at an offset, from the outermost in, each with its place in the list.
+fn styles_at(message: Message, at: Int) -> List<(Int, Styled)> {
+  var found = List<(Int, Styled)>()
+  for index, styled in message.styled {
+    if styled.range.start <= at < styled.range.end { found.push((index, styled)) }
+  }
+
+  found.sorted_by(((_, styled)) => (styled.range.start, -styled.range.end))
+}
+
+// Goes a character at a time, closing and opening styles until just that character's are open.
+pub fn body(message: Message, shown: Range) -> Text {
+  var out = "", open = List<(Int, Styled)>(), at = shown.start
+  for c in message.text[shown.start..shown.end].chars {
+    wanted = styles_at(message, at)
+    while open != wanted.first_items(open.size) and open.pop() is some((_, styled)) {
+      out.add(styled.style.close)
+    }
+
+    for entry in wanted[open.size..] { out.add(entry.1.style.open) }
+    open = wanted
+    out.push_char(c)
+    at += c.utf8_size()
+  }
+
+  for (_, styled) in open.reversed() { out.add(styled.style.close) }
+  out
+}
+
+pub fn numbered(text: Str, part: Int, total: Int, options: Options) -> Text {
+  options.numbering
+    .replace(`{part}`, "{part}")
+    .replace(`{total}`, "{total}")
+    .replace(`{text}`, text)
+}
+
+pub fn spans_cut_at(message: Message, at: Int) -> List<Range> {
+  Set.of(message.unbreakable.filter(span => span.start < at < span.end))
+    .keys()
+    .sorted_by(span => (span.start, -span.end))
+}
+
+// From here on, the model only knows texts of capitals, spaces, line feeds and "! ".
+
+pub fn may_drop(message: Message, at: Int, options: Options) -> Bool {
+  message.text[at] is ' ' | '\n'
+    and not options.keeps_spaces
+    and not message.unbreakable.any(span => span.start <= at < span.end)
+}
+
+fn trimmed(message: Message, start: Size, end: Size, options: Options) -> Range {
+  var shown_end = end
+  while shown_end > start and may_drop(message, shown_end - 1, options) { shown_end -= 1 }
+  Range { start, end: shown_end }
+}
+
+const in_word = 0
+const word = 1
+const sentence = 2
+const line = 3
+const paragraph = 4
+
+fn boundary(text: Str, at: Size) -> Int {
+  before = text[..at]
+  is_space_next = text[at] is ' ' | '\n'
+  if before.strip_suffix("\n") is some(earlier) {
+    return if earlier.trim_end_chars(" ").ends_with("\n") { paragraph } else { line }
+  }
+
+  if before.ends_with(" ") and before.trim_end_chars(" ").ends_with("!") and not is_space_next {
+    return sentence
+  }
+
+  if before.ends_with(" ") or is_space_next { word } else { in_word }
+}
+
+// Returns where a part that's shown from start should end, or none if nothing fits.
+fn best_end(message: Message, start: Size, room: Int, options: Options) -> Size? {
+  var ends = List<(Size, Int)>()
+  for end in start + 1..=message.text.size {
+    if not message.text.is_boundary(end) { continue }
+    shown = trimmed(message, start, end, options)
+    used = cost(body(message, shown), options)
+    if used > room { break }
+    if end == message.text.size { return end }
+    ends.push((end, used))
+  }
+
+  best = try ends.max_by(((end, used)) => {
+    kind = boundary(message.text, end)
+    worth = if used * 100 >= room * options.min_fill { kind } else { min(kind, word) }
+    (-spans_cut_at(message, end).size, worth, end)
+  })
+
+  best.0
+}
+
+// Returns what each part shows if the numbering has this total, or none if something doesn't fit.
+pub fn shown_ranges(message: Message, total: Int, options: Options) -> List<Range>? {
+  var ranges = List<Range>(), start: Size = 0
+  while start < message.text.size {
+    room = options.limit - cost(numbered("", ranges.size + 1, total, options), options)
+    while start < message.text.size and may_drop(message, start, options) { start += 1 }
+    is_blank = start == message.text.size and room >= 0
+    end = if is_blank { start } else { try best_end(message, start, room, options) }
+    ranges.push(trimmed(message, start, end, options))
+    start = end
+  }
+
+  ranges
+}
