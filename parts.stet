@@ -33,11 +33,22 @@ pub data Part {
 
 // Returns the parts in order. An empty message has none.
 pub fn split(original: Message, settings: Options) -> List<Part> fails Problem {
+  // The ranges cover the text exactly once, in order.
+  claim if succeeds {
+    (result.last()?.range.end else 0) == original.text.size and every i, part in result {
+      part.range.start == (if i == 0 { 0 } else { result[i - 1].range.end })
+        and part.range.start < part.range.end
+    }
+  }
+
   pattern = Numbering.parse(settings.numbering)
   cutter = Cutter(original, settings)
   settled = plan.settle(cutter, pattern, settings)
   var parts = List<Part>()
   for index, piece in settled.pieces {
+    invariant parts.size == index
+    invariant every i, part in parts { part.range == settled.pieces[i].range }
+
     text = settled.numbering.write(cutter.markup.write(piece.shown), index + 1, settled.pieces.size)
     parts.push(Part { text, range: piece.range, shown: piece.shown, cut_spans: piece.cut_spans })
   }

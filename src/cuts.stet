@@ -35,6 +35,9 @@ pub fn Cutter.new(message: Message, options: Options) -> Cutter fails Problem {
 // Returns the piece that begins at start, whose text may cost up to room. `resumed` has the spans
 // that the piece before it cut.
 pub fn Cutter.piece_from(self, start: Size, resumed: [Range], room: Int) -> Piece fails Problem {
+  require start < @text.size
+  claim if succeeds { start == result.range.start < result.range.end <= @text.size }
+
   shown_start = @skip_spaces(start)
   if shown_start == @text.size and room >= 0 {
     shown = Range { start: shown_start, end: shown_start }
@@ -68,6 +71,8 @@ fn Cutter.may_drop(self, c: Char, at: Size) -> Bool {
 // `reach` is all that the piece could hold. A span may only be cut if it takes up all of that, and
 // still goes on. One that begins later waits for the next piece, which it can have to itself.
 fn Cutter.best_stop(self, stops: [Stop], reach: Range, nearby: [Range], room: Int) -> Stop {
+  claim stops.has(result)
+
   spared = nearby.filter(span => span.start > reach.start or span.end <= reach.end)
   is_barred = spans.coverage(
     spared.map(span => Range { start: span.start + 1, end: span.end }),
@@ -80,6 +85,8 @@ fn Cutter.best_stop(self, stops: [Stop], reach: Range, nearby: [Range], room: In
 
 // Returns a stop after each character, up to the first one that doesn't fit.
 fn Cutter.stops_that_fit(self, start: Size, room: Int) -> List<Stop> {
+  claim every stop in result { start < stop.end <= @text.size }
+
   var stops = List<Stop>(), end = start, shown_end = start
   while @text.bytes.decode_char(end) is some((c, size)) {
     if not @may_drop(c, end) { shown_end = end + size }

@@ -11,6 +11,8 @@ pub data Plan { pieces: List<Piece>, numbering: Numbering }
 // The room in each part depends on the total, and the total depends on the room. So this begins by
 // reserving nothing for the total, and cuts again until the reserve is just what the total costs.
 pub fn settle(cutter: Cutter, pattern: Numbering, options: Options) -> Plan fails Problem {
+  claim if succeeds { covers(result.pieces, cutter.text.size) }
+
   if not options.numbers_lone_part and lone_piece(cutter, options) is some(piece) {
     return Plan { pieces: [piece], numbering: Numbering.blank() }
   }
@@ -36,8 +38,12 @@ fn lone_piece(cutter: Cutter, options: Options) -> Piece? fails Problem {
 
 fn cut_all(cutter: Cutter, pattern: Numbering, reserve: Int, options: Options) -> List<Piece>
     fails Problem {
+  claim if succeeds { covers(result, cutter.text.size) }
+
   var pieces = List<Piece>(), start: Size = 0, resumed = List<Range>()
   while start < cutter.text.size {
+    invariant start <= cutter.text.size and covers(pieces, start)
+
     room = options.limit - pattern.cost_without_total(pieces.size + 1, options) - reserve
     piece = cutter.piece_from(start, resumed, room)
     start = piece.range.end
@@ -46,4 +52,12 @@ fn cut_all(cutter: Cutter, pattern: Numbering, reserve: Int, options: Options) -
   }
 
   pieces
+}
+
+// Whether the pieces run from 0 to size with no gap and no overlap, and none is empty.
+pub spec fn covers(pieces: [Piece], size: Int) -> Bool {
+  (pieces.last()?.range.end else 0) == size and every i, piece in pieces {
+    piece.range.start == (if i == 0 { 0 } else { pieces[i - 1].range.end })
+      and piece.range.start < piece.range.end
+  }
 }
