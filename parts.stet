@@ -33,6 +33,11 @@ pub data Part {
 
 // Returns the parts in order. An empty message has none.
 pub fn split(original: Message, settings: Options) -> List<Part> fails Problem {
+  // No part costs more than the limit.
+  claim if succeeds {
+    every part in result { settings.exact_cost(part.text) <= settings.limit }
+  }
+
   // The ranges cover the text exactly once, in order.
   claim if succeeds {
     (result.last()?.range.end else 0) == original.text.size and every i, part in result {
@@ -41,13 +46,14 @@ pub fn split(original: Message, settings: Options) -> List<Part> fails Problem {
     }
   }
 
-  pattern = Numbering.parse(settings.numbering)
+  pattern = Numbering.parse(settings)
   cutter = Cutter(original, settings)
   settled = plan.settle(cutter, pattern, settings)
   var parts = List<Part>()
   for index, piece in settled.pieces {
     invariant parts.size == index
     invariant every i, part in parts { part.range == settled.pieces[i].range }
+    invariant every part in parts { settings.exact_cost(part.text) <= settings.limit }
 
     text = settled.numbering.write(cutter.markup.write(piece.shown), index + 1, settled.pieces.size)
     parts.push(Part { text, range: piece.range, shown: piece.shown, cut_spans: piece.cut_spans })

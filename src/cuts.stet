@@ -22,6 +22,10 @@ pub type Cutter {
 type Stop { end: Size, shown_end: Size, cost: Int }
 
 pub fn Cutter.new(message: Message, options: Options) -> Cutter fails Problem {
+  claim if succeeds {
+    result.text == message.text and identical(result.markup.options, options)
+  }
+
   if message.bad_range() is some(range) { fail :bad_range(range) }
   Cutter {
     text: message.text,
@@ -37,6 +41,7 @@ pub fn Cutter.new(message: Message, options: Options) -> Cutter fails Problem {
 pub fn Cutter.piece_from(self, start: Size, resumed: [Range], room: Int) -> Piece fails Problem {
   require start < @text.size
   claim if succeeds { start == result.range.start < result.range.end <= @text.size }
+  claim if succeeds { @markup.exact_cost(result.shown) <= room }
 
   shown_start = @skip_spaces(start)
   if shown_start == @text.size and room >= 0 {
@@ -86,6 +91,9 @@ fn Cutter.best_stop(self, stops: [Stop], reach: Range, nearby: [Range], room: In
 // Returns a stop after each character, up to the first one that doesn't fit.
 fn Cutter.stops_that_fit(self, start: Size, room: Int) -> List<Stop> {
   claim every stop in result { start < stop.end <= @text.size }
+  claim every stop in result {
+    @markup.exact_cost(Range { start, end: stop.shown_end }) <= room
+  }
 
   var stops = List<Stop>(), end = start, shown_end = start
   while @text.bytes.decode_char(end) is some((c, size)) {

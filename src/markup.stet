@@ -5,9 +5,10 @@
 // styles at its start opened before it, and the styles at its end closed after it.
 
 import ./message { Message, Range, Styled }
-import ./options { Options }
+import ./options { Options, cost_of_char, cost_of_slice, costs_add }
 
 pub type Markup {
+  pub readonly options: Options,
   marked: Text,
   // For each byte offset in marked, the cost of the characters that end at or before it.
   cost_before: List<Int>,
@@ -15,6 +16,8 @@ pub type Markup {
   // For each byte of the message's text, the index of its run.
   run_at: List<Size>,
 }
+  claim are_running_costs(@cost_before, @marked, @options)
+  claim every run in @runs { run.is_costed_by(@options) }
 
 // A stretch of the text whose styles don't change.
 type Run {
@@ -27,12 +30,16 @@ type Run {
 type Markers { text: Text, cost: Int }
 
 pub fn Markup.new(message: Message, options: Options) -> Markup {
+  claim identical(result.options, options)
+
   var styled = message.styled.filter(each => each.range.start < each.range.end)
   styled.sort_by(each => each.range.outer_first())
 
   var marked = "", runs = List<Run>(), run_at = List<Size>()
   var active = List<Styled>(), next: Size = 0, start: Size = 0
   while start < message.text.size {
+    invariant every run in runs { run.is_costed_by(options) }
+
     // Markers have to nest, so a style that outlives one around it is closed too, and reopened.
     kept = active.find_where(each => each.range.end == start) else active.size
     marked.add(closers(active[kept..]))
@@ -58,7 +65,7 @@ pub fn Markup.new(message: Message, options: Options) -> Markup {
   }
 
   cost_before = running_costs(marked, options)
-  Markup { marked, cost_before, runs, run_at }
+  Markup { options, marked, cost_before, runs, run_at }
 }
 
 fn openers(styled: [Styled]) -> Text { styled.map(each => each.style.open).join("") }
@@ -70,8 +77,21 @@ fn Markers.new(take text: Text, options: Options) -> Markers {
 }
 
 fn running_costs(text: Str, options: Options) -> List<Int> {
+  claim are_running_costs(result, text, options)
+
   var costs: List<Int> = [0], total = 0
   for c in text.chars {
+    invariant costs.size == text.size - _rest.size + 1 and _rest == text.bytes[costs.size - 1..]
+    invariant text.is_boundary(costs.size - 1) and total == costs[costs.size - 1]
+    invariant every at, cost in costs {
+      if text.is_boundary(at) { cost == options.exact_cost(text.bytes[..at]) }
+    }
+
+    spec start = costs.size - 1
+    proof cost_of_char(options, text, start, c)
+    proof cost_of_slice(options, text, start, start + c.utf8_size())
+    prove every at in start + 1..start + c.utf8_size() { not text.is_boundary(at) }
+
     costs.grow_by(c.utf8_size() - 1, total)
     total += options.cost(c)
     costs.push(total)
@@ -81,18 +101,46 @@ fn running_costs(text: Str, options: Options) -> List<Int> {
 }
 
 pub fn Markup.write(self, range: Range) -> Text {
+  claim @options.exact_cost(result) == @exact_cost(range)
+
   if range.start == range.end { return "" }
   first = @runs[@run_at[range.start]]
   last = @runs[@run_at[range.end - 1]]
-  first.opening.text
-    + @marked[range.start + first.shift..range.end + last.shift]
-    + last.closing.text
+  inside = @marked[range.start + first.shift..range.end + last.shift]
+
+  proof cost_of_slice(@options, @marked, range.start + first.shift, range.end + last.shift)
+  proof costs_add(@options, first.opening.text, inside)
+  proof costs_add(@options, first.opening.text + inside, last.closing.text)
+  first.opening.text + inside + last.closing.text
 }
 
 pub fn Markup.cost(self, range: Range) -> Int {
+  claim result == @exact_cost(range)
+
   if range.start == range.end { return 0 }
   first = @runs[@run_at[range.start]]
   last = @runs[@run_at[range.end - 1]]
   inside = @cost_before[range.end + last.shift] - @cost_before[range.start + first.shift]
   first.opening.cost + inside + last.closing.cost
+}
+
+// What `cost` returns, in a form that has a value for every range.
+pub spec fn Markup.exact_cost(self, range: Range) -> Int {
+  if range.start == range.end { return 0 }
+  first = @runs.get(@run_at.get(range.start) else 0) else return 0
+  last = @runs.get(@run_at.get(range.end - 1) else 0) else return 0
+  before = @cost_before.get(range.start + first.shift) else 0
+  through = @cost_before.get(range.end + last.shift) else 0
+  first.opening.cost + through - before + last.closing.cost
+}
+
+spec fn are_running_costs(costs: [Int], text: Str, options: Options) -> Bool {
+  costs.size == text.size + 1 and every at, cost in costs {
+    if text.is_boundary(at) { cost == options.exact_cost(text.bytes[..at]) }
+  }
+}
+
+spec fn Run.is_costed_by(self, options: Options) -> Bool {
+  @opening.cost == options.exact_cost(@opening.text)
+    and @closing.cost == options.exact_cost(@closing.text)
 }

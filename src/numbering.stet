@@ -1,14 +1,17 @@
 // Reads a pattern such as "{text} ({part}/{total})", and fills it in.
 
-import ./options { Options }
+import ./options { Options, costs_add }
 import ./problem { Problem }
 
 type Field = literal(Text) | part | total
 
 // What goes on each side of a part's text.
-pub type Numbering { before: List<Field>, after: List<Field> }
+pub type Numbering { pub readonly options: Options, before: List<Field>, after: List<Field> }
 
-pub fn Numbering.parse(pattern: Str) -> Numbering fails Problem {
+pub fn Numbering.parse(options: Options) -> Numbering fails Problem {
+  claim if succeeds { identical(result.options, options) }
+
+  pattern = options.numbering[..]
   var fields = List<Field>(), text_at: Size? = none, rest = pattern
   while not rest.is_empty() {
     at = pattern.size - rest.size
@@ -25,7 +28,7 @@ pub fn Numbering.parse(pattern: Str) -> Numbering fails Problem {
   }
 
   after = fields.split_off(text_at else fail :pattern_lacks_text)
-  Numbering { before: fields, after }
+  Numbering { options, before: fields, after }
 }
 
 // Returns the field that a pattern begins with and its size, or none for a stray brace. A
@@ -42,40 +45,91 @@ fn first_field(pattern: Str) -> (Field, Size)? {
 const braces = ascii_set(`{}`)
 
 // The pattern that adds nothing.
-pub fn Numbering.blank() -> Numbering { Numbering { before: [], after: [] } }
+pub fn Numbering.blank(options: Options) -> Numbering {
+  claim identical(result.options, options) and result.exact_cost(1, 1) == 0
 
-pub fn Numbering.write(self, text: Str, part: Int, total: Int) -> Text {
-  write_fields(@before, part, total) + text + write_fields(@after, part, total)
+  Numbering { options, before: [], after: [] }
 }
 
-fn write_fields(fields: [Field], part: Int, total: Int) -> Text {
+pub fn Numbering.write(self, text: Str, part: Int, total: Int) -> Text {
+  claim @options.exact_cost(result) == @options.exact_cost(text) + @exact_cost(part, total)
+
+  before = @write_fields(@before, part, total)
+  after = @write_fields(@after, part, total)
+
+  proof costs_add(@options, before, text)
+  proof costs_add(@options, before + text, after)
+  before + text + after
+}
+
+fn Numbering.write_fields(self, fields: [Field], part: Int, total: Int) -> Text {
+  claim @options.exact_cost(result) == @fields_cost(fields, part, total)
+
   var out = ""
-  for field in fields {
-    match field {
-      :literal(text) => out.add(text)
-      :part => out.add_int(part)
-      :total => out.add_int(total)
+  for index, field in fields {
+    invariant @options.exact_cost(out) == @fields_cost(fields[..index], part, total)
+
+    text = match field {
+      :literal(literal) => literal
+      :part => "{part}"
+      :total => "{total}"
     }
+
+    proof costs_add(@options, out, text)
+    out.add(text)
   }
 
   out
 }
 
 // The numbering's cost comes in two shares, since the total isn't known until the last cut is made.
-pub fn Numbering.cost_without_total(self, part: Int, options: Options) -> Int {
-  @before.sum(field => field.cost_without_total(part, options))
-    + @after.sum(field => field.cost_without_total(part, options))
+pub fn Numbering.cost_without_total(self, part: Int) -> Int {
+  claim result == @exact_cost_without_total(part)
+
+  fields = @before + @after
+  var cost = 0
+  for index, field in fields {
+    invariant cost == fields[..index].sum(each => @share_without_total(each, part))
+
+    match field {
+      :literal(text) => cost += @options.cost_of(text)
+      :part => cost += @options.cost_of("{part}")
+      :total => {}
+    }
+  }
+
+  cost
 }
 
-pub fn Numbering.cost_of_total(self, total: Int, options: Options) -> Int {
-  (@before.count(field => field is :total) + @after.count(field => field is :total))
-    * options.cost_of("{total}")
+pub fn Numbering.cost_of_total(self, total: Int) -> Int {
+  claim result == @exact_cost_of_total(total)
+
+  (@before + @after).count(field => field is :total) * @options.cost_of("{total}")
 }
 
-fn Field.cost_without_total(self, part: Int, options: Options) -> Int {
-  match self {
-    :literal(text) => options.cost_of(text)
-    :part => options.cost_of("{part}")
+// The same costs, for claims.
+
+pub spec fn Numbering.exact_cost(self, part: Int, total: Int) -> Int {
+  @exact_cost_without_total(part) + @exact_cost_of_total(total)
+}
+
+pub spec fn Numbering.exact_cost_without_total(self, part: Int) -> Int {
+  (@before + @after).sum(field => @share_without_total(field, part))
+}
+
+pub spec fn Numbering.exact_cost_of_total(self, total: Int) -> Int {
+  (@before + @after).count(field => field is :total) * @options.exact_cost(signed_decimal(total))
+}
+
+spec fn Numbering.fields_cost(self, fields: [Field], part: Int, total: Int) -> Int {
+  fields.sum(field => @share_without_total(field, part))
+    + fields.count(field => field is :total) * @options.exact_cost(signed_decimal(total))
+}
+
+spec fn Numbering.share_without_total(self, field: Field, part: Int) -> Int {
+  match field {
+    :literal(text) => @options.exact_cost(text)
+    :part => @options.exact_cost(signed_decimal(part))
     :total => 0
   }
 }

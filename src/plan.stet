@@ -12,15 +12,23 @@ pub data Plan { pieces: List<Piece>, numbering: Numbering }
 // reserving nothing for the total, and cuts again until the reserve is just what the total costs.
 pub fn settle(cutter: Cutter, pattern: Numbering, options: Options) -> Plan fails Problem {
   claim if succeeds { covers(result.pieces, cutter.text.size) }
+  claim if succeeds { identical(result.numbering.options, pattern.options) }
+
+  claim if succeeds {
+    every i, piece in result.pieces {
+      cutter.markup.exact_cost(piece.shown) + result.numbering.exact_cost(i + 1, result.pieces.size)
+        <= options.limit
+    }
+  }
 
   if not options.numbers_lone_part and lone_piece(cutter, options) is some(piece) {
-    return Plan { pieces: [piece], numbering: Numbering.blank() }
+    return Plan { pieces: [piece], numbering: Numbering.blank(pattern.options) }
   }
 
   var reserve = 0, tried = Set<Int>()
   loop {
     pieces = cut_all(cutter, pattern, reserve, options)
-    needed = pattern.cost_of_total(pieces.size, options)
+    needed = pattern.cost_of_total(pieces.size)
     tried.add(reserve)
 
     // If 11 costs less than 10, no reserve may be exact. Then one with room to spare has to do.
@@ -39,12 +47,14 @@ fn lone_piece(cutter: Cutter, options: Options) -> Piece? fails Problem {
 fn cut_all(cutter: Cutter, pattern: Numbering, reserve: Int, options: Options) -> List<Piece>
     fails Problem {
   claim if succeeds { covers(result, cutter.text.size) }
+  claim if succeeds { fit(result, cutter, pattern, options.limit - reserve) }
 
   var pieces = List<Piece>(), start: Size = 0, resumed = List<Range>()
   while start < cutter.text.size {
     invariant start <= cutter.text.size and covers(pieces, start)
+    invariant fit(pieces, cutter, pattern, options.limit - reserve)
 
-    room = options.limit - pattern.cost_without_total(pieces.size + 1, options) - reserve
+    room = options.limit - pattern.cost_without_total(pieces.size + 1) - reserve
     piece = cutter.piece_from(start, resumed, room)
     start = piece.range.end
     resumed = piece.cut_spans
@@ -59,5 +69,12 @@ pub spec fn covers(pieces: [Piece], size: Int) -> Bool {
   (pieces.last()?.range.end else 0) == size and every i, piece in pieces {
     piece.range.start == (if i == 0 { 0 } else { pieces[i - 1].range.end })
       and piece.range.start < piece.range.end
+  }
+}
+
+// Whether each piece is within the limit, with all of its numbering but the total.
+spec fn fit(pieces: [Piece], cutter: Cutter, pattern: Numbering, limit: Int) -> Bool {
+  every i, piece in pieces {
+    cutter.markup.exact_cost(piece.shown) + pattern.exact_cost_without_total(i + 1) <= limit
   }
 }
