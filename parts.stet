@@ -46,13 +46,35 @@ pub fn split(original: Message, settings: Options) -> List<Part> fails Problem {
     }
   }
 
+  // A part reports exactly the unbreakable spans that are cut at its end.
+  claim if succeeds {
+    every part in result {
+      every span: Range {
+        part.cut_spans.has(span)
+          == (original.unbreakable.has(span) and span.start < part.range.end < span.end)
+      }
+    }
+  }
+
+  // A span is never cut to make room for other text.
+  claim if succeeds {
+    every part in result {
+      every span in part.cut_spans { span.start <= part.shown.start }
+    }
+  }
+
   pattern = Numbering.parse(settings)
   cutter = Cutter(original, settings)
   settled = plan.settle(cutter, pattern, settings)
   var parts = List<Part>()
   for index, piece in settled.pieces {
     invariant parts.size == index
-    invariant every i, part in parts { part.range == settled.pieces[i].range }
+    invariant every i, part in parts {
+      part.range == settled.pieces[i].range
+        and part.shown == settled.pieces[i].shown
+        and part.cut_spans == settled.pieces[i].cut_spans
+    }
+
     invariant every part in parts { settings.exact_cost(part.text) <= settings.limit }
 
     text = settled.numbering.write(cutter.markup.write(piece.shown), index + 1, settled.pieces.size)

@@ -15,8 +15,9 @@ pub type Cutter {
   options: Options,
   pub readonly markup: Markup,
   boundaries: List<Boundary>,
-  spans: Spans,
+  pub readonly spans: Spans,
 }
+  claim every span in @spans.sorted { span.end <= @text.size }
 
 // A place where a part could end. What lies between shown_end and end is white space to drop.
 type Stop { end: Size, shown_end: Size, cost: Int }
@@ -24,6 +25,12 @@ type Stop { end: Size, shown_end: Size, cost: Int }
 pub fn Cutter.new(message: Message, options: Options) -> Cutter fails Problem {
   claim if succeeds {
     result.text == message.text and identical(result.markup.options, options)
+  }
+
+  claim if succeeds {
+    every span: Range {
+      result.spans.sorted.has(span) == (message.unbreakable.has(span) and span.start < span.end)
+    }
   }
 
   if message.bad_range() is some(range) { fail :bad_range(range) }
@@ -40,8 +47,10 @@ pub fn Cutter.new(message: Message, options: Options) -> Cutter fails Problem {
 // that the piece before it cut.
 pub fn Cutter.piece_from(self, start: Size, resumed: [Range], room: Int) -> Piece fails Problem {
   require start < @text.size
+  proved require @lists_cuts(resumed, start)
   claim if succeeds { start == result.range.start < result.range.end <= @text.size }
   claim if succeeds { @markup.exact_cost(result.shown) <= room }
+  claim if succeeds { @accounts_for_spans(result) }
 
   shown_start = @skip_spaces(start)
   if shown_start == @text.size and room >= 0 {
@@ -52,7 +61,7 @@ pub fn Cutter.piece_from(self, start: Size, resumed: [Range], room: Int) -> Piec
   stops = @stops_that_fit(shown_start, room)
   furthest = stops.last() else fail :no_room(shown_start)
   reach = Range { start: shown_start, end: furthest.end }
-  nearby = resumed + @spans.starting_in(reach)
+  nearby = resumed + @spans.starting_in(Range { start, end: reach.end })
   stop = if reach.end == @text.size { furthest } else { @best_stop(stops, reach, nearby, room) }
   Piece {
     range: Range { start, end: stop.end },
@@ -77,6 +86,9 @@ fn Cutter.may_drop(self, c: Char, at: Size) -> Bool {
 // still goes on. One that begins later waits for the next piece, which it can have to itself.
 fn Cutter.best_stop(self, stops: [Stop], reach: Range, nearby: [Range], room: Int) -> Stop {
   claim stops.has(result)
+  claim every span in nearby {
+    if span.is_cut_at(result.end) { span.start <= reach.start and span.end > reach.end }
+  }
 
   spared = nearby.filter(span => span.start > reach.start or span.end <= reach.end)
   is_barred = spans.coverage(
@@ -90,6 +102,7 @@ fn Cutter.best_stop(self, stops: [Stop], reach: Range, nearby: [Range], room: In
 
 // Returns a stop after each character, up to the first one that doesn't fit.
 fn Cutter.stops_that_fit(self, start: Size, room: Int) -> List<Stop> {
+  claim every stop in result { stop.end <= result[result.size - 1].end }
   claim every stop in result { start < stop.end <= @text.size }
   claim every stop in result {
     @markup.exact_cost(Range { start, end: stop.shown_end }) <= room
@@ -120,4 +133,17 @@ table worth_when_early(boundary: Boundary) -> Boundary {
   :char                                     => :char
   :grapheme or :joint                       => :grapheme
   :word or :sentence or :line or :paragraph => :word
+}
+
+// Whether the list has just the spans that a cut at this offset would divide.
+pub spec fn Cutter.lists_cuts(self, listed: [Range], at: Int) -> Bool {
+  every span: Range {
+    listed.has(span) == (@spans.sorted.has(span) and span.start < at < span.end)
+  }
+}
+
+// Whether the piece reports the spans that it cuts, and shows nothing from before any of them.
+pub spec fn Cutter.accounts_for_spans(self, piece: Piece) -> Bool {
+  @lists_cuts(piece.cut_spans, piece.range.end)
+    and every span in piece.cut_spans { span.start <= piece.shown.start }
 }

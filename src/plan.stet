@@ -12,6 +12,10 @@ pub data Plan { pieces: List<Piece>, numbering: Numbering }
 // reserving nothing for the total, and cuts again until the reserve is just what the total costs.
 pub fn settle(cutter: Cutter, pattern: Numbering, options: Options) -> Plan fails Problem {
   claim if succeeds { covers(result.pieces, cutter.text.size) }
+  claim if succeeds {
+    every piece in result.pieces { cutter.accounts_for_spans(piece) }
+  }
+
   claim if succeeds { identical(result.numbering.options, pattern.options) }
 
   claim if succeeds {
@@ -47,11 +51,17 @@ fn lone_piece(cutter: Cutter, options: Options) -> Piece? fails Problem {
 fn cut_all(cutter: Cutter, pattern: Numbering, reserve: Int, options: Options) -> List<Piece>
     fails Problem {
   claim if succeeds { covers(result, cutter.text.size) }
+  claim if succeeds {
+    every piece in result { cutter.accounts_for_spans(piece) }
+  }
+
   claim if succeeds { fit(result, cutter, pattern, options.limit - reserve) }
 
   var pieces = List<Piece>(), start: Size = 0, resumed = List<Range>()
   while start < cutter.text.size {
     invariant start <= cutter.text.size and covers(pieces, start)
+    invariant cutter.lists_cuts(resumed, start)
+    invariant every piece in pieces { cutter.accounts_for_spans(piece) }
     invariant fit(pieces, cutter, pattern, options.limit - reserve)
 
     room = options.limit - pattern.cost_without_total(pieces.size + 1) - reserve

@@ -4,12 +4,21 @@ import ./message { Message, Range }
 import ./problem { Problem }
 
 pub type Spans {
-  sorted: List<Range>,
+  pub readonly sorted: List<Range>,
   // For each byte of the text, whether it's in a span.
   pub readonly is_covered: List<Bool>,
 }
+  claim every i in 0..@sorted.size {
+    every j in 0..i { @sorted[j].start <= @sorted[i].start }
+  }
 
 pub fn Spans.new(message: Message) -> Spans fails Problem {
+  claim if succeeds {
+    every span: Range {
+      result.sorted.has(span) == (message.unbreakable.has(span) and span.start < span.end)
+    }
+  }
+
   var sorted = message.unbreakable.filter(span => span.start < span.end)
   sorted.sort_by(span => span.outer_first())
   sorted.dedup()
@@ -30,6 +39,10 @@ fn check_nesting(sorted: [Range]) fails Problem {
 
 // Returns the spans whose first byte is in the window, outer ones first.
 pub fn Spans.starting_in(self, window: Range) -> [Range] {
+  claim every span: Range {
+    result.has(span) == (@sorted.has(span) and window.start <= span.start < window.end)
+  }
+
   first = @sorted.partition_point(span => span.start < window.start)
   rest = @sorted[first..]
   rest[..rest.partition_point(span => span.start < window.end)]
@@ -37,12 +50,25 @@ pub fn Spans.starting_in(self, window: Range) -> [Range] {
 
 // For each offset in the window, returns whether one of the ranges includes it.
 pub fn coverage(ranges: [Range], window: Range) -> List<Bool> {
+  claim result.size == window.end - window.start
+  claim every range in ranges { is_marked(result, range, window) }
+
   var is_covered = List.filled(window.end - window.start, false)
-  for range in ranges {
+  for index, range in ranges {
+    invariant every done in ranges[..index] { is_marked(is_covered, done, window) }
+
     for at in max(range.start, window.start)..min(range.end, window.end) {
+      invariant every done in ranges[..index] { is_marked(is_covered, done, window) }
+
       is_covered[at - window.start] = true
     }
   }
 
   is_covered
+}
+
+pub spec fn is_marked(marks: [Bool], range: Range, window: Range) -> Bool {
+  every i, mark in marks {
+    if range.start <= window.start + i < range.end { mark }
+  }
 }
