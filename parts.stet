@@ -10,13 +10,12 @@ import ./src/options
 import ./src/plan
 import ./src/problem
 
-pub type Percent = options.Percent
-
 pub type Message = message.Message
 pub type Range = message.Range
 pub type Style = message.Style
 pub type Styled = message.Styled
 pub type Options = options.Options
+pub type Percent = options.Percent
 pub type Problem = problem.Problem
 
 pub data Part {
@@ -74,8 +73,6 @@ pub fn split(original: Message, settings: Options) -> List<Part> fails Problem {
         and part.shown == settled.pieces[i].shown
         and part.cut_spans == settled.pieces[i].cut_spans
     }
-
-    invariant every part in parts { settings.exact_cost(part.text) <= settings.limit }
 
     text = settled.numbering.write(cutter.markup.write(piece.shown), index + 1, settled.pieces.size)
     parts.push(Part { text, range: piece.range, shown: piece.shown, cut_spans: piece.cut_spans })

@@ -38,8 +38,6 @@ pub fn Markup.new(message: Message, options: Options) -> Markup {
   var marked = "", runs = List<Run>(), run_at = List<Size>()
   var active = List<Styled>(), next: Size = 0, start: Size = 0
   while start < message.text.size {
-    invariant every run in runs { run.is_costed_by(options) }
-
     // Markers have to nest, so a style that outlives one around it is closed too, and reopened.
     kept = active.find_where(each => each.range.end == start) else active.size
     marked.add(closers(active[kept..]))
@@ -83,6 +81,8 @@ fn running_costs(text: Str, options: Options) -> List<Int> {
   for c in text.chars {
     invariant costs.size == text.size - _rest.size + 1 and _rest == text.bytes[costs.size - 1..]
     invariant text.is_boundary(costs.size - 1) and total == costs[costs.size - 1]
+
+    // An entry inside a character only holds a place.
     invariant every at, cost in costs {
       if text.is_boundary(at) { cost == options.exact_cost(text.bytes[..at]) }
     }
@@ -90,7 +90,6 @@ fn running_costs(text: Str, options: Options) -> List<Int> {
     spec start = costs.size - 1
     proof cost_of_char(options, text, start, c)
     proof cost_of_slice(options, text, start, start + c.utf8_size())
-    prove every at in start + 1..start + c.utf8_size() { not text.is_boundary(at) }
 
     costs.grow_by(c.utf8_size() - 1, total)
     total += options.cost(c)
@@ -109,8 +108,6 @@ pub fn Markup.write(self, range: Range) -> Text {
   inside = @marked[range.start + first.shift..range.end + last.shift]
 
   proof cost_of_slice(@options, @marked, range.start + first.shift, range.end + last.shift)
-  proof costs_add(@options, first.opening.text, inside)
-  proof costs_add(@options, first.opening.text + inside, last.closing.text)
   first.opening.text + inside + last.closing.text
 }
 

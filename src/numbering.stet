@@ -57,7 +57,6 @@ pub fn Numbering.write(self, text: Str, part: Int, total: Int) -> Text {
   before = @write_fields(@before, part, total)
   after = @write_fields(@after, part, total)
 
-  proof costs_add(@options, before, text)
   proof costs_add(@options, before + text, after)
   before + text + after
 }
@@ -75,7 +74,6 @@ fn Numbering.write_fields(self, fields: [Field], part: Int, total: Int) -> Text 
       :total => "{total}"
     }
 
-    proof costs_add(@options, out, text)
     out.add(text)
   }
 

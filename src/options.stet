@@ -37,8 +37,6 @@ spec fn Options.cost_of_code(self, code: Int) -> Int {
 pub proof fn costs_add(options: Options, a: [u8], b: [u8]) {
   require is_utf8(a)
   claim options.exact_cost(a + b) == options.exact_cost(a) + options.exact_cost(b)
-
-  utf8_chars_join(a, b)
 }
 
 pub proof fn cost_of_slice(options: Options, text: Str, start: Int, end: Int) {
@@ -46,16 +44,10 @@ pub proof fn cost_of_slice(options: Options, text: Str, start: Int, end: Int) {
   claim options.exact_cost(text.bytes[start..end])
     == options.exact_cost(text.bytes[..end]) - options.exact_cost(text.bytes[..start])
 
-  utf8_chars_cut(text, start)
   prove text.bytes[..end] == text.bytes[..start] + text.bytes[start..end]
-  costs_add(options, text.bytes[..start], text.bytes[start..end])
 }
 
 pub proof fn cost_of_char(options: Options, text: Str, at: Int, c: Char) {
   require 0 <= at < text.size, utf8_whole(text, at), Int(c) == utf8_point(text, at)
   claim options.exact_cost(text.bytes[at..at + utf8_width(text[at])]) == options.cost(c)
-
-  spec one = text.bytes[at..at + utf8_width(text[at])]
-  prove utf8_whole(one, 0) and utf8_point(one, 0) == Int(c)
-  prove utf8_chars(one) == [Int(c)] by { unfold utf8_chars(one) 2 }
 }

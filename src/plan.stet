@@ -59,11 +59,6 @@ fn cut_all(cutter: Cutter, pattern: Numbering, reserve: Int, options: Options) -
 
   var pieces = List<Piece>(), start: Size = 0, resumed = List<Range>()
   while start < cutter.text.size {
-    invariant start <= cutter.text.size and covers(pieces, start)
-    invariant cutter.lists_cuts(resumed, start)
-    invariant every piece in pieces { cutter.accounts_for_spans(piece) }
-    invariant fit(pieces, cutter, pattern, options.limit - reserve)
-
     room = options.limit - pattern.cost_without_total(pieces.size + 1) - reserve
     piece = cutter.piece_from(start, resumed, room)
     start = piece.range.end

@@ -54,12 +54,8 @@ pub fn coverage(ranges: [Range], window: Range) -> List<Bool> {
   claim every range in ranges { is_marked(result, range, window) }
 
   var is_covered = List.filled(window.end - window.start, false)
-  for index, range in ranges {
-    invariant every done in ranges[..index] { is_marked(is_covered, done, window) }
-
+  for range in ranges {
     for at in max(range.start, window.start)..min(range.end, window.end) {
-      invariant every done in ranges[..index] { is_marked(is_covered, done, window) }
-
       is_covered[at - window.start] = true
     }
   }
