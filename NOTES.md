@@ -14,3 +14,14 @@
 5. Every character keeps its styles, and every part closes the styles that it opens.
 6. Each part shows its own number and the true total.
 7. A word isn't cut if the part could have ended between words.
+
+## Other rules
+- An empty message has no parts. One that's all white space has one part, which shows nothing.
+- A span that's too long for a part begins a new part, and is then cut at its best boundaries. A span inside it is still kept whole if it fits.
+- Whether a span or a character fits is judged with the number of the part that it would begin, and with the total that the natural cuts give. The text isn't packed tighter to save a digit.
+- A part can show only white space if that's in an unbreakable span, or `keeps_spaces` is set.
+- A word that's too long for a part also begins a new one. It's cut at a hyphen or a slash only if that reaches `min_fill`.
+- A no-break space isn't a place to cut between words, and is never dropped. Chinese and Japanese count as having a word boundary wherever a line may wrap.
+- Sentences are Unicode's, which know no abbreviations, so one ends after the "Dr." of "Dr. Lee".
+- Each style is written as it's given, so two equal ones that touch aren't merged. Of two that overlap, the one that begins first is outside, then the longer, then the one listed first.
+- A style or a span on no text is ignored, and a span that's listed twice is reported once.
