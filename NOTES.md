@@ -21,7 +21,7 @@
 - Whether a span or a character fits is judged with the number of the part that it would begin, and with the total that the natural cuts give. The text isn't packed tighter to save a digit.
 - A part can show only white space if that's in an unbreakable span, or `keeps_spaces` is set.
 - A word that's too long for a part also begins a new one. It's cut at a hyphen or a slash only if that reaches `min_fill`.
-- A no-break space isn't a place to cut between words, and is never dropped. Chinese and Japanese count as having a word boundary wherever a line may wrap.
-- Sentences are Unicode's, which know no abbreviations, so one ends after the "Dr." of "Dr. Lee".
+- A no-break space isn't a place to cut between words, and is never dropped. In Chinese and Japanese each character counts as a word, along with its punctuation.
+- A sentence ends between words, after a stop such as . ! ? or 。 and any closing quotes or brackets, but not after a period that a small letter follows. No abbreviations are known, so one ends after the "Dr." of "Dr. Lee".
 - Each style is written as it's given, so two equal ones that touch aren't merged. Of two that overlap, the one that begins first is outside, then the longer, then the one listed first.
 - A style or a span on no text is ignored, and a span that's listed twice is reported once.

@@ -53,7 +53,7 @@ A part ends at the last place that fits of the best kind: a blank line, a line b
 
 `split` fails with a `Problem` if some character doesn't fit in a part with its markers and the numbering, if the pattern or a range is malformed, or if two unbreakable spans overlap without nesting.
 
-Time and memory grow with the text's size times how deeply its marks nest. Two megabytes of styled prose take about a third of a second.
+Time and memory grow with the text's size times how deeply its marks nest. Two megabytes of styled prose take under half a second.
 
 ## What's proved
 For any message, pattern and cost function, whenever `split` returns parts:
@@ -66,5 +66,5 @@ For any message, pattern and cost function, whenever `split` returns parts:
 These are tested by examples, and on random messages against a slow model:
 - A span is cut only if it really couldn't fit in a part alone. NOTES.md has the one exception, for digits of different costs.
 - A part's text is its `shown` range with the right styles, number and total, and only white space is dropped.
-- Each cut is at the best boundary. Hyphens, graphemes and Chinese text have examples only.
+- Each cut is at the best boundary. Periods, hyphens, graphemes and Chinese text have examples only.
 - `split` ends, doesn't panic, and refuses only what's listed above.

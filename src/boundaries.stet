@@ -1,7 +1,6 @@
 // Finds the places where a text may be cut, and how natural a cut at each one is.
 
 import unicode
-import extra/ucd/breaks
 
 // From the worst place for a cut to the best.
 pub table Boundary | rank: Int {
@@ -15,7 +14,7 @@ pub table Boundary | rank: Int {
 }
 
 // White space that separates words. A no-break space is there to join them.
-pub fn is_gap(c: Char) -> Bool { c.is_space() and c is not '\u{a0}' | '\u{2007}' | '\u{202f}' }
+pub fn is_gap(c: Char) -> Bool { c.is_space() and not is_glue(c) }
 
 // Returns the boundary at each byte offset from 0 to text.size. What it has for an offset inside a
 // character means nothing.
@@ -48,27 +47,78 @@ fn mark_graphemes(edit found: [Boundary], text: Str) {
 
 // Marks the places with no space where a line may wrap.
 fn mark_wraps(edit found: [Boundary], text: Str) {
-  for segment in breaks.wrap_segments(text) {
-    at = segment.offset
-    if found[at] != :grapheme { continue }
-    var before = text[..at], after = text[at..]
-    neighbors = [before.next_back(), after.next_char()]
-    is_word = neighbors.any(neighbor => neighbor is some(c) and parts_words_without_space(c))
-    found[at] = if is_word { :word } else { :joint }
+  var at = 0, earlier = ' ', before = ' '
+  for grapheme in unicode.graphemes(text) {
+    after = first_char(grapheme)
+    if found[at] == :grapheme {
+      if parts_words(before, after) {
+        found[at] = :word
+      } else if is_joint(earlier, before, after) {
+        found[at] = :joint
+      }
+    }
+
+    earlier = before
+    before = after
+    at += grapheme.size
   }
+}
+
+fn first_char(grapheme: Str) -> Char { grapheme.chars.first() else panic("no grapheme is empty") }
+
+// Whether two characters are in different words, though there's no space between them. Punctuation
+// stays with the word that it belongs to.
+fn parts_words(before: Char, after: Char) -> Bool {
+  if before == '\u{200b}' { return true }
+  (is_unspaced(before) or is_unspaced(after))
+    and not (is_glue(before) or is_glue(after) or is_opener(before) or is_closer(after))
+    and unicode.category(after) is not :other_punctuation | :modifier_letter
 }
 
 // Chinese, Japanese and emoji are wide, and are written without spaces. Korean is wide, but has
 // them.
-fn parts_words_without_space(c: Char) -> Bool {
-  c == '\u{200b}' or (unicode.char_width(c) == 2 and unicode.script(c) != :hangul)
+fn is_unspaced(c: Char) -> Bool { unicode.char_width(c) == 2 and unicode.script(c) != :hangul }
+
+// A no-break space or a word joiner.
+fn is_glue(c: Char) -> Bool { c is '\u{a0}' | '\u{2007}' | '\u{202f}' | '\u{2060}' }
+
+fn is_opener(c: Char) -> Bool {
+  unicode.category(c) is :open_punctuation | :initial_punctuation
+}
+
+fn is_closer(c: Char) -> Bool {
+  c is '"' | '\'' or unicode.category(c) is :close_punctuation | :final_punctuation
+}
+
+// A dash or a slash is a joint between two words, but not in --help, -5 or 1/2.
+fn is_joint(earlier: Char, before: Char, after: Char) -> Bool {
+  before is '-' | '/' | '\u{2010}' | '–' | '—'
+    and (unicode.is_letter(earlier) or unicode.is_digit(earlier))
+    and unicode.is_letter(after)
 }
 
 // A sentence has to end between words, or the question mark in a link would end one.
 fn mark_sentences(edit found: [Boundary], text: Str) {
-  var at = 0
-  for sentence in breaks.sentences(text) {
-    at += sentence.size
-    if found[at] == :word { found[at] = :sentence }
+  var at = 0, ending = Ending.unfinished
+  for grapheme in unicode.graphemes(text) {
+    c = first_char(grapheme)
+    if found[at] is :line | :paragraph { ending = :unfinished }
+    has_ended = ending == :certain or (ending == :period and not unicode.is_lower(c))
+    if has_ended and found[at] == :word and not is_gap(c) { found[at] = :sentence }
+    if not (is_gap(c) or is_closer(c)) { ending = ending_of(c) }
+    at += grapheme.size
+  }
+}
+
+// A period may belong to an abbreviation, so it ends nothing if a small letter comes next.
+type Ending = unfinished | period | certain
+
+fn ending_of(c: Char) -> Ending {
+  match c {
+    '.' | '…' | '．' => :period
+    '!' | '?' | '‼' | '⁉' | '。' | '｡' | '！' | '？' => :certain
+    // Armenian, Arabic, Urdu, Devanagari and Ethiopic.
+    '\u{589}' | '\u{61f}' | '\u{6d4}' | '\u{964}' | '\u{965}' | '\u{1362}' => :certain
+    else => :unfinished
   }
 }

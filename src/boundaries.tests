@@ -11,21 +11,26 @@ fn barred(text: Str, kind: Boundary) -> Text {
 }
 
 test barred {
-  "a\n\nb\nc", :paragraph                   => "a\n\n|b\nc"
-  "a\n\nb\nc", :line                        => "a\n|\nb\n|c"
-  "a\r\n \r\n  b", :paragraph               => "a\r\n \r\n|  b"
-  "a\u{2029}b", :paragraph                  => "a\u{2029}|b"
-  "Go. Why? It's 3.5 m, etc. ok", :sentence => "Go. |Why? |It's 3.5 m, etc. ok"
-  "see a.org/b?Id=1 now", :sentence         => "see a.org/b?Id=1 now"
-  "你好。再见。", :sentence                 => "你好。|再见。"
-  "one two", :word                          => "one| |two"
-  "10\u{a0}kg", :word                       => "10\u{a0}kg"
-  "你好。再见。", :word                     => "你|好。再|见。"
-  "안녕 하세요", :word                      => "안녕| |하세요"
-  "a\u{200b}b", :word                       => "a\u{200b}|b"
-  "well-known a/b", :joint                  => "well-|known a/|b"
-  "e\u{301}x\r\n", :char                    => "e|\u{301}x\r|\n"
-  "🇫🇷🇩🇪", :char                             => "🇫|🇷🇩|🇪"
+  "a\n\nb\nc", :paragraph                    => "a\n\n|b\nc"
+  "a\n\nb\nc", :line                         => "a\n|\nb\n|c"
+  "a\r\n \r\n  b", :paragraph                => "a\r\n \r\n|  b"
+  "a\u{2029}b", :paragraph                   => "a\u{2029}|b"
+  "Go. Why? It's 3.5 m, etc. ok", :sentence  => "Go. |Why? |It's 3.5 m, etc. ok"
+  "see a.org/b?Id=1 now", :sentence          => "see a.org/b?Id=1 now"
+  "你好。再见。", :sentence                  => "你好。|再见。"
+  `"Go!" he said. (Why?) Dr. Lee`, :sentence => `"Go!" |he said. |(Why?) |Dr. |Lee`
+  "「はい。」コーヒー", :sentence            => "「はい。」|コーヒー"
+  "あ「コーヒー」\u{a0}あ", :word            => "あ|「コー|ヒー」\u{a0}あ"
+  "--help -x 1/2 a-5", :joint                => "--help -x 1/2 a-5"
+  "Go!\n  Now", :sentence                    => "Go!\n  Now"
+  "one two", :word                           => "one| |two"
+  "10\u{a0}kg", :word                        => "10\u{a0}kg"
+  "你好。再见。", :word                      => "你|好。再|见。"
+  "안녕 하세요", :word                       => "안녕| |하세요"
+  "a\u{200b}b", :word                        => "a\u{200b}|b"
+  "well-known a/b", :joint                   => "well-|known a/|b"
+  "e\u{301}x\r\n", :char                     => "e|\u{301}x\r|\n"
+  "🇫🇷🇩🇪", :char                              => "🇫|🇷🇩|🇪"
 }
 
 test "any text has a boundary for each offset" (text: Text) {
