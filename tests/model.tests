@@ -1,7 +1,9 @@
 // A slow, plain account of what a split should be, written from SPEC.md and README.md. It calls
-// nothing of the package's, and measures a part by writing it out.
+// nothing of the package's, and measures a part by writing it out. It only knows the characters
+// that breaks.tests does.
 
 import parts { Message, Options, Range, Styled }
+import ./breaks
 
 pub fn cost(text: Str, options: Options) -> Int {
   var sum = 0
@@ -51,10 +53,8 @@ pub fn spans_cut_at(message: Message, at: Int) -> List<Range> {
     .sorted_by(span => (span.start, -span.end))
 }
 
-// From here on, the model only knows texts of capitals, spaces, line feeds and "! ".
-
 pub fn may_drop(message: Message, at: Int, options: Options) -> Bool {
-  message.text[at] is ' ' | '\n'
+  message.text[at] is ' ' | '\t' | '\r' | '\n'
     and not options.keeps_spaces
     and not message.unbreakable.any(span => span.start <= at < span.end)
 }
@@ -65,28 +65,8 @@ fn trimmed(message: Message, start: Size, end: Size, options: Options) -> Range 
   Range { start, end: shown_end }
 }
 
-const in_word = 0
-const word = 1
-const sentence = 2
-const line = 3
-const paragraph = 4
-
-fn boundary(text: Str, at: Size) -> Int {
-  before = text[..at]
-  is_space_next = text[at] is ' ' | '\n'
-  if before.strip_suffix("\n") is some(earlier) {
-    return if earlier.trim_end_chars(" ").ends_with("\n") { paragraph } else { line }
-  }
-
-  if before.ends_with(" ") and before.trim_end_chars(" ").ends_with("!") and not is_space_next {
-    return sentence
-  }
-
-  if before.ends_with(" ") or is_space_next { word } else { in_word }
-}
-
 // Returns where a part that's shown from start should end, or none if nothing fits.
-fn best_end(message: Message, start: Size, room: Int, options: Options) -> Size? {
+fn best_end(message: Message, kinds: [Int], start: Size, room: Int, options: Options) -> Size? {
   var ends = List<(Size, Int)>()
   for end in start + 1..=message.text.size {
     if not message.text.is_boundary(end) { continue }
@@ -98,8 +78,8 @@ fn best_end(message: Message, start: Size, room: Int, options: Options) -> Size?
   }
 
   best = try ends.max_by(((end, used)) => {
-    kind = boundary(message.text, end)
-    worth = if used * 100 >= room * options.min_fill { kind } else { min(kind, word) }
+    kind = kinds[end]
+    worth = if used * 100 >= room * options.min_fill { kind } else { breaks.when_early(kind) }
     (-spans_cut_at(message, end).size, worth, end)
   })
 
@@ -108,12 +88,13 @@ fn best_end(message: Message, start: Size, room: Int, options: Options) -> Size?
 
 // Returns what each part shows if the numbering has this total, or none if something doesn't fit.
 pub fn shown_ranges(message: Message, total: Int, options: Options) -> List<Range>? {
+  kinds = breaks.kinds(message.text)
   var ranges = List<Range>(), start: Size = 0
   while start < message.text.size {
     room = options.limit - cost(numbered("", ranges.size + 1, total, options), options)
     while start < message.text.size and may_drop(message, start, options) { start += 1 }
     is_blank = start == message.text.size and room >= 0
-    end = if is_blank { start } else { try best_end(message, start, room, options) }
+    end = if is_blank { start } else { try best_end(message, kinds, start, room, options) }
     ranges.push(trimmed(message, start, end, options))
     start = end
   }

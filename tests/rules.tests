@@ -4,7 +4,15 @@ import parts { Message, Options, Part, Range, Style, Styled }
 import random { Rng }
 import ./model
 
-const tokens: List<Text> = ["A", "A", "BC", "É", "𐐀", "DEFG", " ", " ", " ", "H! ", "\n", "\n\n"]
+// A message draws on one or two of these, so that rare boundaries also get to be the best ones.
+const vocabularies: List<List<Text>> = [
+  ["A", "A", "BC", "É", "𐐀", "DEFG", " ", " ", " ", "H! ", "\n", "\n\n"],
+  ["Ab", "cd", "e", "7", ". ", ". ", ".", "? ", " ", " ", "(", ")", `"`],
+  ["ab", "C", "7", "-", "-", "/", "é", "\u{a0}", "defg"],
+  ["ab", "C.", "\r\n", "\r\n", "\r", "\n", "\t", " ", "\u{a0}"],
+  ["e\u{301}", "e\u{301}\u{302}", "\u{301}", "🇫🇷", "🇫", "ab", "-"],
+  ["你", "好", "世界", "。", "，", "「", "」", "a"],
+]
 
 const styles: List<Style> = [
   Style { open: "*", close: "*" },
@@ -31,6 +39,7 @@ fn random_range(edit rng: Rng, text: Str) -> Range {
 
 fn random_message(edit rng: Rng) -> Message {
   var message = Message {}
+  tokens = pick(edit rng, vocabularies) + pick(edit rng, vocabularies)
   for _ in 0..rng.below(60) { message.text.add(pick(edit rng, tokens)) }
   for _ in 0..rng.below(5) {
     range = random_range(edit rng, message.text)
