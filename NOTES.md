@@ -4,21 +4,27 @@
 - **How are styles and spans marked?** The spec names no markup language, so they're byte ranges over plain text, and each style brings its own two markers. "The original" is that plain text.
 - **Is the white space at a cut sent?** By default it isn't, since `*bold *` isn't bold in most chat services. It's dropped from both ends of every part, unless it's in an unbreakable span. It stays in the part's range, and an option sends it too.
 - **Is "part two of five" in words?** It's taken as `part 2 of 5`, since the spec speaks of the total's digits.
-- **What if no total is exact?** Where digits differ in cost, room for "10" can make 11 parts while room for "11" makes 10. The larger room is then kept, and "fits in a part" is judged with it, so each part has a little to spare.
+- **What if no total is exact?** Where digits differ in cost, room for "10" can make 11 parts while room for "11" makes 10. The spec's rules come first, and the first of these that works is used:
+  1. The parts that the smaller room makes, if it cuts no span or word that fits with their total.
+  2. The least total, within ten of that one, that's exact or is made true by more cuts between words.
+  3. The parts that the smaller room makes, if it cuts no span that fits.
+  4. The least such total that's made true by cuts inside words. So rule 7 gives way to rule 3.
+  5. The message is refused, with `no_total`. Some messages have no split that keeps rules 3 and 6.
 
 ## Rules that always hold
 1. No part costs more than the limit, with its numbering and markers, even when the total gains a digit.
 2. The parts' ranges cover my text exactly once, in order, and nothing but white space at a part's ends is left out.
-3. An unbreakable span is cut only if it couldn't fit in a part alone.
+3. An unbreakable span is cut only if it couldn't fit in a part alone, with that part's number and the true total.
 4. I'm told of every cut in an unbreakable span.
 5. Every character keeps its styles, and every part closes the styles that it opens.
 6. Each part shows its own number and the true total.
-7. A word isn't cut if the part could have ended between words.
+7. A word isn't cut if the part could have ended between words, unless no total is exact (see above).
 
 ## Other rules
 - An empty message has no parts. One that's all white space has one part, which shows nothing.
 - A span that's too long for a part begins a new part, and is then cut at its best boundaries. A span inside it is still kept whole if it fits.
-- Whether a span or a character fits is judged with the number of the part that it would begin, and with the total that the natural cuts give. The text isn't packed tighter to save a digit.
+- Whether a span or a character fits is judged with the number of the part that it would begin. The text isn't packed tighter to save a digit.
+- Cuts that are added to make a total true go as late as they can, and outside spans if they can.
 - A part can show only white space if that's in an unbreakable span, or `keeps_spaces` is set.
 - A word that's too long for a part also begins a new one. It's cut at a hyphen or a slash only if that reaches `min_fill`.
 - A no-break space isn't a place to cut between words, and is never dropped. In Chinese and Japanese each character counts as a word, along with its punctuation.

@@ -51,7 +51,7 @@ The text is neither parsed nor escaped. If your channel needs `&amp;` or `\*`, e
 
 A part ends at the last place that fits of the best kind: a blank line, a line break, a sentence, a word, a hyphen or slash, a grapheme, and only then any character.
 
-`split` fails with a `Problem` if some character doesn't fit in a part with its markers and the numbering, if the pattern or a range is malformed, or if two unbreakable spans overlap without nesting.
+`split` fails with a `Problem` if some character doesn't fit in a part with its markers and the numbering, if the pattern or a range is malformed, or if two unbreakable spans overlap without nesting. Rarely, it also fails because a span only fits with some totals, and none of those can be made true (see NOTES.md).
 
 Time and memory grow with the text's size times how deeply its marks nest. Two megabytes of styled prose take under half a second.
 
@@ -64,7 +64,7 @@ For any message, pattern and cost function, whenever `split` returns parts:
 
 ## What's only tested
 These are tested by examples, and on random messages against a slow model:
-- A span is cut only if it really couldn't fit in a part alone. NOTES.md has the one exception, for digits of different costs.
+- A span is cut only if it really couldn't fit in a part alone.
 - A part's text is its `shown` range with the right styles, number and total, and only white space is dropped.
 - Each cut is at the best boundary. Periods, hyphens, graphemes and Chinese text have examples only.
 - `split` ends, doesn't panic, and refuses only what's listed above.

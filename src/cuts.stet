@@ -44,8 +44,14 @@ pub fn Cutter.new(message: Message, options: Options) -> Cutter fails Problem {
 }
 
 // Returns the piece that begins at start, whose text may cost up to room. `resumed` has the spans
-// that the piece before it cut.
-pub fn Cutter.piece_from(self, start: Size, resumed: [Range], room: Int) -> Piece fails Problem {
+// that the piece before it cut. It ends at `wanted` if the rules let it, and else at its best stop.
+pub fn Cutter.piece_from(
+  self,
+  start: Size,
+  resumed: [Range],
+  room: Int,
+  wanted: Size? = none,
+) -> Piece fails Problem {
   require start < @text.size
   proved require @lists_cuts(resumed, start)
   claim if succeeds { start == result.range.start < result.range.end <= @text.size }
@@ -62,7 +68,8 @@ pub fn Cutter.piece_from(self, start: Size, resumed: [Range], room: Int) -> Piec
   furthest = stops.last() else fail :no_room(shown_start)
   reach = Range { start: shown_start, end: furthest.end }
   nearby = resumed + @spans.starting_in(Range { start, end: reach.end })
-  stop = if reach.end == @text.size { furthest } else { @best_stop(stops, reach, nearby, room) }
+  stop = wanted_stop(stops, reach, nearby, wanted)
+    else if reach.end == @text.size { furthest } else { @best_stop(stops, reach, nearby, room) }
   Piece {
     range: Range { start, end: stop.end },
     shown: Range { start: shown_start, end: stop.shown_end },
@@ -91,13 +98,21 @@ fn Cutter.best_stop(self, stops: [Stop], reach: Range, nearby: [Range], room: In
   }
 
   spared = nearby.filter(span => span.start > reach.start or span.end <= reach.end)
-  is_barred = spans.coverage(
-    spared.map(span => Range { start: span.start + 1, end: span.end }),
-    Range { start: reach.start, end: reach.end + 1 },
-  )
-
+  is_barred = spans.interiors(spared, reach)
   allowed = stops.filter(stop => not is_barred[stop.end - reach.start])
   allowed.max_by(stop => @merit(stop, room)) else panic("spans nest, so some stop is outside them")
+}
+
+// A wanted stop may also be in a span that has been cut already.
+fn wanted_stop(stops: [Stop], reach: Range, nearby: [Range], wanted: Size?) -> Stop? {
+  end = try wanted
+  is_allowed = nearby.all(span => {
+    not span.is_cut_at(end)
+      or span.start < reach.start
+      or (span.start == reach.start and span.end > reach.end)
+  })
+
+  if is_allowed { stops.first_where(stop => stop.end == end) } else { none }
 }
 
 // Returns a stop after each character, up to the first one that doesn't fit.
@@ -133,6 +148,52 @@ table worth_when_early(boundary: Boundary) -> Boundary {
   :char                                     => :char
   :grapheme or :joint                       => :grapheme
   :word or :sentence or :line or :paragraph => :word
+}
+
+// How much a cut here leaves whole: words, only graphemes, or neither.
+pub fn Cutter.wholeness(self, at: Size) -> Boundary {
+  if at == @text.size { :word } else { worth_when_early(@boundaries[at]) }
+}
+
+// Returns a span that begins in the piece and is cut at its end, though it fits in this room.
+pub fn Cutter.span_cut_early(self, piece: Piece, room: Int) -> Range? {
+  piece.cut_spans.first_where(
+    span => span.start >= piece.range.start and @markup.cost(span) <= room
+  )
+}
+
+// Whether the piece ends inside a word or a grapheme whose end is within this room.
+pub fn Cutter.cuts_word_early(self, piece: Piece, room: Int) -> Bool {
+  rank = @wholeness(piece.range.end).rank
+  rank < Boundary.word.rank and @stops_that_fit(piece.shown.start, room).any(stop => {
+    stop.end > piece.range.end and @wholeness(stop.end).rank > rank
+  })
+}
+
+// Returns the places where the pieces could be divided, at boundaries that are no worse than
+// `worst`, and without cutting a span that's still whole. The best come last: those outside spans,
+// then those between words, and then those that renumber the fewest pieces.
+pub fn Cutter.spare_cuts(self, pieces: [Piece], worst: Boundary) -> List<Size> {
+  all = Range { start: 0, end: @text.size }
+  cut = Set.of(pieces.flat_map(piece => piece.cut_spans))
+  is_barred = spans.interiors(@spans.sorted.filter(span => not cut.has(span)), all)
+  is_in_span = spans.interiors(@spans.sorted, all)
+
+  var found = List<Size>()
+  for piece in pieces {
+    for at in piece.shown.start + 1..piece.shown.end {
+      (c, _) = @text.bytes.decode_char(at) else continue
+
+      // A gap is one place to cut and not several, or a piece could be left blank.
+      is_in_gap = if worst == :char { @may_drop(c, at) } else { boundaries.is_gap(c) }
+      if not is_barred[at] and not is_in_gap and @wholeness(at).rank >= worst.rank {
+        found.push(at)
+      }
+    }
+  }
+
+  found.sort_by(at => (not is_in_span[at], @wholeness(at).rank))
+  found
 }
 
 // Whether the list has just the spans that a cut at this offset would divide.

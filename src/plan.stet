@@ -1,5 +1,6 @@
 // Cuts a whole message, leaving each part room for its numbering.
 
+import ./boundaries { Boundary }
 import ./cuts { Cutter, Piece }
 import ./message { Range }
 import ./numbering { Numbering }
@@ -8,8 +9,13 @@ import ./problem { Problem }
 
 pub data Plan { pieces: List<Piece>, numbering: Numbering }
 
-// The room in each part depends on the total, and the total depends on the room. So this begins by
-// reserving nothing for the total, and cuts again until the reserve is just what the total costs.
+// Cuts one message with one pattern, as often as it takes to find the total.
+type Planner { cutter: read Cutter, pattern: read Numbering, limit: Size }
+
+// How far a search goes on each side of the total that didn't work. Ten in a row have every last
+// digit, and a total that's much larger could only be reached by shredding the text.
+const search_distance = 10
+
 pub fn settle(cutter: Cutter, pattern: Numbering, options: Options) -> Plan fails Problem {
   claim if succeeds { covers(result.pieces, cutter.text.size) }
   claim if succeeds {
@@ -29,16 +35,8 @@ pub fn settle(cutter: Cutter, pattern: Numbering, options: Options) -> Plan fail
     return Plan { pieces: [piece], numbering: Numbering.blank(pattern.options) }
   }
 
-  var reserve = 0, tried = Set<Int>()
-  loop {
-    pieces = cut_all(cutter, pattern, reserve, options)
-    needed = pattern.cost_of_total(pieces.size)
-    tried.add(reserve)
-
-    // If 11 costs less than 10, no reserve may be exact. Then one with room to spare has to do.
-    if needed <= reserve and tried.has(needed) { return Plan { pieces, numbering: pattern } }
-    reserve = needed
-  }
+  planner = Planner { cutter, pattern, limit: options.limit }
+  Plan { pieces: planner.numbered_pieces(), numbering: pattern }
 }
 
 // Returns the whole message as one piece, if it fits without numbering.
@@ -48,25 +46,96 @@ fn lone_piece(cutter: Cutter, options: Options) -> Piece? fails Problem {
   if piece.range.end == cutter.text.size { piece } else { none }
 }
 
-fn cut_all(cutter: Cutter, pattern: Numbering, reserve: Int, options: Options) -> List<Piece>
+// The room in each part depends on the total, and the total depends on the room. So this begins by
+// reserving nothing for the total, and cuts again until the reserve is just what the total costs.
+fn Planner.numbered_pieces(self) -> List<Piece> fails Problem {
+  claim if succeeds { @is_final(result) }
+
+  var reserve = 0, tried = Set<Int>()
+  loop {
+    pieces = @cut_all(reserve)
+    needed = @pattern.cost_of_total(pieces.size)
+    if needed == reserve { return pieces }
+
+    // If 11 costs less than 10, room for 10 can make 11 parts while room for 11 makes 10.
+    if needed < reserve and tried.has(needed) { return @keep_or_replace(pieces, needed) }
+    tried.add(reserve)
+    reserve = needed
+  }
+}
+
+// These pieces were cut with less room than their total leaves them. They'll do, unless that cut a
+// span or a word. A word is only given up where that's the way to keep a span whole.
+fn Planner.keep_or_replace(self, take cramped: List<Piece>, reserve: Int) -> List<Piece>
     fails Problem {
-  claim if succeeds { covers(result, cutter.text.size) }
-  claim if succeeds {
-    every piece in result { cutter.accounts_for_spans(piece) }
+  proved require @is_final(cramped)
+  claim if succeeds { @is_final(result) }
+
+  var hurt_span: Range? = none, hurts_word = false
+  for index, piece in cramped {
+    room = @room(index + 1, reserve)
+    hurt_span = hurt_span else @cutter.span_cut_early(piece, room)
+    hurts_word = hurts_word or @cutter.cuts_word_early(piece, room)
   }
 
-  claim if succeeds { fit(result, cutter, pattern, options.limit - reserve) }
+  if hurt_span is none and not hurts_word { return cramped }
+  if @search(cramped.size, :word) is some(pieces) { return pieces }
+  span = hurt_span else return cramped
+  @search(cramped.size, :grapheme) else @search(cramped.size, :char) else fail :no_total(span)
+}
+
+// Tries the nearby totals in order, each with just the room that it leaves. If one makes too few
+// pieces, some are divided, at boundaries that are no worse than `worst`.
+fn Planner.search(self, near: Size, worst: Boundary) -> List<Piece>? {
+  claim if result is some(pieces) { @is_final(pieces) }
+
+  var by_reserve = Map<Int, List<Piece>?>()
+  for total in max(near - search_distance, 1)..=near + search_distance {
+    reserve = @pattern.cost_of_total(total)
+    natural = by_reserve.get_or_insert_by(reserve, () => @try_cut_all(reserve, [])) else continue
+    ends = @ends_for(natural, total, worst) else continue
+
+    // The pieces after a new cut have new numbers, and so may have less room, or more.
+    if @try_cut_all(reserve, ends) is some(pieces) and pieces.size == total { return pieces }
+  }
+
+  none
+}
+
+// Returns where the pieces should end in order to make this many, or none if they can't.
+fn Planner.ends_for(self, pieces: [Piece], total: Int, worst: Boundary) -> List<Size>? {
+  missing = try Size.of(total - pieces.size)
+  spare = @cutter.spare_cuts(pieces, worst)
+  if spare.size < missing { return none }
+  var ends = pieces.map(piece => piece.range.end)
+  ends.retain(at => @cutter.wholeness(at).rank >= worst.rank)
+  ends.extend(spare.last_items(missing))
+  ends.sort()
+  ends
+}
+
+fn Planner.try_cut_all(self, reserve: Int, ends: [Size]) -> List<Piece>? {
+  @cut_all(reserve, ends) catch _ { none }
+}
+
+// Each piece ends at the next of `ends` if the rules let it.
+fn Planner.cut_all(self, reserve: Int, ends: [Size] = []) -> List<Piece> fails Problem {
+  claim if succeeds { @is_cut_for(result, reserve) }
 
   var pieces = List<Piece>(), start: Size = 0, resumed = List<Range>()
-  while start < cutter.text.size {
-    room = options.limit - pattern.cost_without_total(pieces.size + 1) - reserve
-    piece = cutter.piece_from(start, resumed, room)
+  while start < @cutter.text.size {
+    wanted = ends.get(ends.partition_point(end => end <= start))
+    piece = @cutter.piece_from(start, resumed, @room(pieces.size + 1, reserve), wanted)
     start = piece.range.end
     resumed = piece.cut_spans
     pieces.push(piece)
   }
 
   pieces
+}
+
+fn Planner.room(self, part: Int, reserve: Int) -> Int {
+  @limit - @pattern.cost_without_total(part) - reserve
 }
 
 // Whether the pieces run from 0 to size with no gap and no overlap, and none is empty.
@@ -77,9 +146,18 @@ pub spec fn covers(pieces: [Piece], size: Int) -> Bool {
   }
 }
 
-// Whether each piece is within the limit, with all of its numbering but the total.
-spec fn fit(pieces: [Piece], cutter: Cutter, pattern: Numbering, limit: Int) -> Bool {
-  every i, piece in pieces {
-    cutter.markup.exact_cost(piece.shown) + pattern.exact_cost_without_total(i + 1) <= limit
+// Whether the pieces keep the rules, if the total costs this much.
+spec fn Planner.is_cut_for(self, pieces: [Piece], reserve: Int) -> Bool {
+  covers(pieces, @cutter.text.size) and every i, piece in pieces {
+    @cutter.accounts_for_spans(piece)
+      and @cutter.markup.exact_cost(piece.shown)
+          + @pattern.exact_cost_without_total(i + 1)
+          + reserve
+        <= @limit
   }
+}
+
+// Whether they keep the rules with their own total.
+spec fn Planner.is_final(self, pieces: [Piece]) -> Bool {
+  @is_cut_for(pieces, @pattern.exact_cost_of_total(pieces.size))
 }

@@ -48,8 +48,16 @@ pub fn Spans.starting_in(self, window: Range) -> [Range] {
   rest[..rest.partition_point(span => span.start < window.end)]
 }
 
+// For each offset in the window and for its end, returns whether a cut there divides a span.
+pub fn interiors(spans: [Range], window: Range) -> List<Bool> {
+  coverage(spans.map(span => Range { start: span.start + 1, end: span.end }), Range {
+    start: window.start,
+    end: window.end + 1,
+  })
+}
+
 // For each offset in the window, returns whether one of the ranges includes it.
-pub fn coverage(ranges: [Range], window: Range) -> List<Bool> {
+fn coverage(ranges: [Range], window: Range) -> List<Bool> {
   claim result.size == window.end - window.start
   claim every range in ranges { is_marked(result, range, window) }
 

@@ -96,3 +96,5 @@ pub fn kinds(text: Str) -> List<Int> {
 pub fn when_early(kind: Int) -> Int {
   if kind == joint { in_word } else { min(kind, word) }
 }
+
+pub fn is_in_word(found: [Int], at: Size) -> Bool { at < found.size and found[at] < word }

@@ -2,7 +2,7 @@
 // nothing of the package's, and measures a part by writing it out. It only knows the characters
 // that breaks.tests does.
 
-import parts { Message, Options, Range, Styled }
+import parts { Message, Options, Part, Range, Styled }
 import ./breaks
 
 pub fn cost(text: Str, options: Options) -> Int {
@@ -84,6 +84,20 @@ fn best_end(message: Message, kinds: [Int], start: Size, room: Int, options: Opt
   })
 
   best.0
+}
+
+// Whether a part ends inside a word, though it had room to end between two.
+pub fn cuts_word_needlessly(message: Message, split: [Part], options: Options) -> Bool {
+  kinds = breaks.kinds(message.text)
+  for index, part in split {
+    room = options.limit - cost(numbered("", index + 1, split.size, options), options)
+    best = best_end(message, kinds, part.shown.start, room, options) else continue
+    if breaks.is_in_word(kinds, part.range.end) and not breaks.is_in_word(kinds, best) {
+      return true
+    }
+  }
+
+  false
 }
 
 // Returns what each part shows if the numbering has this total, or none if something doesn't fit.

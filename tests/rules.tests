@@ -105,6 +105,7 @@ fn expect_whole_and_within_limit(message: Message, split: [Part], options: Optio
       expect part.shown.start <= byte < part.shown.end or model.may_drop(message, byte, options)
     }
 
+    expect part.shown.start < part.shown.end or split.size == 1
     at = part.range.end
   }
 
@@ -149,13 +150,52 @@ test "a split keeps the rules, and cuts or refuses just where the model does" (s
   }
 }
 
-test "digits of different costs never push a part over the limit" (seed: u32) {
+// For each total that the message could have, how many parts the model makes with room for it. At 0
+// is how many it makes with no room for a total.
+fn counts_by_total(message: Message, options: Options) -> List<Size?> {
+  without_total = Options { ..options, numbering: options.numbering.replace(`{total}`, "") }
+  var counts: List<Size?> = [model.shown_ranges(message, 0, without_total)?.size]
+  var by_cost = Map<Int, Size?>()
+  for total in 1..=message.text.char_count() {
+    counts.push(
+      by_cost.get_or_insert_by(
+        model.cost("{total}", options),
+        () => model.shown_ranges(message, total, options)?.size,
+      )
+    )
+  }
+
+  counts
+}
+
+// Whether the cuts can lead to a total that has no exact one within ten of it.
+fn lacks_exact_total(message: Message, options: Options) -> Bool {
+  counts = counts_by_total(message, options)
+  var exact = List<Int>()
+  for total, count in counts {
+    if count == total { exact.push(total) }
+  }
+
+  counts.any(count => count is some(near) and exact.all(total => (total - near).abs() > 10))
+}
+
+test "digits of different costs break no rule" (seed: u32) {
   var rng = random.new(seed)
   for _ in 0..10 {
     message = random_message(edit rng)
     options = Options { ..random_options(edit rng), cost: uneven_digits }
-    split = parts.split(message, options) catch :no_room(_) { continue }
+    split = parts.split(message, options) catch problem {
+      if problem is :no_room(_) { continue }
+      expect problem is :no_total(span) and message.unbreakable.has(span)
+      expect lacks_exact_total(message, options)
+      continue
+    }
+
     expect_whole_and_within_limit(message, split, options)
+    expect_no_needless_cut(message, split, options)
+    if model.cuts_word_needlessly(message, split, as_numbered(options, split.size)) {
+      expect lacks_exact_total(message, options)
+    }
   }
 }
 

@@ -1,0 +1,64 @@
+// What happens when no total is exact. Here room for "10" makes 11 parts, and room for "11" makes
+// 10.
+
+import parts { Message, Options, Range }
+
+fn pixels(c: Char) -> u32 {
+  if c is ' ' | '1' { 2 } else if c == 'W' { 14 } else { 4 }
+}
+
+fn texts(message: Message, limit: Size = 40) -> List<Text> {
+  parts.split(message, Options { limit, cost: pixels, numbering: `{part}/{total} {text}` })
+    .map(part => part.text)
+}
+
+// The span fits after "1/11 ", and not after "1/10 ".
+fn after_span(rest: Str) -> Message {
+  var message = Message {}
+  message.add_unbreakable("xxxxxxx")
+  message.add(rest)
+  message
+}
+
+test "a span that fits with the true total is kept whole, by a cut between words" {
+  split = texts(after_span(" yyyyy".repeat(4) + " yy yy" + " yyyyy".repeat(4)))
+  expect split == [
+    "1/11 xxxxxxx", "2/11 yyyyy", "3/11 yyyyy", "4/11 yyyyy", "5/11 yyyyy", "6/11 yy", "7/11 yy",
+    "8/11 yyyyy", "9/11 yyyyy", "10/11 yyyyy", "11/11 yyyyy",
+  ]
+}
+
+test "a word is cut if nothing else keeps the span whole" {
+  split = texts(after_span(" yyyyy".repeat(9)))
+  expect split[0] == "1/11 xxxxxxx"
+  expect split[8..] == ["9/11 yyyyy", "10/11 yyyy", "11/11 y"]
+}
+
+test "a word that fits with the true total is kept whole too" {
+  split = texts(Message { text: "xxxxxxx" + " yyyyy".repeat(8) + " yy yy" })
+  expect split[0] == "1/11 xxxxxxx"
+  expect split[8..] == ["9/11 yyyyy", "10/11 yy", "11/11 yy"]
+}
+
+test "one word isn't cut to save another" {
+  split = texts(Message { text: "xxxxxxx" + " yyyyy".repeat(9) })
+  expect split[..3] == ["1/11 xxxxxx", "2/11 x", "3/11 yyyyy"]
+}
+
+// Follows a span with nine more, which each need a part.
+fn among_spans(first: Str, other: Str) -> Message {
+  var message = Message {}
+  message.add_unbreakable(first)
+  for _ in 0..9 { message.add_unbreakable(other) }
+  message
+}
+
+test "a span that doesn't fit with the true total may be cut more than it has to be" {
+  expect texts(among_spans("xxxxxxx", " yyyyy"))[..4]
+    == ["1/12 xxxxx", "2/12 x", "3/12 x", "4/12  yyyyy"]
+}
+
+test "a message is refused if every total would be false, or would cut a span that fits" {
+  // This makes 10 parts if WW is whole, and 11 if it's cut. But it only fits if there are 11.
+  expect texts(among_spans("WW", "yyyy")) fails :no_total(Range { start: 0, end: 2 })
+}
