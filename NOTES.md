@@ -24,6 +24,7 @@
 - An empty message has no parts. One that's all white space has one part, which shows nothing.
 - A span that's too long for a part begins a new part, and is then cut at its best boundaries. A span inside it is still kept whole if it fits.
 - Whether a span or a character fits is judged with the number of the part that it would begin. The text isn't packed tighter to save a digit.
+- If a total leaves no room for some character, the totals within ten of it are tried, as in step 2 above, before the message is refused.
 - Cuts that are added to make a total true go as late as they can, and outside spans if they can.
 - A part can show only white space if that's in an unbreakable span, or `keeps_spaces` is set.
 - A word that's too long for a part also begins a new one. It's cut at a hyphen or a slash only if that reaches `min_fill`.

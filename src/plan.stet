@@ -51,10 +51,12 @@ fn lone_piece(cutter: Cutter, options: Options) -> Piece? fails Problem {
 fn Planner.numbered_pieces(self) -> List<Piece> fails Problem {
   claim if succeeds { @is_final(result) }
 
-  var reserve = 0, tried = Set<Int>()
+  var total: Size = 0, reserve = 0, tried = Set<Int>()
   loop {
-    pieces = @cut_all(reserve)
-    needed = @pattern.cost_of_total(pieces.size)
+    // A total that's a little different may cost less, or give the character another part's number.
+    pieces = @cut_all(reserve) catch problem { return @search(total, :word) else fail problem }
+    total = pieces.size
+    needed = @pattern.cost_of_total(total)
     if needed == reserve { return pieces }
 
     // If 11 costs less than 10, room for 10 can make 11 parts while room for 11 makes 10.

@@ -100,15 +100,23 @@ pub fn cuts_word_needlessly(message: Message, split: [Part], options: Options) -
   false
 }
 
-// Returns what each part shows if the numbering has this total, or none if something doesn't fit.
-pub fn shown_ranges(message: Message, total: Int, options: Options) -> List<Range>? {
+// What's at this offset doesn't fit in the part that it would begin.
+pub data NoRoom { at: Size }
+
+// Returns what each part shows if the numbering has this total.
+pub fn shown_ranges(message: Message, total: Int, options: Options) -> List<Range> fails NoRoom {
   kinds = breaks.kinds(message.text)
   var ranges = List<Range>(), start: Size = 0
   while start < message.text.size {
     room = options.limit - cost(numbered("", ranges.size + 1, total, options), options)
     while start < message.text.size and may_drop(message, start, options) { start += 1 }
     is_blank = start == message.text.size and room >= 0
-    end = if is_blank { start } else { try best_end(message, kinds, start, room, options) }
+    end = if is_blank {
+      start
+    } else {
+      best_end(message, kinds, start, room, options) else fail NoRoom { at: start }
+    }
+
     ranges.push(trimmed(message, start, end, options))
     start = end
   }

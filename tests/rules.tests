@@ -1,6 +1,6 @@
 // The rules in NOTES.md, on random messages.
 
-import parts { Message, Options, Part, Range, Style, Styled }
+import parts { Message, Options, Part, Problem, Range, Style, Styled }
 import random { Rng }
 import ./model
 
@@ -120,14 +120,64 @@ fn expect_no_needless_cut(message: Message, split: [Part], options: Options) {
   }
 }
 
+// How the model does with room for a total: it makes so many parts, or is stuck at an offset.
+type Attempt = made(Size) | stuck(Size)
+
+fn attempt(message: Message, total: Int, options: Options) -> Attempt {
+  ranges = model.shown_ranges(message, total, options) catch problem { return :stuck(problem.at) }
+  :made(ranges.size)
+}
+
+// Returns an attempt for each total that the message could have. The one at 0 leaves the total out.
+fn attempts_by_total(message: Message, options: Options) -> List<Attempt> {
+  without_total = Options { ..options, numbering: options.numbering.replace(`{total}`, "") }
+  var attempts: List<Attempt> = [attempt(message, 0, without_total)], by_cost = Map<Int, Attempt>()
+  for total in 1..=message.text.char_count() {
+    attempts.push(
+      by_cost.get_or_insert_by(
+        model.cost("{total}", options),
+        () => attempt(message, total, options),
+      )
+    )
+  }
+
+  attempts
+}
+
+fn has_exact_total_near(attempts: [Attempt], near: Size) -> Bool {
+  for total in max(near - 10, 1)..=near + 10 {
+    if attempts.get(total) == :made(total) { return true }
+  }
+
+  false
+}
+
+// Whether the cuts can lead to a total that has no exact one within ten of it.
+fn lacks_exact_total(message: Message, options: Options) -> Bool {
+  attempts = attempts_by_total(message, options)
+  attempts.any(each => each is :made(near) and not has_exact_total_near(attempts, near))
+}
+
+// Whether the cuts can lead to a total that gets stuck here, and has no exact one within ten of it.
+fn lacks_room_at(message: Message, at: Size, options: Options) -> Bool {
+  if attempt(message, 1, as_numbered(options, 1)) == :made(1) { return false }
+  if not options.numbers_lone_part and attempt(message, 1, as_numbered(options, 1)) == :stuck(at) {
+    return true
+  }
+
+  attempts = attempts_by_total(message, options)
+  totals = [Size(0)] + attempts.filter_map(each => if each is :made(count) { count } else { none })
+  totals.any(near => attempts[near] == :stuck(at) and not has_exact_total_near(attempts, near))
+}
+
 // Tries no numbering, and then totals of one, two and three digits.
 fn model_split(message: Message, options: Options) -> List<Range>? {
-  if model.shown_ranges(message, 1, as_numbered(options, 1)) is some(ranges) and ranges.size <= 1 {
-    return ranges
+  if attempt(message, 1, as_numbered(options, 1)) is :made(0 | 1) {
+    return model.shown_ranges(message, 1, as_numbered(options, 1)) catch _ { none }
   }
 
   for total in [9, 99, 999] {
-    ranges = try model.shown_ranges(message, total, options)
+    ranges = model.shown_ranges(message, total, options) catch _ { return none }
     if ranges.size <= total { return ranges }
   }
 
@@ -140,7 +190,8 @@ test "a split keeps the rules, and cuts or refuses just where the model does" (s
     message = random_message(edit rng)
     options = random_options(edit rng)
     split = parts.split(message, options) catch problem {
-      expect problem is :no_room(_) and model_split(message, options) is none
+      expect problem is :no_room(at) and lacks_room_at(message, at, options)
+      expect model_split(message, options) is none
       continue
     }
 
@@ -150,52 +201,55 @@ test "a split keeps the rules, and cuts or refuses just where the model does" (s
   }
 }
 
-// For each total that the message could have, how many parts the model makes with room for it. At 0
-// is how many it makes with no room for a total.
-fn counts_by_total(message: Message, options: Options) -> List<Size?> {
-  without_total = Options { ..options, numbering: options.numbering.replace(`{total}`, "") }
-  var counts: List<Size?> = [model.shown_ranges(message, 0, without_total)?.size]
-  var by_cost = Map<Int, Size?>()
-  for total in 1..=message.text.char_count() {
-    counts.push(
-      by_cost.get_or_insert_by(
-        model.cost("{total}", options),
-        () => model.shown_ranges(message, total, options)?.size,
-      )
-    )
+fn is_fair_refusal(problem: Problem, message: Message, options: Options) -> Bool {
+  match problem {
+    :no_room(at) => lacks_room_at(message, at, options)
+    :no_total(span) => message.unbreakable.has(span) and lacks_exact_total(message, options)
+    else => false
   }
-
-  counts
 }
 
-// Whether the cuts can lead to a total that has no exact one within ten of it.
-fn lacks_exact_total(message: Message, options: Options) -> Bool {
-  counts = counts_by_total(message, options)
-  var exact = List<Int>()
-  for total, count in counts {
-    if count == total { exact.push(total) }
+fn expect_rules_with_any_digits(message: Message, options: Options) {
+  split = parts.split(message, options) catch problem {
+    expect is_fair_refusal(problem, message, options)
+    return
   }
 
-  counts.any(count => count is some(near) and exact.all(total => (total - near).abs() > 10))
+  expect_whole_and_within_limit(message, split, options)
+  expect_no_needless_cut(message, split, options)
+  expect not model.cuts_word_needlessly(message, split, as_numbered(options, split.size))
+    or lacks_exact_total(message, options)
 }
 
 test "digits of different costs break no rule" (seed: u32) {
   var rng = random.new(seed)
   for _ in 0..10 {
     message = random_message(edit rng)
-    options = Options { ..random_options(edit rng), cost: uneven_digits }
-    split = parts.split(message, options) catch problem {
-      if problem is :no_room(_) { continue }
-      expect problem is :no_total(span) and message.unbreakable.has(span)
-      expect lacks_exact_total(message, options)
-      continue
-    }
+    expect_rules_with_any_digits(message, Options {
+      ..random_options(edit rng),
+      cost: uneven_digits,
+    })
+  }
+}
 
-    expect_whole_and_within_limit(message, split, options)
-    expect_no_needless_cut(message, split, options)
-    if model.cuts_word_needlessly(message, split, as_numbered(options, split.size)) {
-      expect lacks_exact_total(message, options)
-    }
+fn by_digit(c: Char, costs: [u32; 10]) -> u32 {
+  if c.to_digit(10) is some(digit) { costs[digit] } else { 1 }
+}
+
+// Few limits leave a message with no exact total, so this tries many on each.
+test "no limit breaks a rule, whatever each digit costs" (seed: u32) {
+  var rng = random.new(seed)
+  message = random_message(edit rng)
+  var costs: [u32; 10] = [0; 10]
+  for edit cost in costs { cost = u32(rng.below(5)) }
+  options = Options {
+    ..random_options(edit rng),
+    cost: by_digit(_, costs),
+    numbering: pick(edit rng, patterns[1..]),
+  }
+
+  for limit in 4..24 {
+    expect_rules_with_any_digits(message, Options { ..options, limit })
   }
 }
 

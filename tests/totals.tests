@@ -62,3 +62,9 @@ test "a message is refused if every total would be false, or would cut a span th
   // This makes 10 parts if WW is whole, and 11 if it's cut. But it only fits if there are 11.
   expect texts(among_spans("WW", "yyyy")) fails :no_total(Range { start: 0, end: 2 })
 }
+
+test "a total that leaves no room is passed over for one that does" {
+  // There's no room for W after "1/10 ".
+  split = texts(Message { text: "W" + " yy".repeat(8) + " y y" }, 26)
+  expect split[0] == "1/11 W" and split.size == 11
+}
