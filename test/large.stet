@@ -39,11 +39,16 @@ fn prose() -> Message {
 
 fn free(_c: Char) -> u32 { 0 }
 
+fn pixels(c: Char) -> u32 {
+  if c is ' ' | '1' { 2 } else { 4 }
+}
+
 fn main() {
   var message = prose()
   check("prose", message, Options { limit: 160 })
   check("prose, in huge parts", message, Options { limit: size / 3, min_fill: 0 })
   check("prose that costs nothing", message, Options { limit: 0, cost: free })
+  check("prose whose total takes a search", message, Options { limit: 118, cost: pixels })
   message.unbreakable.push(Range { start: 0, end: message.text.size })
   check("prose in one span", message, Options { limit: 40 })
   check("one word", Message { text: "x".repeat(size) }, Options { limit: 40 })
