@@ -4,6 +4,7 @@
 pub module
 
 import ./src/cuts { Cutter }
+import ./src/meaning
 import ./src/message
 import ./src/numbering { Numbering }
 import ./src/options
@@ -42,6 +43,13 @@ pub fn split(original: Message, settings: Options) -> List<Part> fails Problem {
     (result.last()?.range.end else 0) == original.text.size and every i, part in result {
       part.range.start == (if i == 0 { 0 } else { result[i - 1].range.end })
         and part.range.start < part.range.end
+    }
+  }
+
+  // A part shows all of its range but the white space at its two ends.
+  claim if succeeds {
+    every part in result {
+      meaning.is_trimmed(original, settings, part.range, part.shown)
     }
   }
 

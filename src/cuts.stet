@@ -2,6 +2,7 @@
 
 import ./boundaries { Boundary }
 import ./markup { Markup }
+import ./meaning { char_is_whole, ends_in_kept, is_all_droppable, is_droppable, is_trimmed }
 import ./message { Message, Range }
 import ./options { Options }
 import ./problem { Problem }
@@ -12,30 +13,30 @@ pub data Piece { range: Range, shown: Range, cut_spans: List<Range> }
 
 pub type Cutter {
   pub readonly text: Str,
-  options: Options,
+  pub readonly message: ProofOnly<Message>,
+  pub readonly options: Options,
   pub readonly markup: Markup,
   boundaries: List<Boundary>,
   pub readonly spans: Spans,
 }
+  claim @text == @message.text
   claim every span in @spans.sorted { span.end <= @text.size }
+  claim @spans.are_of(@message)
 
 // A place where a part could end. What lies between shown_end and end is white space to drop.
 type Stop { end: Size, shown_end: Size, cost: Int }
 
 pub fn Cutter.new(message: Message, options: Options) -> Cutter fails Problem {
   claim if succeeds {
-    result.text == message.text and identical(result.markup.options, options)
-  }
-
-  claim if succeeds {
-    every span: Range {
-      result.spans.sorted.has(span) == (message.unbreakable.has(span) and span.start < span.end)
-    }
+    identical(result.message, message)
+      and identical(result.options, options)
+      and identical(result.markup.options, options)
   }
 
   if message.bad_range() is some(range) { fail :bad_range(range) }
   Cutter {
     text: message.text,
+    message: proof_only(message),
     options,
     markup: Markup(message, options),
     boundaries: boundaries.find(message.text),
@@ -53,7 +54,8 @@ pub fn Cutter.piece_from(
   wanted: Size? = none,
 ) -> Piece fails Problem {
   require start < @text.size
-  proved require @lists_cuts(resumed, start)
+  proved require @text.is_boundary(start), @lists_cuts(resumed, start)
+  claim if succeeds { is_trimmed(@message, @options, result.range, result.shown) }
   claim if succeeds { start == result.range.start < result.range.end <= @text.size }
   claim if succeeds { @markup.exact_cost(result.shown) <= room }
   claim if succeeds { @accounts_for_spans(result) }
@@ -80,12 +82,28 @@ pub fn Cutter.piece_from(
 // Indentation is dropped even where it would fit. Otherwise less room could make for fewer parts,
 // and the total might never match the room that was reserved for it.
 fn Cutter.skip_spaces(self, start: Size) -> Size {
+  proved require @text.is_boundary(start)
+  claim start <= result and @text.is_boundary(result)
+  claim is_all_droppable(@message, @options, start, result)
+  claim not is_droppable(@message, @options, result)
+
   var at = start
-  while @text.bytes.decode_char(at) is some((c, size)) and @may_drop(c, at) { at += size }
+  while @text.bytes.decode_char(at) is some((c, size)) and @may_drop(c, at) {
+    invariant start <= at and @text.is_boundary(at)
+    invariant is_all_droppable(@message, @options, start, at)
+
+    proof char_is_whole(@text, at)
+    at += size
+  }
+
   at
 }
 
 fn Cutter.may_drop(self, c: Char, at: Size) -> Bool {
+  claim if @text.bytes.decode_char(at) is some((found, _)) and found == c {
+    result == is_droppable(@message, @options, at)
+  }
+
   boundaries.is_gap(c) and not @options.keeps_spaces and not @spans.is_covered[at]
 }
 
@@ -117,6 +135,8 @@ fn wanted_stop(stops: [Stop], reach: Range, nearby: [Range], wanted: Size?) -> S
 
 // Returns a stop after each character, up to the first one that doesn't fit.
 fn Cutter.stops_that_fit(self, start: Size, room: Int) -> List<Stop> {
+  proved require @text.is_boundary(start), not is_droppable(@message, @options, start)
+  claim every stop in result { @is_trimmed_stop(start, stop) }
   claim every stop in result { stop.end <= result[result.size - 1].end }
   claim every stop in result { start < stop.end <= @text.size }
   claim every stop in result {
@@ -125,6 +145,11 @@ fn Cutter.stops_that_fit(self, start: Size, room: Int) -> List<Stop> {
 
   var stops = List<Stop>(), end = start, shown_end = start
   while @text.bytes.decode_char(end) is some((c, size)) {
+    invariant start <= shown_end <= end and @text.is_boundary(end)
+    invariant end == start or @is_trimmed_stop(start, Stop { end, shown_end, cost: 0 })
+    invariant every stop in stops { @is_trimmed_stop(start, stop) }
+
+    proof char_is_whole(@text, end)
     if not @may_drop(c, end) { shown_end = end + size }
     end += size
     cost = @markup.cost(Range { start, end: shown_end })
@@ -164,6 +189,9 @@ pub fn Cutter.span_cut_early(self, piece: Piece, room: Int) -> Range? {
 
 // Whether the piece ends inside a word or a grapheme whose end is within this room.
 pub fn Cutter.cuts_word_early(self, piece: Piece, room: Int) -> Bool {
+  proved require is_trimmed(@message, @options, piece.range, piece.shown)
+
+  if piece.shown.start == piece.shown.end { return false }
   rank = @wholeness(piece.range.end).rank
   rank < Boundary.word.rank and @stops_that_fit(piece.shown.start, room).any(stop => {
     stop.end > piece.range.end and @wholeness(stop.end).rank > rank
@@ -194,6 +222,14 @@ pub fn Cutter.spare_cuts(self, pieces: [Piece], worst: Boundary) -> List<Size> {
 
   found.sort_by(at => (not is_in_span[at], @wholeness(at).rank))
   found
+}
+
+spec fn Cutter.is_trimmed_stop(self, start: Int, stop: Stop) -> Bool {
+  start < stop.shown_end <= stop.end
+    and @text.is_boundary(stop.shown_end)
+    and @text.is_boundary(stop.end)
+    and is_all_droppable(@message, @options, stop.shown_end, stop.end)
+    and ends_in_kept(@message, @options, start, stop.shown_end)
 }
 
 // Whether the list has just the spans that a cut at this offset would divide.

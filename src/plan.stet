@@ -2,6 +2,7 @@
 
 import ./boundaries { Boundary }
 import ./cuts { Cutter, Piece }
+import ./meaning { is_trimmed }
 import ./message { Range }
 import ./numbering { Numbering }
 import ./options { Options }
@@ -19,7 +20,10 @@ const search_distance = 10
 pub fn settle(cutter: Cutter, pattern: Numbering, options: Options) -> Plan fails Problem {
   claim if succeeds { covers(result.pieces, cutter.text.size) }
   claim if succeeds {
-    every piece in result.pieces { cutter.accounts_for_spans(piece) }
+    every piece in result.pieces {
+      cutter.accounts_for_spans(piece)
+        and is_trimmed(cutter.message, cutter.options, piece.range, piece.shown)
+    }
   }
 
   claim if succeeds { identical(result.numbering.options, pattern.options) }
@@ -152,6 +156,7 @@ pub spec fn covers(pieces: [Piece], size: Int) -> Bool {
 spec fn Planner.is_cut_for(self, pieces: [Piece], reserve: Int) -> Bool {
   covers(pieces, @cutter.text.size) and every i, piece in pieces {
     @cutter.accounts_for_spans(piece)
+      and is_trimmed(@cutter.message, @cutter.options, piece.range, piece.shown)
       and @cutter.markup.exact_cost(piece.shown)
           + @pattern.exact_cost_without_total(i + 1)
           + reserve

@@ -13,11 +13,7 @@ pub type Spans {
   }
 
 pub fn Spans.new(message: Message) -> Spans fails Problem {
-  claim if succeeds {
-    every span: Range {
-      result.sorted.has(span) == (message.unbreakable.has(span) and span.start < span.end)
-    }
-  }
+  claim if succeeds { result.are_of(message) }
 
   var sorted = message.unbreakable.filter(span => span.start < span.end)
   sorted.sort_by(span => span.outer_first())
@@ -59,7 +55,9 @@ pub fn interiors(spans: [Range], window: Range) -> List<Bool> {
 // For each offset in the window, returns whether one of the ranges includes it.
 fn coverage(ranges: [Range], window: Range) -> List<Bool> {
   claim result.size == window.end - window.start
-  claim every range in ranges { is_marked(result, range, window) }
+  claim every i, mark in result {
+    mark == any range in ranges { range.start <= window.start + i < range.end }
+  }
 
   var is_covered = List.filled(window.end - window.start, false)
   for range in ranges {
@@ -71,8 +69,13 @@ fn coverage(ranges: [Range], window: Range) -> List<Bool> {
   is_covered
 }
 
-pub spec fn is_marked(marks: [Bool], range: Range, window: Range) -> Bool {
-  every i, mark in marks {
-    if range.start <= window.start + i < range.end { mark }
-  }
+// Whether these are the message's spans, apart from the empty ones.
+pub spec fn Spans.are_of(self, message: Message) -> Bool {
+  (every span: Range {
+    @sorted.has(span) == (message.unbreakable.has(span) and span.start < span.end)
+  })
+    and @is_covered.size == message.text.size
+    and every at, mark in @is_covered {
+      mark == any span in message.unbreakable { span.start <= at < span.end }
+    }
 }
