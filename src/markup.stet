@@ -4,10 +4,16 @@
 // The whole message is written out once, markers and all. A range is then a slice of that, with the
 // styles at its start opened before it, and the styles at its end closed after it.
 
+part proofs/markup
+
+import ./meaning {
+  change_at, closing, is_outside, opening, outer_first, styled_text, styles_at, with_changes,
+}
 import ./message { Message, Range, Styled }
 import ./options { Options, cost_of_char, cost_of_slice, costs_add }
 
 pub type Markup {
+  pub readonly message: ProofOnly<Message>,
   pub readonly options: Options,
   marked: Text,
   // For each byte offset in marked, the cost of the characters that end at or before it.
@@ -18,6 +24,9 @@ pub type Markup {
 }
   claim are_running_costs(@cost_before, @marked, @options)
   claim every run in @runs { run.is_costed_by(@options) }
+  claim @marked == marked_up_to(@message.text, outer_first(@message), @message.text.size)
+  claim @run_at.size == @message.text.size
+  claim are_runs_of(@runs, @run_at, @message.text, outer_first(@message))
 
 // A stretch of the text whose styles don't change.
 type Run {
@@ -30,27 +39,49 @@ type Run {
 type Markers { text: Text, cost: Int }
 
 pub fn Markup.new(message: Message, options: Options) -> Markup {
-  claim identical(result.options, options)
+  claim identical(result.message, message) and identical(result.options, options)
 
-  var styled = message.styled.filter(each => each.range.start < each.range.end)
-  styled.sort_by(each => each.range.outer_first())
-
+  styled = sorted_styles(message)
   var marked = "", runs = List<Run>(), run_at = List<Size>()
   var active = List<Styled>(), next: Size = 0, start: Size = 0
   while start < message.text.size {
+    invariant start <= message.text.size and run_at.size == start
+    invariant marked == marked_up_to(message.text, styled, start)
+    invariant are_runs_of(runs, run_at, message.text, styled)
+    invariant active == styles_at(styled, start - 1) and begin_before(styled, next, start)
+
     // Markers have to nest, so a style that outlives one around it is closed too, and reopened.
     kept = active.find_where(each => each.range.end == start) else active.size
     marked.add(closers(active[kept..]))
     active.retain(each => each.range.end > start)
+    spec first_new = next
+    spec continued = active
     while next < styled.size and styled[next].range.start == start {
+      invariant first_new <= next <= styled.size and active == continued + styled[first_new..next]
+      invariant every i in first_new..next { styled[i].range.start == start }
+
       active.push(styled[next])
       next += 1
     }
 
+    proof styles_advance(styled, start, first_new, next)
     marked.add(openers(active[kept..]))
+    prove marked == marked_up_to(message.text, styled, start) + change_at(styled, start)
 
     var end = styled.get(next)?.range.start else message.text.size
-    for each in active { end = min(end, each.range.end) }
+    spec next_start = end
+    for index, each in active {
+      invariant start < end <= next_start
+      invariant every done in active[..index] { end <= done.range.end }
+
+      end = min(end, each.range.end)
+    }
+
+    prove begin_before(styled, next, end)
+    prove start < end and every each in active { end <= each.range.end }
+    prove is_steady(styled, start, end)
+    spec earlier_runs = runs
+    spec earlier_run_at = run_at
     run_at.grow_by(end - start, runs.size)
     runs.push(Run {
       shift: marked.size - start,
@@ -59,16 +90,38 @@ pub fn Markup.new(message: Message, options: Options) -> Markup {
     })
 
     marked.add(message.text[start..end])
+    proof steady_run(message.text, styled, start, end)
     start = end
   }
 
   cost_before = running_costs(marked, options)
-  Markup { options, marked, cost_before, runs, run_at }
+  Markup { message: proof_only(message), options, marked, cost_before, runs, run_at }
 }
 
-fn openers(styled: [Styled]) -> Text { styled.map(each => each.style.open).join("") }
+fn sorted_styles(message: Message) -> List<Styled> {
+  claim result == outer_first(message)
+  claim result.sorted(is_outside) and every each in result { each.range.start < each.range.end }
 
-fn closers(styled: [Styled]) -> Text { styled.reversed().map(each => each.style.close).join("") }
+  given = message.styled.filter(each => each.range.start < each.range.end)
+  spec unsorted = given
+  sorted = given.sorted_by(each => each.range.outer_first())
+  proof stable_sorts_agree(sorted, outer_first(message), unsorted, is_outside)
+  sorted
+}
+
+fn openers(styled: [Styled]) -> Text {
+  claim result == opening(styled)
+
+  styled.map(each => each.style.open).join("")
+}
+
+fn closers(styled: [Styled]) -> Text {
+  claim result == closing(styled)
+
+  inner_first = styled.reversed()
+  proof closers_join(inner_first)
+  inner_first.map(each => each.style.close).join("")
+}
 
 fn Markers.new(take text: Text, options: Options) -> Markers {
   Markers { cost: options.cost_of(text), text }
@@ -101,6 +154,7 @@ fn running_costs(text: Str, options: Options) -> List<Int> {
 
 pub fn Markup.write(self, range: Range) -> Text {
   claim @options.exact_cost(result) == @exact_cost(range)
+  claim if range.start <= range.end { result == styled_text(@message, range.start, range.end) }
 
   if range.start == range.end { return "" }
   first = @runs[@run_at[range.start]]
@@ -108,6 +162,12 @@ pub fn Markup.write(self, range: Range) -> Text {
   inside = @marked[range.start + first.shift..range.end + last.shift]
 
   proof cost_of_slice(@options, @marked, range.start + first.shift, range.end + last.shift)
+  prove if range.start < range.end {
+    inside == with_changes(@message.text, outer_first(@message), range.start, range.end)
+  } by {
+    slice_of_marked(@message.text, outer_first(@message), range.start, range.end)
+  }
+
   first.opening.text + inside + last.closing.text
 }
 

@@ -1,7 +1,7 @@
 // The terms that split's claims are written in. They're slow and plain, are never built, and share
 // nothing with the code that they judge.
 
-import ./message { Message, Range }
+import ./message { Message, Range, Styled }
 import ./options { Options }
 
 // Whether a character begins here that's left out if it comes at a part's end: white space that
@@ -49,6 +49,57 @@ pub spec fn ends_in_kept(message: Message, options: Options, start: Int, end: In
       and char_end(message.text, at) == end
       and not is_droppable(message, options, at)
   }
+}
+
+// A range of the message with its styles opened before it, changed along it and closed after it.
+pub spec fn styled_text(message: Message, start: Int, end: Int) -> [u8] {
+  if start >= end { return [] }
+  styles = outer_first(message)
+  opening(styles_at(styles, start))
+    + with_changes(message.text, styles, start, end)
+    + closing(styles_at(styles, end - 1))
+}
+
+// The style that begins first is outside, then the longer, and then the one that's listed first.
+pub spec fn outer_first(message: Message) -> [Styled] {
+  spec given = message.styled.filter(each => each.range.start < each.range.end)
+  claim result.sorted(is_outside) and keeps_ties(result, given, is_outside)
+
+  message.styled
+    .filter(each => each.range.start < each.range.end)
+    .sorted_by(each => (each.range.start, -each.range.end))
+}
+
+pub spec fn is_outside(a: Styled, b: Styled) -> Bool {
+  a.range.start < b.range.start or (a.range.start == b.range.start and a.range.end > b.range.end)
+}
+
+pub spec fn styles_at(styles: [Styled], at: Int) -> [Styled] {
+  styles.filter(each => each.range.start <= at < each.range.end)
+}
+
+pub spec fn opening(styles: [Styled]) -> [u8] { styles.flat_map(each => each.style.open.bytes) }
+
+pub spec fn closing(styles: [Styled]) -> [u8] {
+  styles.reversed().flat_map(each => each.style.close.bytes)
+}
+
+// The bytes from start to end, with the markers that go between them.
+pub spec fn with_changes(text: [u8], styles: [Styled], start: Int, end: Int) -> [u8] {
+  decreases end - start
+
+  if not 0 <= start < end <= text.size { return [] }
+  if end == start + 1 { return [text[start]] }
+  with_changes(text, styles, start, end - 1) + change_at(styles, end - 1) + [text[end - 1]]
+}
+
+// The markers before a byte. They close the outermost style that ends there and all that's inside
+// it, and then open what else the byte has.
+pub spec fn change_at(styles: [Styled], at: Int) -> [u8] {
+  before = styles_at(styles, at - 1)
+  after = styles_at(styles, at)
+  kept = before.find_where(each => each.range.end == at) else before.size
+  closing(before[kept..]) + opening(after[min(kept, after.size)..])
 }
 
 pub proof fn char_is_whole(text: Str, at: Int) {

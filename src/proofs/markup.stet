@@ -1,0 +1,117 @@
+// Why a slice of the marked text is the range's own text, with its styles.
+
+part of markup
+
+// The first bytes of the text, each after its markers.
+spec fn marked_up_to(text: [u8], styles: [Styled], end: Int) -> [u8] {
+  decreases end
+
+  if not 0 < end <= text.size { return [] }
+  marked_up_to(text, styles, end - 1) + change_at(styles, end - 1) + [text[end - 1]]
+}
+
+spec fn are_runs_of(runs: [Run], run_at: [Size], text: [u8], styles: [Styled]) -> Bool {
+  every at, index in run_at { index < runs.size and runs[index].holds(text, styles, at) }
+}
+
+spec fn Run.holds(self, text: [u8], styles: [Styled], at: Int) -> Bool {
+  at + @shift + 1 == marked_up_to(text, styles, at + 1).size
+    and @opening.text == opening(styles_at(styles, at))
+    and @closing.text == closing(styles_at(styles, at))
+}
+
+// Whether it's just the first `count` styles that begin before this offset.
+spec fn begin_before(styles: [Styled], count: Int, at: Int) -> Bool {
+  0 <= count <= styles.size and every i, each in styles { (i < count) == (each.range.start < at) }
+}
+
+// Whether no style begins or ends between two offsets.
+spec fn is_steady(styles: [Styled], start: Int, end: Int) -> Bool {
+  every each in styles {
+    not start < each.range.start < end and not start < each.range.end < end
+  }
+}
+
+proof fn styles_advance(styles: [Styled], at: Int, first_new: Int, next: Int) {
+  require every each in styles { each.range.start < each.range.end }
+  require begin_before(styles, first_new, at), begin_before(styles, next, at + 1), first_new <= next
+  claim styles_at(styles, at)
+    == styles_at(styles, at - 1).filter(each => each.range.end > at) + styles[first_new..next]
+
+  earlier = styles[..first_new]
+  new = styles[first_new..next]
+  later = styles[next..]
+  prove styles == earlier + new + later
+  prove styles_at(new, at) == new and styles_at(new, at - 1) == []
+  prove styles_at(later, at) == [] and styles_at(later, at - 1) == []
+  styles_continue(earlier, at)
+}
+
+proof fn styles_continue(styles: [Styled], at: Int) {
+  require every each in styles { each.range.start < at }
+  decreases styles.size
+  claim styles_at(styles, at) == styles_at(styles, at - 1).filter(each => each.range.end > at)
+
+  if styles.last() is some(last) {
+    rest = styles[..styles.size - 1]
+    styles_continue(rest, at)
+    prove styles == rest + [last]
+  }
+}
+
+proof fn closers_join(styles: [Styled]) {
+  claim styles.map(each => each.style.close).join("")
+    == styles.flat_map(each => each.style.close.bytes)
+}
+
+proof fn steady_byte(text: [u8], styles: [Styled], start: Int, end: Int, at: Int) {
+  require 0 <= start <= at < end <= text.size, is_steady(styles, start, end)
+  decreases at
+  claim styles_at(styles, at) == styles_at(styles, start)
+  claim marked_up_to(text, styles, at + 1)
+    == marked_up_to(text, styles, start) + change_at(styles, start) + text[start..at + 1]
+
+  if at > start {
+    steady_byte(text, styles, start, end, at - 1)
+    prove styles_at(styles, at) == styles_at(styles, at - 1)
+    prove change_at(styles, at) == []
+  }
+}
+
+proof fn steady_run(text: [u8], styles: [Styled], start: Int, end: Int) {
+  require 0 <= start < end <= text.size, is_steady(styles, start, end)
+  claim marked_up_to(text, styles, end)
+    == marked_up_to(text, styles, start) + change_at(styles, start) + text[start..end]
+  claim every at in start..end {
+    styles_at(styles, at) == styles_at(styles, start)
+      and marked_up_to(text, styles, at + 1).size
+        == marked_up_to(text, styles, start).size + change_at(styles, start).size + at + 1 - start
+  } by {
+    steady_byte(text, styles, start, end, at)
+  }
+
+  steady_byte(text, styles, start, end, end - 1)
+}
+
+proof fn marked_grows(text: [u8], styles: [Styled], start: Int, end: Int) {
+  require 0 <= start < end <= text.size
+  decreases end
+  claim marked_up_to(text, styles, end)
+    == marked_up_to(text, styles, start)
+      + change_at(styles, start)
+      + with_changes(text, styles, start, end)
+
+  if end > start + 1 { marked_grows(text, styles, start, end - 1) }
+}
+
+proof fn slice_of_marked(text: [u8], styles: [Styled], start: Int, end: Int) {
+  require 0 <= start < end <= text.size
+
+  spec all = marked_up_to(text, styles, text.size)
+  spec from = marked_up_to(text, styles, start + 1).size - 1
+  spec to = marked_up_to(text, styles, end).size
+  claim 0 <= from < to <= all.size and all[from..to] == with_changes(text, styles, start, end)
+
+  marked_grows(text, styles, start, end)
+  if end < text.size { marked_grows(text, styles, end, text.size) }
+}
