@@ -53,6 +53,24 @@ pub fn split(original: Message, settings: Options) -> List<Part> fails Problem {
     }
   }
 
+  // A part's text is what it shows, with its styles, its own number and the true total. Only a lone
+  // part may go without those numbers.
+  claim if succeeds {
+    every i, part in result {
+      part.text == meaning.numbered_part(
+        original,
+        settings,
+        part.shown.start,
+        part.shown.end,
+        i + 1,
+        result.size,
+      )
+        or (result.size == 1
+          and not settings.numbers_lone_part
+          and part.text == meaning.styled_text(original, part.shown.start, part.shown.end))
+    }
+  }
+
   // A part reports exactly the unbreakable spans that are cut at its end.
   claim if succeeds {
     every part in result {
@@ -80,6 +98,12 @@ pub fn split(original: Message, settings: Options) -> List<Part> fails Problem {
       part.range == settled.pieces[i].range
         and part.shown == settled.pieces[i].shown
         and part.cut_spans == settled.pieces[i].cut_spans
+        and part.text == meaning.filled(
+          settled.numbering.as_tokens(),
+          meaning.styled_text(original, part.shown.start, part.shown.end),
+          i + 1,
+          settled.pieces.size,
+        )
     }
 
     text = settled.numbering.write(cutter.markup.write(piece.shown), index + 1, settled.pieces.size)

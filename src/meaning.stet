@@ -102,6 +102,50 @@ pub spec fn change_at(styles: [Styled], at: Int) -> [u8] {
   closing(before[kept..]) + opening(after[min(kept, after.size)..])
 }
 
+// A pattern is read as its fields, the bytes that stand for themselves, and any stray braces.
+pub spec type Token = byte(u8) | text | part | total | stray
+
+pub spec fn tokens(pattern: [u8]) -> [Token] {
+  decreases pattern.size
+
+  first = pattern.first() else return []
+  if pattern.starts_with(`{text}`) { return [Token.text] + tokens(pattern[6..]) }
+  if pattern.starts_with(`{part}`) { return [Token.part] + tokens(pattern[6..]) }
+  if pattern.starts_with(`{total}`) { return [Token.total] + tokens(pattern[7..]) }
+  if first is not '{' | '}' { return [Token.byte(first)] + tokens(pattern[1..]) }
+  if pattern.get(1) == first { [Token.byte(first)] + tokens(pattern[2..]) } else { [Token.stray] }
+}
+
+pub spec fn is_good_pattern(pattern: [u8]) -> Bool {
+  tokens(pattern).count_of(:text) == 1 and not tokens(pattern).has(:stray)
+}
+
+pub spec fn filled(pattern: [Token], text: [u8], part: Int, total: Int) -> [u8] {
+  pattern.flat_map(token => value_of(token, text, part, total))
+}
+
+spec fn value_of(token: Token, text: [u8], part: Int, total: Int) -> [u8] {
+  match token {
+    :byte(byte) => [byte]
+    :text => text
+    :part => signed_decimal(part)
+    :total => signed_decimal(total)
+    :stray => []
+  }
+}
+
+// The part with this number and total that shows a range of the message.
+pub spec fn numbered_part(
+  message: Message,
+  options: Options,
+  start: Int,
+  end: Int,
+  part: Int,
+  total: Int,
+) -> [u8] {
+  filled(tokens(options.numbering), styled_text(message, start, end), part, total)
+}
+
 pub proof fn char_is_whole(text: Str, at: Int) {
   require text.is_boundary(at), at < text.size
   claim utf8_whole(text, at) and text.is_boundary(char_end(text, at))

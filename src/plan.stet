@@ -2,7 +2,7 @@
 
 import ./boundaries { Boundary }
 import ./cuts { Cutter, Piece }
-import ./meaning { is_trimmed }
+import ./meaning { Token, is_trimmed }
 import ./message { Range }
 import ./numbering { Numbering }
 import ./options { Options }
@@ -27,6 +27,12 @@ pub fn settle(cutter: Cutter, pattern: Numbering, options: Options) -> Plan fail
   }
 
   claim if succeeds { identical(result.numbering.options, pattern.options) }
+  claim if succeeds {
+    identical(result.numbering, pattern)
+      or (result.pieces.size == 1
+        and not options.numbers_lone_part
+        and result.numbering.as_tokens() == [Token.text])
+  }
 
   claim if succeeds {
     every i, piece in result.pieces {
