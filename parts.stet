@@ -6,6 +6,7 @@ pub module
 import ./src/cuts { Cutter }
 import ./src/meaning
 import ./src/message
+import ./src/monotone
 import ./src/numbering { Numbering }
 import ./src/options
 import ./src/plan
@@ -81,6 +82,19 @@ pub fn split(original: Message, settings: Options) -> List<Part> fails Problem {
     }
   }
 
+  // A span is only cut if the part that it begins in would be over the limit with that span alone.
+  claim if succeeds {
+    every i, part in result {
+      every span in original.unbreakable {
+        if part.range.start <= span.start < part.range.end < span.end {
+          settings.exact_cost(
+            meaning.numbered_part(original, settings, span.start, span.end, i + 1, result.size)
+          ) > settings.limit
+        }
+      }
+    }
+  }
+
   // A span is never cut to make room for other text.
   claim if succeeds {
     every part in result {
@@ -108,6 +122,26 @@ pub fn split(original: Message, settings: Options) -> List<Part> fails Problem {
 
     text = settled.numbering.write(cutter.markup.write(piece.shown), index + 1, settled.pieces.size)
     parts.push(Part { text, range: piece.range, shown: piece.shown, cut_spans: piece.cut_spans })
+  }
+
+  prove every i, part in parts {
+    every span in original.unbreakable {
+      if part.range.start <= span.start < part.range.end < span.end {
+        settings.exact_cost(
+          meaning.numbered_part(original, settings, span.start, span.end, i + 1, parts.size)
+        ) > settings.limit
+      }
+    }
+  } by {
+    prove settled.pieces[i].cut_spans.has(span)
+    prove identical(settled.numbering, pattern)
+    monotone.styled_cost_adds(original, settings, span.start, span.end)
+    numbering.cost_of_filled(
+      pattern,
+      meaning.styled_text(original, span.start, span.end),
+      i + 1,
+      parts.size,
+    )
   }
 
   parts

@@ -2,8 +2,12 @@
 
 import ./boundaries { Boundary }
 import ./markup { Markup }
-import ./meaning { char_is_whole, ends_in_kept, is_all_droppable, is_droppable, is_trimmed }
+import ./meaning {
+  char_end, has_good_ranges, styled_cost, char_is_whole, ends_in_kept, is_all_droppable,
+  is_droppable, is_trimmed,
+}
 import ./message { Message, Range }
+import ./monotone
 import ./options { Options }
 import ./problem { Problem }
 import ./spans { Spans }
@@ -19,7 +23,8 @@ pub type Cutter {
   boundaries: List<Boundary>,
   pub readonly spans: Spans,
 }
-  claim @text == @message.text
+  claim @text == @message.text and has_good_ranges(@message)
+  claim identical(@markup.message, @message) and identical(@markup.options, @options)
   claim every span in @spans.sorted { span.end <= @text.size }
   claim @spans.are_of(@message)
 
@@ -59,6 +64,7 @@ pub fn Cutter.piece_from(
   claim if succeeds { start == result.range.start < result.range.end <= @text.size }
   claim if succeeds { @markup.exact_cost(result.shown) <= room }
   claim if succeeds { @accounts_for_spans(result) }
+  claim if succeeds { @spares_spans(result, room) }
 
   shown_start = @skip_spaces(start)
   if shown_start == @text.size and room >= 0 {
@@ -137,6 +143,7 @@ fn wanted_stop(stops: [Stop], reach: Range, nearby: [Range], wanted: Size?) -> S
 fn Cutter.stops_that_fit(self, start: Size, room: Int) -> List<Stop> {
   proved require @text.is_boundary(start), not is_droppable(@message, @options, start)
   claim every stop in result { @is_trimmed_stop(start, stop) }
+  claim @is_full_at(start, result.last()?.end else start, room)
   claim every stop in result { stop.end <= result[result.size - 1].end }
   claim every stop in result { start < stop.end <= @text.size }
   claim every stop in result {
@@ -148,11 +155,18 @@ fn Cutter.stops_that_fit(self, start: Size, room: Int) -> List<Stop> {
     invariant start <= shown_end <= end and @text.is_boundary(end)
     invariant end == start or @is_trimmed_stop(start, Stop { end, shown_end, cost: 0 })
     invariant every stop in stops { @is_trimmed_stop(start, stop) }
+    invariant (stops.last()?.end else start) == end
+    invariant end == start or @markup.exact_cost(Range { start, end: shown_end }) <= room
 
     proof char_is_whole(@text, end)
+    spec reached = end
     if not @may_drop(c, end) { shown_end = end + size }
     end += size
     cost = @markup.cost(Range { start, end: shown_end })
+    prove if cost > room { @is_full_at(start, reached, room) } by {
+      nothing_more_fits(self, start, reached, room)
+    }
+
     if cost > room { break }
     stops.push(Stop { end, shown_end, cost })
   }
@@ -182,6 +196,15 @@ pub fn Cutter.wholeness(self, at: Size) -> Boundary {
 
 // Returns a span that begins in the piece and is cut at its end, though it fits in this room.
 pub fn Cutter.span_cut_early(self, piece: Piece, room: Int) -> Range? {
+  proved require @accounts_for_spans(piece)
+  claim (result is none) == @spares_spans(piece, room)
+
+  prove every span in piece.cut_spans {
+    @markup.exact_cost(span) == @exact_cost(span.start, span.end)
+  } by {
+    markup.cost_is_styled(@markup, span)
+  }
+
   piece.cut_spans.first_where(
     span => span.start >= piece.range.start and @markup.cost(span) <= room
   )
@@ -230,6 +253,43 @@ spec fn Cutter.is_trimmed_stop(self, start: Int, stop: Stop) -> Bool {
     and @text.is_boundary(stop.end)
     and is_all_droppable(@message, @options, stop.shown_end, stop.end)
     and ends_in_kept(@message, @options, start, stop.shown_end)
+}
+
+pub spec fn Cutter.exact_cost(self, start: Int, end: Int) -> Int {
+  styled_cost(@message, @options, start, end)
+}
+
+// Whether a piece that's shown from start has no room for anything after `reached`.
+spec fn Cutter.is_full_at(self, start: Int, reached: Int, room: Int) -> Bool {
+  not is_droppable(@message, @options, reached) and every end in reached + 1..@text.size + 1 {
+    if @text.is_boundary(end) { @exact_cost(start, end) > room }
+  }
+}
+
+proof fn nothing_more_fits(cutter: Cutter, start: Size, reached: Size, room: Int) {
+  require start <= reached < cutter.text.size,
+    cutter.text.is_boundary(start),
+    cutter.text.is_boundary(reached)
+  require char_end(cutter.text, reached) <= cutter.text.size
+  require cutter.markup.exact_cost(Range { start, end: char_end(cutter.text, reached) }) > room
+  require not is_droppable(cutter.message, cutter.options, reached)
+  claim cutter.is_full_at(start, reached, room)
+
+  next = char_end(cutter.text, reached)
+  char_is_whole(cutter.text, reached)
+  markup.cost_is_styled(cutter.markup, Range { start, end: next })
+  prove every end in next..cutter.text.size + 1 {
+    if cutter.text.is_boundary(end) { cutter.exact_cost(start, end) > room }
+  } by {
+    monotone.cost_never_falls(cutter.message, cutter.options, start, next, end)
+  }
+}
+
+// Whether each span that begins in the piece and is cut at its end is too long for this room.
+pub spec fn Cutter.spares_spans(self, piece: Piece, room: Int) -> Bool {
+  every span in piece.cut_spans {
+    if span.start >= piece.range.start { @exact_cost(span.start, span.end) > room }
+  }
 }
 
 // Whether the list has just the spans that a cut at this offset would divide.

@@ -7,9 +7,11 @@
 part proofs/markup
 
 import ./meaning {
-  change_at, closing, is_outside, opening, outer_first, styled_text, styles_at, with_changes,
+  has_good_ranges, change_at, closing, is_outside, opening, outer_first, styled_text, styles_at,
+  with_changes,
 }
 import ./message { Message, Range, Styled }
+import ./monotone { is_steady, no_changes }
 import ./options { Options, cost_of_char, cost_of_slice, costs_add }
 
 pub type Markup {
@@ -189,6 +191,25 @@ pub spec fn Markup.exact_cost(self, range: Range) -> Int {
   before = @cost_before.get(range.start + first.shift) else 0
   through = @cost_before.get(range.end + last.shift) else 0
   first.opening.cost + through - before + last.closing.cost
+}
+
+// What the tables say that a range costs is the cost of its styled text.
+pub proof fn cost_is_styled(markup: Markup, range: Range) {
+  require has_good_ranges(markup.message), meaning.is_range_of(markup.message.text, range)
+  claim markup.exact_cost(range)
+    == meaning.styled_cost(markup.message, markup.options, range.start, range.end)
+
+  if range.start < range.end {
+    text = markup.message.text
+    styles = outer_first(markup.message)
+    from = marked_up_to(text, styles, range.start + 1).size - 1
+    to = marked_up_to(text, styles, range.end).size
+    slice_of_marked(text, styles, range.start, range.end)
+    slice_is_whole(markup.message, range.start, range.end)
+    prove markup.marked.is_boundary(from) and markup.marked.is_boundary(to)
+    cost_of_slice(markup.options, markup.marked, from, to)
+    monotone.styled_cost_adds(markup.message, markup.options, range.start, range.end)
+  }
 }
 
 spec fn are_running_costs(costs: [Int], text: Str, options: Options) -> Bool {

@@ -102,6 +102,19 @@ pub spec fn change_at(styles: [Styled], at: Int) -> [u8] {
   closing(before[kept..]) + opening(after[min(kept, after.size)..])
 }
 
+pub spec fn styled_cost(message: Message, options: Options, start: Int, end: Int) -> Int {
+  options.exact_cost(styled_text(message, start, end))
+}
+
+pub spec fn is_range_of(text: Str, range: Range) -> Bool {
+  range.start <= range.end and text.is_boundary(range.start) and text.is_boundary(range.end)
+}
+
+pub spec fn has_good_ranges(message: Message) -> Bool {
+  (every each in message.styled { is_range_of(message.text, each.range) })
+    and every span in message.unbreakable { is_range_of(message.text, span) }
+}
+
 // A pattern is read as its fields, the bytes that stand for themselves, and any stray braces.
 pub spec type Token = byte(u8) | text | part | total | stray
 

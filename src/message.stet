@@ -1,5 +1,7 @@
 // A text, and the ranges of it that are marked.
 
+import ./meaning { has_good_ranges, is_range_of }
+
 // Byte offsets in a message's text, from start up to but not including end.
 pub data Range { start: Size, end: Size }
 
@@ -27,6 +29,12 @@ pub fn Message.add_unbreakable(edit self, text: Str, styles: [Style] = []) {
 
 // Returns a marked range that's backward, runs past the text or has an end inside a character.
 internal fn Message.bad_range(self) -> Range? {
+  claim (result is none) == has_good_ranges(self)
+  claim if result is some(range) {
+    not is_range_of(@text, range)
+      and (@unbreakable.has(range) or any each in @styled { each.range == range })
+  }
+
   ranges = @styled.map(each => each.range) + @unbreakable
   ranges.first_where(range => @text.slice(range.start, range.end) is none)
 }

@@ -141,6 +141,19 @@ pub spec fn Numbering.as_tokens(self) -> [Token] {
   fields_tokens(@before) + [Token.text] + fields_tokens(@after)
 }
 
+pub proof fn cost_of_filled(numbering: Numbering, text: [u8], part: Int, total: Int) {
+  require is_utf8(text)
+  claim numbering.options.exact_cost(filled(numbering.as_tokens(), text, part, total))
+    == numbering.options.exact_cost(text) + numbering.exact_cost(part, total)
+
+  before = fields_text(numbering.before, part, total)
+  fill_numbering(numbering, text, part, total)
+  cost_of_fields(numbering, numbering.before, part, total)
+  cost_of_fields(numbering, numbering.after, part, total)
+  costs_add(numbering.options, before, text)
+  costs_add(numbering.options, before + text, fields_text(numbering.after, part, total))
+}
+
 // The same costs, for claims.
 
 pub spec fn Numbering.exact_cost(self, part: Int, total: Int) -> Int {

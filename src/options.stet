@@ -27,10 +27,14 @@ pub fn Options.cost_of(self, text: Str) -> Int {
 
 // The sum of the costs of a text's characters. Claims use this, since it can't overflow.
 pub spec fn Options.exact_cost(self, text: [u8]) -> Int {
+  claim result >= 0
+
   utf8_chars(text).sum(code => @cost_of_code(code))
 }
 
 spec fn Options.cost_of_code(self, code: Int) -> Int {
+  claim result >= 0
+
   if 0 <= code <= 0x10ffff and Char.of(u32(code)) is some(c) { @cost(c) } else { 0 }
 }
 

@@ -41,6 +41,15 @@ pub fn settle(cutter: Cutter, pattern: Numbering, options: Options) -> Plan fail
     }
   }
 
+  claim if succeeds {
+    every i, piece in result.pieces {
+      cutter.spares_spans(
+        piece,
+        options.limit - result.numbering.exact_cost(i + 1, result.pieces.size),
+      )
+    }
+  }
+
   if not options.numbers_lone_part and lone_piece(cutter, options) is some(piece) {
     return Plan { pieces: [piece], numbering: Numbering.blank(pattern.options) }
   }
@@ -80,11 +89,13 @@ fn Planner.numbered_pieces(self) -> List<Piece> fails Problem {
 // span or a word. A word is only given up where that's the way to keep a span whole.
 fn Planner.keep_or_replace(self, take cramped: List<Piece>, reserve: Int) -> List<Piece>
     fails Problem {
-  proved require @is_final(cramped)
+  proved require reserve == @pattern.exact_cost_of_total(cramped.size), @fit(cramped, reserve)
   claim if succeeds { @is_final(result) }
 
   var hurt_span: Range? = none, hurts_word = false
   for index, piece in cramped {
+    invariant (hurt_span is none) == @spare_spans(cramped[..index], reserve)
+
     room = @room(index + 1, reserve)
     hurt_span = hurt_span else @cutter.span_cut_early(piece, room)
     hurts_word = hurts_word or @cutter.cuts_word_early(piece, room)
@@ -132,7 +143,7 @@ fn Planner.try_cut_all(self, reserve: Int, ends: [Size]) -> List<Piece>? {
 
 // Each piece ends at the next of `ends` if the rules let it.
 fn Planner.cut_all(self, reserve: Int, ends: [Size] = []) -> List<Piece> fails Problem {
-  claim if succeeds { @is_cut_for(result, reserve) }
+  claim if succeeds { @fit(result, reserve) and @spare_spans(result, reserve) }
 
   var pieces = List<Piece>(), start: Size = 0, resumed = List<Range>()
   while start < @cutter.text.size {
@@ -158,8 +169,8 @@ pub spec fn covers(pieces: [Piece], size: Int) -> Bool {
   }
 }
 
-// Whether the pieces keep the rules, if the total costs this much.
-spec fn Planner.is_cut_for(self, pieces: [Piece], reserve: Int) -> Bool {
+// Whether the pieces cover the text and are within the limit, if the total costs this much.
+spec fn Planner.fit(self, pieces: [Piece], reserve: Int) -> Bool {
   covers(pieces, @cutter.text.size) and every i, piece in pieces {
     @cutter.accounts_for_spans(piece)
       and is_trimmed(@cutter.message, @cutter.options, piece.range, piece.shown)
@@ -170,7 +181,15 @@ spec fn Planner.is_cut_for(self, pieces: [Piece], reserve: Int) -> Bool {
   }
 }
 
-// Whether they keep the rules with their own total.
+// Whether they only cut spans that don't fit, if the total costs this much.
+spec fn Planner.spare_spans(self, pieces: [Piece], reserve: Int) -> Bool {
+  every i, piece in pieces {
+    @cutter.spares_spans(piece, @limit - @pattern.exact_cost_without_total(i + 1) - reserve)
+  }
+}
+
+// Whether they do both with their own total.
 spec fn Planner.is_final(self, pieces: [Piece]) -> Bool {
-  @is_cut_for(pieces, @pattern.exact_cost_of_total(pieces.size))
+  reserve = @pattern.exact_cost_of_total(pieces.size)
+  @fit(pieces, reserve) and @spare_spans(pieces, reserve)
 }

@@ -25,13 +25,6 @@ spec fn begin_before(styles: [Styled], count: Int, at: Int) -> Bool {
   0 <= count <= styles.size and every i, each in styles { (i < count) == (each.range.start < at) }
 }
 
-// Whether no style begins or ends between two offsets.
-spec fn is_steady(styles: [Styled], start: Int, end: Int) -> Bool {
-  every each in styles {
-    not start < each.range.start < end and not start < each.range.end < end
-  }
-}
-
 proof fn styles_advance(styles: [Styled], at: Int, first_new: Int, next: Int) {
   require every each in styles { each.range.start < each.range.end }
   require begin_before(styles, first_new, at), begin_before(styles, next, at + 1), first_new <= next
@@ -64,20 +57,6 @@ proof fn closers_join(styles: [Styled]) {
     == styles.flat_map(each => each.style.close.bytes)
 }
 
-proof fn steady_byte(text: [u8], styles: [Styled], start: Int, end: Int, at: Int) {
-  require 0 <= start <= at < end <= text.size, is_steady(styles, start, end)
-  decreases at
-  claim styles_at(styles, at) == styles_at(styles, start)
-  claim marked_up_to(text, styles, at + 1)
-    == marked_up_to(text, styles, start) + change_at(styles, start) + text[start..at + 1]
-
-  if at > start {
-    steady_byte(text, styles, start, end, at - 1)
-    prove styles_at(styles, at) == styles_at(styles, at - 1)
-    prove change_at(styles, at) == []
-  }
-}
-
 proof fn steady_run(text: [u8], styles: [Styled], start: Int, end: Int) {
   require 0 <= start < end <= text.size, is_steady(styles, start, end)
   claim marked_up_to(text, styles, end)
@@ -87,10 +66,12 @@ proof fn steady_run(text: [u8], styles: [Styled], start: Int, end: Int) {
       and marked_up_to(text, styles, at + 1).size
         == marked_up_to(text, styles, start).size + change_at(styles, start).size + at + 1 - start
   } by {
-    steady_byte(text, styles, start, end, at)
+    no_changes(text, styles, start, at + 1)
+    marked_grows(text, styles, start, at + 1)
   }
 
-  steady_byte(text, styles, start, end, end - 1)
+  no_changes(text, styles, start, end)
+  marked_grows(text, styles, start, end)
 }
 
 proof fn marked_grows(text: [u8], styles: [Styled], start: Int, end: Int) {
@@ -114,4 +95,29 @@ proof fn slice_of_marked(text: [u8], styles: [Styled], start: Int, end: Int) {
 
   marked_grows(text, styles, start, end)
   if end < text.size { marked_grows(text, styles, end, text.size) }
+}
+
+// A range's slice of the marked text begins and ends between characters.
+proof fn slice_is_whole(message: Message, start: Int, end: Int) {
+  require has_good_ranges(message),
+    start < end,
+    message.text.is_boundary(start),
+    message.text.is_boundary(end)
+
+  spec styles = outer_first(message)
+  spec all = marked_up_to(message.text, styles, message.text.size)
+  claim all.is_boundary(marked_up_to(message.text, styles, start + 1).size - 1)
+  claim all.is_boundary(marked_up_to(message.text, styles, end).size)
+
+  text = message.text
+  slice_of_marked(text, styles, start, start + 1)
+  if end < text.size {
+    marked_grows(text, styles, end, text.size)
+    monotone.changes_are_utf8(message, end, text.size)
+    monotone.change_is_utf8(styles, end)
+    rest = change_at(styles, end) + with_changes(text, styles, end, text.size)
+    utf8_join(change_at(styles, end), with_changes(text, styles, end, text.size))
+    utf8_rest(rest)
+    prove all[marked_up_to(text, styles, end).size] == rest[0]
+  }
 }

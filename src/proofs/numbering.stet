@@ -113,3 +113,20 @@ proof fn fill_numbering(numbering: Numbering, text: [u8], part: Int, total: Int)
   fill_fields(numbering.before, text, part, total)
   fill_fields(numbering.after, text, part, total)
 }
+
+proof fn cost_of_fields(numbering: Numbering, fields: [Field], part: Int, total: Int) {
+  decreases fields.size
+  claim is_utf8(fields_text(fields, part, total))
+  claim numbering.options.exact_cost(fields_text(fields, part, total))
+    == numbering.fields_cost(fields, part, total)
+
+  if fields.last() is some(last) {
+    rest = fields[..fields.size - 1]
+    cost_of_fields(numbering, rest, part, total)
+    prove fields == rest + [last]
+    prove fields_text(fields, part, total)
+      == fields_text(rest, part, total) + last.text(part, total)
+    prove is_utf8(last.text(part, total))
+    costs_add(numbering.options, fields_text(rest, part, total), last.text(part, total))
+  }
+}
