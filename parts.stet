@@ -54,22 +54,29 @@ pub fn split(original: Message, settings: Options) -> List<Part> fails Problem {
     }
   }
 
-  // A part's text is what it shows, with its styles, its own number and the true total. Only a lone
-  // part may go without those numbers.
+  // A part's text is what it shows, with its styles, its own number and the true total. A lone part
+  // only has those numbers on request.
   claim if succeeds {
     every i, part in result {
-      part.text == meaning.numbered_part(
-        original,
-        settings,
-        part.shown.start,
-        part.shown.end,
-        i + 1,
-        result.size,
-      )
-        or (result.size == 1
-          and not settings.numbers_lone_part
-          and part.text == meaning.styled_text(original, part.shown.start, part.shown.end))
+      part.text
+        == if result.size == 1 and not settings.numbers_lone_part {
+          meaning.styled_text(original, part.shown.start, part.shown.end)
+        } else {
+          meaning.numbered_part(
+            original,
+            settings,
+            part.shown.start,
+            part.shown.end,
+            i + 1,
+            result.size,
+          )
+        }
     }
+  }
+
+  // A message that could be sent as it is isn't split.
+  claim if succeeds and result.size > 1 and not settings.numbers_lone_part {
+    not meaning.fits_whole(original, settings, settings.limit)
   }
 
   // A part reports exactly the unbreakable spans that are cut at its end.

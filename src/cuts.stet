@@ -3,7 +3,7 @@
 import ./boundaries { Boundary }
 import ./markup { Markup }
 import ./meaning {
-  char_end, has_good_ranges, styled_cost, char_is_whole, ends_in_kept, is_all_droppable,
+  fits_whole, char_end, has_good_ranges, styled_cost, char_is_whole, ends_in_kept, is_all_droppable,
   is_droppable, is_trimmed,
 }
 import ./message { Message, Range }
@@ -65,6 +65,9 @@ pub fn Cutter.piece_from(
   claim if succeeds { @markup.exact_cost(result.shown) <= room }
   claim if succeeds { @accounts_for_spans(result) }
   claim if succeeds { @spares_spans(result, room) }
+  claim if succeeds and start == 0 and wanted is none and result.range.end < @text.size {
+    not fits_whole(@message, @options, room)
+  }
 
   shown_start = @skip_spaces(start)
   if shown_start == @text.size and room >= 0 {

@@ -159,6 +159,14 @@ pub spec fn numbered_part(
   filled(tokens(options.numbering), styled_text(message, start, end), part, total)
 }
 
+// Whether the whole message, less the white space at its ends, fits in this room.
+pub spec fn fits_whole(message: Message, options: Options, room: Int) -> Bool {
+  any shown: Range {
+    is_trimmed(message, options, Range { start: 0, end: message.text.size }, shown)
+      and styled_cost(message, options, shown.start, shown.end) <= room
+  }
+}
+
 pub proof fn char_is_whole(text: Str, at: Int) {
   require text.is_boundary(at), at < text.size
   claim utf8_whole(text, at) and text.is_boundary(char_end(text, at))

@@ -161,10 +161,14 @@ pub spec fn Numbering.exact_cost(self, part: Int, total: Int) -> Int {
 }
 
 pub spec fn Numbering.exact_cost_without_total(self, part: Int) -> Int {
+  claim result >= 0
+
   (@before + @after).sum(field => @share_without_total(field, part))
 }
 
 pub spec fn Numbering.exact_cost_of_total(self, total: Int) -> Int {
+  claim result >= 0
+
   (@before + @after).count(field => field is :total) * @options.exact_cost(signed_decimal(total))
 }
 

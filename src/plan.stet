@@ -2,7 +2,8 @@
 
 import ./boundaries { Boundary }
 import ./cuts { Cutter, Piece }
-import ./meaning { Token, is_trimmed }
+import ./markup
+import ./meaning { Token, fits_whole, is_trimmed }
 import ./message { Range }
 import ./numbering { Numbering }
 import ./options { Options }
@@ -28,10 +29,15 @@ pub fn settle(cutter: Cutter, pattern: Numbering, options: Options) -> Plan fail
 
   claim if succeeds { identical(result.numbering.options, pattern.options) }
   claim if succeeds {
-    identical(result.numbering, pattern)
-      or (result.pieces.size == 1
-        and not options.numbers_lone_part
-        and result.numbering.as_tokens() == [Token.text])
+    if result.pieces.size == 1 and not options.numbers_lone_part {
+      result.numbering.as_tokens() == [Token.text]
+    } else {
+      identical(result.numbering, pattern)
+    }
+  }
+
+  claim if succeeds and result.pieces.size > 1 and not options.numbers_lone_part {
+    not fits_whole(cutter.message, cutter.options, options.limit)
   }
 
   claim if succeeds {
@@ -55,7 +61,13 @@ pub fn settle(cutter: Cutter, pattern: Numbering, options: Options) -> Plan fail
   }
 
   planner = Planner { cutter, pattern, limit: options.limit }
-  Plan { pieces: planner.numbered_pieces(), numbering: pattern }
+  pieces = planner.numbered_pieces()
+  prove if pieces.size == 1 { fits_whole(cutter.message, cutter.options, options.limit) } by {
+    markup.cost_is_styled(cutter.markup, pieces[0].shown)
+    prove pieces[0].range == Range { start: 0, end: cutter.text.size }
+  }
+
+  Plan { pieces, numbering: pattern }
 }
 
 // Returns the whole message as one piece, if it fits without numbering.
