@@ -6,7 +6,6 @@ pub module
 import ./src/cuts { Cutter }
 import ./src/meaning
 import ./src/message
-import ./src/monotone
 import ./src/numbering { Numbering }
 import ./src/options
 import ./src/plan
@@ -92,11 +91,10 @@ pub fn split(original: Message, settings: Options) -> List<Part> fails Problem {
   // A span is only cut if the part that it begins in would be over the limit with that span alone.
   claim if succeeds {
     every i, part in result {
-      every span in original.unbreakable {
-        if part.range.start <= span.start < part.range.end < span.end {
-          settings.exact_cost(
-            meaning.numbered_part(original, settings, span.start, span.end, i + 1, result.size)
-          ) > settings.limit
+      every span in part.cut_spans {
+        if part.range.start <= span.start {
+          meaning.part_cost(original, settings, span.start, span.end, i + 1, result.size)
+            > settings.limit
         }
       }
     }
@@ -107,6 +105,16 @@ pub fn split(original: Message, settings: Options) -> List<Part> fails Problem {
     every part in result {
       every span in part.cut_spans { span.start <= part.shown.start }
     }
+  }
+
+  // A message is only refused for a reason that's true of it.
+  claim if fails reason { meaning.is_justified(reason, original, settings) }
+
+  // Malformed input is always refused.
+  claim if succeeds {
+    meaning.is_good_pattern(settings.numbering)
+      and meaning.has_good_ranges(original)
+      and not meaning.has_tangles(original.unbreakable)
   }
 
   pattern = Numbering.parse(settings)
@@ -129,26 +137,6 @@ pub fn split(original: Message, settings: Options) -> List<Part> fails Problem {
 
     text = settled.numbering.write(cutter.markup.write(piece.shown), index + 1, settled.pieces.size)
     parts.push(Part { text, range: piece.range, shown: piece.shown, cut_spans: piece.cut_spans })
-  }
-
-  prove every i, part in parts {
-    every span in original.unbreakable {
-      if part.range.start <= span.start < part.range.end < span.end {
-        settings.exact_cost(
-          meaning.numbered_part(original, settings, span.start, span.end, i + 1, parts.size)
-        ) > settings.limit
-      }
-    }
-  } by {
-    prove settled.pieces[i].cut_spans.has(span)
-    prove identical(settled.numbering, pattern)
-    monotone.styled_cost_adds(original, settings, span.start, span.end)
-    numbering.cost_of_filled(
-      pattern,
-      meaning.styled_text(original, span.start, span.end),
-      i + 1,
-      parts.size,
-    )
   }
 
   parts

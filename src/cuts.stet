@@ -3,8 +3,8 @@
 import ./boundaries { Boundary }
 import ./markup { Markup }
 import ./meaning {
-  fits_whole, char_end, has_good_ranges, styled_cost, char_is_whole, ends_in_kept, is_all_droppable,
-  is_droppable, is_trimmed,
+  has_tangles, is_justified, fits_whole, char_end, has_good_ranges, styled_cost, char_is_whole,
+  ends_in_kept, is_all_droppable, is_droppable, is_trimmed,
 }
 import ./message { Message, Range }
 import ./monotone
@@ -38,6 +38,9 @@ pub fn Cutter.new(message: Message, options: Options) -> Cutter fails Problem {
       and identical(result.markup.options, options)
   }
 
+  claim if succeeds { not has_tangles(message.unbreakable) }
+  claim if fails problem { is_justified(problem, message, options) }
+
   if message.bad_range() is some(range) { fail :bad_range(range) }
   Cutter {
     text: message.text,
@@ -69,6 +72,10 @@ pub fn Cutter.piece_from(
     not fits_whole(@message, @options, room)
   }
 
+  claim if fails problem {
+    problem is :no_room(at) and start <= at and @lacks_room(at, room)
+  }
+
   shown_start = @skip_spaces(start)
   if shown_start == @text.size and room >= 0 {
     shown = Range { start: shown_start, end: shown_start }
@@ -76,6 +83,10 @@ pub fn Cutter.piece_from(
   }
 
   stops = @stops_that_fit(shown_start, room)
+  prove if shown_start < @text.size { @text.is_boundary(char_end(@text, shown_start)) } by {
+    char_is_whole(@text, shown_start)
+  }
+
   furthest = stops.last() else fail :no_room(shown_start)
   reach = Range { start: shown_start, end: furthest.end }
   nearby = resumed + @spans.starting_in(Range { start, end: reach.end })
@@ -201,6 +212,11 @@ pub fn Cutter.wholeness(self, at: Size) -> Boundary {
 pub fn Cutter.span_cut_early(self, piece: Piece, room: Int) -> Range? {
   proved require @accounts_for_spans(piece)
   claim (result is none) == @spares_spans(piece, room)
+  claim if result is some(span) {
+    piece.cut_spans.has(span)
+      and span.start >= piece.range.start
+      and @exact_cost(span.start, span.end) <= room
+  }
 
   prove every span in piece.cut_spans {
     @markup.exact_cost(span) == @exact_cost(span.start, span.end)
@@ -260,6 +276,13 @@ spec fn Cutter.is_trimmed_stop(self, start: Int, stop: Stop) -> Bool {
 
 pub spec fn Cutter.exact_cost(self, start: Int, end: Int) -> Int {
   styled_cost(@message, @options, start, end)
+}
+
+// Whether the character here has to be sent, and doesn't fit in this room.
+pub spec fn Cutter.lacks_room(self, at: Int, room: Int) -> Bool {
+  @text.is_boundary(at)
+    and not is_droppable(@message, @options, at)
+    and @exact_cost(at, char_end(@text, at)) > room
 }
 
 // Whether a piece that's shown from start has no room for anything after `reached`.

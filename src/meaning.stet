@@ -3,6 +3,7 @@
 
 import ./message { Message, Range, Styled }
 import ./options { Options }
+import ./problem { Problem }
 
 // Whether a character begins here that's left out if it comes at a part's end: white space that
 // isn't a no-break space, and isn't in an unbreakable span.
@@ -157,6 +158,64 @@ pub spec fn numbered_part(
   total: Int,
 ) -> [u8] {
   filled(tokens(options.numbering), styled_text(message, start, end), part, total)
+}
+
+// What that part costs.
+pub spec fn part_cost(
+  message: Message,
+  options: Options,
+  start: Int,
+  end: Int,
+  part: Int,
+  total: Int,
+) -> Int {
+  options.exact_cost(numbered_part(message, options, start, end, part, total))
+}
+
+pub spec fn are_tangled(a: Range, b: Range) -> Bool { a.start < b.start < a.end < b.end }
+
+pub spec fn has_tangles(spans: [Range]) -> Bool {
+  any a in spans {
+    any b in spans { are_tangled(a, b) }
+  }
+}
+
+// Whether what a refusal says is true of the input.
+pub spec fn is_justified(problem: Problem, message: Message, options: Options) -> Bool {
+  match problem {
+    :no_room(at) => lacks_room(message, options, at)
+    :no_total(span) => message.unbreakable.has(span) and depends_on_total(message, options, span)
+    :bad_pattern(_) | :pattern_lacks_text => not is_good_pattern(options.numbering)
+    :bad_range(range) => not is_range_of(message.text, range)
+      and (message.unbreakable.has(range) or any each in message.styled { each.range == range })
+    :tangled_spans(a, b) =>
+      message.unbreakable.has(a) and message.unbreakable.has(b) and are_tangled(a, b)
+  }
+}
+
+// Whether the character here has to be sent, and is over the limit by itself with some number and
+// total. Each part has at least a byte, which bounds those. At the text's end there's no character,
+// and the numbering alone is over.
+pub spec fn lacks_room(message: Message, options: Options, at: Int) -> Bool {
+  message.text.is_boundary(at)
+    and not is_droppable(message, options, at)
+    and any part in 1..at + 2 {
+      any total in 1..message.text.size + 1 {
+        part_cost(message, options, at, char_end(message.text, at), part, total) > options.limit
+      }
+    }
+}
+
+// Whether the span fits in some part with one total, and not with another.
+pub spec fn depends_on_total(message: Message, options: Options, span: Range) -> Bool {
+  any part in 1..span.start + 2 {
+    (any total in 1..message.text.size + 1 {
+      part_cost(message, options, span.start, span.end, part, total) <= options.limit
+    })
+      and any total in 1..message.text.size + 1 {
+        part_cost(message, options, span.start, span.end, part, total) > options.limit
+      }
+  }
 }
 
 // Whether the whole message, less the white space at its ends, fits in this room.

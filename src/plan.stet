@@ -1,10 +1,15 @@
 // Cuts a whole message, leaving each part room for its numbering.
 
+part proofs/plan
+
 import ./boundaries { Boundary }
 import ./cuts { Cutter, Piece }
 import ./markup
-import ./meaning { Token, fits_whole, is_trimmed }
+import ./meaning {
+  char_end, char_is_whole, is_justified, part_cost, tokens, Token, fits_whole, is_trimmed,
+}
 import ./message { Range }
+import ./monotone
 import ./numbering { Numbering }
 import ./options { Options }
 import ./problem { Problem }
@@ -13,12 +18,14 @@ pub data Plan { pieces: List<Piece>, numbering: Numbering }
 
 // Cuts one message with one pattern, as often as it takes to find the total.
 type Planner { cutter: read Cutter, pattern: read Numbering, limit: Size }
+  claim agree(@cutter, @pattern) and @limit == @cutter.options.limit
 
 // How far a search goes on each side of the total that didn't work. Ten in a row have every last
 // digit, and a total that's much larger could only be reached by shredding the text.
 const search_distance = 10
 
 pub fn settle(cutter: Cutter, pattern: Numbering, options: Options) -> Plan fails Problem {
+  proved require agree(cutter, pattern), identical(cutter.options, options)
   claim if succeeds { covers(result.pieces, cutter.text.size) }
   claim if succeeds {
     every piece in result.pieces {
@@ -49,43 +56,64 @@ pub fn settle(cutter: Cutter, pattern: Numbering, options: Options) -> Plan fail
 
   claim if succeeds {
     every i, piece in result.pieces {
-      cutter.spares_spans(
-        piece,
-        options.limit - result.numbering.exact_cost(i + 1, result.pieces.size),
-      )
+      every span in piece.cut_spans {
+        if piece.range.start <= span.start {
+          part_cost(cutter.message, options, span.start, span.end, i + 1, result.pieces.size)
+            > options.limit
+        }
+      }
     }
   }
 
-  if not options.numbers_lone_part and lone_piece(cutter, options) is some(piece) {
+  claim if fails problem { is_justified(problem, cutter.message, options) }
+
+  planner = Planner { cutter, pattern, limit: options.limit }
+  if not options.numbers_lone_part and planner.lone_piece() is some(piece) {
     return Plan { pieces: [piece], numbering: Numbering.blank(pattern.options) }
   }
 
-  planner = Planner { cutter, pattern, limit: options.limit }
   pieces = planner.numbered_pieces()
   prove if pieces.size == 1 { fits_whole(cutter.message, cutter.options, options.limit) } by {
     markup.cost_is_styled(cutter.markup, pieces[0].shown)
     prove pieces[0].range == Range { start: 0, end: cutter.text.size }
   }
 
+  prove every i, piece in pieces {
+    every span in piece.cut_spans {
+      if piece.range.start <= span.start {
+        part_cost(cutter.message, options, span.start, span.end, i + 1, pieces.size) > options.limit
+      }
+    }
+  } by {
+    part_cost_adds(planner, span.start, span.end, i + 1, pieces.size)
+  }
+
   Plan { pieces, numbering: pattern }
 }
 
 // Returns the whole message as one piece, if it fits without numbering.
-fn lone_piece(cutter: Cutter, options: Options) -> Piece? fails Problem {
-  if cutter.text.is_empty() { return none }
-  piece = cutter.piece_from(0, [], options.limit)
-  if piece.range.end == cutter.text.size { piece } else { none }
+fn Planner.lone_piece(self) -> Piece? fails Problem {
+  claim if fails problem { @justifies(problem) }
+
+  if @cutter.text.is_empty() { return none }
+  proof lone_refusals_are_fair(self)
+  piece = @cutter.piece_from(0, [], @limit)
+  if piece.range.end == @cutter.text.size { piece } else { none }
 }
 
 // The room in each part depends on the total, and the total depends on the room. So this begins by
 // reserving nothing for the total, and cuts again until the reserve is just what the total costs.
 fn Planner.numbered_pieces(self) -> List<Piece> fails Problem {
   claim if succeeds { @is_final(result) }
+  claim if fails problem { @justifies(problem) }
 
   var total: Size = 0, reserve = 0, tried = Set<Int>()
   loop {
+    invariant @is_reserve(reserve)
+
     // A total that's a little different may cost less, or give the character another part's number.
     pieces = @cut_all(reserve) catch problem { return @search(total, :word) else fail problem }
+    proof each_takes_a_byte(pieces, @cutter.text.size)
     total = pieces.size
     needed = @pattern.cost_of_total(total)
     if needed == reserve { return pieces }
@@ -102,14 +130,25 @@ fn Planner.numbered_pieces(self) -> List<Piece> fails Problem {
 fn Planner.keep_or_replace(self, take cramped: List<Piece>, reserve: Int) -> List<Piece>
     fails Problem {
   proved require reserve == @pattern.exact_cost_of_total(cramped.size), @fit(cramped, reserve)
+  proved require any total in 1..@cutter.text.size + 1 {
+    @spare_spans(cramped, @pattern.exact_cost_of_total(total))
+  }
+
   claim if succeeds { @is_final(result) }
+  claim if fails problem { @justifies(problem) }
 
   var hurt_span: Range? = none, hurts_word = false
   for index, piece in cramped {
     invariant (hurt_span is none) == @spare_spans(cramped[..index], reserve)
+    invariant if hurt_span is some(span) { @justifies(:no_total(span)) }
 
     room = @room(index + 1, reserve)
-    hurt_span = hurt_span else @cutter.span_cut_early(piece, room)
+    found = @cutter.span_cut_early(piece, room)
+    prove if found is some(span) { @justifies(:no_total(span)) } by {
+      if found is some(span) { total_decides(self, cramped, index, span) }
+    }
+
+    hurt_span = hurt_span else found
     hurts_word = hurts_word or @cutter.cuts_word_early(piece, room)
   }
 
@@ -156,9 +195,13 @@ fn Planner.try_cut_all(self, reserve: Int, ends: [Size]) -> List<Piece>? {
 // Each piece ends at the next of `ends` if the rules let it.
 fn Planner.cut_all(self, reserve: Int, ends: [Size] = []) -> List<Piece> fails Problem {
   claim if succeeds { @fit(result, reserve) and @spare_spans(result, reserve) }
+  claim if fails problem and @is_reserve(reserve) { @justifies(problem) }
 
   var pieces = List<Piece>(), start: Size = 0, resumed = List<Range>()
   while start < @cutter.text.size {
+    invariant pieces.size <= start
+
+    proof refusals_are_fair(self, pieces.size + 1, reserve)
     wanted = ends.get(ends.partition_point(end => end <= start))
     piece = @cutter.piece_from(start, resumed, @room(pieces.size + 1, reserve), wanted)
     start = piece.range.end
@@ -204,4 +247,10 @@ spec fn Planner.spare_spans(self, pieces: [Piece], reserve: Int) -> Bool {
 spec fn Planner.is_final(self, pieces: [Piece]) -> Bool {
   reserve = @pattern.exact_cost_of_total(pieces.size)
   @fit(pieces, reserve) and @spare_spans(pieces, reserve)
+}
+
+// Whether the pattern is the one in the cutter's options.
+pub spec fn agree(cutter: Cutter, pattern: Numbering) -> Bool {
+  identical(pattern.options, cutter.options)
+    and pattern.as_tokens() == tokens(cutter.options.numbering)
 }

@@ -1,5 +1,6 @@
 // Looks up a message's unbreakable spans.
 
+import ./meaning { are_tangled, has_tangles }
 import ./message { Message, Range }
 import ./problem { Problem }
 
@@ -13,7 +14,11 @@ pub type Spans {
   }
 
 pub fn Spans.new(message: Message) -> Spans fails Problem {
-  claim if succeeds { result.are_of(message) }
+  claim if succeeds {
+    result.are_of(message) and not has_tangles(message.unbreakable)
+  }
+
+  claim if fails problem { names_tangle(problem, message.unbreakable) }
 
   var sorted = message.unbreakable.filter(span => span.start < span.end)
   sorted.sort_by(span => span.outer_first())
@@ -25,9 +30,36 @@ pub fn Spans.new(message: Message) -> Spans fails Problem {
 // If two spans overlap and neither holds the other, each might fit in a part while no cut could
 // spare both.
 fn check_nesting(sorted: [Range]) fails Problem {
+  proved require every i, b in sorted {
+    every a in sorted[..i] { a.start < b.start or (a.start == b.start and a.end >= b.end) }
+  }
+
+  claim if succeeds { not has_tangles(sorted) }
+  claim if fails problem { names_tangle(problem, sorted) }
+
   var around = List<Range>()
-  for span in sorted {
-    while around.last() is some(outer) and outer.end <= span.start { _ = around.pop() }
+  for index, span in sorted {
+    invariant not has_tangles(sorted[..index])
+    invariant every outer in around { sorted[..index].has(outer) }
+    invariant every i, inner in around {
+      every outer in around[..i] { inner.end <= outer.end }
+    }
+
+    invariant every done in sorted[..index] {
+      around.has(done) or done.end <= sorted[index - 1].start
+    }
+
+    while around.last() is some(outer) and outer.end <= span.start {
+      invariant every each in around { sorted[..index].has(each) }
+      invariant every i, inner in around {
+        every each in around[..i] { inner.end <= each.end }
+      }
+
+      invariant every done in sorted[..index] { around.has(done) or done.end <= span.start }
+
+      _ = around.pop()
+    }
+
     if around.last() is some(outer) and outer.end < span.end { fail :tangled_spans(outer, span) }
     around.push(span)
   }
@@ -67,6 +99,10 @@ fn coverage(ranges: [Range], window: Range) -> List<Bool> {
   }
 
   is_covered
+}
+
+spec fn names_tangle(problem: Problem, spans: [Range]) -> Bool {
+  problem is :tangled_spans(a, b) and spans.has(a) and spans.has(b) and are_tangled(a, b)
 }
 
 // Whether these are the message's spans, apart from the empty ones.

@@ -1,0 +1,108 @@
+// Why what the planner adds up is what a written part costs, and why its refusals are fair.
+
+part of plan
+
+spec fn Planner.justifies(self, problem: Problem) -> Bool {
+  is_justified(problem, @cutter.message, @cutter.options)
+}
+
+// Whether this is nothing, or what some total that the text could have costs.
+spec fn Planner.is_reserve(self, reserve: Int) -> Bool {
+  reserve == 0 or any total in min(@cutter.text.size, 1)..@cutter.text.size + 1 {
+    reserve == @pattern.exact_cost_of_total(total)
+  }
+}
+
+proof fn part_cost_adds(planner: Planner, start: Int, end: Int, part: Int, total: Int) {
+  spec cutter = planner.cutter
+
+  require cutter.text.is_boundary(start), cutter.text.is_boundary(end)
+
+  claim part_cost(cutter.message, cutter.options, start, end, part, total)
+    == cutter.exact_cost(start, end) + planner.pattern.exact_cost(part, total)
+
+  if start < end {
+    monotone.styled_cost_adds(cutter.message, cutter.options, start, end)
+  }
+
+  numbering.cost_of_filled(
+    planner.pattern,
+    meaning.styled_text(cutter.message, start, end),
+    part,
+    total,
+  )
+}
+
+proof fn each_takes_a_byte(pieces: [Piece], size: Int) {
+  require covers(pieces, size)
+  claim every i, piece in pieces { i <= piece.range.start }
+  claim pieces.size <= size and (pieces.size == 0) == (size == 0)
+}
+
+proof fn refusal_is_fair(planner: Planner, at: Size, part: Int, total: Int) {
+  spec cutter = planner.cutter
+
+  require 1 <= part <= at + 1, 1 <= total <= cutter.text.size
+  require cutter.lacks_room(at, planner.limit - planner.pattern.exact_cost(part, total))
+
+  claim planner.justifies(:no_room(at))
+
+  if at < cutter.text.size { char_is_whole(cutter.text, at) }
+  part_cost_adds(planner, at, char_end(cutter.text, at), part, total)
+}
+
+proof fn lone_refusals_are_fair(planner: Planner) {
+  require planner.cutter.text.size > 0
+  claim every at: Size {
+    if planner.cutter.lacks_room(at, planner.limit) { planner.justifies(:no_room(at)) }
+  } by {
+    refusal_is_fair(planner, at, 1, 1)
+  }
+}
+
+proof fn refusals_are_fair(planner: Planner, part: Int, reserve: Int) {
+  require planner.cutter.text.size > 0, part >= 1
+
+  spec room = planner.limit - planner.pattern.exact_cost_without_total(part) - reserve
+  claim every at: Size {
+    if planner.is_reserve(reserve) and part <= at + 1 and planner.cutter.lacks_room(at, room) {
+      planner.justifies(:no_room(at))
+    }
+  } by {
+    if reserve == 0 { refusal_is_fair(planner, at, part, 1) }
+    prove every total in 1..planner.cutter.text.size + 1 {
+      if reserve == planner.pattern.exact_cost_of_total(total) { planner.justifies(:no_room(at)) }
+    } by {
+      refusal_is_fair(planner, at, part, total)
+    }
+  }
+}
+
+proof fn total_decides(planner: Planner, pieces: [Piece], index: Int, span: Range) {
+  spec cutter = planner.cutter
+  spec reserve = planner.pattern.exact_cost_of_total(pieces.size)
+
+  require planner.fit(pieces, reserve), 0 <= index < pieces.size
+  require any total in 1..cutter.text.size + 1 {
+    planner.spare_spans(pieces, planner.pattern.exact_cost_of_total(total))
+  }
+
+  require pieces[index].cut_spans.has(span), span.start >= pieces[index].range.start
+  require cutter.exact_cost(span.start, span.end)
+      + planner.pattern.exact_cost(index + 1, pieces.size)
+    <= planner.limit
+
+  claim planner.justifies(:no_total(span))
+
+  each_takes_a_byte(pieces, cutter.text.size)
+  prove cutter.message.unbreakable.has(span)
+  part_cost_adds(planner, span.start, span.end, index + 1, pieces.size)
+  prove every total in 1..cutter.text.size + 1 {
+    if planner.spare_spans(pieces, planner.pattern.exact_cost_of_total(total)) {
+      part_cost(cutter.message, cutter.options, span.start, span.end, index + 1, total)
+        > planner.limit
+    }
+  } by {
+    part_cost_adds(planner, span.start, span.end, index + 1, total)
+  }
+}
