@@ -117,6 +117,9 @@ pub fn split(original: Message, settings: Options) -> List<Part> fails Problem {
       and not meaning.has_tangles(original.unbreakable)
   }
 
+  // The search for the total can't go round forever.
+  claim terminates
+
   pattern = Numbering.parse(settings)
   cutter = Cutter(original, settings)
   settled = plan.settle(cutter, pattern, settings)

@@ -111,6 +111,9 @@ fn Planner.numbered_pieces(self) -> List<Piece> fails Problem {
   loop {
     invariant @is_reserve(reserve)
 
+    // Each round goes on to a reserve that's new, or that's larger.
+    decreases (@untried_count(tried.keys(), reserve), @dearer_count(reserve))
+
     // A total that's a little different may cost less, or give the character another part's number.
     pieces = @cut_all(reserve) catch problem { return @search(total, :word) else fail problem }
     proof each_takes_a_byte(pieces, @cutter.text.size)
@@ -120,7 +123,9 @@ fn Planner.numbered_pieces(self) -> List<Piece> fails Problem {
 
     // If 11 costs less than 10, room for 10 can make 11 parts while room for 11 makes 10.
     if needed < reserve and tried.has(needed) { return @keep_or_replace(pieces, needed) }
+    spec earlier = tried.keys()
     tried.add(reserve)
+    proof round_makes_progress(self, earlier, tried.keys(), reserve, total)
     reserve = needed
   }
 }

@@ -106,3 +106,57 @@ proof fn total_decides(planner: Planner, pieces: [Piece], index: Int, span: Rang
     part_cost_adds(planner, span.start, span.end, index + 1, total)
   }
 }
+
+spec fn Planner.reserves(self) -> [Int] {
+  range_list(0, @cutter.text.size + 1).map(total => @pattern.exact_cost_of_total(total))
+}
+
+spec fn Planner.untried_count(self, tried: [Int], reserve: Int) -> Int {
+  count_new(@reserves(), tried, reserve)
+}
+
+spec fn Planner.dearer_count(self, reserve: Int) -> Int { count_over(@reserves(), reserve) }
+
+spec fn count_new(reserves: [Int], tried: [Int], reserve: Int) -> Int {
+  reserves.count(each => each != reserve and not tried.has(each))
+}
+
+spec fn count_over(reserves: [Int], reserve: Int) -> Int { reserves.count(each => each > reserve) }
+
+proof fn counts_fall(reserves: [Int], before: [Int], after: [Int], reserve: Int, needed: Int) {
+  require after.has(reserve), every each in before { after.has(each) }, needed != reserve
+  decreases reserves.size
+
+  spec drop = if reserves.has(needed) { 1 } else { 0 }
+  claim count_new(reserves, after, needed)
+    <= count_new(reserves, before, reserve) - if before.has(needed) { 0 } else { drop }
+  claim if needed > reserve {
+    count_over(reserves, needed) <= count_over(reserves, reserve) - drop
+  }
+
+  if reserves.last() is some(last) {
+    rest = reserves[..reserves.size - 1]
+    counts_fall(rest, before, after, reserve, needed)
+    prove reserves == rest + [last]
+  }
+}
+
+proof fn round_makes_progress(
+  planner: Planner,
+  before: [Int],
+  after: [Int],
+  reserve: Int,
+  total: Int,
+) {
+  spec needed = planner.pattern.exact_cost_of_total(total)
+
+  require after.has(reserve), every each in before { after.has(each) }, needed != reserve
+  require 0 <= total <= planner.cutter.text.size
+
+  claim planner.untried_count(after, needed)
+    <= planner.untried_count(before, reserve) - if before.has(needed) { 0 } else { 1 }
+  claim if needed > reserve { planner.dearer_count(needed) < planner.dearer_count(reserve) }
+
+  prove planner.reserves()[total] == needed
+  counts_fall(planner.reserves(), before, after, reserve, needed)
+}
