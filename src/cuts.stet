@@ -3,8 +3,8 @@
 import ./boundaries { Boundary }
 import ./markup { Markup }
 import ./meaning {
-  has_tangles, is_justified, fits_whole, char_end, has_good_ranges, styled_cost, char_is_whole,
-  ends_in_kept, is_all_droppable, is_droppable, is_trimmed,
+  char_end, char_is_whole, ends_in_kept, fits_whole, has_good_ranges, has_tangles, is_all_droppable,
+  is_droppable, is_justified, is_trimmed, styled_cost,
 }
 import ./message { Message, Range }
 import ./monotone
@@ -109,9 +109,6 @@ fn Cutter.skip_spaces(self, start: Size) -> Size {
 
   var at = start
   while @text.bytes.decode_char(at) is some((c, size)) and @may_drop(c, at) {
-    invariant start <= at and @text.is_boundary(at)
-    invariant is_all_droppable(@message, @options, start, at)
-
     proof char_is_whole(@text, at)
     at += size
   }
@@ -168,7 +165,6 @@ fn Cutter.stops_that_fit(self, start: Size, room: Int) -> List<Stop> {
   while @text.bytes.decode_char(end) is some((c, size)) {
     invariant start <= shown_end <= end and @text.is_boundary(end)
     invariant end == start or @is_trimmed_stop(start, Stop { end, shown_end, cost: 0 })
-    invariant every stop in stops { @is_trimmed_stop(start, stop) }
     invariant (stops.last()?.end else start) == end
     invariant end == start or @markup.exact_cost(Range { start, end: shown_end }) <= room
 

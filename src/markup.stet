@@ -7,7 +7,7 @@
 part proofs/markup
 
 import ./meaning {
-  has_good_ranges, change_at, closing, is_outside, opening, outer_first, styled_text, styles_at,
+  change_at, closing, has_good_ranges, is_outside, opening, outer_first, styled_text, styles_at,
   with_changes,
 }
 import ./message { Message, Range, Styled }
@@ -206,7 +206,6 @@ pub proof fn cost_is_styled(markup: Markup, range: Range) {
     to = marked_up_to(text, styles, range.end).size
     slice_of_marked(text, styles, range.start, range.end)
     slice_is_whole(markup.message, range.start, range.end)
-    prove markup.marked.is_boundary(from) and markup.marked.is_boundary(to)
     cost_of_slice(markup.options, markup.marked, from, to)
     monotone.styled_cost_adds(markup.message, markup.options, range.start, range.end)
   }

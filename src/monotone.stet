@@ -27,7 +27,6 @@ pub proof fn cost_never_falls(message: Message, options: Options, start: Int, ne
     changes_join(text, styles, start, near, next)
     changes_are_utf8(message, start, near)
     change_is_utf8(styles, near)
-    costs_add(options, with_changes(text, styles, start, near), change_at(styles, near))
     costs_add(
       options,
       with_changes(text, styles, start, near) + change_at(styles, near),
@@ -52,13 +51,8 @@ pub proof fn styled_cost_adds(message: Message, options: Options, start: Int, en
       + options.exact_cost(with_changes(message.text, styles, start, end))
       + options.exact_cost(closing(styles_at(styles, end - 1)))
 
-  opened = opening(styles_at(styles, start))
-  inside = with_changes(message.text, styles, start, end)
   markers_are_utf8(styles_at(styles, start))
-  markers_are_utf8(styles_at(styles, end - 1))
   changes_are_utf8(message, start, end)
-  costs_add(options, opened, inside)
-  costs_add(options, opened + inside, closing(styles_at(styles, end - 1)))
 }
 
 // Each style that's open before an offset is closed there, or is still to be closed after it.
@@ -70,7 +64,6 @@ proof fn closing_is_paid(options: Options, styles: [Styled], at: Int) {
   before = styles_at(styles, at - 1)
   after = styles_at(styles, at)
   kept = before.find_where(each => each.range.end == at) else before.size
-  prove before == before[..kept] + before[kept..]
   prove styles_at(before[..kept], at) == before[..kept]
   prove styles_at(before, at) == before[..kept] + styles_at(before[kept..], at)
   still_open(options, styles, at)
@@ -96,7 +89,6 @@ proof fn still_open(options: Options, styles: [Styled], at: Int) {
   if styles.last() is some(last) {
     rest = styles[..styles.size - 1]
     still_open(options, rest, at)
-    prove styles == rest + [last]
   }
 }
 
@@ -108,9 +100,7 @@ proof fn cost_of_closing(options: Options, styles: [Styled]) {
     rest = styles[..styles.size - 1]
     cost_of_closing(options, rest)
     prove styles == rest + [last]
-    prove styles.reversed() == [last] + rest.reversed()
     prove closing(styles) == last.style.close.bytes + closing(rest)
-    costs_add(options, last.style.close, closing(rest))
   }
 }
 
@@ -122,11 +112,7 @@ proof fn markers_are_utf8(styles: [Styled]) {
     rest = styles[..styles.size - 1]
     markers_are_utf8(rest)
     prove styles == rest + [last]
-    prove styles.reversed() == [last] + rest.reversed()
-    prove opening(styles) == opening(rest) + last.style.open.bytes
-    prove closing(styles) == last.style.close.bytes + closing(rest)
     utf8_join(opening(rest), last.style.open)
-    utf8_join(last.style.close, closing(rest))
   }
 }
 
@@ -134,10 +120,8 @@ pub proof fn change_is_utf8(styles: [Styled], at: Int) {
   claim is_utf8(change_at(styles, at))
 
   before = styles_at(styles, at - 1)
-  after = styles_at(styles, at)
   kept = before.find_where(each => each.range.end == at) else before.size
   markers_are_utf8(before[kept..])
-  markers_are_utf8(after[min(kept, after.size)..])
 }
 
 pub proof fn changes_are_utf8(message: Message, start: Int, end: Int) {
@@ -151,7 +135,6 @@ pub proof fn changes_are_utf8(message: Message, start: Int, end: Int) {
   next = char_end(message.text, start)
   char_is_whole(message.text, start)
   one_char(message, start)
-  utf8_part(message.text, start, next)
   if next < end {
     changes_are_utf8(message, next, end)
     change_is_utf8(outer_first(message), next)
@@ -181,7 +164,6 @@ proof fn one_char(message: Message, at: Int) {
   claim styles_at(styles, next - 1) == styles_at(styles, at)
 
   char_is_whole(message.text, at)
-  prove every each in styles { meaning.is_range_of(message.text, each.range) }
   no_changes(message.text, styles, at, next)
 }
 

@@ -20,11 +20,9 @@ pub fn Numbering.parse(options: Options) -> Numbering fails Problem {
   pattern = options.numbering[..]
   var fields = List<Field>(), text_at: Size? = none, rest = pattern
   while not rest.is_empty() {
-    invariant if text_at is some(index) { index <= fields.size }
     invariant tokens(pattern) == read_so_far(fields, text_at) + tokens(rest)
 
     spec earlier = fields
-    proof count_read(fields, text_at)
     at = pattern.size - rest.size
     size = if rest.starts_with(`{text}`) and text_at is none {
       text_at = fields.size
@@ -87,7 +85,6 @@ pub fn Numbering.write(self, text: Str, part: Int, total: Int) -> Text {
   after = @write_fields(@after, part, total)
 
   proof fill_numbering(self, text, part, total)
-  proof costs_add(@options, before + text, after)
   before + text + after
 }
 
@@ -146,12 +143,9 @@ pub proof fn cost_of_filled(numbering: Numbering, text: [u8], part: Int, total: 
   claim numbering.options.exact_cost(filled(numbering.as_tokens(), text, part, total))
     == numbering.options.exact_cost(text) + numbering.exact_cost(part, total)
 
-  before = fields_text(numbering.before, part, total)
   fill_numbering(numbering, text, part, total)
   cost_of_fields(numbering, numbering.before, part, total)
   cost_of_fields(numbering, numbering.after, part, total)
-  costs_add(numbering.options, before, text)
-  costs_add(numbering.options, before + text, fields_text(numbering.after, part, total))
 }
 
 // The same costs, for claims.

@@ -6,7 +6,7 @@ import ./boundaries { Boundary }
 import ./cuts { Cutter, Piece }
 import ./markup
 import ./meaning {
-  char_end, char_is_whole, is_justified, part_cost, tokens, Token, fits_whole, is_trimmed,
+  Token, char_end, char_is_whole, fits_whole, is_justified, is_trimmed, part_cost, tokens,
 }
 import ./message { Range }
 import ./monotone
@@ -145,7 +145,6 @@ fn Planner.keep_or_replace(self, take cramped: List<Piece>, reserve: Int) -> Lis
   var hurt_span: Range? = none, hurts_word = false
   for index, piece in cramped {
     invariant (hurt_span is none) == @spare_spans(cramped[..index], reserve)
-    invariant if hurt_span is some(span) { @justifies(:no_total(span)) }
 
     room = @room(index + 1, reserve)
     found = @cutter.span_cut_early(piece, room)

@@ -39,7 +39,6 @@ fn check_nesting(sorted: [Range]) fails Problem {
 
   var around = List<Range>()
   for index, span in sorted {
-    invariant not has_tangles(sorted[..index])
     invariant every outer in around { sorted[..index].has(outer) }
     invariant every i, inner in around {
       every outer in around[..i] { inner.end <= outer.end }
@@ -49,16 +48,7 @@ fn check_nesting(sorted: [Range]) fails Problem {
       around.has(done) or done.end <= sorted[index - 1].start
     }
 
-    while around.last() is some(outer) and outer.end <= span.start {
-      invariant every each in around { sorted[..index].has(each) }
-      invariant every i, inner in around {
-        every each in around[..i] { inner.end <= each.end }
-      }
-
-      invariant every done in sorted[..index] { around.has(done) or done.end <= span.start }
-
-      _ = around.pop()
-    }
+    while around.last() is some(outer) and outer.end <= span.start { _ = around.pop() }
 
     if around.last() is some(outer) and outer.end < span.end { fail :tangled_spans(outer, span) }
     around.push(span)

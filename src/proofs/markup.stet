@@ -34,7 +34,6 @@ proof fn styles_advance(styles: [Styled], at: Int, first_new: Int, next: Int) {
   earlier = styles[..first_new]
   new = styles[first_new..next]
   later = styles[next..]
-  prove styles == earlier + new + later
   prove styles_at(new, at) == new and styles_at(new, at - 1) == []
   prove styles_at(later, at) == [] and styles_at(later, at - 1) == []
   styles_continue(earlier, at)
@@ -48,7 +47,6 @@ proof fn styles_continue(styles: [Styled], at: Int) {
   if styles.last() is some(last) {
     rest = styles[..styles.size - 1]
     styles_continue(rest, at)
-    prove styles == rest + [last]
   }
 }
 
@@ -65,13 +63,9 @@ proof fn steady_run(text: [u8], styles: [Styled], start: Int, end: Int) {
     styles_at(styles, at) == styles_at(styles, start)
       and marked_up_to(text, styles, at + 1).size
         == marked_up_to(text, styles, start).size + change_at(styles, start).size + at + 1 - start
-  } by {
-    no_changes(text, styles, start, at + 1)
-    marked_grows(text, styles, start, at + 1)
   }
 
   no_changes(text, styles, start, end)
-  marked_grows(text, styles, start, end)
 }
 
 proof fn marked_grows(text: [u8], styles: [Styled], start: Int, end: Int) {
@@ -93,7 +87,6 @@ proof fn slice_of_marked(text: [u8], styles: [Styled], start: Int, end: Int) {
   spec to = marked_up_to(text, styles, end).size
   claim 0 <= from < to <= all.size and all[from..to] == with_changes(text, styles, start, end)
 
-  marked_grows(text, styles, start, end)
   if end < text.size { marked_grows(text, styles, end, text.size) }
 }
 
@@ -116,8 +109,6 @@ proof fn slice_is_whole(message: Message, start: Int, end: Int) {
     monotone.changes_are_utf8(message, end, text.size)
     monotone.change_is_utf8(styles, end)
     rest = change_at(styles, end) + with_changes(text, styles, end, text.size)
-    utf8_join(change_at(styles, end), with_changes(text, styles, end, text.size))
     utf8_rest(rest)
-    prove all[marked_up_to(text, styles, end).size] == rest[0]
   }
 }

@@ -39,7 +39,6 @@ proof fn read_one_more(fields: [Field], text_at: Size?, field: Field) {
   claim read_so_far(fields + [field], text_at) == read_so_far(fields, text_at) + field.as_tokens()
 
   if text_at is some(index) {
-    prove (fields + [field])[..index] == fields[..index]
     prove (fields + [field])[index..] == fields[index..] + [field]
   }
 }
@@ -51,8 +50,6 @@ proof fn fields_are_plain(fields: [Field]) {
   if fields.last() is some(last) {
     rest = fields[..fields.size - 1]
     fields_are_plain(rest)
-    prove fields == rest + [last]
-    prove fields_tokens(fields) == fields_tokens(rest) + last.as_tokens()
   }
 }
 
@@ -62,8 +59,6 @@ proof fn count_read(fields: [Field], text_at: Size?) {
   claim read_so_far(fields, text_at).count_of(:text) == if text_at is none { 0 } else { 1 }
 
   fields_are_plain(fields)
-  fields_are_plain(fields[..(text_at else 0)])
-  fields_are_plain(fields[(text_at else 0)..])
 }
 
 proof fn plain_tokens(pattern: [u8], size: Int) {
@@ -71,13 +66,7 @@ proof fn plain_tokens(pattern: [u8], size: Int) {
   decreases size
   claim tokens(pattern) == byte_tokens(pattern[..size]) + tokens(pattern[size..])
 
-  if size > 0 {
-    plain_tokens(pattern, size - 1)
-    rest = pattern[size - 1..]
-    prove rest[0] is not '{' | '}' and rest[1..] == pattern[size..]
-    prove tokens(rest) == [Token.byte(rest[0])] + tokens(rest[1..])
-    prove pattern[..size] == pattern[..size - 1] + [rest[0]]
-  }
+  if size > 0 { plain_tokens(pattern, size - 1) }
 }
 
 proof fn fill_bytes(bytes: [u8], text: [u8], part: Int, total: Int) {
@@ -87,8 +76,6 @@ proof fn fill_bytes(bytes: [u8], text: [u8], part: Int, total: Int) {
   if bytes.last() is some(last) {
     rest = bytes[..bytes.size - 1]
     fill_bytes(rest, text, part, total)
-    prove bytes == rest + [last]
-    prove byte_tokens(bytes) == byte_tokens(rest) + [Token.byte(last)]
   }
 }
 
@@ -100,9 +87,6 @@ proof fn fill_fields(fields: [Field], text: [u8], part: Int, total: Int) {
     rest = fields[..fields.size - 1]
     fill_fields(rest, text, part, total)
     if last is :literal(bytes) { fill_bytes(bytes, text, part, total) }
-    prove filled(last.as_tokens(), text, part, total) == last.text(part, total)
-    prove fields == rest + [last]
-    prove fields_tokens(fields) == fields_tokens(rest) + last.as_tokens()
   }
 }
 
@@ -123,10 +107,8 @@ proof fn cost_of_fields(numbering: Numbering, fields: [Field], part: Int, total:
   if fields.last() is some(last) {
     rest = fields[..fields.size - 1]
     cost_of_fields(numbering, rest, part, total)
-    prove fields == rest + [last]
     prove fields_text(fields, part, total)
       == fields_text(rest, part, total) + last.text(part, total)
     prove is_utf8(last.text(part, total))
-    costs_add(numbering.options, fields_text(rest, part, total), last.text(part, total))
   }
 }

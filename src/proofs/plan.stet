@@ -137,7 +137,6 @@ proof fn counts_fall(reserves: [Int], before: [Int], after: [Int], reserve: Int,
   if reserves.last() is some(last) {
     rest = reserves[..reserves.size - 1]
     counts_fall(rest, before, after, reserve, needed)
-    prove reserves == rest + [last]
   }
 }
 
