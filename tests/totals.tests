@@ -68,3 +68,21 @@ test "a total that leaves no room is passed over for one that does" {
   split = texts(Message { text: "W" + " yy".repeat(8) + " y y" }, 26)
   expect split[0] == "1/11 W" and split.size == 11
 }
+
+test "an accented letter is cut if nothing else keeps the span whole" {
+  var message = Message {}
+  message.add_unbreakable("WW")
+  for _ in 0..8 { message.add_unbreakable("yyyy") }
+  message.add("e\u{301}\u{302}\u{303}")
+  split = texts(message)
+  expect split[0] == "1/11 WW"
+  expect split[9..] == ["10/11 e\u{301}\u{302}", "11/11 \u{303}"]
+}
+
+test "a cut that's added goes outside a span if it can, even one that's cut already" {
+  var message = after_span(" yyyyy yy yy" + " yyyyy".repeat(5) + " ")
+  message.add_unbreakable("zzzz z zz")
+  split = texts(message)
+  expect split[..4] == ["1/11 xxxxxxx", "2/11 yyyyy", "3/11 yy", "4/11 yy"]
+  expect split[9..] == ["10/11 zzzz z ", "11/11 zz"]
+}
