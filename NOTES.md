@@ -9,7 +9,7 @@
   2. The least total, within ten of that one, that's exact or is made true by more cuts between words.
   3. The parts that the smaller room makes, if it cuts no span that fits.
   4. The least such total that's made true by cuts inside words. So rule 7 gives way to rule 3.
-  5. The message is refused, with `no_total`. Some messages have no split that keeps rules 3 and 6.
+  5. The message is refused, with `no_total`. Some messages have no split that keeps rules 3 and 6. Is a refusal better there than a cut that's reported?
 
 ## Rules that always hold
 1. No part costs more than the limit, with its numbering and markers, even when the total gains a digit.
@@ -26,6 +26,7 @@
 - Whether a span or a character fits is judged with the number of the part that it would begin. The text isn't packed tighter to save a digit.
 - If a total leaves no room for some character, the totals within ten of it are tried, as in step 2 above, before the message is refused.
 - Cuts that are added to make a total true go as late as they can, and outside spans if they can.
+- A span that's cut already may get another of those cuts, even if the rest of it would fit.
 - A part can show only white space if that's in an unbreakable span, or `keeps_spaces` is set.
 - A word that's too long for a part also begins a new one. It's cut at a hyphen or a slash only if that reaches `min_fill`.
 - A no-break space isn't a place to cut between words, and is never dropped. In Chinese and Japanese each character counts as a word, along with its punctuation.

@@ -53,18 +53,37 @@ A part ends at the last place that fits of the best kind: a blank line, a line b
 
 `split` fails with a `Problem` if some character doesn't fit in a part with its markers and the numbering, if the pattern or a range is malformed, or if two unbreakable spans overlap without nesting. Rarely, it also fails because a span only fits with some totals, and none of those can be made true (see NOTES.md).
 
-Time and memory grow with the text's size times how deeply its marks nest. Two megabytes of styled prose take under half a second.
+Time and memory grow with the text's size times how deeply its marks nest. Two megabytes of styled prose take under half a second. Where digits differ in cost and the total has to be searched for, the text is cut several more times, which at that size can take seconds.
 
 ## What's proved
-For any message, pattern and cost function, whenever `split` returns parts:
+These hold for any message, pattern and cost function. They're the claims on `split` in parts.stet, and src/meaning.stet defines their terms.
+
+Whenever `split` returns parts:
 - No part's text costs more than the limit, numbering and markers included, however many digits the total has.
-- The parts' ranges cover the text exactly once, in order, and none is empty.
-- Each part reports exactly the unbreakable spans that its range ends inside.
-- A part that cuts a span has nothing from before that span in its `shown` range.
+- The parts' ranges cover the text exactly once, in order, and none is empty or ends inside a character.
+- `shown` is `range` without the white space at its two ends. Nothing else is dropped: no no-break space, nothing in an unbreakable span, and nothing at all under `keeps_spaces`.
+- A part's text is exactly the pattern, filled in with the part's own number, the true total and its `shown` text. That text has its styles opened before it, changed along it and closed after it.
+- Unless `numbers_lone_part` is set, a message that fits in one part isn't split, and a lone part isn't numbered.
+- A span is cut only if the part that it begins in would be over the limit with that span alone, its markers, that part's number and the true total.
+- Each part reports exactly the unbreakable spans that its range ends inside, and shows nothing from before them.
+- The pattern and the ranges were well formed, and the spans nest.
+
+Whenever it fails, the reason is true:
+- `no_room` names a character that has to be sent, and is over the limit alone with some number and total. In a blank message it's the numbering that's over.
+- `no_total` names a span that fits with one total and not with another.
+- `bad_range` and `tangled_spans` name ranges that are at fault, and a pattern is only refused if it's malformed.
+
+For the first two, the proof allows any number and total up to the text's size in bytes. So well-formed input is never refused if every character fits with all of those, and no span's fit depends on the total. Closer to the limit than that, refusals are only tested.
+
+`split` always ends, if the cost function does.
 
 ## What's only tested
 These are tested by examples, and on random messages against a slow model:
-- A span is cut only if it really couldn't fit in a part alone.
-- A part's text is its `shown` range with the right styles, number and total, and only white space is dropped.
-- Each cut is at the best boundary. Periods, hyphens, graphemes and Chinese text have examples only.
-- `split` ends, doesn't panic, and refuses only what's listed above.
+- Each cut is at the best boundary, and a word that fits isn't cut. The random messages mix styles and spans with sentences, hyphens, slashes, no-break spaces, CR LF, accents, flags and Chinese text. Other scripts' stops, and Unicode's rarer line breaks, are tested little or not at all.
+- A span that's too long is cut no more often than it has to be, where the total is exact.
+- No part shows nothing, unless the whole message is white space.
+- A message is refused for `no_room` or `no_total` only if no total is exact within ten of one that the cuts led to. The search that adds cuts isn't exhaustive, so a message that it refuses may still have some split that keeps the rules.
+- `cut_spans` has each span once, outer ones first.
+- `split` doesn't panic.
+
+The offset in `bad_pattern`, `Message.add`, `add_unbreakable` and the two cost functions have examples only. test/large.stet splits messages of two megabytes.
