@@ -69,7 +69,7 @@ Whenever `split` returns parts:
 - The pattern and the ranges were well formed, and the spans nest.
 
 Whenever it fails, the reason is true:
-- `no_room` names a character that has to be sent, and is over the limit alone with some number and total. In a blank message it's the numbering that's over.
+- `no_room` names a character that has to be sent, and is over the limit alone with some number and total. If it names the text's end, the numbering alone is over.
 - `no_total` names a span that fits with one total and not with another.
 - `bad_range` and `tangled_spans` name ranges that are at fault, and a pattern is only refused if it's malformed.
 
@@ -80,7 +80,7 @@ For the first two, the proof allows any number and total up to the text's size i
 ## What's only tested
 These are tested by examples, and on random messages against a slow model:
 - Each cut is at the best boundary, and a word that fits isn't cut. The random messages mix styles and spans with sentences, hyphens, slashes, no-break spaces, CR LF, accents, flags and Chinese text. Other scripts' stops, and Unicode's rarer line breaks, are tested little or not at all.
-- A span that's too long is cut no more often than it has to be, where the total is exact.
+- Where the total is exact, the rest of a cut span isn't cut again if it fits.
 - No part shows nothing, unless the whole message is white space.
 - A message is refused for `no_room` or `no_total` only if no total is exact within ten of one that the cuts led to. The search that adds cuts isn't exhaustive, so a message that it refuses may still have some split that keeps the rules.
 - `cut_spans` has each span once, outer ones first.
