@@ -86,3 +86,16 @@ test "a cut that's added goes outside a span if it can, even one that's cut alre
   expect split[..4] == ["1/11 xxxxxxx", "2/11 yyyyy", "3/11 yy", "4/11 yy"]
   expect split[9..] == ["10/11 zzzz z ", "11/11 zz"]
 }
+
+test "a total is made true though the added cuts change which spans fit" {
+  // From part 20 on a span only fits beside a 1, so each cut before that pushes one more over.
+  var message = Message { text: "x x x " }
+  for _ in 0..24 {
+    message.add_unbreakable("xxxxxxx")
+    message.add(" ")
+  }
+
+  split = texts(message, 48)
+  expect split[..4] == ["1/35 x", "2/35 x", "3/35 x", "4/35 xxxxxxx"]
+  expect split[18..21] == ["19/35 xxxxxxx", "20/35 xxxxxx", "21/35 x"]
+}
