@@ -253,6 +253,31 @@ test "no limit breaks a rule, whatever each digit costs" (seed: u32) {
   }
 }
 
+fn pixels(c: Char) -> u32 {
+  if c is ' ' | '1' { 2 } else { 4 }
+}
+
+// Words and spans, of which some fit in a part, some don't, and some only fit beside a narrow 1.
+fn random_list(edit rng: Rng) -> Message {
+  var message = Message {}
+  for _ in 0..rng.below(200) + 50 {
+    item = "x".repeat(rng.below(25) + 5)
+    if rng.below(8) == 0 { message.add(item) } else { message.add_unbreakable(item) }
+    message.add(pick(edit rng, [" ", " ", ", ", ".\n"]))
+  }
+
+  message
+}
+
+test "a long list is sent, though each added cut gives the parts after it new numbers" (seed: u32) {
+  var rng = random.new(seed)
+  message = random_list(edit rng)
+  options = Options { limit: rng.below(30) + 64, cost: pixels, numbering: `{part}/{total} {text}` }
+  split = parts.split(message, options)
+  expect_whole_and_within_limit(message, split, options)
+  expect_no_needless_cut(message, split, options)
+}
+
 test "any text can be put back together" (text: Text, extra: u8, keeps_spaces: Bool) {
   options = Options { limit: Int(extra) % 16 + 1, numbering: `{text}`, keeps_spaces }
   split = parts.split(Message { text }, options)
