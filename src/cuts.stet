@@ -15,6 +15,9 @@ import ./spans { Spans }
 // A part that hasn't been written out yet.
 pub data Piece { range: Range, shown: Range, cut_spans: List<Range> }
 
+// Where a piece should end, and the worst boundary that it may end at to get there.
+pub data Goal { end: Size, worst: Boundary }
+
 pub type Cutter {
   pub readonly text: Str,
   pub readonly message: ProofOnly<Message>,
@@ -53,13 +56,13 @@ pub fn Cutter.new(message: Message, options: Options) -> Cutter fails Problem {
 }
 
 // Returns the piece that begins at start, whose text may cost up to room. `resumed` has the spans
-// that the piece before it cut. It ends at `wanted` if the rules let it, and else at its best stop.
+// that the piece before it cut. It ends at its best stop, unless it has a goal that it can reach.
 pub fn Cutter.piece_from(
   self,
   start: Size,
   resumed: [Range],
   room: Int,
-  wanted: Size? = none,
+  goal: Goal? = none,
 ) -> Piece fails Problem {
   require start < @text.size
   proved require @text.is_boundary(start), @lists_cuts(resumed, start)
@@ -68,7 +71,7 @@ pub fn Cutter.piece_from(
   claim if succeeds { @markup.exact_cost(result.shown) <= room }
   claim if succeeds { @accounts_for_spans(result) }
   claim if succeeds { @spares_spans(result, room) }
-  claim if succeeds and start == 0 and wanted is none and result.range.end < @text.size {
+  claim if succeeds and start == 0 and goal is none and result.range.end < @text.size {
     not fits_whole(@message, @options, room)
   }
 
@@ -90,7 +93,7 @@ pub fn Cutter.piece_from(
   furthest = stops.last() else fail :no_room(shown_start)
   reach = Range { start: shown_start, end: furthest.end }
   nearby = resumed + @spans.starting_in(Range { start, end: reach.end })
-  stop = wanted_stop(stops, reach, nearby, wanted)
+  stop = @stop_for_goal(stops, reach, nearby, goal)
     else if reach.end == @text.size { furthest } else { @best_stop(stops, reach, nearby, room) }
   Piece {
     range: Range { start, end: stop.end },
@@ -138,16 +141,28 @@ fn Cutter.best_stop(self, stops: [Stop], reach: Range, nearby: [Range], room: In
   allowed.max_by(stop => @merit(stop, room)) else panic("spans nest, so some stop is outside them")
 }
 
-// A wanted stop may also be in a span that has been cut already.
-fn wanted_stop(stops: [Stop], reach: Range, nearby: [Range], wanted: Size?) -> Stop? {
-  end = try wanted
-  is_allowed = nearby.all(span => {
-    not span.is_cut_at(end)
-      or span.start < reach.start
-      or (span.start == reach.start and span.end > reach.end)
+// Returns the stop at the goal, or if the rules forbid that, the first one after it that they
+// allow. It may be in a span that has been cut already.
+fn Cutter.stop_for_goal(self, stops: [Stop], reach: Range, nearby: [Range], goal: Goal?) -> Stop? {
+  claim if result is some(stop) {
+    goal is not none and stops.has(stop) and every span in nearby {
+      if span.is_cut_at(stop.end) {
+        span.start < reach.start or (span.start == reach.start and span.end > reach.end)
+      }
+    }
+  }
+
+  Goal { end, worst } = try goal
+  spared = nearby.filter(span => {
+    span.start > reach.start or (span.start == reach.start and span.end <= reach.end)
   })
 
-  if is_allowed { stops.first_where(stop => stop.end == end) } else { none }
+  is_barred = spans.interiors(spared, reach)
+  stops.first_where(stop => {
+    is_at_goal = stop.end == end and @wholeness(end).rank >= worst.rank
+    is_past_goal = stop.end > end and @may_add_cut(stop.end, worst)
+    (is_at_goal or is_past_goal) and not is_barred[stop.end - reach.start]
+  })
 }
 
 // Returns a stop after each character, up to the first one that doesn't fit.
@@ -248,18 +263,21 @@ pub fn Cutter.spare_cuts(self, pieces: [Piece], worst: Boundary) -> List<Size> {
   var found = List<Size>()
   for piece in pieces {
     for at in piece.shown.start + 1..piece.shown.end {
-      (c, _) = @text.bytes.decode_char(at) else continue
-
-      // A gap is one place to cut and not several, or a piece could be left blank.
-      is_in_gap = if worst == :char { @may_drop(c, at) } else { boundaries.is_gap(c) }
-      if not is_barred[at] and not is_in_gap and @wholeness(at).rank >= worst.rank {
-        found.push(at)
-      }
+      if not is_barred[at] and @may_add_cut(at, worst) { found.push(at) }
     }
   }
 
   found.sort_by(at => (not is_in_span[at], @wholeness(at).rank))
   found
+}
+
+// Whether a character begins here, after a boundary that's no worse than `worst`.
+fn Cutter.may_add_cut(self, at: Size, worst: Boundary) -> Bool {
+  (c, _) = @text.bytes.decode_char(at) else return false
+
+  // A gap is one place to cut and not several, or a piece could be left blank.
+  is_in_gap = if worst == :char { @may_drop(c, at) } else { boundaries.is_gap(c) }
+  not is_in_gap and @wholeness(at).rank >= worst.rank
 }
 
 spec fn Cutter.is_trimmed_stop(self, start: Int, stop: Stop) -> Bool {

@@ -3,7 +3,7 @@
 part proofs/plan
 
 import ./boundaries { Boundary }
-import ./cuts { Cutter, Piece }
+import ./cuts { Cutter, Goal, Piece }
 import ./markup
 import ./meaning {
   Token, char_end, char_is_whole, fits_whole, is_justified, is_trimmed, part_cost, tokens,
@@ -171,33 +171,33 @@ fn Planner.search(self, near: Size, worst: Boundary) -> List<Piece>? {
   for total in max(near - search_distance, 1)..=near + search_distance {
     reserve = @pattern.cost_of_total(total)
     natural = by_reserve.get_or_insert_by(reserve, () => @try_cut_all(reserve, [])) else continue
-    ends = @ends_for(natural, total, worst) else continue
+    goals = @goals_for(natural, total, worst) else continue
 
     // The pieces after a new cut have new numbers, and so may have less room, or more.
-    if @try_cut_all(reserve, ends) is some(pieces) and pieces.size == total { return pieces }
+    if @try_cut_all(reserve, goals) is some(pieces) and pieces.size == total { return pieces }
   }
 
   none
 }
 
 // Returns where the pieces should end in order to make this many, or none if they can't.
-fn Planner.ends_for(self, pieces: [Piece], total: Int, worst: Boundary) -> List<Size>? {
+fn Planner.goals_for(self, pieces: [Piece], total: Int, worst: Boundary) -> List<Goal>? {
   missing = try Size.of(total - pieces.size)
   spare = @cutter.spare_cuts(pieces, worst)
   if spare.size < missing { return none }
   var ends = pieces.map(piece => piece.range.end)
-  ends.retain(at => @cutter.wholeness(at).rank >= worst.rank)
   ends.extend(spare.last_items(missing))
   ends.sort()
-  ends
+  ends.map(end => Goal { end, worst })
 }
 
-fn Planner.try_cut_all(self, reserve: Int, ends: [Size]) -> List<Piece>? {
-  @cut_all(reserve, ends) catch _ { none }
+fn Planner.try_cut_all(self, reserve: Int, goals: [Goal]) -> List<Piece>? {
+  @cut_all(reserve, goals) catch _ { none }
 }
 
-// Each piece ends at the next of `ends` if the rules let it.
-fn Planner.cut_all(self, reserve: Int, ends: [Size] = []) -> List<Piece> fails Problem {
+// A piece has the goal for its number, wherever it begins. So if one falls short or has to go on,
+// those after it make up for that, and the count stays as it was planned.
+fn Planner.cut_all(self, reserve: Int, goals: [Goal] = []) -> List<Piece> fails Problem {
   claim if succeeds { @fit(result, reserve) and @spare_spans(result, reserve) }
   claim if fails problem and @is_reserve(reserve) { @justifies(problem) }
 
@@ -206,8 +206,8 @@ fn Planner.cut_all(self, reserve: Int, ends: [Size] = []) -> List<Piece> fails P
     invariant pieces.size <= start
 
     proof refusals_are_fair(self, pieces.size + 1, reserve)
-    wanted = ends.get(ends.partition_point(end => end <= start))
-    piece = @cutter.piece_from(start, resumed, @room(pieces.size + 1, reserve), wanted)
+    goal = goals.get(pieces.size)
+    piece = @cutter.piece_from(start, resumed, @room(pieces.size + 1, reserve), goal)
     start = piece.range.end
     resumed = piece.cut_spans
     pieces.push(piece)
