@@ -1,6 +1,6 @@
 // How parts are numbered, and how that counts against the limit.
 
-import parts { Message, Options }
+import parts { Message, Options, Style }
 
 fn texts(text: Str, options: Options) -> List<Text> {
   parts.split(Message { text }, options).map(part => part.text)
@@ -60,6 +60,21 @@ test "numbering that leaves no room is refused" {
   expect texts("one two", Options { limit: 6 }) fails :no_room(0)
   expect texts("x".repeat(9), Options { limit: 7 }).size == 9
   expect texts("x".repeat(10), Options { limit: 7 }) fails :no_room(9)
+}
+
+test "paragraphs share a part if a longer total would leave no room for a link" {
+  var message = Message { text: "All boats stay in until noon, and no ferry sails.\n\n".repeat(9) }
+  message.add("Go", [Style { open: "<" + "u".repeat(69) + "|", close: ">" }])
+  split = parts.split(message, Options { limit: 80 })
+  expect split[0].text
+    == "All boats stay in until noon, and no ferry sails.\n\nAll boats stay in until (1/8)"
+  expect split[7].text.ends_with("|Go> (8/8)")
+}
+
+test "a word or a grapheme is cut if a longer total would leave no room" {
+  options = Options { limit: 6, numbering: `{part}{total}{total}{text}` }
+  expect texts("abcd ".repeat(5), options)[..3] == ["188abc", "288d a", "388bcd"]
+  expect texts("e\u{301}".repeat(10), options)[..2] == ["177e\u{301}e", "277\u{301}e\u{301}"]
 }
 
 test "a pattern can put its fields anywhere" {

@@ -69,6 +69,12 @@ test "a total that leaves no room is passed over for one that does" {
   expect split[0] == "1/11 W" and split.size == 11
 }
 
+test "a word is cut if nothing else makes a total that leaves room" {
+  split = texts(Message { text: "W" + " yy".repeat(9) }, 26)
+  expect split[0] == "1/11 W"
+  expect split[8..] == ["9/11 yy", "10/11 y", "11/11 y"]
+}
+
 test "an accented letter is cut if nothing else keeps the span whole" {
   var message = Message {}
   message.add_unbreakable("WW")
