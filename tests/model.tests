@@ -59,7 +59,7 @@ pub fn may_drop(message: Message, at: Int, options: Options) -> Bool {
     and not message.unbreakable.any(span => span.start <= at < span.end)
 }
 
-fn trimmed(message: Message, start: Size, end: Size, options: Options) -> Range {
+pub fn trimmed(message: Message, start: Size, end: Size, options: Options) -> Range {
   var shown_end = end
   while shown_end > start and may_drop(message, shown_end - 1, options) { shown_end -= 1 }
   Range { start, end: shown_end }

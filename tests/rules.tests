@@ -2,6 +2,7 @@
 
 import parts { Message, Options, Part, Problem, Range, Style, Styled }
 import random { Rng }
+import ./exhaustive
 import ./model
 
 // A message draws on one or two of these, so that rare boundaries also get to be the best ones.
@@ -198,6 +199,28 @@ test "a split keeps the rules, and cuts or refuses just where the model does" (s
     expect_whole_and_within_limit(message, split, options)
     expect_no_needless_cut(message, split, options)
     expect model_split(message, options) == split.map(part => part.shown)
+  }
+}
+
+fn is_sent(message: Message, options: Options) -> Bool {
+  _ = parts.split(message, options) catch _ { return false }
+  true
+}
+
+test "where digits cost the same, a message is only refused if it has no split at all" (seed: u32) {
+  var rng = random.new(seed)
+  message = random_message(edit rng)
+  options = random_options(edit rng)
+
+  // A refusal is most likely to be wrong just under the least limit that works.
+  var limit = 0
+  while not is_sent(message, Options { ..options, limit }) { limit += 1 }
+  if limit > 0 {
+    expect not exhaustive.has_numbered_split(message, Options { ..options, limit: limit - 1 })
+  }
+
+  for extra in 1..4 {
+    expect is_sent(message, Options { ..options, limit: limit + extra })
   }
 }
 
