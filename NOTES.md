@@ -9,7 +9,8 @@
   2. The least total, within ten of that one, that's exact or is made true by more cuts between words.
   3. The parts that the smaller room makes, if it cuts no span that fits.
   4. The least such total that's made true by cuts inside words. So rule 7 gives way to rule 3.
-  5. The message is refused, with `no_total`. Some messages have no split that keeps rules 3 and 6. Is a refusal better there than a cut that's reported?
+  5. The same four steps, with the text packed tighter (see the other rules).
+  6. The message is refused, with `no_total`. Some messages have no split that keeps rules 3 and 6. Is a refusal better there than a cut that's reported?
 
 ## Rules that always hold
 1. No part costs more than the limit, with its numbering and markers, even when the total gains a digit.
@@ -18,13 +19,14 @@
 4. I'm told of every cut in an unbreakable span.
 5. Every character keeps its styles, and every part closes the styles that it opens.
 6. Each part shows its own number and the true total.
-7. A word isn't cut if the part could have ended between words, unless no total is exact (see above).
+7. A word isn't cut if the part could have ended between words, unless no total is exact (see above), or the message would otherwise be refused.
 
 ## Other rules
 - An empty message has no parts. One that's all white space has one part, which shows nothing.
 - A span that's too long for a part begins a new part, and is then cut at its best boundaries. A span inside it is still kept whole if it fits.
-- Whether a span or a character fits is judged with the number of the part that it would begin. The text isn't packed tighter to save a digit.
-- If a total leaves no room for some character, the totals within ten of it are tried, as in step 2 above, before the message is refused.
+- Whether a span or a character fits is judged with the number of the part that it would begin. The text isn't packed tighter to save a digit for a span.
+- If a total leaves no room for some character, the totals within ten of it are tried, as in steps 2 and 4 above.
+- Before a message is refused, it's packed tighter, since fewer parts may have shorter numbers. Every part then ends at the last word that fits, or failing that at the last grapheme, or the last character.
 - Cuts that are added to make a total true go as late as they can, and outside spans if they can.
 - A span that's cut already may get another of those cuts, even if the rest of it would fit.
 - A part can show only white space if that's in an unbreakable span, or `keeps_spaces` is set.

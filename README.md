@@ -49,7 +49,7 @@ The text is neither parsed nor escaped. If your channel needs `&amp;` or `\*`, e
 | `shown` | The same, without the white space that was dropped from its ends. |
 | `cut_spans` | The unbreakable spans that are cut at its end, because they couldn't fit in a part alone. |
 
-A part ends at the last place that fits of the best kind: a blank line, a line break, a sentence, a word, a hyphen or slash, a grapheme, and only then any character.
+A part ends at the last place that fits of the best kind: a blank line, a line break, a sentence, a word, a hyphen or slash, a grapheme, and only then any character. If that makes so many parts that their numbering leaves no room, they're filled further, even if that cuts words.
 
 `split` fails with a `Problem` if some character doesn't fit in a part with its markers and the numbering, if the pattern or a range is malformed, or if two unbreakable spans overlap without nesting. Rarely, it also fails because a span only fits with some totals, and none of those can be made true (see NOTES.md).
 
@@ -82,7 +82,8 @@ These are tested by examples, and on random messages against a slow model:
 - Each cut is at the best boundary, and a word that fits isn't cut. The random messages mix styles and spans with sentences, hyphens, slashes, no-break spaces, CR LF, accents, flags and Chinese text. Other scripts' stops, and Unicode's rarer line breaks, are tested little or not at all.
 - Where the total is exact, the rest of a cut span isn't cut again if it fits.
 - No part shows nothing, unless the whole message is white space.
-- A message is refused for `no_room` or `no_total` only if no total is exact within ten of one that the cuts led to. The search that adds cuts isn't exhaustive, so a message that it refuses may still have some split that keeps the rules.
+- Where all digits cost the same, a message is refused only if it has no split at all that keeps the rules. That's checked against a search of every split.
+- Where they don't, a message is refused for `no_room` or `no_total` only if no total is exact within ten of one that the cuts led to. The search that adds cuts isn't exhaustive, so a message that it refuses may still have some split that keeps the rules.
 - `cut_spans` has each span once, outer ones first.
 - `split` doesn't panic.
 

@@ -62,6 +62,7 @@ pub fn Cutter.piece_from(
   start: Size,
   resumed: [Range],
   room: Int,
+  prized: Boundary = :paragraph,
   goal: Goal? = none,
 ) -> Piece fails Problem {
   require start < @text.size
@@ -94,7 +95,12 @@ pub fn Cutter.piece_from(
   reach = Range { start: shown_start, end: furthest.end }
   nearby = resumed + @spans.starting_in(Range { start, end: reach.end })
   stop = @stop_for_goal(stops, reach, nearby, goal)
-    else if reach.end == @text.size { furthest } else { @best_stop(stops, reach, nearby, room) }
+    else if reach.end == @text.size {
+      furthest
+    } else {
+      @best_stop(stops, reach, nearby, room, prized)
+    }
+
   Piece {
     range: Range { start, end: stop.end },
     shown: Range { start: shown_start, end: stop.shown_end },
@@ -129,7 +135,14 @@ fn Cutter.may_drop(self, c: Char, at: Size) -> Bool {
 
 // `reach` is all that the piece could hold. A span may only be cut if it takes up all of that, and
 // still goes on. One that begins later waits for the next piece, which it can have to itself.
-fn Cutter.best_stop(self, stops: [Stop], reach: Range, nearby: [Range], room: Int) -> Stop {
+fn Cutter.best_stop(
+  self,
+  stops: [Stop],
+  reach: Range,
+  nearby: [Range],
+  room: Int,
+  prized: Boundary,
+) -> Stop {
   claim stops.has(result)
   claim every span in nearby {
     if span.is_cut_at(result.end) { span.start <= reach.start and span.end > reach.end }
@@ -138,7 +151,8 @@ fn Cutter.best_stop(self, stops: [Stop], reach: Range, nearby: [Range], room: In
   spared = nearby.filter(span => span.start > reach.start or span.end <= reach.end)
   is_barred = spans.interiors(spared, reach)
   allowed = stops.filter(stop => not is_barred[stop.end - reach.start])
-  allowed.max_by(stop => @merit(stop, room)) else panic("spans nest, so some stop is outside them")
+  allowed.max_by(stop => @merit(stop, room, prized))
+    else panic("spans nest, so some stop is outside them")
 }
 
 // Returns the stop at the goal, or if the rules forbid that, the first one after it that they
@@ -199,12 +213,13 @@ fn Cutter.stops_that_fit(self, start: Size, room: Int) -> List<Stop> {
   stops
 }
 
-// The best stop has the best boundary, and then comes last.
-fn Cutter.merit(self, stop: Stop, room: Int) -> (Int, Int) {
+// The best stop has the best boundary, and then comes last. No boundary counts for more than
+// `prized`, so a low one packs the text tighter.
+fn Cutter.merit(self, stop: Stop, room: Int, prized: Boundary) -> (Int, Int) {
   boundary = @boundaries[stop.end]
   is_full_enough = i128(stop.cost) * 100 >= i128(room) * @options.min_fill
   worth = if is_full_enough { boundary } else { worth_when_early(boundary) }
-  (worth.rank, stop.end)
+  (min(worth.rank, prized.rank), stop.end)
 }
 
 // A part is only left mostly empty to keep a word or a grapheme whole.

@@ -17,7 +17,7 @@ import ./problem { Problem }
 pub data Plan { pieces: List<Piece>, numbering: Numbering }
 
 // Cuts one message with one pattern, as often as it takes to find the total.
-type Planner { cutter: read Cutter, pattern: read Numbering, limit: Size }
+type Planner { cutter: read Cutter, pattern: read Numbering, limit: Size, prized: Boundary }
   claim agree(@cutter, @pattern) and @limit == @cutter.options.limit
 
 // How far a search goes on each side of the total that didn't work. Ten in a row have every last
@@ -67,12 +67,13 @@ pub fn settle(cutter: Cutter, pattern: Numbering, options: Options) -> Plan fail
 
   claim if fails problem { is_justified(problem, cutter.message, options) }
 
-  planner = Planner { cutter, pattern, limit: options.limit }
+  planner = Planner { cutter, pattern, limit: options.limit, prized: :paragraph }
   if not options.numbers_lone_part and planner.lone_piece() is some(piece) {
     return Plan { pieces: [piece], numbering: Numbering.blank(pattern.options) }
   }
 
-  pieces = planner.numbered_pieces()
+  pieces = planner.numbered_pieces() catch problem { planner.packed_pieces() else fail problem }
+  prove planner.is_final(pieces)
   prove if pieces.size == 1 { fits_whole(cutter.message, cutter.options, options.limit) } by {
     markup.cost_is_styled(cutter.markup, pieces[0].shown)
     prove pieces[0].range == Range { start: 0, end: cutter.text.size }
@@ -115,7 +116,10 @@ fn Planner.numbered_pieces(self) -> List<Piece> fails Problem {
     decreases (@untried_count(tried.keys(), reserve), @dearer_count(reserve))
 
     // A total that's a little different may cost less, or give the character another part's number.
-    pieces = @cut_all(reserve) catch problem { return @search(total, :word) else fail problem }
+    pieces = @cut_all(reserve) catch problem {
+      return @search(total, :word) else @search_inside_words(total) else fail problem
+    }
+
     proof each_takes_a_byte(pieces, @cutter.text.size)
     total = pieces.size
     needed = @pattern.cost_of_total(total)
@@ -128,6 +132,19 @@ fn Planner.numbered_pieces(self) -> List<Piece> fails Problem {
     proof round_makes_progress(self, earlier, tried.keys(), reserve, total)
     reserve = needed
   }
+}
+
+// Fuller parts are fewer, so their numbering may leave more room. A natural boundary is only a
+// preference, so each kind is given up in turn before a message is refused.
+fn Planner.packed_pieces(self) -> List<Piece>? {
+  claim if result is some(pieces) { @is_final(pieces) }
+
+  for prized in [Boundary.word, :grapheme, :char] {
+    packer = Planner { ..self, prized }
+    return packer.numbered_pieces() catch _ { continue }
+  }
+
+  none
 }
 
 // These pieces were cut with less room than their total leaves them. They'll do, unless that cut a
@@ -159,7 +176,13 @@ fn Planner.keep_or_replace(self, take cramped: List<Piece>, reserve: Int) -> Lis
   if hurt_span is none and not hurts_word { return cramped }
   if @search(cramped.size, :word) is some(pieces) { return pieces }
   span = hurt_span else return cramped
-  @search(cramped.size, :grapheme) else @search(cramped.size, :char) else fail :no_total(span)
+  @search_inside_words(cramped.size) else fail :no_total(span)
+}
+
+fn Planner.search_inside_words(self, near: Size) -> List<Piece>? {
+  claim if result is some(pieces) { @is_final(pieces) }
+
+  @search(near, :grapheme) else @search(near, :char)
 }
 
 // Tries the nearby totals in order, each with just the room that it leaves. If one makes too few
@@ -207,7 +230,7 @@ fn Planner.cut_all(self, reserve: Int, goals: [Goal] = []) -> List<Piece> fails 
 
     proof refusals_are_fair(self, pieces.size + 1, reserve)
     goal = goals.get(pieces.size)
-    piece = @cutter.piece_from(start, resumed, @room(pieces.size + 1, reserve), goal)
+    piece = @cutter.piece_from(start, resumed, @room(pieces.size + 1, reserve), @prized, goal)
     start = piece.range.end
     resumed = piece.cut_spans
     pieces.push(piece)

@@ -24,6 +24,19 @@ fn check(name: Str, message: Message, options: Options) {
   if at != message.text.size { fail Broken { name, part: split.size } }
 }
 
+data NotRefused { name: Text }
+
+// A refusal comes after every way of cutting has been tried.
+fn check_refusal(name: Str, message: Message, options: Options) {
+  began = Clock.monotonic()
+  _ = parts.split(message, options) catch :no_room(_) {
+    Console.print("{name}: refused in {Clock.monotonic() - began}")
+    return
+  }
+
+  fail NotRefused { name }
+}
+
 fn prose() -> Message {
   var message = Message {}
   while message.text.size < size {
@@ -51,6 +64,11 @@ fn main() {
   check("prose whose total takes a search", message, Options { limit: 118, cost: pixels })
   message.unbreakable.push(Range { start: 0, end: message.text.size })
   check("prose in one span", message, Options { limit: 40 })
+
+  var linked = prose()
+  linked.add("x", [Style { open: "u".repeat(150), close: "" }])
+  check_refusal("prose whose last link has no room", linked, Options { limit: 160 })
+
   check("one word", Message { text: "x".repeat(size) }, Options { limit: 40 })
   check("one grapheme", Message { text: "e" + "\u{301}".repeat(size / 2) }, Options { limit: 40 })
   check("flags", Message { text: "🇫🇷".repeat(size / 8) }, Options { limit: 40 })

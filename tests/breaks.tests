@@ -10,6 +10,9 @@ const sentence = 4
 const line = 5
 const paragraph = 6
 
+// The most that a boundary counts for, at first and then as the text is packed tighter.
+pub const ceilings: List<Int> = [paragraph, word, in_word, in_grapheme]
+
 const no_break_space = '\u{a0}'
 
 fn is_space(c: Char) -> Bool { c is ' ' | '\t' | '\r' | '\n' }

@@ -104,8 +104,13 @@ pub fn cuts_word_needlessly(message: Message, split: [Part], options: Options) -
 pub data NoRoom { at: Size }
 
 // Returns what each part shows if the numbering has this total.
-pub fn shown_ranges(message: Message, total: Int, options: Options) -> List<Range> fails NoRoom {
-  kinds = breaks.kinds(message.text)
+pub fn shown_ranges(
+  message: Message,
+  total: Int,
+  options: Options,
+  ceiling: Int = breaks.ceilings[0],
+) -> List<Range> fails NoRoom {
+  kinds = breaks.kinds(message.text).map(kind => min(kind, ceiling))
   var ranges = List<Range>(), start: Size = 0
   while start < message.text.size {
     room = options.limit - cost(numbered("", ranges.size + 1, total, options), options)

@@ -2,6 +2,7 @@
 
 import parts { Message, Options, Part, Problem, Range, Style, Styled }
 import random { Rng }
+import ./breaks
 import ./exhaustive
 import ./model
 
@@ -171,14 +172,24 @@ fn lacks_room_at(message: Message, at: Size, options: Options) -> Bool {
   totals.any(near => attempts[near] == :stuck(at) and not has_exact_total_near(attempts, near))
 }
 
-// Tries no numbering, and then totals of one, two and three digits.
+fn lacks_room(message: Message, options: Options) -> Bool {
+  attempts_by_total(message, options)
+    .any(each => each is :stuck(at) and lacks_room_at(message, at, options))
+}
+
+// Tries no numbering, and then numbers the parts, packing them tighter until there's room.
 fn model_split(message: Message, options: Options) -> List<Range>? {
   if attempt(message, 1, as_numbered(options, 1)) is :made(0 | 1) {
     return model.shown_ranges(message, 1, as_numbered(options, 1)) catch _ { none }
   }
 
+  breaks.ceilings.filter_map(ceiling => numbered_split(message, ceiling, options)).first()
+}
+
+// Tries totals of one, two and three digits.
+fn numbered_split(message: Message, ceiling: Int, options: Options) -> List<Range>? {
   for total in [9, 99, 999] {
-    ranges = model.shown_ranges(message, total, options) catch _ { return none }
+    ranges = model.shown_ranges(message, total, options, ceiling) catch _ { return none }
     if ranges.size <= total { return ranges }
   }
 
@@ -242,6 +253,7 @@ fn expect_rules_with_any_digits(message: Message, options: Options) {
   expect_no_needless_cut(message, split, options)
   expect not model.cuts_word_needlessly(message, split, as_numbered(options, split.size))
     or lacks_exact_total(message, options)
+    or lacks_room(message, options)
 }
 
 test "digits of different costs break no rule" (seed: u32) {
