@@ -53,7 +53,7 @@ A part ends at the last place that fits of the best kind: a blank line, a line b
 
 `split` fails with a `Problem` if some character doesn't fit in a part with its markers and the numbering, if the pattern or a range is malformed, or if two unbreakable spans overlap without nesting. Rarely, it also fails because a span only fits with some totals, and none of those can be made true (see NOTES.md).
 
-Time and memory grow with the text's size times how deeply its marks nest. Two megabytes of styled prose take under half a second. Where digits differ in cost and the total has to be searched for, the text is cut several more times, which at that size can take seconds.
+Time and memory grow with the size of the parts, and with the message's size times how deeply its marks nest. Spans that nest a thousand deep take longer than that. Two megabytes of styled prose take under half a second. Before a refusal, or where digits differ in cost and the total has to be searched for, the text is cut several more times, which at that size can take seconds.
 
 ## What's proved
 These hold for any message, pattern and cost function. They're the claims on `split` in parts.stet, and src/meaning.stet defines their terms.
@@ -87,4 +87,4 @@ These are tested by examples, and on random messages against a slow model:
 - `cut_spans` has each span once, outer ones first.
 - `split` doesn't panic.
 
-The offset in `bad_pattern`, `Message.add`, `add_unbreakable` and the two cost functions have examples only. test/large.stet splits messages of two megabytes.
+The offset in `bad_pattern`, `Message.add`, `add_unbreakable` and the two cost functions have examples only. test/large.stet splits messages of two megabytes, and test/growth.stet checks that the time grows in step with the size.

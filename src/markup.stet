@@ -17,6 +17,7 @@ import ./options { Options, cost_of_char, cost_of_slice, costs_add }
 pub type Markup {
   pub readonly message: ProofOnly<Message>,
   pub readonly options: Options,
+  styled: List<Styled>,
   marked: Text,
   // For each byte offset in marked, the cost of the characters that end at or before it.
   cost_before: List<Int>,
@@ -25,7 +26,8 @@ pub type Markup {
   run_at: List<Size>,
 }
   claim are_running_costs(@cost_before, @marked, @options)
-  claim every run in @runs { run.is_costed_by(@options) }
+  claim @styled == outer_first(@message)
+  claim every run in @runs { run.is_costed_by(@styled, @options) }
   claim @marked == marked_up_to(@message.text, outer_first(@message), @message.text.size)
   claim @run_at.size == @message.text.size
   claim are_runs_of(@runs, @run_at, @message.text, outer_first(@message))
@@ -34,61 +36,78 @@ pub type Markup {
 type Run {
   // How many bytes of markers come before it in marked.
   shift: Size,
-  opening: Markers,
-  closing: Markers,
+  // Its styles, as indexes in styled. A link's marker can be long, and be around many runs.
+  active: List<Size>,
+  opening_cost: Int,
+  closing_cost: Int,
 }
-
-type Markers { text: Text, cost: Int }
 
 pub fn Markup.new(message: Message, options: Options) -> Markup {
   claim identical(result.message, message) and identical(result.options, options)
 
   styled = sorted_styles(message)
+  open_costs = styled.map(each => options.cost_of(each.style.open))
+  close_costs = styled.map(each => options.cost_of(each.style.close))
   var marked = "", runs = List<Run>(), run_at = List<Size>()
-  var active = List<Styled>(), next: Size = 0, start: Size = 0
+  var active = List<Size>(), next: Size = 0, start: Size = 0
   while start < message.text.size {
     invariant start <= message.text.size and run_at.size == start
     invariant marked == marked_up_to(message.text, styled, start)
     invariant are_runs_of(runs, run_at, message.text, styled)
-    invariant active == styles_at(styled, start - 1) and begin_before(styled, next, start)
+    invariant every run in runs { run.is_costed_by(styled, options) }
+    invariant every i in active { i < styled.size }
+    invariant picked(styled, active) == styles_at(styled, start - 1)
+    invariant begin_before(styled, next, start)
 
     // Markers have to nest, so a style that outlives one around it is closed too, and reopened.
-    kept = active.find_where(each => each.range.end == start) else active.size
-    marked.add(closers(active[kept..]))
-    active.retain(each => each.range.end > start)
+    kept = active.find_where(i => styled[i].range.end == start) else active.size
+    prove kept
+      == (picked(styled, active).find_where(each => each.range.end == start) else active.size)
+    prove picked(styled, active[kept..]) == picked(styled, active)[kept..]
+    marked.add(closers(picked(styled, active[kept..])))
+    proof picked_continue(styled, active, start)
+    active.retain(i => styled[i].range.end > start)
     spec first_new = next
-    spec continued = active
+    spec continued = picked(styled, active)
     while next < styled.size and styled[next].range.start == start {
-      invariant first_new <= next <= styled.size and active == continued + styled[first_new..next]
+      invariant first_new <= next <= styled.size and every i in active { i < styled.size }
+      invariant picked(styled, active) == continued + styled[first_new..next]
       invariant every i in first_new..next { styled[i].range.start == start }
 
-      active.push(styled[next])
+      active.push(next)
       next += 1
     }
 
     proof styles_advance(styled, start, first_new, next)
-    marked.add(openers(active[kept..]))
+    prove picked(styled, active) == styles_at(styled, start)
+    prove if kept <= active.size {
+      picked(styled, active[kept..]) == picked(styled, active)[kept..]
+    }
+
+    marked.add(openers(picked(styled, active[kept..])))
     prove marked == marked_up_to(message.text, styled, start) + change_at(styled, start)
 
     var end = styled.get(next)?.range.start else message.text.size
     spec next_start = end
-    for index, each in active {
+    for index, i in active {
       invariant start < end <= next_start
-      invariant every done in active[..index] { end <= done.range.end }
+      invariant every done in active[..index] { end <= styled[done].range.end }
 
-      end = min(end, each.range.end)
+      end = min(end, styled[i].range.end)
     }
 
     prove begin_before(styled, next, end)
-    prove start < end and every each in active { end <= each.range.end }
+    prove start < end and every each in picked(styled, active) { end <= each.range.end }
     prove is_steady(styled, start, end)
     spec earlier_runs = runs
     spec earlier_run_at = run_at
     run_at.grow_by(end - start, runs.size)
+    proof marker_costs_add(options, styled, active, open_costs, close_costs)
     runs.push(Run {
       shift: marked.size - start,
-      opening: Markers(openers(active), options),
-      closing: Markers(closers(active), options),
+      active,
+      opening_cost: active.sum(i => open_costs[i]),
+      closing_cost: active.sum(i => close_costs[i]),
     })
 
     marked.add(message.text[start..end])
@@ -97,7 +116,7 @@ pub fn Markup.new(message: Message, options: Options) -> Markup {
   }
 
   cost_before = running_costs(marked, options)
-  Markup { message: proof_only(message), options, marked, cost_before, runs, run_at }
+  Markup { message: proof_only(message), options, styled, marked, cost_before, runs, run_at }
 }
 
 fn sorted_styles(message: Message) -> List<Styled> {
@@ -109,6 +128,13 @@ fn sorted_styles(message: Message) -> List<Styled> {
   sorted = given.sorted_by(each => each.range.outer_first())
   proof stable_sorts_agree(sorted, outer_first(message), unsorted, is_outside)
   sorted
+}
+
+fn picked(styled: [Styled], indexes: [Size]) -> List<Styled> {
+  proved require every i in indexes { i < styled.size }
+  claim never panics
+
+  indexes.map(i => styled[i])
 }
 
 fn openers(styled: [Styled]) -> Text {
@@ -123,10 +149,6 @@ fn closers(styled: [Styled]) -> Text {
   inner_first = styled.reversed()
   proof closers_join(inner_first)
   inner_first.map(each => each.style.close).join("")
-}
-
-fn Markers.new(take text: Text, options: Options) -> Markers {
-  Markers { cost: options.cost_of(text), text }
 }
 
 fn running_costs(text: Str, options: Options) -> List<Int> {
@@ -170,7 +192,7 @@ pub fn Markup.write(self, range: Range) -> Text {
     slice_of_marked(@message.text, outer_first(@message), range.start, range.end)
   }
 
-  first.opening.text + inside + last.closing.text
+  openers(picked(@styled, first.active)) + inside + closers(picked(@styled, last.active))
 }
 
 pub fn Markup.cost(self, range: Range) -> Int {
@@ -180,7 +202,7 @@ pub fn Markup.cost(self, range: Range) -> Int {
   first = @runs[@run_at[range.start]]
   last = @runs[@run_at[range.end - 1]]
   inside = @cost_before[range.end + last.shift] - @cost_before[range.start + first.shift]
-  first.opening.cost + inside + last.closing.cost
+  first.opening_cost + inside + last.closing_cost
 }
 
 // What `cost` returns, in a form that has a value for every range.
@@ -190,7 +212,7 @@ pub spec fn Markup.exact_cost(self, range: Range) -> Int {
   last = @runs.get(@run_at.get(range.end - 1) else 0) else return 0
   before = @cost_before.get(range.start + first.shift) else 0
   through = @cost_before.get(range.end + last.shift) else 0
-  first.opening.cost + through - before + last.closing.cost
+  first.opening_cost + through - before + last.closing_cost
 }
 
 // What the tables say that a range costs is the cost of its styled text.
@@ -217,7 +239,8 @@ spec fn are_running_costs(costs: [Int], text: Str, options: Options) -> Bool {
   }
 }
 
-spec fn Run.is_costed_by(self, options: Options) -> Bool {
-  @opening.cost == options.exact_cost(@opening.text)
-    and @closing.cost == options.exact_cost(@closing.text)
+spec fn Run.is_costed_by(self, styled: [Styled], options: Options) -> Bool {
+  (every i in @active { i < styled.size })
+    and @opening_cost == options.exact_cost(opening(picked(styled, @active)))
+    and @closing_cost == options.exact_cost(closing(picked(styled, @active)))
 }

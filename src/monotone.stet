@@ -104,7 +104,7 @@ proof fn cost_of_closing(options: Options, styles: [Styled]) {
   }
 }
 
-proof fn markers_are_utf8(styles: [Styled]) {
+pub proof fn markers_are_utf8(styles: [Styled]) {
   decreases styles.size
   claim is_utf8(opening(styles)) and is_utf8(closing(styles))
 

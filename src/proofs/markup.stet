@@ -16,8 +16,8 @@ spec fn are_runs_of(runs: [Run], run_at: [Size], text: [u8], styles: [Styled]) -
 
 spec fn Run.holds(self, text: [u8], styles: [Styled], at: Int) -> Bool {
   at + @shift + 1 == marked_up_to(text, styles, at + 1).size
-    and @opening.text == opening(styles_at(styles, at))
-    and @closing.text == closing(styles_at(styles, at))
+    and (every i in @active { i < styles.size })
+    and picked(styles, @active) == styles_at(styles, at)
 }
 
 // Whether it's just the first `count` styles that begin before this offset.
@@ -47,6 +47,52 @@ proof fn styles_continue(styles: [Styled], at: Int) {
   if styles.last() is some(last) {
     rest = styles[..styles.size - 1]
     styles_continue(rest, at)
+  }
+}
+
+proof fn picked_continue(styles: [Styled], indexes: [Size], at: Int) {
+  require every i in indexes { i < styles.size }
+  decreases indexes.size
+  claim picked(styles, indexes.filter(i => styles[i].range.end > at))
+    == picked(styles, indexes).filter(each => each.range.end > at)
+
+  if indexes.last() is some(last) {
+    rest = indexes[..indexes.size - 1]
+    picked_continue(styles, rest, at)
+    prove indexes == rest + [last]
+  }
+}
+
+proof fn marker_costs_add(
+  options: Options,
+  styles: [Styled],
+  indexes: [Size],
+  open_costs: [Int],
+  close_costs: [Int],
+) {
+  require every i in indexes { i < styles.size }
+  require open_costs.size == styles.size, close_costs.size == styles.size
+  require every i, each in styles {
+    open_costs[i] == options.exact_cost(each.style.open)
+      and close_costs[i] == options.exact_cost(each.style.close)
+  }
+
+  decreases indexes.size
+  claim indexes.sum(i => open_costs[i]) == options.exact_cost(opening(picked(styles, indexes)))
+  claim indexes.sum(i => close_costs[i]) == options.exact_cost(closing(picked(styles, indexes)))
+
+  if indexes.last() is some(last) {
+    rest = indexes[..indexes.size - 1]
+    marker_costs_add(options, styles, rest, open_costs, close_costs)
+    prove indexes == rest + [last]
+    prove picked(styles, indexes) == picked(styles, rest) + [styles[last]]
+    monotone.markers_are_utf8(picked(styles, rest))
+    prove opening(picked(styles, indexes))
+      == opening(picked(styles, rest)) + styles[last].style.open.bytes
+    prove closing(picked(styles, indexes))
+      == styles[last].style.close.bytes + closing(picked(styles, rest))
+    costs_add(options, opening(picked(styles, rest)), styles[last].style.open)
+    costs_add(options, styles[last].style.close, closing(picked(styles, rest)))
   }
 }
 
