@@ -15,6 +15,13 @@ test "a paragraph beats a line, which beats a sentence, which beats a word" {
   expect cut("One two three a b c d efghijklm", 24) == "One two three a b c d|efghijklm"
 }
 
+test "a sentence ends after its closing quote, in German and French too" {
+  expect cut("Er sagte „Ja gut.“ Dann ging er heim", 28) == "Er sagte „Ja gut.“|Dann ging er heim"
+  expect cut("Il dit «\u{a0}Oui.\u{a0}» Puis il part", 22)
+    == "Il dit «\u{a0}Oui.\u{a0}»|Puis il part"
+  expect cut("Il a fini. Et « Oui. » Puis", 20) == "Il a fini.|Et « Oui. » Puis"
+}
+
 test "a boundary has to fill enough of the part to beat a later word" {
   text = "Hi.\n\none two three four"
   expect texts(text, Options { limit: 20 }) == ["Hi.\n\none two three", "four"]
