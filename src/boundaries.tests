@@ -33,6 +33,36 @@ test barred {
   "🇫🇷🇩🇪", :char                              => "🇫|🇷🇩|🇪"
 }
 
+test "a quoted sentence ends once, after its quote, whatever the language" {
+  (open, close): (Str, Str) = each(
+    ("", ""),
+    (`"`, `"`),
+    ("'", "'"),
+    ("(", ")"),
+    ("“", "”"),
+    ("„", "“"),
+    ("„", "”"),
+    ("‚", "‘"),
+    ("«", "»"),
+    ("»", "«"),
+    ("›", "‹"),
+    ("(„", "“)"),
+    ("« ", " »"),
+    ("«\u{a0}", "\u{a0}»"),
+    ("«\u{202f}", "\u{202f}»"),
+  )
+  stop = each(".…!?‼⁉｡\u{589}\u{61f}\u{6d4}\u{964}\u{965}\u{1362}".char_list())
+  sentence = "{open}Ab cd{stop}{close} "
+  expect barred(sentence + sentence + "Ef", :sentence) == "{sentence}|{sentence}|Ef"
+}
+
+// These need no space after them, so a quote such as “ opens the next sentence.
+test "a Chinese or Japanese sentence ends once, after its quote" {
+  (open, close): (Str, Str) = each(("", ""), ("“", "”"), ("「", "」"), ("（", "）"))
+  sentence = "{open}你好{each("。", "．", "！", "？")}{close}"
+  expect barred(sentence + sentence + "好", :sentence) == "{sentence}|{sentence}|好"
+}
+
 test "any text has a boundary for each offset" (text: Text) {
   expect find(text).size == text.size + 1
 }
