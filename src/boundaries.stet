@@ -51,7 +51,7 @@ fn mark_wraps(edit found: [Boundary], text: Str) {
   for grapheme in unicode.graphemes(text) {
     after = first_char(grapheme)
     if found[at] == :grapheme {
-      if parts_words(before, after) {
+      if parts_words(earlier, before, after) {
         found[at] = :word
       } else if is_joint(earlier, before, after) {
         found[at] = :joint
@@ -68,8 +68,11 @@ fn first_char(grapheme: Str) -> Char { grapheme.chars.first() else panic("no gra
 
 // Whether two characters are in different words, though there's no space between them. Punctuation
 // stays with the word that it belongs to.
-fn parts_words(before: Char, after: Char) -> Bool {
+fn parts_words(earlier: Char, before: Char, after: Char) -> Bool {
   if before == '\u{200b}' { return true }
+
+  // Chinese uses the quotes that English does, which aren't wide.
+  if is_unspaced(earlier) and is_closer(before) and is_opener(after) { return true }
   (is_unspaced(before) or is_unspaced(after))
     and not (is_glue(before) or is_glue(after) or is_opener(before) or is_closer(after))
     and unicode.category(after) is not :other_punctuation | :modifier_letter
@@ -104,11 +107,23 @@ fn mark_sentences(edit found: [Boundary], text: Str) {
     c = first_char(grapheme)
     if found[at] is :line | :paragraph { ending = :unfinished }
     has_ended = ending == :certain or (ending == :period and not unicode.is_lower(c))
-    if has_ended and found[at] == :word and not is_gap(c) { found[at] = :sentence }
-    if not (is_gap(c) or is_closer(c)) { ending = ending_of(c) }
-    at += grapheme.size
+    next = at + grapheme.size
+
+    // French puts a space before its closing quote, and German opens a quote with the same sign.
+    is_lone_closer = is_closer(c) and is_gap(text[next..].chars.first() else ' ')
+    if has_ended and found[at] == :word and not is_gap(c) and not is_lone_closer {
+      found[at] = :sentence
+    }
+
+    may_trail = is_gap(c) or is_closer(c) or (found[at] == :grapheme and trails_stop(c))
+    if not may_trail { ending = ending_of(c) }
+    at = next
   }
 }
+
+// Whether this belongs to a stop that it touches: the quote that opens in English and closes in
+// German, or the no-break space before a French one.
+fn trails_stop(c: Char) -> Bool { is_glue(c) or unicode.category(c) == :initial_punctuation }
 
 // A period may belong to an abbreviation, so it ends nothing if a small letter comes next.
 type Ending = unfinished | period | certain

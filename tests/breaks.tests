@@ -29,7 +29,9 @@ fn is_half_flag(c: Char) -> Bool { c is '🇫' | '🇷' }
 
 fn is_wide(c: Char) -> Bool { is_chinese(c) or c is '。' | '，' | '「' | '」' }
 
-fn is_closer(c: Char) -> Bool { c is ')' | '"' | '」' }
+fn is_opener(c: Char) -> Bool { c is '(' | '「' | '“' }
+
+fn is_closer(c: Char) -> Bool { c is ')' | '"' | '」' | '»' }
 
 // What a reader sees as one character.
 data Grapheme { start: Size, base: Char, has_accent: Bool = false }
@@ -53,22 +55,41 @@ fn graphemes(text: Str) -> List<Grapheme> {
   found
 }
 
-fn are_two_words(last: Grapheme, next: Grapheme) -> Bool {
+fn are_two_words(before: [Grapheme], next: Grapheme) -> Bool {
+  last = before[before.size - 1]
   if last.is_blank() or next.is_blank() { return true }
   if last.base == no_break_space or next.base == no_break_space { return false }
-  if last.base is '(' | '「' or is_closer(next.base) { return false }
+  if is_opener(last.base) or is_closer(next.base) { return false }
+  follows_wide = before.size > 1 and is_wide(before[before.size - 2].base)
+  if follows_wide and is_closer(last.base) and is_opener(next.base) { return true }
   if next.base is '.' | '!' | '?' | '/' | '。' | '，' { return false }
   is_wide(last.base) or is_wide(next.base)
 }
 
-fn ends_sentence(before: [Grapheme], next: Char) -> Bool {
-  stop = before.last_where(each => each.base is not ' ' | '\t' and not is_closer(each.base))
-    else return false
+// Returns what's left without the spaces and the closing quotes at the end.
+fn without_trailers(all: [Grapheme]) -> [Grapheme] {
+  var rest = all
+  while rest.size > 1 {
+    (earlier, last) = (rest[..rest.size - 1], rest[rest.size - 1])
+    is_attached = last.base is '“' | '\u{a0}' and not are_two_words(earlier, last)
+    if not (last.base is ' ' | '\t' or is_closer(last.base) or is_attached) { break }
+    rest = earlier
+  }
+
+  rest
+}
+
+fn ends_sentence(before: [Grapheme], after: [Grapheme]) -> Bool {
+  next = after[0].base
+  stop = without_trailers(before).last() else return false
+  is_lone_closer = is_closer(next) and is_space(after.get(1)?.base else ' ')
   not is_space(next)
+    and not is_lone_closer
     and (stop.base is '!' | '?' | '。' or (stop.base == '.' and not is_small(next)))
 }
 
-fn kind_between(before: [Grapheme], next: Grapheme) -> Int {
+fn kind_between(before: [Grapheme], after: [Grapheme]) -> Int {
+  next = after[0]
   last = before[before.size - 1]
   earlier = before[..before.size - 1]
   if is_line_break(last.base) {
@@ -76,8 +97,8 @@ fn kind_between(before: [Grapheme], next: Grapheme) -> Int {
     return if seen is some(found) and is_line_break(found.base) { paragraph } else { line }
   }
 
-  if are_two_words(last, next) {
-    return if ends_sentence(before, next.base) { sentence } else { word }
+  if are_two_words(before, next) {
+    return if ends_sentence(before, after) { sentence } else { word }
   }
 
   follows_word = earlier.last() is some(each) and (is_letter(each.base) or each.base.is_digit())
@@ -89,7 +110,7 @@ pub fn kinds(text: Str) -> List<Int> {
   all = graphemes(text)
   var found = List.filled(text.size, in_grapheme)
   for index in 1..all.size {
-    found[all[index].start] = kind_between(all[..index], all[index])
+    found[all[index].start] = kind_between(all[..index], all[index..])
   }
 
   found

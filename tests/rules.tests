@@ -10,6 +10,7 @@ import ./model
 const vocabularies: List<List<Text>> = [
   ["A", "A", "BC", "É", "𐐀", "DEFG", " ", " ", " ", "H! ", "\n", "\n\n"],
   ["Ab", "cd", "e", "7", ". ", ". ", ".", "? ", " ", " ", "(", ")", `"`],
+  ["Ab", "cd", ".", ". ", "!", " ", " ", "“", "“ ", "\u{a0}", "»", "» "],
   ["ab", "C", "7", "-", "-", "/", "é", "\u{a0}", "defg"],
   ["ab", "C.", "\r\n", "\r\n", "\r", "\n", "\t", " ", "\u{a0}"],
   ["e\u{301}", "e\u{301}\u{302}", "\u{301}", "🇫🇷", "🇫", "ab", "-"],
