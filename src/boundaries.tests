@@ -33,6 +33,17 @@ test barred {
   "🇫🇷🇩🇪", :char                              => "🇫|🇷🇩|🇪"
 }
 
+test "any line break ends a line, and two of them end a paragraph" {
+  end = each("\n", "\r", "\r\n", "\u{b}", "\u{85}", "\u{2028}")
+  expect barred("a{end}b", :line) == "a{end}|b"
+  expect barred("a{end} {end}b", :paragraph) == "a{end} {end}|b"
+}
+
+test "a form feed or a paragraph separator ends a paragraph by itself" {
+  end = each("\u{c}", "\u{2029}")
+  expect barred("a{end}b", :paragraph) == "a{end}|b"
+}
+
 test "a quoted sentence ends once, after its quote, whatever the language" {
   (open, close): (Str, Str) = each(
     ("", ""),
