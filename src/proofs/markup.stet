@@ -59,7 +59,6 @@ proof fn picked_continue(styles: [Styled], indexes: [Size], at: Int) {
   if indexes.last() is some(last) {
     rest = indexes[..indexes.size - 1]
     picked_continue(styles, rest, at)
-    prove indexes == rest + [last]
   }
 }
 
@@ -84,11 +83,8 @@ proof fn marker_costs_add(
   if indexes.last() is some(last) {
     rest = indexes[..indexes.size - 1]
     marker_costs_add(options, styles, rest, open_costs, close_costs)
-    prove indexes == rest + [last]
     prove picked(styles, indexes) == picked(styles, rest) + [styles[last]]
     monotone.markers_are_utf8(picked(styles, rest))
-    prove opening(picked(styles, indexes))
-      == opening(picked(styles, rest)) + styles[last].style.open.bytes
     prove closing(picked(styles, indexes))
       == styles[last].style.close.bytes + closing(picked(styles, rest))
     costs_add(options, opening(picked(styles, rest)), styles[last].style.open)

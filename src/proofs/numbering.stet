@@ -69,16 +69,6 @@ proof fn plain_tokens(pattern: [u8], size: Int) {
   if size > 0 { plain_tokens(pattern, size - 1) }
 }
 
-proof fn fill_bytes(bytes: [u8], text: [u8], part: Int, total: Int) {
-  decreases bytes.size
-  claim filled(byte_tokens(bytes), text, part, total) == bytes
-
-  if bytes.last() is some(last) {
-    rest = bytes[..bytes.size - 1]
-    fill_bytes(rest, text, part, total)
-  }
-}
-
 proof fn fill_fields(fields: [Field], text: [u8], part: Int, total: Int) {
   decreases fields.size
   claim filled(fields_tokens(fields), text, part, total) == fields_text(fields, part, total)
@@ -86,7 +76,6 @@ proof fn fill_fields(fields: [Field], text: [u8], part: Int, total: Int) {
   if fields.last() is some(last) {
     rest = fields[..fields.size - 1]
     fill_fields(rest, text, part, total)
-    if last is :literal(bytes) { fill_bytes(bytes, text, part, total) }
   }
 }
 
