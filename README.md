@@ -51,7 +51,7 @@ The text is neither parsed nor escaped. If your channel needs `&amp;` or `\*`, e
 
 A part ends at the last place that fits of the best kind: a blank line, a line break, a sentence, a word, a hyphen or slash, a grapheme, and only then any character. If that makes so many parts that their numbering leaves no room, they're filled further, even if that cuts words.
 
-`split` fails with a `Problem` if some character doesn't fit in a part with its markers and the numbering, if the pattern or a range is malformed, or if two unbreakable spans overlap without nesting. Rarely, it also fails because a span only fits with some totals, and none of those can be made true (see NOTES.md).
+`split` fails with a `Problem` if some character doesn't fit in a part with its markers and the numbering, if the pattern or a range is malformed, or if two unbreakable spans overlap without nesting. Rarely, it also fails because a span only fits with some totals, and it finds no way to make one of those true (see NOTES.md).
 
 Time and memory grow with the size of the parts, and with the message's size times how deeply its marks nest. Spans that nest a thousand deep take longer than that. Two megabytes of styled prose take under half a second. Before a refusal, or where digits differ in cost and the total has to be searched for, the text is cut several more times, which at that size can take seconds.
 
@@ -79,11 +79,11 @@ For the first two, the proof allows any number and total up to the text's size i
 
 ## What's only tested
 These are tested by examples, and on random messages against a slow model:
-- Each cut is at the best boundary, and a word that fits isn't cut. The random messages mix styles and spans with sentences, hyphens, slashes, no-break spaces, CR LF, accents, flags and Chinese text. Other scripts' stops, and Unicode's rarer line breaks, are tested little or not at all.
+- Each cut is at the best boundary, and a word that fits isn't cut. Where digits differ in cost, only the second is tested on random messages. Those mix styles and spans with sentences, quotes, hyphens, slashes, no-break spaces, CR LF, accents, flags and Chinese text. Other scripts' stops, and Unicode's rarer line breaks, have examples only.
 - Where the total is exact, the rest of a cut span isn't cut again if it fits.
 - No part shows nothing, unless the whole message is white space.
 - Where all digits cost the same, a message is refused only if it has no split at all that keeps the rules. That's checked against a search of every split.
-- Where they don't, a message is refused for `no_room` or `no_total` only if no total is exact within ten of one that the cuts led to. The search that adds cuts isn't exhaustive, so a message that it refuses may still have some split that keeps the rules.
+- Where they don't, a message is refused for `no_room` or `no_total` only if no total is exact within ten of one that the cuts led to. That search isn't exhaustive, so a message that it refuses may still have some split that keeps the rules. Long lists of words and spans are tested to be sent.
 - `cut_spans` has each span once, outer ones first.
 - `split` doesn't panic.
 
