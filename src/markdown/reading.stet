@@ -1,0 +1,108 @@
+// Reads Markdown, and says what each of its bytes is.
+
+import ../message { Range }
+
+// An opener goes with the text after it, and a closer with the text before it.
+pub type Side = opens | closes | neither
+
+pub table Role | side: Side {
+  text         | :neither
+  quote_marker | :opens
+  block_opener | :opens  // The whole opening line, with its line break.
+  block        | :neither
+  block_closer | :closes
+}
+
+// The kind of line that a byte is on.
+pub type Line = plain | quote | block
+
+pub data Look { role: Role = :text, line: Line = :plain }
+
+pub data Reading {
+  // One for each byte.
+  looks: List<Look>,
+  // The unbreakable spans in order, outer ones first.
+  spans: List<Range> = [],
+}
+
+pub fn read_markdown(text: Str) -> Reading {
+  var reading = Reading { looks: List.filled(text.size, Look {}) }
+  lines = lines_of(text)
+  longest_closers = longest_closers_from(text, lines)
+  var index = 0
+  while index < lines.size {
+    line = lines[index]
+    if opening_size(text[line.start..line.end]) is some(size)
+        and size <= longest_closers[index + 1] {
+      count = lines[index + 1..].find_where(
+        each => closing_size(text[each.start..each.end]) >= size
+      ) else panic("a later fence is long enough")
+      reading.read_block(text, lines[index..index + count + 2])
+      index += count + 2
+    } else {
+      reading.read_line(text, line)
+      index += 1
+    }
+  }
+
+  reading
+}
+
+// Returns each line without its LF or CR LF.
+fn lines_of(text: Str) -> List<Range> {
+  var lines = List<Range>(), start = 0
+  for line in text.split('\n') {
+    is_last = start + line.size == text.size
+    size = if is_last { line.size } else { line.trim_suffix("\r").size }
+    lines.push(Range { start, end: start + size })
+    start += line.size + 1
+  }
+
+  lines
+}
+
+// How many backticks this line would open a block with.
+fn opening_size(line: Str) -> Size? {
+  fence = line.trim_start_chars(" ")
+  size = fence.bytes.skip(0, "`")
+  if size >= 3 and not fence[size..].has('`') { size } else { none }
+}
+
+// How many backticks this line has, if it has nothing else but spaces around them, or else 0.
+fn closing_size(line: Str) -> Size {
+  fence = line.trim_chars(" ")
+  if fence.bytes.skip(0, "`") == fence.size { fence.size } else { 0 }
+}
+
+// For each line, the longest closing fence from there on. So one that doesn't pair costs no search.
+fn longest_closers_from(text: Str, lines: [Range]) -> List<Size> {
+  var longest = List.filled(lines.size + 1, Size(0))
+  for index, line in reverse lines {
+    longest[index] = max(longest[index + 1], closing_size(text[line.start..line.end]))
+  }
+
+  longest
+}
+
+// The lines include both fences.
+fn Reading.read_block(edit self, text: Str, lines: [Range]) {
+  (first, last) = (lines[0], lines[lines.size - 1])
+  end = last.start + text[last.start..last.end].trim_end_chars(" ").size
+  @set_role(first.start, lines[1].start, :block_opener)
+  @set_role(lines[1].start, last.start, :block)
+  @set_role(last.start, end, :block_closer)
+  for edit look in @looks[first.start..end + text[end..].find_or_end('\n')] { look.line = :block }
+  @spans.push(Range { start: first.start, end })
+  @spans.extend(lines[1..lines.size - 1].filter(line => line.start < line.end))
+}
+
+fn Reading.read_line(edit self, text: Str, line: Range) {
+  if text[line.start..line.end].starts_with("> ") {
+    for edit look in @looks[line.start..line.end] { look.line = :quote }
+    @set_role(line.start, line.start + 2, :quote_marker)
+  }
+}
+
+fn Reading.set_role(edit self, start: Size, end: Size, role: Role) {
+  for edit look in @looks[start..end] { look.role = role }
+}
