@@ -1,6 +1,7 @@
 // Reads Markdown, and says what each of its bytes is.
 
 import ../message { Range }
+import ./inline { LineSpans }
 
 // An opener goes with the text after it, and a closer with the text before it.
 pub type Side = opens | closes | neither
@@ -11,6 +12,12 @@ pub table Role | side: Side {
   block_opener | :opens  // The whole opening line, with its line break.
   block        | :neither
   block_closer | :closes
+  code_opener  | :opens
+  code         | :neither
+  code_closer  | :closes
+  link         | :neither
+  address      | :neither
+  escape       | :neither
 }
 
 // The kind of line that a byte is on.
@@ -97,9 +104,38 @@ fn Reading.read_block(edit self, text: Str, lines: [Range]) {
 }
 
 fn Reading.read_line(edit self, text: Str, line: Range) {
+  var at = line.start
   if text[line.start..line.end].starts_with("> ") {
     for edit look in @looks[line.start..line.end] { look.line = :quote }
-    @set_role(line.start, line.start + 2, :quote_marker)
+    @set_role(at, at + 2, :quote_marker)
+    at += 2
+  }
+
+  var finder = LineSpans(text, line)
+  while at < line.end {
+    if finder.span_at(at) is some((kind, end)) {
+      @add_span(text, kind, Range { start: at, end })
+      at = end
+    } else if text[at] == '`' {
+      at = text.bytes.skip(at, "`")
+    } else {
+      at += 1
+    }
+  }
+}
+
+fn Reading.add_span(edit self, text: Str, kind: inline.Kind, span: Range) {
+  @spans.push(span)
+  match kind {
+    :code => {
+      size = text.bytes.skip(span.start, "`") - span.start
+      @set_role(span.start, span.start + size, :code_opener)
+      @set_role(span.start + size, span.end - size, :code)
+      @set_role(span.end - size, span.end, :code_closer)
+    }
+    :link => @set_role(span.start, span.end, :link)
+    :address => @set_role(span.start, span.end, :address)
+    :escape => @set_role(span.start, span.end, :escape)
   }
 }
 

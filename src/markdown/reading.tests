@@ -4,6 +4,12 @@ table letter_of(role: Role) -> Str {
   :block_opener => "["
   :block        => "b"
   :block_closer => "]"
+  :code_opener  => "("
+  :code         => "c"
+  :code_closer  => ")"
+  :link         => "l"
+  :address      => "a"
+  :escape       => "e"
 }
 
 // A letter for each byte's role.
@@ -38,4 +44,36 @@ test "a quote is a line that begins with a > and a space" {
   expect roles("```\n> a\n```") == "[[[[bbbb]]]"
   expect read_markdown("> a\nb").looks.map(look => look.line)
     == [:quote, :quote, :quote, :plain, :plain]
+}
+
+test "inline code is between equal runs of backticks on one line" {
+  expect roles("a `b` ``c`d`` e") == "..(c).((ccc)).."
+  expect roles("```a```") == "(((c)))"
+  expect roles("``a `b` c") == "....(c).."
+  expect spans(each("`a\nb`", "`a``", "``a`")) == ""
+}
+
+test "a link's brackets and parentheses nest, on one line" {
+  expect roles("a [b c](d) e") == "..llllllll.."
+  expect spans("[[1] a](b_(c)) [![d](e)](f \"g\") [h [i](j)")
+    == "[[1] a](b_(c))|[![d](e)](f \"g\")|[i](j)"
+  expect spans(`[a\]](b\))`) == `[a\]](b\))`
+  expect spans(each("[a] (b)", "[a](b", "[a\nb](c)", "a](b)")) == ""
+}
+
+test "a bare address runs to white space, less the punctuation at its end" {
+  expect roles("(http://a.b).") == ".aaaaaaaaaa.."
+  expect spans("https://a/b_(c)?d.,:;!?*_~)\u{a0}e http:/f xhttp://") == "https://a/b_(c)?d|http://"
+}
+
+test "an escape is a backslash and a punctuation mark" {
+  expect roles(`\*a\b\\\`) == "ee...ee."
+  expect roles("\\``a`") == "ee(c)"
+}
+
+test "nothing in a span is markup, and the one that begins first wins" {
+  expect spans("`[a](b) \\` [`c`](http://d) http://e/`f`\\*")
+    == "`[a](b) \\`|[`c`](http://d)|http://e/`f`\\"
+  expect spans("[a `b](c)`") == "[a `b](c)"
+  expect spans("```\n`a` b\n```") == "```\n`a` b\n```|`a` b"
 }

@@ -1,0 +1,93 @@
+// Finds the unbreakable spans in one line of Markdown.
+
+import unicode
+import ../message { Range }
+
+pub type Kind = code | link | address | escape
+
+// Its tables are made on first use. With them, an opener that doesn't pair costs no search.
+pub type LineSpans {
+  // The text up to the line's end.
+  text: Str,
+  start: Size,
+  // For each size of a run of backticks, where the last one begins.
+  last_runs: Map<Int, Size>? = none,
+  // For each bracket or parenthesis that's closed, where that is.
+  closers: Map<Int, Size>? = none,
+}
+
+pub fn LineSpans.new(text: Str, line: Range) -> LineSpans {
+  LineSpans { text: text[..line.end], start: line.start }
+}
+
+// Returns the kind and the end of the span that begins here, if one does.
+pub fn LineSpans.span_at(edit self, at: Size) -> (Kind, Size)? {
+  match @text[at] {
+    '`' => (:code, try @code_end(at))
+    '[' => (:link, try @link_end(at))
+    'h' => (:address, try address_end(@text, at))
+    '\\' if is_escape(@text, at) => (:escape, at + 2)
+    else => none
+  }
+}
+
+fn LineSpans.code_end(edit self, start: Size) -> Size? {
+  if @last_runs is none { @last_runs = last_runs_in(@text, @start) }
+  size = @text.bytes.skip(start, "`") - start
+  if try @last_runs?.get(size) <= start { return none }
+
+  var end = start + size
+  loop {
+    run = end + (@text[end..].find('`') else panic("a later run has this size"))
+    end = @text.bytes.skip(run, "`")
+    if end - run == size { return end }
+  }
+}
+
+fn last_runs_in(text: Str, start: Size) -> Map<Int, Size> {
+  var found = Map<Int, Size>(), end = start
+  while text[end..].find('`') is some(distance) {
+    run = end + distance
+    end = text.bytes.skip(run, "`")
+    found[end - run] = run
+  }
+
+  found
+}
+
+fn LineSpans.link_end(edit self, start: Size) -> Size? {
+  if @closers is none { @closers = closers_in(@text, start) }
+  bracket = try @closers?.get(start)
+  if @text.get(bracket + 1) != '(' { return none }
+  try @closers?.get(bracket + 1) + 1
+}
+
+fn closers_in(text: Str, start: Size) -> Map<Int, Size> {
+  var found = Map<Int, Size>(), brackets = List<Size>(), parentheses = List<Size>(), at = start
+  while at < text.size {
+    match text[at] {
+      '[' => brackets.push(at)
+      '(' => parentheses.push(at)
+      ']' => if brackets.pop() is some(opener) { found[opener] = at }
+      ')' => if parentheses.pop() is some(opener) { found[opener] = at }
+      else => {}
+    }
+
+    at += if is_escape(text, at) { 2 } else { 1 }
+  }
+
+  found
+}
+
+const trailers = ascii_set(".,:;!?*_~)")
+
+fn address_end(text: Str, start: Size) -> Size? {
+  rest = text[start..]
+  if not rest.starts_with("http://") and not rest.starts_with("https://") { return none }
+  (word, _) = unicode.split_prefix_where(rest, c => not c.is_space())
+  start + word.trim_end_chars(trailers).size
+}
+
+fn is_escape(text: Str, at: Size) -> Bool {
+  text[at] == '\\' and (text.get(at + 1) else ' ') is '!'..='/' | ':'..='@' | '['..='`' | '{'..='~'
+}
