@@ -2,6 +2,7 @@
 
 import ../message { Range }
 import ./inline { LineSpans }
+import ./styles { Pair, Pairing, Styles }
 
 // An opener goes with the text after it, and a closer with the text before it.
 pub type Side = opens | closes | neither
@@ -18,12 +19,15 @@ pub table Role | side: Side {
   link         | :neither
   address      | :neither
   escape       | :neither
+  style_opener | :opens
+  style_closer | :closes
 }
 
 // The kind of line that a byte is on.
 pub type Line = plain | quote | block
 
-pub data Look { role: Role = :text, line: Line = :plain }
+// A style's own markers only have the styles that are outside it.
+pub data Look { role: Role = :text, line: Line = :plain, styles: Styles = Styles.plain() }
 
 pub data Reading {
   // One for each byte.
@@ -36,7 +40,7 @@ pub fn read_markdown(text: Str) -> Reading {
   var reading = Reading { looks: List.filled(text.size, Look {}) }
   lines = lines_of(text)
   longest_closers = longest_closers_from(text, lines)
-  var index = 0
+  var pairing = Pairing(), index = 0
   while index < lines.size {
     line = lines[index]
     if opening_size(text[line.start..line.end]) is some(size)
@@ -45,13 +49,15 @@ pub fn read_markdown(text: Str) -> Reading {
         each => closing_size(text[each.start..each.end]) >= size
       ) else panic("a later fence is long enough")
       reading.read_block(text, lines[index..index + count + 2])
+      pairing.end_paragraph()
       index += count + 2
     } else {
-      reading.read_line(text, line)
+      reading.read_line(text, line, edit pairing)
       index += 1
     }
   }
 
+  for pair in pairing.pairs.sorted_by(each => each.opener) { reading.add_style(pair) }
   reading
 }
 
@@ -103,7 +109,7 @@ fn Reading.read_block(edit self, text: Str, lines: [Range]) {
   @spans.extend(lines[1..lines.size - 1].filter(line => line.start < line.end))
 }
 
-fn Reading.read_line(edit self, text: Str, line: Range) {
+fn Reading.read_line(edit self, text: Str, line: Range, edit pairing: Pairing) {
   var at = line.start
   if text[line.start..line.end].starts_with("> ") {
     for edit look in @looks[line.start..line.end] { look.line = :quote }
@@ -111,17 +117,24 @@ fn Reading.read_line(edit self, text: Str, line: Range) {
     at += 2
   }
 
+  if text[at..line.end].chars.all(c => c.is_space()) { pairing.end_paragraph() }
   var finder = LineSpans(text, line)
   while at < line.end {
     if finder.span_at(at) is some((kind, end)) {
       @add_span(text, kind, Range { start: at, end })
       at = end
-    } else if text[at] == '`' {
-      at = text.bytes.skip(at, "`")
+    } else if text[at] is '`' | '*' | '_' | '~' {
+      run = Range { start: at, end: run_end(text, at) }
+      if text[at] != '`' { pairing.add_run(text, run) }
+      at = run.end
     } else {
       at += 1
     }
   }
+}
+
+pub fn run_end(text: Str, start: Size) -> Size {
+  start + (text.bytes[start..].find_where(byte => byte != text[start]) else text.size - start)
 }
 
 fn Reading.add_span(edit self, text: Str, kind: inline.Kind, span: Range) {
@@ -137,6 +150,18 @@ fn Reading.add_span(edit self, text: Str, kind: inline.Kind, span: Range) {
     :address => @set_role(span.start, span.end, :address)
     :escape => @set_role(span.start, span.end, :escape)
   }
+}
+
+// Outer pairs come first. One that's inside the same marker stays ordinary text, since the two
+// couldn't be reopened together: `*` twice is `**`.
+fn Reading.add_style(edit self, pair: Pair) {
+  outer = @looks[pair.opener].styles
+  if outer.has(pair.marker) { return }
+  size = pair.marker.text.size
+  @set_role(pair.opener, pair.opener + size, :style_opener)
+  @set_role(pair.closer, pair.closer + size, :style_closer)
+  inner = outer.around(pair.marker)
+  for edit look in @looks[pair.opener + size..pair.closer] { look.styles = inner }
 }
 
 fn Reading.set_role(edit self, start: Size, end: Size, role: Role) {

@@ -10,6 +10,8 @@ table letter_of(role: Role) -> Str {
   :link         => "l"
   :address      => "a"
   :escape       => "e"
+  :style_opener => "+"
+  :style_closer => "-"
 }
 
 // A letter for each byte's role.
@@ -76,4 +78,62 @@ test "nothing in a span is markup, and the one that begins first wins" {
     == "`[a](b) \\`|[`c`](http://d)|http://e/`f`\\"
   expect spans("[a `b](c)`") == "[a `b](c)"
   expect spans("```\n`a` b\n```") == "```\n`a` b\n```|`a` b"
+}
+
+// The styles that each x is in.
+fn styles_of_x(text: Str) -> Text {
+  var found = List<Text>()
+  for at, look in read_markdown(text).looks {
+    if text[at] == 'x' { found.push(look.styles.opening()) }
+  }
+
+  found.join("|")
+}
+
+test styles_of_x {
+  "*x* **x** _x_ __x__ ~~x~~ ~x~" => "*|**|_|__|~~|"
+  "~~x **x _x_** x~~ x"           => "~~|~~**|~~**_|~~|"
+  "***x***"                       => "***"
+  "***x** x* ***x* x**"           => "***|*|***|**"
+  "**x***x* **x****x**"           => "**|*|**|**"
+  "**x*x*x**"                     => "**|***|**"
+  "*`x` [x](y) http://x*"         => "*|*|*"
+  "*x\nx*"                        => "*|*"
+  "> *x\n> x*"                    => "*|*"
+  "(_x_) a_(x)_"                  => "_|_"
+}
+
+test "a marker that doesn't pair is ordinary text" {
+  text = each(
+    "2 * 3 * 4",
+    "*a *",
+    "* a*",
+    "*a\u{a0}*",
+    "**a*",
+    "*a**",
+    "a_b_c",
+    "é_a_",
+    "e\u{301}_a_",
+    "_a_1",
+    "*a\n\nb*",
+    "*a\r\n \r\nb*",
+    "****",
+  )
+  expect roles(text) == ".".repeat(text.size)
+}
+
+test "a block or a quote's blank line ends a paragraph, and a span hides a marker" {
+  expect styles_of_x(each("*x\n```\n```\ny*", "> *x\n> \n> y*", "*x `*`", "*x \\*", "*x [*](y)"))
+    == ""
+}
+
+test "a closer takes the nearest opener, and styles don't overlap" {
+  expect roles("*a *b*") == "...+.-"
+  expect roles("*a _b* c_") == "+....-..."
+  expect roles("***a*") == "..+.-"
+}
+
+test "a pair inside the same marker is ordinary text" {
+  expect roles("*a *b _c_* d*") == "+.....+.-...-"
+  expect roles("****a****") == "++.....--"
 }
