@@ -30,14 +30,17 @@ pub type Line = plain | quote | block
 pub data Look { role: Role = :text, line: Line = :plain, styles: Styles = Styles.plain() }
 
 pub data Reading {
+  text: Str,
   // One for each byte.
   looks: List<Look>,
   // The unbreakable spans in order, outer ones first.
   spans: List<Range> = [],
+  // What opens each block and each piece of inline code, in order.
+  code_openers: List<Range> = [],
 }
 
 pub fn read_markdown(text: Str) -> Reading {
-  var reading = Reading { looks: List.filled(text.size, Look {}) }
+  var reading = Reading { text, looks: List.filled(text.size, Look {}) }
   lines = lines_of(text)
   longest_closers = longest_closers_from(text, lines)
   var pairing = Pairing(), index = 0
@@ -48,11 +51,11 @@ pub fn read_markdown(text: Str) -> Reading {
       count = lines[index + 1..].find_where(
         each => closing_size(text[each.start..each.end]) >= size
       ) else panic("a later fence is long enough")
-      reading.read_block(text, lines[index..index + count + 2])
+      reading.read_block(lines[index..index + count + 2])
       pairing.end_paragraph()
       index += count + 2
     } else {
-      reading.read_line(text, line, edit pairing)
+      reading.read_line(line, edit pairing)
       index += 1
     }
   }
@@ -98,34 +101,35 @@ fn longest_closers_from(text: Str, lines: [Range]) -> List<Size> {
 }
 
 // The lines include both fences.
-fn Reading.read_block(edit self, text: Str, lines: [Range]) {
+fn Reading.read_block(edit self, lines: [Range]) {
   (first, last) = (lines[0], lines[lines.size - 1])
-  end = last.start + text[last.start..last.end].trim_end_chars(" ").size
+  end = last.start + @text[last.start..last.end].trim_end_chars(" ").size
   @set_role(first.start, lines[1].start, :block_opener)
   @set_role(lines[1].start, last.start, :block)
   @set_role(last.start, end, :block_closer)
-  for edit look in @looks[first.start..end + text[end..].find_or_end('\n')] { look.line = :block }
+  for edit look in @looks[first.start..end + @text[end..].find_or_end('\n')] { look.line = :block }
+  @code_openers.push(Range { start: first.start, end: lines[1].start })
   @spans.push(Range { start: first.start, end })
   @spans.extend(lines[1..lines.size - 1].filter(line => line.start < line.end))
 }
 
-fn Reading.read_line(edit self, text: Str, line: Range, edit pairing: Pairing) {
+fn Reading.read_line(edit self, line: Range, edit pairing: Pairing) {
   var at = line.start
-  if text[line.start..line.end].starts_with("> ") {
+  if @text[line.start..line.end].starts_with("> ") {
     for edit look in @looks[line.start..line.end] { look.line = :quote }
     @set_role(at, at + 2, :quote_marker)
     at += 2
   }
 
-  if text[at..line.end].chars.all(c => c.is_space()) { pairing.end_paragraph() }
-  var finder = LineSpans(text, line)
+  if @text[at..line.end].chars.all(c => c.is_space()) { pairing.end_paragraph() }
+  var finder = LineSpans(@text, line)
   while at < line.end {
     if finder.span_at(at) is some((kind, end)) {
-      @add_span(text, kind, Range { start: at, end })
+      @add_span(kind, Range { start: at, end })
       at = end
-    } else if text[at] is '`' | '*' | '_' | '~' {
-      run = Range { start: at, end: run_end(text, at) }
-      if text[at] != '`' { pairing.add_run(text, run) }
+    } else if @text[at] is '`' | '*' | '_' | '~' {
+      run = Range { start: at, end: @run_end(at) }
+      if @text[at] != '`' { pairing.add_run(@text, run) }
       at = run.end
     } else {
       at += 1
@@ -133,15 +137,18 @@ fn Reading.read_line(edit self, text: Str, line: Range, edit pairing: Pairing) {
   }
 }
 
-pub fn run_end(text: Str, start: Size) -> Size {
-  start + (text.bytes[start..].find_where(byte => byte != text[start]) else text.size - start)
+// Where the byte that's here stops being repeated.
+pub fn Reading.run_end(self, start: Size) -> Size {
+  rest = @text.bytes[start..]
+  start + (rest.find_where(byte => byte != rest[0]) else rest.size)
 }
 
-fn Reading.add_span(edit self, text: Str, kind: inline.Kind, span: Range) {
+fn Reading.add_span(edit self, kind: inline.Kind, span: Range) {
   @spans.push(span)
   match kind {
     :code => {
-      size = text.bytes.skip(span.start, "`") - span.start
+      size = @run_end(span.start) - span.start
+      @code_openers.push(Range { start: span.start, end: span.start + size })
       @set_role(span.start, span.start + size, :code_opener)
       @set_role(span.start + size, span.end - size, :code)
       @set_role(span.end - size, span.end, :code_closer)
@@ -166,4 +173,10 @@ fn Reading.add_style(edit self, pair: Pair) {
 
 fn Reading.set_role(edit self, start: Size, end: Size, role: Role) {
   for edit look in @looks[start..end] { look.role = role }
+}
+
+// Returns what opened the code that this byte is in.
+pub fn Reading.code_opener(self, at: Size) -> Str {
+  opener = @code_openers[@code_openers.partition_point(each => each.start <= at) - 1]
+  @text[opener.start..opener.end]
 }

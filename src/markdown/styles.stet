@@ -26,6 +26,8 @@ pub fn Styles.around(self, inner: Marker) -> Styles {
 
 pub fn Styles.opening(self) -> Text { @markers.filter_map(each => each?.text).join("") }
 
+pub fn Styles.closing(self) -> Text { @markers.reversed().filter_map(each => each?.text).join("") }
+
 pub data Pair { marker: Marker, opener: Size, closer: Size }
 
 // Is given the runs of `*`, `_` and `~` in order.

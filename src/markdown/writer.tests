@@ -1,0 +1,47 @@
+import ./reading { read_markdown }
+
+// Writes what's between the two bars.
+fn framed(barred: Str, frame: Frame) -> Text {
+  [before, inside, _] = barred.split('|').list() else panic("expected two bars")
+  text = barred.replace("|", "")
+  source = read_markdown(text)
+  shown = Range { start: before.size, end: before.size + inside.size }
+  frame.before + Writer { source, frame }.write(shown) + frame.after
+}
+
+fn written(barred: Str) -> Text { framed(barred, Frame {}) }
+
+test "styles and inline code are closed and reopened in their order" {
+  expect written("~~a __b |c| d__~~") == "~~__c__~~"
+  expect written("*a |b* _c| d_") == "*b* _c_"
+  expect written("**a |`b`| c**") == "**`b`**"
+  expect written("**``a| b |c``**") == "**`` b ``**"
+  expect written("``a|`b`|c``") == "`` `b` ``"
+}
+
+test "a style's markers touch its text" {
+  expect written("*a| b\u{a0}|c*") == " *b*\u{a0}"
+  expect written("*a| |b*") == " "
+  expect written("*|[a |b](c)*") == "*[a* "
+}
+
+test "a block is closed by a fence, and reopened by its whole opening line" {
+  expect written("```py x\na\n|  b\n|c\n```") == "```py x\n  b\n```"
+  expect written(" ````\r\na|b|c\r\n`````") == " ````\r\nb\n ````"
+}
+
+test "a quote's line gets its marker again, before any style's" {
+  expect written("> *a |b| c*") == "> *b*"
+  expect written("> *a\n|> b| c*") == "> *b*"
+  expect written("> a|\nb|") == "\nb"
+}
+
+test "a line break keeps the numbering off a fence's line and a quote's start" {
+  around = Frame { before: "1 ", after: " 2" }
+  expect framed("|```\na\n```|", around) == "1 \n```\na\n```\n 2"
+  expect framed("```\na|b|c\n```", around) == "1 \n```\nb\n```\n 2"
+  expect framed("|```\na\n``` |\nb", around) == "1 \n```\na\n``` \n 2"
+  expect framed("|a\n```\nb\n```\n|c", around) == "1 a\n```\nb\n```\n 2"
+  expect framed("> a |b|", around) == "1 \n> b 2"
+  expect framed("|```\na\n```|", Frame { before: "1\n", after: "\r\n2" }) == "1\n```\na\n```\r\n2"
+}
