@@ -3,7 +3,10 @@
 
 pub module
 
+import ./src/boundaries
 import ./src/cuts { Cutter }
+import ./src/markdown/cutting { MarkdownCutter }
+import ./src/markdown/reading { read_markdown }
 import ./src/meaning
 import ./src/message
 import ./src/numbering { Numbering }
@@ -121,7 +124,7 @@ pub fn split(original: Message, settings: Options) -> List<Part> fails Problem {
   claim terminates
 
   pattern = Numbering.parse(settings)
-  cutter = Cutter(original, settings)
+  cutter = Cutter(original, settings, boundaries.find(original.text))
   settled = plan.settle(cutter, pattern, settings)
   var parts = List<Part>()
   for index, piece in settled.pieces {
@@ -139,6 +142,22 @@ pub fn split(original: Message, settings: Options) -> List<Part> fails Problem {
     }
 
     text = settled.numbering.write(cutter.markup.write(piece.shown), index + 1, settled.pieces.size)
+    parts.push(Part { text, range: piece.range, shown: piece.shown, cut_spans: piece.cut_spans })
+  }
+
+  parts
+}
+
+// The same for a message that's written in Markdown. All offsets are bytes of the Markdown.
+pub fn split_markdown(markdown: Str, settings: Options) -> List<Part> fails Problem {
+  pattern = Numbering.parse(settings)
+  source = read_markdown(markdown)
+  original = Message { text: markdown, unbreakable: source.spans }
+  base = Cutter(original, settings, source.boundaries())
+  settled = plan.settle_markdown(MarkdownCutter(base, source, pattern), pattern)
+  var parts = List<Part>()
+  for index, piece in settled.pieces {
+    text = settled.numbering.write(piece.markdown, index + 1, settled.pieces.size)
     parts.push(Part { text, range: piece.range, shown: piece.shown, cut_spans: piece.cut_spans })
   }
 

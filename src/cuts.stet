@@ -12,8 +12,9 @@ import ./options { Options }
 import ./problem { Problem }
 import ./spans { Spans }
 
-// A part that hasn't been written out yet.
-pub data Piece { range: Range, shown: Range, cut_spans: List<Range> }
+// A part that hasn't been numbered yet. Only Markdown is written as it's cut, since that's the way
+// to learn its cost.
+pub data Piece { range: Range, shown: Range, cut_spans: List<Range>, markdown: Text = "" }
 
 // Where a piece should end, and the worst boundary that it may end at to get there.
 pub data Goal { end: Size, worst: Boundary }
@@ -32,9 +33,10 @@ pub type Cutter {
   claim @spans.are_of(@message)
 
 // A place where a part could end. What lies between shown_end and end is white space to drop.
-type Stop { end: Size, shown_end: Size, cost: Int }
+pub data Stop { end: Size, shown_end: Size, cost: Int }
 
-pub fn Cutter.new(message: Message, options: Options) -> Cutter fails Problem {
+pub fn Cutter.new(message: Message, options: Options, take found: List<Boundary>) -> Cutter
+    fails Problem {
   claim if succeeds {
     identical(result.message, message)
       and identical(result.options, options)
@@ -50,7 +52,7 @@ pub fn Cutter.new(message: Message, options: Options) -> Cutter fails Problem {
     message: proof_only(message),
     options,
     markup: Markup(message, options),
-    boundaries: boundaries.find(message.text),
+    boundaries: found,
     spans: Spans(message),
   }
 }
@@ -110,7 +112,7 @@ pub fn Cutter.piece_from(
 
 // Indentation is dropped even where it would fit. Otherwise less room could make for fewer parts,
 // and the total might never match the room that was reserved for it.
-fn Cutter.skip_spaces(self, start: Size) -> Size {
+pub fn Cutter.skip_spaces(self, start: Size) -> Size {
   proved require @text.is_boundary(start)
   claim start <= result and @text.is_boundary(result)
   claim is_all_droppable(@message, @options, start, result)
@@ -125,7 +127,7 @@ fn Cutter.skip_spaces(self, start: Size) -> Size {
   at
 }
 
-fn Cutter.may_drop(self, c: Char, at: Size) -> Bool {
+pub fn Cutter.may_drop(self, c: Char, at: Size) -> Bool {
   claim if @text.bytes.decode_char(at) is some((found, _)) and found == c {
     result == is_droppable(@message, @options, at)
   }
@@ -135,7 +137,7 @@ fn Cutter.may_drop(self, c: Char, at: Size) -> Bool {
 
 // `reach` is all that the piece could hold. A span may only be cut if it takes up all of that, and
 // still goes on. One that begins later waits for the next piece, which it can have to itself.
-fn Cutter.best_stop(
+pub fn Cutter.best_stop(
   self,
   stops: [Stop],
   reach: Range,
@@ -157,7 +159,13 @@ fn Cutter.best_stop(
 
 // Returns the stop at the goal, or if the rules forbid that, the first one after it that they
 // allow. It may be in a span that has been cut already.
-fn Cutter.stop_for_goal(self, stops: [Stop], reach: Range, nearby: [Range], goal: Goal?) -> Stop? {
+pub fn Cutter.stop_for_goal(
+  self,
+  stops: [Stop],
+  reach: Range,
+  nearby: [Range],
+  goal: Goal?,
+) -> Stop? {
   claim if result is some(stop) {
     goal is not none and stops.has(stop) and every span in nearby {
       if span.is_cut_at(stop.end) {

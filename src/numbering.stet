@@ -88,6 +88,11 @@ pub fn Numbering.write(self, text: Str, part: Int, total: Int) -> Text {
   before + text + after
 }
 
+// Returns what goes before a part's text, and what goes after it.
+pub fn Numbering.sides(self, part: Int, total: Int) -> (Text, Text) {
+  (@write_fields(@before, part, total), @write_fields(@after, part, total))
+}
+
 fn Numbering.write_fields(self, fields: [Field], part: Int, total: Int) -> Text {
   claim @options.exact_cost(result) == @fields_cost(fields, part, total)
   claim result == fields_text(fields, part, total)

@@ -4,6 +4,7 @@ part proofs/plan
 
 import ./boundaries { Boundary }
 import ./cuts { Cutter, Goal, Piece }
+import ./markdown/cutting { MarkdownCutter }
 import ./markup
 import ./meaning {
   Token, char_end, char_is_whole, fits_whole, is_justified, is_trimmed, part_cost, tokens,
@@ -17,7 +18,14 @@ import ./problem { Problem }
 pub data Plan { pieces: List<Piece>, numbering: Numbering }
 
 // Cuts one message with one pattern, as often as it takes to find the total.
-type Planner { cutter: read Cutter, pattern: read Numbering, limit: Size, prized: Boundary }
+type Planner {
+  cutter: read Cutter,
+  pattern: read Numbering,
+  limit: Size,
+  prized: Boundary,
+  // If the message is Markdown, this makes the pieces.
+  markdown: read MarkdownCutter? = none,
+}
   claim agree(@cutter, @pattern) and @limit == @cutter.options.limit
 
 // How far a search goes on each side of the total that didn't work. Ten in a row have every last
@@ -89,6 +97,24 @@ pub fn settle(cutter: Cutter, pattern: Numbering, options: Options) -> Plan fail
     part_cost_adds(planner, span.start, span.end, i + 1, pieces.size)
   }
 
+  Plan { pieces, numbering: pattern }
+}
+
+pub fn settle_markdown(markdown: MarkdownCutter, pattern: Numbering) -> Plan fails Problem {
+  options = markdown.base.options
+  if not options.numbers_lone_part and markdown.lone_piece(options.limit) is some(piece) {
+    return Plan { pieces: [piece], numbering: Numbering.blank(pattern.options) }
+  }
+
+  planner = Planner {
+    cutter: markdown.base,
+    pattern,
+    limit: options.limit,
+    prized: :paragraph,
+    markdown,
+  }
+
+  pieces = planner.numbered_pieces() catch problem { planner.packed_pieces() else fail problem }
   Plan { pieces, numbering: pattern }
 }
 
@@ -164,13 +190,13 @@ fn Planner.keep_or_replace(self, take cramped: List<Piece>, reserve: Int) -> Lis
     invariant (hurt_span is none) == @spare_spans(cramped[..index], reserve)
 
     room = @room(index + 1, reserve)
-    found = @cutter.span_cut_early(piece, room)
+    found = @span_cut_early(piece, room)
     prove if found is some(span) { @justifies(:no_total(span)) } by {
       if found is some(span) { total_decides(self, cramped, index, span) }
     }
 
     hurt_span = hurt_span else found
-    hurts_word = hurts_word or @cutter.cuts_word_early(piece, room)
+    hurts_word = hurts_word or @cuts_word_early(piece, room)
   }
 
   if hurt_span is none and not hurts_word { return cramped }
@@ -206,7 +232,8 @@ fn Planner.search(self, near: Size, worst: Boundary) -> List<Piece>? {
 // Returns where the pieces should end in order to make this many, or none if they can't.
 fn Planner.goals_for(self, pieces: [Piece], total: Int, worst: Boundary) -> List<Goal>? {
   missing = try Size.of(total - pieces.size)
-  spare = @cutter.spare_cuts(pieces, worst)
+  var spare = @cutter.spare_cuts(pieces, worst)
+  if @markdown is some(markdown) { spare.retain(at => markdown.may_cut(at)) }
   if spare.size < missing { return none }
   var ends = pieces.map(piece => piece.range.end)
   ends.extend(spare.last_items(missing))
@@ -230,13 +257,32 @@ fn Planner.cut_all(self, reserve: Int, goals: [Goal] = []) -> List<Piece> fails 
 
     proof refusals_are_fair(self, pieces.size + 1, reserve)
     goal = goals.get(pieces.size)
-    piece = @cutter.piece_from(start, resumed, @room(pieces.size + 1, reserve), @prized, goal)
+    room = @room(pieces.size + 1, reserve)
+    piece = match @markdown {
+      some(markdown) => markdown.piece_from(start, resumed, room, @prized, goal)
+      none => @cutter.piece_from(start, resumed, room, @prized, goal)
+    }
+
     start = piece.range.end
     resumed = piece.cut_spans
     pieces.push(piece)
   }
 
   pieces
+}
+
+fn Planner.span_cut_early(self, piece: Piece, room: Int) -> Range? {
+  match @markdown {
+    some(markdown) => markdown.span_cut_early(piece, room)
+    none => @cutter.span_cut_early(piece, room)
+  }
+}
+
+fn Planner.cuts_word_early(self, piece: Piece, room: Int) -> Bool {
+  match @markdown {
+    some(markdown) => markdown.cuts_word_early(piece, room)
+    none => @cutter.cuts_word_early(piece, room)
+  }
 }
 
 fn Planner.room(self, part: Int, reserve: Int) -> Int {

@@ -2,7 +2,7 @@
 
 import unicode
 import ../message { Range }
-import ./reading { Reading }
+import ./reading { Reading, begins_with_break }
 
 // The numbering on each side of a part's text. Any digits read alike, so one serves for all parts.
 pub data Frame { before: Text = "", after: Text = "" }
@@ -59,8 +59,6 @@ pub fn Writer.break_after(self, solid: Range, end: Size) -> Str {
   is_in_way = not @frame.after.is_empty() and not begins_with_break(@frame.after)
   if is_on_fence and is_in_way { "\n" } else { "" }
 }
-
-pub fn begins_with_break(text: [u8]) -> Bool { text.starts_with("\n") or text.starts_with("\r\n") }
 
 pub fn Writer.quote_marker(self, start: Size) -> Str {
   look = @source.looks[start]

@@ -1,0 +1,158 @@
+// Decides where each part of Markdown ends. A plain Cutter of the same text and spans picks the
+// best stop, from those that Markdown allows.
+
+import ../boundaries { Boundary }
+import ../cuts { Cutter, Goal, Piece, Stop }
+import ../message { Range }
+import ../numbering { Numbering }
+import ../problem { Problem }
+import ./reading { Look, Reading }
+import ./writer { Frame, Writer }
+
+pub type MarkdownCutter { pub readonly base: read Cutter, writer: Writer }
+
+// A piece, before its spans are listed.
+type Cut { end: Size, shown: Range, markdown: Text }
+
+pub fn MarkdownCutter.new(base: Cutter, source: Reading, pattern: Numbering) -> MarkdownCutter {
+  (before, after) = pattern.sides(1, 1)
+  MarkdownCutter { base, writer: Writer { source, frame: Frame { before, after } } }
+}
+
+// Returns the whole message as one piece, if it fits without numbering.
+pub fn MarkdownCutter.lone_piece(self, room: Int) -> Piece? {
+  if @base.text.is_empty() { return none }
+  unnumbered = MarkdownCutter { base: @base, writer: Writer { ..@writer, frame: Frame {} } }
+  piece = unnumbered.piece_from(0, [], room) catch _ { return none }
+  if piece.range.end == @base.text.size { piece } else { none }
+}
+
+// As `Cutter.piece_from`.
+pub fn MarkdownCutter.piece_from(
+  self,
+  start: Size,
+  resumed: [Range],
+  room: Int,
+  prized: Boundary = :paragraph,
+  goal: Goal? = none,
+) -> Piece fails Problem {
+  piece = @piece_of(start, resumed, @best_cut(start, resumed, room, prized, goal))
+  span = @span_cut_early(piece, room) else return piece
+  @piece_of(start, resumed, @cut_after(piece.shown.start, span, room) else panic("the span fits"))
+}
+
+fn MarkdownCutter.piece_of(self, start: Size, resumed: [Range], take cut: Cut) -> Piece {
+  range = Range { start, end: cut.end }
+  nearby = resumed + @base.spans.starting_in(range)
+  cut_spans = nearby.filter(span => span.is_cut_at(range.end))
+  Piece { range, shown: cut.shown, cut_spans, markdown: cut.markdown }
+}
+
+fn MarkdownCutter.best_cut(
+  self,
+  start: Size,
+  resumed: [Range],
+  room: Int,
+  prized: Boundary,
+  goal: Goal?,
+) -> Cut fails Problem {
+  shown_start = @base.skip_spaces(start)
+  if shown_start == @base.text.size and room >= 0 {
+    return Cut {
+      end: shown_start,
+      shown: Range { start: shown_start, end: shown_start },
+      markdown: "",
+    }
+  }
+
+  first = @skip_openers(shown_start)
+  stops = @stops_that_fit(shown_start, room)
+  furthest = stops.last() else fail :no_room(first)
+
+  // A span that only has openers before it begins the piece.
+  reach = Range { start: first, end: furthest.end }
+  nearby = resumed + @base.spans.starting_in(Range { start, end: reach.end })
+  stop = @base.stop_for_goal(stops, reach, nearby, goal)
+    else if reach.end == @base.text.size {
+      furthest
+    } else {
+      @base.best_stop(stops, reach, nearby, room, prized)
+    }
+
+  @cut(Range { start: shown_start, end: stop.shown_end }, stop.end, room) else fail :no_room(first)
+}
+
+fn MarkdownCutter.cut(self, shown: Range, end: Size, room: Int) -> Cut? {
+  if @base.markup.cost(shown) > room { return none }
+  markdown = @writer.write(shown)
+  if @cost_of(markdown) <= room { Cut { end, shown, markdown } } else { none }
+}
+
+// Returns the first cut that leaves a span whole, if that fits.
+fn MarkdownCutter.cut_after(self, shown_start: Size, span: Range, room: Int) -> Cut? {
+  var end = span.end
+  while not @may_cut(end) { end += 1 }
+  @cut(Range { start: shown_start, end }, @base.skip_spaces(end), room)
+}
+
+// As `Cutter.span_cut_early`.
+pub fn MarkdownCutter.span_cut_early(self, piece: Piece, room: Int) -> Range? {
+  piece.cut_spans.first_where(span => {
+    span.start >= piece.range.start and @cut_after(piece.shown.start, span, room) is not none
+  })
+}
+
+// As `Cutter.cuts_word_early`.
+pub fn MarkdownCutter.cuts_word_early(self, piece: Piece, room: Int) -> Bool {
+  cut = @best_cut(piece.range.start, [], room, :word, none) catch _ { return false }
+  cut.end > piece.range.end
+    and @base.wholeness(cut.end).rank > @base.wholeness(piece.range.end).rank
+}
+
+pub fn MarkdownCutter.may_cut(self, at: Size) -> Bool { @writer.source.may_cut(at) }
+
+// Returns a stop at each place where a part may end, up to the first one that doesn't fit. It adds
+// up what the writer would write, in constant time for each character.
+fn MarkdownCutter.stops_that_fit(self, start: Size, room: Int) -> List<Stop> {
+  var stops = List<Stop>(), end = start, shown_end = start
+  var solid = Range { start, end: start }, last_look: Look? = none, opening = 0, closing = 0
+  while @base.text.bytes.decode_char(end) is some((c, size)) {
+    at = end
+    end += size
+    if at == start {
+      opening = @cost_of(@writer.break_before(at) + @writer.quote_marker(at))
+    }
+
+    if not @may_drop(c, at) { shown_end = end }
+    if @writer.is_solid(c, at) {
+      if last_look is none { opening += @cost_of(@writer.openers(at)) }
+      solid = Range { start: if last_look is none { at } else { solid.start }, end }
+      if last_look != @writer.source.looks[at] { closing = @cost_of(@writer.closers(end)) }
+      last_look = @writer.source.looks[at]
+    }
+
+    if not @may_cut(end) { continue }
+    var cost = opening + @base.markup.cost(Range { start, end: shown_end }) + closing
+    if last_look is not none {
+      cost += @cost_of(@writer.spacer_before_closers(solid.end))
+      cost += @cost_of(@writer.break_after(solid, shown_end))
+    }
+
+    if cost > room { break }
+    stops.push(Stop { end, shown_end, cost })
+  }
+
+  stops
+}
+
+fn MarkdownCutter.cost_of(self, text: Str) -> Int { @base.options.cost_of(text) }
+
+// A quote's marker would be ordinary text without its space.
+fn MarkdownCutter.may_drop(self, c: Char, at: Size) -> Bool {
+  @base.may_drop(c, at) and @writer.source.looks[at].role != :quote_marker
+}
+
+fn MarkdownCutter.skip_openers(self, start: Size) -> Size {
+  rest = @writer.source.looks[start..]
+  start + (rest.find_where(look => look.role.side != :opens) else rest.size)
+}

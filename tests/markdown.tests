@@ -1,0 +1,110 @@
+// How Markdown is split. The first tests are the ticket's cases.
+
+import parts { Options, Part, Range }
+
+fn range(start: Size, end: Size) -> Range { Range { start, end } }
+
+fn split(markdown: Str, limit: Size) -> List<Part> {
+  parts.split_markdown(markdown, Options { limit })
+}
+
+fn texts(all: [Part]) -> List<Text> { all.map(part => part.text) }
+
+fn reports_nothing(all: [Part]) -> Bool { all.all(part => part.cut_spans.is_empty()) }
+
+test "a style is closed and reopened, and its opener goes with the text after it" {
+  all = split("Gale warning. **All boats stay in until noon.** Call us.", 32)
+  expect texts(all)
+    == ["Gale warning. (1/3)", "**All boats stay in** (2/3)", "**until noon.** Call us. (3/3)"]
+  expect all.map(part => part.range) == [range(0, 14), range(14, 34), range(34, 56)]
+  expect reports_nothing(all)
+}
+
+test "styles are reopened in their order" {
+  expect texts(split("~~old **very old news** here~~", 22))
+    == ["~~old **very**~~ (1/3)", "~~**old news**~~ (2/3)", "~~here~~ (3/3)"]
+}
+
+const program = "Run:\n```py\nif x:\n    go(1)\n    go(2)\n```\nDone."
+
+test "a block that just fits alone is whole" {
+  all = split(program, 42)
+  expect texts(all)
+    == ["Run: (1/3)", "```py\nif x:\n    go(1)\n    go(2)\n```\n (2/3)", "Done. (3/3)"]
+  expect reports_nothing(all)
+}
+
+test "a block that doesn't is cut between its lines, and reported" {
+  all = split(program, 41)
+  expect texts(all)
+    == ["Run: (1/3)", "```py\nif x:\n    go(1)\n```\n (2/3)", "```py\n    go(2)\n```\nDone. (3/3)"]
+  expect all.map(part => part.range) == [range(0, 5), range(5, 27), range(27, 46)]
+  expect all.map(part => part.cut_spans) == [[], [range(5, 40)], []]
+}
+
+test "a quote gets its marker again, on a line of its own after the numbering" {
+  options = Options { limit: 20, numbering: `{part}/{total} {text}` }
+  expect texts(parts.split_markdown("> one two three four five six", options))
+    == ["1/2 \n> one two three", "2/2 \n> four five six"]
+}
+
+test "a link is whole, and signs that aren't markup are left alone" {
+  expect texts(split("See [the tide table](https://t.io/a_b_c) and 2 * 3 in snake_case.", 42))
+    == ["See (1/3)", "[the tide table](https://t.io/a_b_c) (2/3)", "and 2 * 3 in snake_case. (3/3)"]
+}
+
+test "inline code that's too long is cut, and keeps its spaces" {
+  all = split("`alpha beta gamma`", 17)
+  expect texts(all) == ["`alpha ` (1/3)", "`beta ` (2/3)", "`gamma` (3/3)"]
+  expect all.map(part => part.cut_spans) == [[range(0, 18)], [range(0, 18)], []]
+}
+
+// Splits without numbering, joins the parts with bars, and gives each a ! for every span it
+// reports.
+fn cut(markdown: Str, limit: Size, keeps_spaces: Bool = false) -> Text {
+  parts.split_markdown(markdown, Options { limit, numbering: `{text}`, keeps_spaces })
+    .map(part => part.text + "!".repeat(part.cut_spans.size))
+    .join("|")
+}
+
+test "markers stay with their text, so no pair is left empty" {
+  expect cut("ab**cd**ef", 6) == "ab|**cd**|ef"
+  expect cut("***abc***", 7) == "***a***|***b***|***c***"
+  expect cut("a `bc`", 3) == "a|`b`!|`c`"
+}
+
+test "markers hide no boundary" {
+  expect cut("**One two.** Three four five", 24) == "**One two.**|Three four five"
+  expect cut("> One two\n> \n> a\n> b c d e", 22) == "> One two\n> |> a\n> b c d e"
+}
+
+test "white space that's kept goes outside a style's markers" {
+  expect cut("**one two**", 8, keeps_spaces: true) == "**one** |**two**"
+  expect cut("**one two**", 7, keeps_spaces: true) == "**one**| |**two**"
+}
+
+test "a span is kept whole if it fits with the markers around it" {
+  expect cut("a **[b c](d)** e", 12) == "a|**[b c](d)**|e"
+  expect cut("a **[b c](d)** e", 11) == "a|**[b** !|**c](d)** e"
+  expect cut("ab\\*c", 3) == "ab|\\*c"
+}
+
+test "a line of code is only cut if it doesn't fit between its fences" {
+  expect cut("```\na\nbb cc\nd\n```", 13) == "```\na\n```!|```\nbb cc\n```!|```\nd\n```"
+  expect cut("```\na\nbb cc\nd\n```", 12) == "```\na\n```!|```\nbb \n```!!|```\ncc\nd\n```"
+  expect cut("```\nab\n```", 9) == "```\na\n```!!|```\nb\n```"
+}
+
+test "a refusal names the character that has no room for its markers" {
+  expect cut("é **b**", 4) fails :no_room(5)
+  expect cut("```py\nb\n```", 10) fails :no_room(6)
+}
+
+test "an empty message has no parts, a blank one has an empty part, and a bad pattern is refused" {
+  expect split("", 0).is_empty()
+  expect texts(split(" \n ", 0)) == [""]
+  expect parts.split_markdown("a", Options {
+    limit: 9,
+    numbering: `{part}`,
+  }) fails :pattern_lacks_text
+}
