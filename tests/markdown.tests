@@ -59,6 +59,11 @@ test "inline code that's too long is cut, and keeps its spaces" {
   expect all.map(part => part.cut_spans) == [[range(0, 18)], [range(0, 18)], []]
 }
 
+test "a cut doesn't make a quote of ordinary text" {
+  expect texts(split("aaaa bbbb > cccc", 15)) == ["aaaa bbbb (1/2)", `\> cccc (2/2)`]
+  expect texts(split("aaaa bbbb > cccc", 16)) == ["aaaa bbbb > cccc"]
+}
+
 // Splits without numbering, joins the parts with bars, and gives each a ! for every span it
 // reports.
 fn cut(markdown: Str, limit: Size, keeps_spaces: Bool = false) -> Text {

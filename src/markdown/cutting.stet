@@ -84,8 +84,7 @@ fn MarkdownCutter.best_cut(
 
 fn MarkdownCutter.cut(self, shown: Range, end: Size, room: Int) -> Cut? {
   if @base.markup.cost(shown) > room { return none }
-  markdown = @writer.write(shown)
-  if @cost_of(markdown) <= room { Cut { end, shown, markdown } } else { none }
+  Cut { end, shown, markdown: try @writer.write(shown, text => @cost_of(text) <= room) }
 }
 
 // Returns the first cut that leaves a span whole, if that fits.
@@ -125,7 +124,10 @@ fn MarkdownCutter.stops_that_fit(self, start: Size, room: Int) -> List<Stop> {
 
     if not @may_drop(c, at) { shown_end = end }
     if @writer.is_solid(c, at) {
-      if last_look is none { opening += @cost_of(@writer.openers(at)) }
+      if last_look is none {
+        opening += @cost_of(@writer.openers(at) + @writer.spacer_after_openers(at))
+      }
+
       solid = Range { start: if last_look is none { at } else { solid.start }, end }
       if last_look != @writer.source.looks[at] { closing = @cost_of(@writer.closers(end)) }
       last_look = @writer.source.looks[at]

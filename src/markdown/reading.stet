@@ -183,6 +183,13 @@ pub fn Reading.code_opener(self, at: Size) -> Str {
   @text[opener.start..opener.end]
 }
 
+// Returns the link or the escape that a cut here would divide.
+pub fn Reading.link_or_escape_cut_at(self, at: Size) -> Range? {
+  if (try @looks.get(at)).role is not :link | :address | :escape { return none }
+  span = @spans[@spans.partition_point(each => each.start <= at) - 1]
+  if span.start < at { span } else { none }
+}
+
 // Whether a part may end here. Markers stay with their text, and so does a code line's break, or
 // the next part would begin with a blank line.
 pub fn Reading.may_cut(self, at: Size) -> Bool {

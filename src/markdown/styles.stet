@@ -18,6 +18,11 @@ pub fn Styles.plain() -> Styles { Styles {} }
 
 pub fn Styles.has(self, marker: Marker) -> Bool { @markers.has(marker) }
 
+// The order doesn't show, and `***` can be read in either.
+pub fn Styles.look_like(self, other: Styles) -> Bool {
+  self == other or Marker.all.all(marker => @has(marker) == other.has(marker))
+}
+
 pub fn Styles.around(self, inner: Marker) -> Styles {
   var markers = @markers
   markers[markers.find(none) else panic("there's a place for each marker")] = inner

@@ -2,25 +2,115 @@
 
 import unicode
 import ../message { Range }
-import ./reading { Reading, begins_with_break }
+import ./draft { Draft }
+import ./reading { Look, Reading, begins_with_break }
 
 // The numbering on each side of a part's text. Any digits read alike, so one serves for all parts.
 pub data Frame { before: Text = "", after: Text = "" }
 
 pub data Writer { source: read Reading, frame: Frame }
 
-pub fn Writer.write(self, shown: Range) -> Text {
-  if shown.start == shown.end { return "" }
-  var out = @break_before(shown.start) + @quote_marker(shown.start)
-  solid = @solid_in(shown)
-  out.add(@source.text[shown.start..solid.start])
-  if solid.start < solid.end {
-    out.add(@openers(solid.start))
-    out.add(@source.text[solid.start..solid.end])
-    out.add(@spacer_before_closers(solid.end) + @closers(solid.end))
+// Which of a part's ordinary signs get a backslash.
+type Escaping = no_signs | end_signs | all_signs
+
+// The sides on which the text is set apart from the numbering.
+table Parting | is_before: Bool | is_after: Bool {
+  neither     | false           | false
+  after       | false           | true
+  before      | true            | false
+  both        | true            | true
+}
+
+// Returns the first way to write the range that fits, and that reads as it did in the message.
+pub fn Writer.write(self, shown: Range, fits: pure fn(Str) -> Bool) -> Text? {
+  for escaping in Escaping.all {
+    if @write_escaping(shown, escaping, fits) is some(text) { return text }
   }
 
-  out + @source.text[solid.end..shown.end] + @break_after(solid, shown.end)
+  none
+}
+
+fn Writer.write_escaping(
+  self,
+  shown: Range,
+  escaping: Escaping,
+  fits: pure fn(Str) -> Bool,
+) -> Text? {
+  for parting in Parting.all {
+    if parting.is_before and @frame.before.is_empty() { continue }
+    if parting.is_after and @frame.after.is_empty() { continue }
+    draft = @draft(shown, escaping, parting)
+    if fits(draft.text) and draft.reads_right(@frame.before, @frame.after) { return draft.text }
+  }
+
+  none
+}
+
+fn Writer.draft(self, shown: Range, escaping: Escaping, parting: Parting) -> Draft {
+  var draft = Draft()
+  if shown.start == shown.end { return draft }
+  solid = @solid_in(shown)
+  draft.add(if parting.is_before { gap_beside(@frame.before) } else { @break_before(shown.start) })
+  draft.add_markers(@quote_marker(shown.start))
+  draft.add(@source.text[shown.start..solid.start])
+  if solid.start < solid.end {
+    draft.add_markers(@openers(solid.start))
+    draft.add(@spacer_after_openers(solid.start))
+    @copy_text(edit draft, solid, escaping)
+    draft.add(@spacer_before_closers(solid.end))
+    draft.add_markers(@closers(solid.end))
+  }
+
+  draft.add(@source.text[solid.end..shown.end])
+  draft.add(
+    if parting.is_after { gap_beside(@frame.after) } else { @break_after(solid, shown.end) }
+  )
+  draft
+}
+
+const style_signs = ascii_set("*_~")
+const signs = ascii_set("*_~`[>\\")
+
+// Only a style reaches past the end of its line, and none past a blank one.
+fn gap_beside(numbering: Str) -> Str {
+  if numbering.bytes.find_in(style_signs) is none { "\n" } else { "\n\n" }
+}
+
+fn Writer.copy_text(self, edit draft: Draft, solid: Range, escaping: Escaping) {
+  text = @source.text[solid.start..solid.end]
+
+  // The remains of a link or an escape may read as anything, so long as the rest reads right.
+  intact = Range {
+    start: @source.link_or_escape_cut_at(solid.start)?.end else solid.start,
+    end: @source.link_or_escape_cut_at(solid.end)?.start else solid.end,
+  }
+
+  middle = Range {
+    start: solid.end - text.trim_start_chars(signs).size,
+    end: solid.start + text.trim_end_chars(signs).size,
+  }
+
+  var follows_address = false
+  for (offset, c) in unicode.char_indices(text) {
+    at = solid.start + offset
+    look = @source.looks[at]
+    is_intact = intact.start <= at < intact.end
+
+    // A backslash would become part of a bare address.
+    follows_address =
+      (look.role == :address and at >= intact.start) or (follows_address and not c.is_space())
+    may_escape =
+      signs.has(text[offset]) and (look.role == :text or not is_intact) and not follows_address
+    is_escaped = may_escape and match escaping {
+      :no_signs => false
+      :end_signs => not middle.start <= at < middle.end
+      :all_signs => true
+    }
+
+    if is_escaped { draft.add("\\") }
+    meant = if is_escaped { Look { ..look, role: :escape } } else { look }
+    draft.add_char(c, if is_intact { meant } else { none })
+  }
 }
 
 // Whether a style's marker may touch this character. Code has its own markers around its spaces.
@@ -68,11 +158,11 @@ pub fn Writer.quote_marker(self, start: Size) -> Str {
 // What's reopened before the first solid character.
 pub fn Writer.openers(self, start: Size) -> Text {
   look = @source.looks[start]
-  look.styles.opening() + match look.role {
-    :block => @source.code_opener(start) + ""
-    :code => @source.code_opener(start) + if @source.text[start] == '`' { " " } else { "" }
-    else => ""
-  }
+  look.styles.opening() + if look.role is :block | :code { @source.code_opener(start) } else { "" }
+}
+
+pub fn Writer.spacer_after_openers(self, start: Size) -> Str {
+  if @source.looks[start].role == :code and @source.text[start] == '`' { " " } else { "" }
 }
 
 // What's closed after the last solid character.

@@ -1,0 +1,49 @@
+// A part's text, along with how each byte is meant to be read. A cut can change the reading in too
+// many ways to list, so each part is read again before it's sent.
+
+import ./reading { Look, read_markdown }
+
+// `anything` is for white space at a part's ends, and the remains of a link or an escape.
+type Meaning = anything | marker | like(Look)
+
+pub type Draft { pub readonly text: Text, meanings: List<Meaning> }
+
+pub fn Draft.new() -> Draft { Draft { text: "", meanings: [] } }
+
+pub fn Draft.add(edit self, text: Str) {
+  @text.add(text)
+  @meanings.grow_by(text.size, :anything)
+}
+
+pub fn Draft.add_markers(edit self, text: Str) {
+  @text.add(text)
+  @meanings.grow_by(text.size, :marker)
+}
+
+pub fn Draft.add_char(edit self, c: Char, look: Look?) {
+  @text.push_char(c)
+  @meanings.grow_by(c.utf8_size(), if look is some(known) { :like(known) } else { :anything })
+}
+
+// Whether it reads as it's meant to between these two texts, and no span runs into either.
+pub fn Draft.reads_right(self, before: Str, after: Str) -> Bool {
+  whole = before + @text + after
+  found = read_markdown(whole)
+  for index, meaning in @meanings {
+    if not agree(meaning, found.looks[before.size + index]) { return false }
+  }
+
+  not found.spans.any(
+    span => span.is_cut_at(before.size) or span.is_cut_at(whole.size - after.size)
+  )
+}
+
+fn agree(meaning: Meaning, found: Look) -> Bool {
+  match meaning {
+    :anything => true
+    :marker => found.role.side != :neither
+    :like(look) => look.role == found.role
+      and look.line == found.line
+      and (look.role.side != :neither or look.styles.look_like(found.styles))
+  }
+}
