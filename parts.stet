@@ -6,6 +6,7 @@ pub module
 import ./src/boundaries
 import ./src/cuts { Cutter }
 import ./src/markdown/cutting { MarkdownCutter }
+import ./src/markdown/places
 import ./src/markdown/reading { read_markdown }
 import ./src/meaning
 import ./src/message
@@ -153,8 +154,9 @@ pub fn split_markdown(markdown: Str, settings: Options) -> List<Part> fails Prob
   pattern = Numbering.parse(settings)
   source = read_markdown(markdown)
   original = Message { text: markdown, unbreakable: source.spans }
-  base = Cutter(original, settings, source.boundaries())
-  settled = plan.settle_markdown(MarkdownCutter(base, source, pattern), pattern)
+  found = places.find(source)
+  base = Cutter(original, settings, found.map(place => place else :char))
+  settled = plan.settle_markdown(MarkdownCutter(base, source, found, pattern), pattern)
   var parts = List<Part>()
   for index, piece in settled.pieces {
     text = settled.numbering.write(piece.markdown, index + 1, settled.pieces.size)

@@ -100,6 +100,22 @@ test "a line of code is only cut if it doesn't fit between its fences" {
   expect cut("```\nab\n```", 9) == "```\na\n```!!|```\nb\n```"
 }
 
+test "a part ends earlier if its backslashes don't fit, or can't be added" {
+  expect cut("**one two * three**", 13) == "**one two**|**\\* three**"
+  expect cut("__a http://b_ c__", 15) == "__a__|__http://b_ c__"
+}
+
+test "code is cut away from its own backticks if it can be" {
+  expect cut("``ab `c` de``", 9) == "``ab``!|`` `c` ``!|``de``"
+  expect cut("```\naa bb ```\n```", 14) == "```\naa \n```!!|```\nbb ```\n```"
+}
+
+test "if not, a backtick is kept off the marker, and no run is left to close the code" {
+  expect cut("``a`b`c``", 7) == "``a`b``!|`` `c``"
+  expect cut("`aa```b`", 7) == "`a`!|`a```b`"
+  expect cut("```\na``````\n```", 11) == "```\na``\n```!!|```\n``\n```!!|```\n``\n```"
+}
+
 test "a refusal names the character that has no room for its markers" {
   expect cut("é **b**", 4) fails :no_room(5)
   expect cut("```py\nb\n```", 10) fails :no_room(6)

@@ -6,23 +6,29 @@ import ../cuts { Cutter, Goal, Piece, Stop }
 import ../message { Range }
 import ../numbering { Numbering }
 import ../problem { Problem }
+import ../spans
 import ./reading { Look, Reading }
 import ./writer { Frame, Writer }
 
-pub type MarkdownCutter { pub readonly base: read Cutter, writer: Writer }
+pub type MarkdownCutter { pub readonly base: read Cutter, places: [Boundary?], writer: Writer }
 
 // A piece, before its spans are listed.
 type Cut { end: Size, shown: Range, markdown: Text }
 
-pub fn MarkdownCutter.new(base: Cutter, source: Reading, pattern: Numbering) -> MarkdownCutter {
+pub fn MarkdownCutter.new(
+  base: Cutter,
+  source: Reading,
+  places: [Boundary?],
+  pattern: Numbering,
+) -> MarkdownCutter {
   (before, after) = pattern.sides(1, 1)
-  MarkdownCutter { base, writer: Writer { source, frame: Frame { before, after } } }
+  MarkdownCutter { base, places, writer: Writer { source, frame: Frame { before, after } } }
 }
 
 // Returns the whole message as one piece, if it fits without numbering.
 pub fn MarkdownCutter.lone_piece(self, room: Int) -> Piece? {
   if @base.text.is_empty() { return none }
-  unnumbered = MarkdownCutter { base: @base, writer: Writer { ..@writer, frame: Frame {} } }
+  unnumbered = MarkdownCutter { ..self, writer: Writer { ..@writer, frame: Frame {} } }
   piece = unnumbered.piece_from(0, [], room) catch _ { return none }
   if piece.range.end == @base.text.size { piece } else { none }
 }
@@ -66,20 +72,39 @@ fn MarkdownCutter.best_cut(
   }
 
   first = @skip_openers(shown_start)
-  stops = @stops_that_fit(shown_start, room)
-  furthest = stops.last() else fail :no_room(first)
+  var stops = @stops_that_fit(shown_start, room), step = 1
+  while stops.last() is some(furthest) {
+    // A span that only has openers before it begins the piece.
+    reach = Range { start: first, end: furthest.end }
+    nearby = resumed + @base.spans.starting_in(Range { start, end: reach.end })
+    stop = @base.stop_for_goal(stops, reach, nearby, goal)
+      else if reach.end == @base.text.size {
+        furthest
+      } else {
+        @base.best_stop(stops, reach, nearby, room, prized)
+      }
 
-  // A span that only has openers before it begins the piece.
-  reach = Range { start: first, end: furthest.end }
-  nearby = resumed + @base.spans.starting_in(Range { start, end: reach.end })
-  stop = @base.stop_for_goal(stops, reach, nearby, goal)
-    else if reach.end == @base.text.size {
-      furthest
-    } else {
-      @base.best_stop(stops, reach, nearby, room, prized)
+    if @cut(Range { start: shown_start, end: stop.shown_end }, stop.end, room) is some(cut) {
+      return cut
     }
 
-  @cut(Range { start: shown_start, end: stop.shown_end }, stop.end, room) else fail :no_room(first)
+    // Each try costs as much as the piece is long, so each goes twice as far back as the last.
+    earlier = stops.partition_point(each => each.end < stop.end)
+    stops.truncate(max(earlier + 1 - step, @count_to_first_word(stops[..earlier], reach, nearby)))
+    step = min(step * 2, stops.size)
+  }
+
+  fail :no_room(first)
+}
+
+// How many of the stops it takes to reach the first that leaves as much whole as any does.
+fn MarkdownCutter.count_to_first_word(self, stops: [Stop], reach: Range, nearby: [Range]) -> Size {
+  is_in_span = spans.interiors(nearby, reach)
+  index = stops.find_min_by(stop => {
+    (is_in_span[stop.end - reach.start], -@base.wholeness(stop.end).rank, stop.end)
+  })
+
+  if index is some(found) { found + 1 } else { 0 }
 }
 
 fn MarkdownCutter.cut(self, shown: Range, end: Size, room: Int) -> Cut? {
@@ -108,7 +133,7 @@ pub fn MarkdownCutter.cuts_word_early(self, piece: Piece, room: Int) -> Bool {
     and @base.wholeness(cut.end).rank > @base.wholeness(piece.range.end).rank
 }
 
-pub fn MarkdownCutter.may_cut(self, at: Size) -> Bool { @writer.source.may_cut(at) }
+pub fn MarkdownCutter.may_cut(self, at: Size) -> Bool { @places[at] is not none }
 
 // Returns a stop at each place where a part may end, up to the first one that doesn't fit. It adds
 // up what the writer would write, in constant time for each character.

@@ -1,7 +1,5 @@
 // Reads Markdown, and says what each of its bytes is.
 
-import unicode
-import ../boundaries { Boundary }
 import ../message { Range }
 import ./inline { LineSpans }
 import ./styles { Pair, Pairing, Styles }
@@ -140,7 +138,7 @@ fn Reading.read_line(edit self, line: Range, edit pairing: Pairing) {
 }
 
 // Where the byte that's here stops being repeated.
-pub fn Reading.run_end(self, start: Size) -> Size {
+fn Reading.run_end(self, start: Size) -> Size {
   rest = @text.bytes[start..]
   start + (rest.find_where(byte => byte != rest[0]) else rest.size)
 }
@@ -190,27 +188,4 @@ pub fn Reading.link_or_escape_cut_at(self, at: Size) -> Range? {
   if span.start < at { span } else { none }
 }
 
-// Whether a part may end here. Markers stay with their text, and so does a code line's break, or
-// the next part would begin with a blank line.
-pub fn Reading.may_cut(self, at: Size) -> Bool {
-  if at == 0 or at == @text.size { return true }
-  (before, after) = (@looks[at - 1].role, @looks[at].role)
-  if before.side == :opens or after.side == :closes { return false }
-  after != :block or @text[at - 1] == '\n' or not begins_with_break(@text.bytes[at..])
-}
-
 pub fn begins_with_break(text: [u8]) -> Bool { text.starts_with("\n") or text.starts_with("\r\n") }
-
-// Returns the boundary at each offset, as a reader sees it who isn't shown the markers.
-pub fn Reading.boundaries(self) -> List<Boundary> {
-  var seen = "", offsets = List<Size>()
-  for (at, c) in unicode.char_indices(@text) {
-    offsets.grow_by(c.utf8_size(), seen.size)
-    look = @looks[at]
-    if look.role.side == :neither or look.line == :block { seen.push_char(c) }
-  }
-
-  offsets.push(seen.size)
-  found = boundaries.find(seen)
-  offsets.map(offset => found[offset])
-}
