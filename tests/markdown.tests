@@ -72,6 +72,15 @@ fn cut(markdown: Str, limit: Size, keeps_spaces: Bool = false) -> Text {
     .join("|")
 }
 
+test "a message that fits is unchanged, but for white space that makes no difference" {
+  expect cut("\n **a** > `b`\n> \n", 14) == "**a** > `b`\n> "
+  expect cut("   > a\n", 4) == " > a"
+  expect cut("```\na\n```\t\n", 10) == "```\na\n```\t"
+  expect cut(" \t```\na\n```", 10) == "\t```\na\n```"
+  numbered = Options { limit: 15, numbers_lone_part: true }
+  expect texts(parts.split_markdown("  > a", numbered)) == [" > a (1/1)"]
+}
+
 test "markers stay with their text, so no pair is left empty" {
   expect cut("ab**cd**ef", 6) == "ab|**cd**|ef"
   expect cut("***abc***", 7) == "***a***|***b***|***c***"

@@ -71,6 +71,7 @@ fn MarkdownCutter.best_cut(
     }
   }
 
+  if start == 0 and goal is none and @whole(shown_start, room) is some(cut) { return cut }
   first = @skip_openers(shown_start)
   var stops = @stops_that_fit(shown_start, room), step = 1
   while stops.last() is some(furthest) {
@@ -95,6 +96,30 @@ fn MarkdownCutter.best_cut(
   }
 
   fail :no_room(first)
+}
+
+// Returns all of the message unchanged, if it fits. It keeps a character of the white space at an
+// end if it would be misread without, as " > a" would.
+fn MarkdownCutter.whole(self, shown_start: Size, room: Int) -> Cut? {
+  text = @base.text
+  var rest = text, shown_end = text.size
+  while rest.next_back() is some(c) and @may_drop(c, rest.size) { shown_end = rest.size }
+  var before = text[..shown_start]
+  _ = before.next_back()
+  after = shown_end + (text[shown_end..].chars.first()?.utf8_size() else 0)
+  for shown in [
+    Range { start: shown_start, end: shown_end },
+    Range { start: before.size, end: shown_end },
+    Range { start: shown_start, end: after },
+    Range { start: before.size, end: after },
+  ] {
+    if @base.markup.cost(shown) > room { continue }
+    markdown =
+      @writer.write_escaping(shown, :no_signs, each => @cost_of(each) <= room) else continue
+    return Cut { end: text.size, shown, markdown }
+  }
+
+  none
 }
 
 // How many of the stops it takes to reach the first that leaves as much whole as any does.

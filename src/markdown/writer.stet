@@ -11,7 +11,7 @@ pub data Frame { before: Text = "", after: Text = "" }
 pub data Writer { source: read Reading, frame: Frame }
 
 // Which of a part's ordinary signs get a backslash.
-type Escaping = no_signs | end_signs | all_signs
+pub type Escaping = no_signs | end_signs | all_signs
 
 // The sides on which the text is set apart from the numbering.
 table Parting | is_before: Bool | is_after: Bool {
@@ -30,7 +30,7 @@ pub fn Writer.write(self, shown: Range, fits: pure fn(Str) -> Bool) -> Text? {
   none
 }
 
-fn Writer.write_escaping(
+pub fn Writer.write_escaping(
   self,
   shown: Range,
   escaping: Escaping,
