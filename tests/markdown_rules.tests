@@ -1,6 +1,6 @@
 // The rules in NOTES.md, on random Markdown.
 
-import parts { Options, Part, Range }
+import parts { Message, Options, Part, Problem, Range, Style }
 import random { Rng }
 import ./model
 import ./reader { Kind, Page, Seen, Span, page_of }
@@ -119,10 +119,8 @@ fn additions(original: Str, text: Str) -> Text? {
   if rest.is_empty() { added } else { none }
 }
 
-fn empty_block_count(markdown: Str, page: Page) -> Int {
-  page.spans.count(span => {
-    span.kind == :block and markdown[span.range.start..span.range.end] == span.open + span.close
-  })
+fn is_empty_block(markdown: Str, span: Span) -> Bool {
+  span.kind == :block and markdown[span.range.start..span.range.end] == span.open + span.close
 }
 
 fn expect_rules(markdown: Str, split: [Part], options: Options) {
@@ -146,11 +144,11 @@ fn expect_rules(markdown: Str, split: [Part], options: Options) {
     expect added is some(signs) and signs.chars.all(c => may_be_added.has(c))
     alone = page_of(part.text)
     expect_same_reading(whole, part.range, alone, inside)
-    empty_blocks += empty_block_count(part.text, alone)
+    empty_blocks += alone.spans.count(span => is_empty_block(part.text, span))
   }
 
   expect at == markdown.size
-  expect empty_blocks == empty_block_count(markdown, whole)
+  expect empty_blocks == whole.spans.count(span => is_empty_block(markdown, span))
 }
 
 test "each part of random Markdown fits, and reads as it did in the whole" (seed: u32) {
@@ -160,5 +158,149 @@ test "each part of random Markdown fits, and reads as it did in the whole" (seed
     options = random_options(edit rng, plain_patterns + awkward_patterns)
     split = parts.split_markdown(markdown, options) catch :no_room(_) { continue }
     expect_rules(markdown, split, options)
+  }
+}
+
+// A part that has only this range and its markers, if the numbering doesn't touch the text.
+fn part_alone(markdown: Str, page: Page, range: Range, before: Str, after: Str) -> Text {
+  // An escape's backslash isn't shown, and has the styles of the mark after it.
+  first = page.seen.first_where(each => {
+    range.start <= each.at < range.end or (each.kind == :escape and each.at == range.start + 1)
+  })
+
+  code = page.spans.first_where(span => {
+    span.kind is :code | :block and span.range.start < range.start < span.range.end
+  })
+
+  var text = markdown[range.start..range.end] + ""
+  if code is some(span) and span.kind == :block {
+    rest = markdown[range.end..span.range.end]
+    line_break = if rest.starts_with("\r\n") {
+      "\r\n"
+    } else if text.ends_with("\n") {
+      ""
+    } else {
+      "\n"
+    }
+
+    is_last = rest == line_break + span.close
+    fence = span.open[..(span.open.bytes.find_last('`') else panic("no fence")) + 1]
+    text = span.open + text + line_break + if is_last { span.close[..] } else { fence }
+  } else if code is some(span) {
+    text = span.open + text + span.close
+  }
+
+  markers = first?.styles.join("") else ""
+  is_quoted = first?.is_quoted else false
+  is_block =
+    page.spans.any(span => span.kind == :block and span.range.start <= range.start < span.range.end)
+  lead = if (is_block or is_quoted) and before.ends_with(" ") { "\n" } else { "" }
+  trail = if is_block and after.starts_with(" ") { "\n" } else { "" }
+  before + lead + (if is_quoted { "> " } else { "" }) + markers + text + markers + trail + after
+}
+
+test "a span of random Markdown is only cut if it doesn't fit in a part alone" (seed: u32) {
+  var rng = random.new(seed)
+  for _ in 0..20 {
+    markdown = random_markdown(edit rng)
+    options = random_options(edit rng, plain_patterns)
+    split = parts.split_markdown(markdown, options) catch :no_room(_) { continue }
+    page = page_of(markdown)
+    for span in page.spans {
+      index = split.find_where(part => part.cut_spans.has(span.range)) else continue
+      (before, after) = sides(index + 1, split.size, options)
+      expect model.cost(part_alone(markdown, page, span.range, before, after), options)
+        > options.limit
+    }
+  }
+}
+
+// Whether the character here is over the limit with just what it needs around it.
+fn lacks_room(markdown: Str, at: Size, limit: Size) -> Bool {
+  page = page_of(markdown)
+  for span in page.spans {
+    if is_empty_block(markdown, span) and span.range.start < at < span.range.end {
+      return (span.open + span.close).char_count() > limit
+    }
+  }
+
+  c = markdown[at..].chars.first() else return false
+  range = Range {
+    start: at,
+    end: at + if markdown[at..].starts_with("\r\n") { 2 } else { c.utf8_size() },
+  }
+
+  size = part_alone(markdown, page, range, "", "").char_count()
+  seen = page.seen.first_where(each => each.at == at)
+
+  // A backtick needs two spaces in inline code, and may need more of its run.
+  if c == '`' and seen?.kind == :code {
+    return size + 2 + markdown[at + 1..].bytes.skip(0, "`") > limit
+  }
+
+  may_need_backslash = c is '*' | '_' | '~' | '\\' and seen?.kind is not :code | :block
+  size + (if may_need_backslash { 1 } else { 0 }) > limit
+}
+
+test "random Markdown is only refused for a character that has no room" (seed: u32) {
+  var rng = random.new(seed)
+  markdown = random_markdown(edit rng)
+  keeps_spaces = rng.below(4) == 0
+  for limit in 3..24 {
+    options = Options { limit, numbering: `{text}`, keeps_spaces }
+    split = parts.split_markdown(markdown, options) catch :no_room(at) {
+      expect lacks_room(markdown, at, limit)
+      continue
+    }
+
+    expect_rules(markdown, split, options)
+  }
+}
+
+test "random Markdown that fits is sent unchanged" (seed: u32) {
+  var rng = random.new(seed)
+  for _ in 0..20 {
+    markdown = "a" + random_markdown(edit rng) + "z"
+    split = parts.split_markdown("\n " + markdown + " \n", Options { limit: markdown.char_count() })
+    expect split.map(part => part.text) == [markdown]
+  }
+}
+
+// Returns the same words as Markdown, and as a message that's marked by ranges.
+fn random_twins(edit rng: Rng) -> (Text, Message) {
+  var markdown = "", message = Message {}
+  for _ in 0..rng.below(25) {
+    var phrase: Text = pick(edit rng, ["a", "Bc", "é", "well-known", "你好"])
+    for _ in 0..rng.below(4) {
+      phrase.add(pick(edit rng, [" de", ". Fg", ", hijklmnop", "!"]))
+    }
+
+    markers = pick(edit rng, [List<Text>(), [], ["**"], ["_"], ["~~", "*"], ["__", "`"], ["`"]])
+    styles = markers.map(marker => Style { open: marker, close: marker })
+    if markers.has("`") {
+      message.add_unbreakable(phrase, styles)
+    } else {
+      message.add(phrase, styles)
+    }
+
+    gap = pick(edit rng, [" ", " ", ". ", "\n", "\n\n", "\r\n  "])
+    message.add(gap)
+    markdown.add(markers.join("") + phrase + markers.reversed().join("") + gap)
+  }
+
+  (markdown, message)
+}
+
+fn outcome(split: fn() -> List<Part> fails Problem) -> List<(Text, Size)>? {
+  split().map(part => (part.text, part.cut_spans.size)) catch _ { none }
+}
+
+test "Markdown is cut just where the same message is when it's marked by ranges" (seed: u32) {
+  var rng = random.new(seed)
+  for _ in 0..10 {
+    (markdown, message) = random_twins(edit rng)
+    options = Options { ..random_options(edit rng, plain_patterns), keeps_spaces: false }
+    expect outcome(() => parts.split_markdown(markdown, options))
+      == outcome(() => parts.split(message, options))
   }
 }
