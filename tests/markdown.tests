@@ -125,6 +125,11 @@ test "if not, a backtick is kept off the marker, and no run is left to close the
   expect cut("```\na``````\n```", 11) == "```\na``\n```!!|```\n``\n```!!|```\n``\n```"
 }
 
+test "a part that's forced to end early doesn't cut a span that fits, however long" {
+  line = "```" + " ".repeat(200) + "a"
+  expect cut("```\n{line}\nb\n```", 212) == "```\n{line}\n```!|```\nb\n```"
+}
+
 test "a refusal names the character that has no room for its markers" {
   expect cut("é **b**", 4) fails :no_room(5)
   expect cut("```py\nb\n```", 10) fails :no_room(6)

@@ -12,8 +12,11 @@ import ./writer { Frame, Writer }
 
 pub type MarkdownCutter { pub readonly base: read Cutter, places: [Boundary?], writer: Writer }
 
-// A piece, before its spans are listed.
-type Cut { end: Size, shown: Range, markdown: Text }
+// A piece, before its spans are listed. It's forced if a better one couldn't be written.
+type Cut { end: Size, shown: Range, markdown: Text, is_forced: Bool = false }
+
+// How many bytes the search for a cut looks at first.
+const first_window = 32
 
 pub fn MarkdownCutter.new(
   base: Cutter,
@@ -72,12 +75,41 @@ fn MarkdownCutter.best_cut(
   }
 
   if start == 0 and goal is none and @whole(shown_start, room) is some(cut) { return cut }
+
+  // Some markup can only be sent in short pieces, and looking through all of the room for each
+  // would take quadratic time. So the search widens gradually, and ends where it's forced well
+  // back.
+  var window = first_window, best: Cut? = none
+  loop {
+    stops = @stops_that_fit(shown_start, room, window)
+    furthest = stops.last() else break
+    found = @best_of(stops, shown_start, resumed, room, prized, goal)
+    if found is some(cut) and not (cut.is_forced and cut.end < (best?.end else 0)) { best = cut }
+    if furthest.end - shown_start <= window or furthest.end == @base.text.size { break }
+    is_forced = found?.is_forced else true
+    if is_forced and best is some(cut) and cut.end - shown_start < window / 2 { break }
+    window *= 4
+  }
+
+  best else fail :no_room(@skip_openers(shown_start))
+}
+
+// Returns a cut at the best of the stops, or at an earlier one if that can't be written.
+fn MarkdownCutter.best_of(
+  self,
+  all: [Stop],
+  shown_start: Size,
+  resumed: [Range],
+  room: Int,
+  prized: Boundary,
+  goal: Goal?,
+) -> Cut? {
+  // A span that only has openers before it begins the piece.
   first = @skip_openers(shown_start)
-  var stops = @stops_that_fit(shown_start, room), step = 1
+  var stops = all, step = 1
   while stops.last() is some(furthest) {
-    // A span that only has openers before it begins the piece.
     reach = Range { start: first, end: furthest.end }
-    nearby = resumed + @base.spans.starting_in(Range { start, end: reach.end })
+    nearby = resumed + @base.spans.starting_in(Range { start: shown_start, end: reach.end })
     stop = @base.stop_for_goal(stops, reach, nearby, goal)
       else if reach.end == @base.text.size {
         furthest
@@ -86,16 +118,16 @@ fn MarkdownCutter.best_cut(
       }
 
     if @cut(Range { start: shown_start, end: stop.shown_end }, stop.end, room) is some(cut) {
-      return cut
+      return Cut { ..cut, is_forced: stops.size < all.size }
     }
 
-    // Each try costs as much as the piece is long, so each goes twice as far back as the last.
+    // Each try costs as much as the piece is long, so each goes further back than the last.
     earlier = stops.partition_point(each => each.end < stop.end)
-    stops.truncate(max(earlier + 1 - step, @count_to_first_word(stops[..earlier], reach, nearby)))
-    step = min(step * 2, stops.size)
+    stops = stops[..max(earlier + 1 - step, @count_to_first_word(stops[..earlier], reach, nearby))]
+    step = min(step * 2, stops.size.ceil_div(2))
   }
 
-  fail :no_room(first)
+  none
 }
 
 // Returns all of the message unchanged, if it fits. It keeps a character of the white space at an
@@ -160,9 +192,9 @@ pub fn MarkdownCutter.cuts_word_early(self, piece: Piece, room: Int) -> Bool {
 
 pub fn MarkdownCutter.may_cut(self, at: Size) -> Bool { @places[at] is not none }
 
-// Returns a stop at each place where a part may end, up to the first one that doesn't fit. It adds
-// up what the writer would write, in constant time for each character.
-fn MarkdownCutter.stops_that_fit(self, start: Size, room: Int) -> List<Stop> {
+// Returns a stop at each place where a part may end, up to the first that doesn't fit or just past
+// the window. It adds up what the writer would write, in constant time for each character.
+fn MarkdownCutter.stops_that_fit(self, start: Size, room: Int, window: Int) -> List<Stop> {
   var stops = List<Stop>(), end = start, shown_end = start
   var solid = Range { start, end: start }, last_look: Look? = none, opening = 0, closing = 0
   while @base.text.bytes.decode_char(end) is some((c, size)) {
@@ -192,6 +224,7 @@ fn MarkdownCutter.stops_that_fit(self, start: Size, room: Int) -> List<Stop> {
 
     if cost > room { break }
     stops.push(Stop { end, shown_end, cost })
+    if end - start > window { break }
   }
 
   stops

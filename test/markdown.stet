@@ -1,0 +1,102 @@
+// Splits Markdown in shapes that would be slow if any step were quadratic. It compares two sizes,
+// so the machine's speed doesn't matter, and then splits two megabytes.
+
+import parts { Options }
+
+const small = 40_000
+const factor = 5
+const large = 2_000_000
+
+data TooSlow { name: Text }
+data Broken { name: Text, part: Int }
+
+// Repeats a text until it has about this size.
+fn fill(text: Str, size: Size) -> Text { text.repeat(size / text.size) }
+
+fn prose(size: Size) -> Text {
+  fill(
+    "Gale warning for the café. **Boats _stay in_ until noon**, so see [the tides](http://t.io).\n\n> Run `tide`:\n```sh\ntide -a\n```\n",
+    size,
+  )
+}
+
+// Runs of backticks that all differ in size, each one shorter than the last.
+fn falling_runs(size: Size, separator: Str) -> Text {
+  List.filled_by((size * 2).isqrt(), i => "`".repeat(i + 3)).reversed().join(separator)
+}
+
+fn shapes(size: Size) -> List<(Text, Text)> {
+  half = size / 2
+  fence = "`".repeat(size / 40)
+
+  // Where most cuts are misread, each byte takes up to a hundred times as long.
+  less = size / 20
+  [
+    ("prose", prose(size)),
+    ("openers", fill("*a __b ~~c ", size)),
+    ("closers that suit no opener", fill("**a ", half) + fill("b* c_ ", half)),
+    ("deep styles", fill("*a _b ", less) + fill("c_ d* ", less)),
+    ("two long runs", fill("*", less) + "a" + fill("*", less)),
+    ("signs in a style", "**a " + fill("* ", size) + "b**"),
+    ("brackets", fill("[", half) + fill("](", half)),
+    ("links that aren't closed", fill("[a](", size)),
+    ("one address", fill("http://", size)),
+    ("stops after an address", "_http://a" + fill("*", size) + " b_"),
+    ("addresses that can't be escaped", "*a " + fill("*http://b* ", less) + "c*"),
+    ("backslashes", fill("\\", size)),
+    ("backticks that don't pair", falling_runs(size, " a ")),
+    ("fences that don't pair", fill("```a\n", size)),
+    ("one block", "```\n" + fill("a\n", size) + "```"),
+    ("a long fence", "{fence}\n" + fill("a\n", size) + fence),
+    ("a line that's nearly a fence", "```\na" + fill("`", less) + "\n```"),
+    ("backticks in inline code", "{fence}a" + fill("`a", size) + fence),
+    ("one quote", "> " + fill("a > ", size)),
+    ("white space", "**a" + fill(" ", size) + "b**"),
+  ]
+}
+
+fn time_of(name: Str, markdown: Str, options: Options) -> Duration {
+  began = Clock.monotonic()
+  split = parts.split_markdown(markdown, options) catch :no_room(_) {
+    return Clock.monotonic() - began
+  }
+
+  time = Clock.monotonic() - began
+
+  var at = 0
+  for index, part in split {
+    if part.range.start != at or options.cost_of(part.text) > options.limit {
+      fail Broken { name, part: index + 1 }
+    }
+
+    at = part.range.end
+  }
+
+  if at != markdown.size { fail Broken { name, part: split.size } }
+  time
+}
+
+// The best of a few runs, since any one may be held up. A large part holds a quarter of the
+// message.
+fn best_time(name: Str, markdown: Str, has_large_parts: Bool) -> Duration {
+  options = Options { limit: if has_large_parts { markdown.size / 4 } else { 160 } }
+  var best = 1h
+  for _ in 0..2 { best = min(best, time_of(name, markdown, options)) }
+  best
+}
+
+fn main() {
+  larger = shapes(small * factor)
+  for index, (name, markdown) in shapes(small) {
+    for has_large_parts in [false, true] {
+      before = best_time(name, markdown, has_large_parts)
+      after = best_time(name, larger[index].1, has_large_parts)
+      Console.print(
+        "{name}, large parts: {has_large_parts}: {before}, and {after} at {factor} times the size"
+      )
+      if after > before * factor * 2 + 100ms { fail TooSlow { name } }
+    }
+  }
+
+  Console.print("two megabytes: {time_of("prose", prose(large), Options { limit: 2000 })}")
+}
