@@ -44,7 +44,7 @@ For Markdown:
 - A span is judged alone with the markers that touch it, and a code block's line with its two fences.
 - A block's span runs from the start of its first line to its last backtick, and a line's span leaves out the line break. `no_room` names the character after any openers.
 - Boundaries are found in the text without its markers, so a sentence ends after `**noon.**`.
-- An added fence has the indentation and the backticks of the block's opening line. An added line break is LF.
+- A cut block is closed by its own closing fence, with that fence's indentation. An added line break is LF.
 - A part is sent as it was written if it reads right that way. If not, the signs at its two ends get backslashes, or else all its ordinary signs do. If those don't fit or don't help, the part ends earlier.
 - Where the numbering touches the text or has markup, and would change how the text reads, a line break goes between them. That's a blank line if the numbering has a `*`, `_` or `~`.
 - Code is cut beside a backtick of its own only as a last resort. In inline code, a space then keeps that backtick off the marker.

@@ -109,6 +109,10 @@ test "a line of code is only cut if it doesn't fit between its fences" {
   expect cut("```\nab\n```", 9) == "```\na\n```!!|```\nb\n```"
 }
 
+test "a block that fits isn't refused because its opening fence is wider than its closing one" {
+  expect cut("x\n      ```\nab\n```", 16) == "x|      ```\nab\n```"
+}
+
 test "a part ends earlier if its backslashes don't fit, or can't be added" {
   expect cut("**one two * three**", 13) == "**one two**|**\\* three**"
   expect cut("__a http://b_ c__", 15) == "__a__|__http://b_ c__"

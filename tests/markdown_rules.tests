@@ -11,7 +11,7 @@ const vocabularies: List<List<Text>> = [
   ["_", " _", "_ ", "__", " ~~", "~~ ", "~", " *", "* "],
   [" **_", "_** ", " ~~*", "*~~ ", " __a ", " b__ "],
   ["`", "`", "``", " ```", "` "],
-  ["\n```\n", "\n```\n", "\n```py\n", "\n ````\r\n", "```", "\n", "\n  ", "``` "],
+  ["\n```\n", "\n```\n", "\n```py\n", "\n ````\r\n", "\n     ```\n", "```", "\n", "\n  ", "``` "],
   ["\n> ", "\n> ", "> ", ">", "\n", "\n\n", "\r\n", "\t", "\u{a0}"],
   ["[", "](", ")", "[a *b*](c_d)", "http://", " https://e_f", "(", "]", "."],
   ["\\", "\\", "\\*", "\\`", "*", "_"],
@@ -183,9 +183,7 @@ fn part_alone(markdown: Str, page: Page, range: Range, before: Str, after: Str) 
       "\n"
     }
 
-    is_last = rest == line_break + span.close
-    fence = span.open[..(span.open.bytes.find_last('`') else panic("no fence")) + 1]
-    text = span.open + text + line_break + if is_last { span.close[..] } else { fence }
+    text = span.open + text + line_break + span.close
   } else if code is some(span) {
     text = span.open + text + span.close
   }
@@ -215,13 +213,13 @@ test "a span of random Markdown is only cut if it doesn't fit in a part alone" (
   }
 }
 
-// Whether the character here is over the limit with just what it needs around it.
+// Whether the character here is over the limit with just what it needs around it, and so is any
+// span that it's in.
 fn lacks_room(markdown: Str, at: Size, limit: Size) -> Bool {
   page = page_of(markdown)
-  for span in page.spans {
-    if is_empty_block(markdown, span) and span.range.start < at < span.range.end {
-      return (span.open + span.close).char_count() > limit
-    }
+  for span in page.spans.filter(each => each.range.start <= at < each.range.end) {
+    if part_alone(markdown, page, span.range, "", "").char_count() <= limit { return false }
+    if is_empty_block(markdown, span) { return true }
   }
 
   c = markdown[at..].chars.first() else return false

@@ -28,7 +28,7 @@ pub fn find(source: Reading) -> List<Boundary?> {
       if is_break { found[at] = none } else if (lone_backticks else 0) >= 3 { found[at] = :char }
     } else if role == :code and (before == '`' or byte == '`') {
       // A backtick has to be kept off the marker, and what's left of a run mustn't be one.
-      found[at] = if run == source.code_opener(at).size { none } else { :char }
+      found[at] = if run == source.code_markers(at).1.size { none } else { :char }
     }
   }
 

@@ -29,14 +29,17 @@ pub type Line = plain | quote | block
 // A style's own markers only have the styles that are outside it.
 pub data Look { role: Role = :text, line: Line = :plain, styles: Styles = Styles.plain() }
 
+// The markers of a block or of inline code.
+pub data Code { opener: Range, closer: Range }
+
 pub data Reading {
   text: Str,
   // One for each byte.
   looks: List<Look>,
   // The unbreakable spans in order, outer ones first.
   spans: List<Range> = [],
-  // What opens each block and each piece of inline code, in order.
-  code_openers: List<Range> = [],
+  // Each block and each piece of inline code, in order.
+  codes: List<Code> = [],
 }
 
 pub fn read_markdown(text: Str) -> Reading {
@@ -108,7 +111,11 @@ fn Reading.read_block(edit self, lines: [Range]) {
   @set_role(lines[1].start, last.start, :block)
   @set_role(last.start, end, :block_closer)
   for edit look in @looks[first.start..end + @text[end..].find_or_end('\n')] { look.line = :block }
-  @code_openers.push(Range { start: first.start, end: lines[1].start })
+  @codes.push(Code {
+    opener: Range { start: first.start, end: lines[1].start },
+    closer: Range { start: last.start, end },
+  })
+
   @spans.push(Range { start: first.start, end })
   @spans.extend(lines[1..lines.size - 1].filter(line => line.start < line.end))
 }
@@ -148,7 +155,11 @@ fn Reading.add_span(edit self, kind: inline.Kind, span: Range) {
   match kind {
     :code => {
       size = @run_end(span.start) - span.start
-      @code_openers.push(Range { start: span.start, end: span.start + size })
+      @codes.push(Code {
+        opener: Range { ..span, end: span.start + size },
+        closer: Range { ..span, start: span.end - size },
+      })
+
       @set_role(span.start, span.start + size, :code_opener)
       @set_role(span.start + size, span.end - size, :code)
       @set_role(span.end - size, span.end, :code_closer)
@@ -175,10 +186,10 @@ fn Reading.set_role(edit self, start: Size, end: Size, role: Role) {
   for edit look in @looks[start..end] { look.role = role }
 }
 
-// Returns what opened the code that this byte is in.
-pub fn Reading.code_opener(self, at: Size) -> Str {
-  opener = @code_openers[@code_openers.partition_point(each => each.start <= at) - 1]
-  @text[opener.start..opener.end]
+// Returns the opener and the closer of the code that this byte is in.
+pub fn Reading.code_markers(self, at: Size) -> (Str, Str) {
+  Code { opener, closer } = @codes[@codes.partition_point(code => code.opener.start <= at) - 1]
+  (@text[opener.start..opener.end], @text[closer.start..closer.end])
 }
 
 // Returns the link or the escape that a cut here would divide.

@@ -159,7 +159,8 @@ pub fn Writer.quote_marker(self, start: Size) -> Str {
 // What's reopened before the first solid character.
 pub fn Writer.openers(self, start: Size) -> Text {
   look = @source.looks[start]
-  look.styles.opening() + if look.role is :block | :code { @source.code_opener(start) } else { "" }
+  look.styles.opening()
+    + if look.role is :block | :code { @source.code_markers(start).0 } else { "" }
 }
 
 pub fn Writer.spacer_after_openers(self, start: Size) -> Str {
@@ -169,10 +170,8 @@ pub fn Writer.spacer_after_openers(self, start: Size) -> Str {
 // What's closed after the last solid character.
 pub fn Writer.closers(self, end: Size) -> Text {
   look = @source.looks[end - 1]
-  if look.role is not :block | :code { return look.styles.closing() }
-  opener = @source.code_opener(end - 1)
-  ticks_end = opener.bytes.skip(opener.bytes.skip(0, " "), "`")
-  opener[..ticks_end] + look.styles.closing()
+  code_closer = if look.role is :block | :code { @source.code_markers(end - 1).1 } else { "" }
+  code_closer + look.styles.closing()
 }
 
 // Code's closer can't share a line with a block's text, or touch a backtick.

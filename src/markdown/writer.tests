@@ -26,9 +26,9 @@ test "a style's markers touch its text" {
   expect written("|*[a |b](c)*") == "*[a* "
 }
 
-test "a block is closed by a fence, and reopened by its whole opening line" {
+test "a block is closed by its own fence, and reopened by its whole opening line" {
   expect written("```py x\na\n|  b\n|c\n```") == "```py x\n  b\n```"
-  expect written(" ````\r\na|b|c\r\n`````") == " ````\r\nb\n ````"
+  expect written(" ````\r\na|b|c\r\n`````") == " ````\r\nb\n`````"
 }
 
 test "a quote's line gets its marker again, before any style's" {
