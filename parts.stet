@@ -151,6 +151,44 @@ pub fn split(original: Message, settings: Options) -> List<Part> fails Problem {
 
 // The same for a message that's written in Markdown. All offsets are bytes of the Markdown.
 pub fn split_markdown(markdown: Str, settings: Options) -> List<Part> fails Problem {
+  // No part costs more than the limit.
+  claim if succeeds {
+    every part in result { settings.exact_cost(part.text) <= settings.limit }
+  }
+
+  // The ranges cover the Markdown exactly once, in order.
+  claim if succeeds {
+    (result.last()?.range.end else 0) == markdown.size and every i, part in result {
+      part.range.start == (if i == 0 { 0 } else { result[i - 1].range.end })
+        and part.range.start < part.range.end
+    }
+  }
+
+  // Only white space is left out of what a part shows.
+  claim if succeeds {
+    every part in result {
+      meaning.lacks_only_spaces(markdown, settings, part.range, part.shown)
+    }
+  }
+
+  // A part has its own number and the true total, unless it's alone.
+  claim if succeeds and (result.size > 1 or settings.numbers_lone_part) {
+    every i, part in result { meaning.is_numbered(part.text, settings, i + 1, result.size) }
+  }
+
+  // A part reports exactly the unbreakable spans that are cut at its end.
+  claim if succeeds {
+    every part in result {
+      every span: Range {
+        part.cut_spans.has(span)
+          == (read_markdown(markdown).spans.has(span) and span.start < part.range.end < span.end)
+      }
+    }
+  }
+
+  claim if succeeds { meaning.is_good_pattern(settings.numbering) }
+  claim terminates
+
   pattern = Numbering.parse(settings)
   source = read_markdown(markdown)
   original = Message { text: markdown, unbreakable: source.spans }
@@ -159,6 +197,20 @@ pub fn split_markdown(markdown: Str, settings: Options) -> List<Part> fails Prob
   settled = plan.settle_markdown(MarkdownCutter(base, source, found, pattern), pattern)
   var parts = List<Part>()
   for index, piece in settled.pieces {
+    invariant parts.size == index
+    invariant every i, part in parts {
+      part.range == settled.pieces[i].range
+        and part.shown == settled.pieces[i].shown
+        and part.cut_spans == settled.pieces[i].cut_spans
+        and part.text == meaning.filled(
+          settled.numbering.as_tokens(),
+          settled.pieces[i].markdown,
+          i + 1,
+          settled.pieces.size,
+        )
+        and settings.exact_cost(part.text) <= settings.limit
+    }
+
     text = settled.numbering.write(piece.markdown, index + 1, settled.pieces.size)
     parts.push(Part { text, range: piece.range, shown: piece.shown, cut_spans: piece.cut_spans })
   }

@@ -1,5 +1,5 @@
-// The terms that split's claims are written in. They're slow and plain, are never built, and share
-// nothing with the code that they judge.
+// The terms that parts.stet's claims are written in. They're slow and plain, are never built, and
+// share nothing with the code that they judge.
 
 import ./message { Message, Range, Styled }
 import ./options { Options }
@@ -41,6 +41,25 @@ pub spec fn is_trimmed(message: Message, options: Options, range: Range, shown: 
     and (shown.start == shown.end
       or (not is_droppable(message, options, shown.start)
         and ends_in_kept(message, options, shown.start, shown.end)))
+}
+
+// Whether `shown` is `range` less some white space at its two ends, if any may be dropped.
+pub spec fn lacks_only_spaces(text: Str, options: Options, range: Range, shown: Range) -> Bool {
+  range.start <= shown.start <= shown.end <= range.end
+    and text.is_boundary(range.end)
+    and is_all_spaces(text, options, range.start, shown.start)
+    and is_all_spaces(text, options, shown.end, range.end)
+}
+
+pub spec fn is_all_spaces(text: Str, options: Options, start: Int, end: Int) -> Bool {
+  every at in start..end {
+    if text.is_boundary(at) {
+      char_at(text, at) is some((c, _))
+        and c.is_space()
+        and c is not '\u{a0}' | '\u{2007}' | '\u{202f}'
+        and not options.keeps_spaces
+    }
+  }
 }
 
 // Whether the last character from start to end is one that's never dropped.
@@ -170,6 +189,13 @@ pub spec fn part_cost(
   total: Int,
 ) -> Int {
   options.exact_cost(numbered_part(message, options, start, end, part, total))
+}
+
+// Whether this is the pattern with this number and total, around some text.
+pub spec fn is_numbered(whole: [u8], options: Options, part: Int, total: Int) -> Bool {
+  any text: Text {
+    whole == filled(tokens(options.numbering), text, part, total)
+  }
 }
 
 pub spec fn are_tangled(a: Range, b: Range) -> Bool { a.start < b.start < a.end < b.end }

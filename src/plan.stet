@@ -27,6 +27,7 @@ type Planner {
   markdown: read MarkdownCutter? = none,
 }
   claim agree(@cutter, @pattern) and @limit == @cutter.options.limit
+  claim if @markdown is some(markdown) { identical(markdown.base, @cutter) }
 
 // How far a search goes on each side of the total that didn't work. Ten in a row have every last
 // digit, and a total that's much larger could only be reached by shredding the text.
@@ -101,6 +102,24 @@ pub fn settle(cutter: Cutter, pattern: Numbering, options: Options) -> Plan fail
 }
 
 pub fn settle_markdown(markdown: MarkdownCutter, pattern: Numbering) -> Plan fails Problem {
+  spec base = markdown.base
+
+  proved require agree(base, pattern)
+  claim if succeeds { covers(result.pieces, base.text.size) }
+  claim if succeeds { identical(result.numbering.options, pattern.options) }
+  claim if succeeds and (result.pieces.size > 1 or base.options.numbers_lone_part) {
+    identical(result.numbering, pattern)
+  }
+
+  claim if succeeds {
+    every i, piece in result.pieces {
+      markdown.is_sound(piece)
+        and base.options.exact_cost(piece.markdown)
+            + result.numbering.exact_cost(i + 1, result.pieces.size)
+          <= base.options.limit
+    }
+  }
+
   options = markdown.base.options
   if not options.numbers_lone_part and markdown.lone_piece(options.limit) is some(piece) {
     return Plan { pieces: [piece], numbering: Numbering.blank(pattern.options) }
@@ -120,6 +139,7 @@ pub fn settle_markdown(markdown: MarkdownCutter, pattern: Numbering) -> Plan fai
 
 // Returns the whole message as one piece, if it fits without numbering.
 fn Planner.lone_piece(self) -> Piece? fails Problem {
+  proved require @markdown is none
   claim if fails problem { @justifies(problem) }
 
   if @cutter.text.is_empty() { return none }
@@ -187,12 +207,12 @@ fn Planner.keep_or_replace(self, take cramped: List<Piece>, reserve: Int) -> Lis
 
   var hurt_span: Range? = none, hurts_word = false
   for index, piece in cramped {
-    invariant (hurt_span is none) == @spare_spans(cramped[..index], reserve)
+    invariant if hurt_span is none { @spare_spans(cramped[..index], reserve) }
 
     room = @room(index + 1, reserve)
     found = @span_cut_early(piece, room)
     prove if found is some(span) { @justifies(:no_total(span)) } by {
-      if found is some(span) { total_decides(self, cramped, index, span) }
+      if @markdown is none and found is some(span) { total_decides(self, cramped, index, span) }
     }
 
     hurt_span = hurt_span else found
@@ -272,6 +292,8 @@ fn Planner.cut_all(self, reserve: Int, goals: [Goal] = []) -> List<Piece> fails 
 }
 
 fn Planner.span_cut_early(self, piece: Piece, room: Int) -> Range? {
+  proved require @is_sound(piece)
+
   match @markdown {
     some(markdown) => markdown.span_cut_early(piece, room)
     none => @cutter.span_cut_early(piece, room)
@@ -279,6 +301,8 @@ fn Planner.span_cut_early(self, piece: Piece, room: Int) -> Range? {
 }
 
 fn Planner.cuts_word_early(self, piece: Piece, room: Int) -> Bool {
+  proved require @is_sound(piece)
+
   match @markdown {
     some(markdown) => markdown.cuts_word_early(piece, room)
     none => @cutter.cuts_word_early(piece, room)
@@ -300,18 +324,29 @@ pub spec fn covers(pieces: [Piece], size: Int) -> Bool {
 // Whether the pieces cover the text and are within the limit, if the total costs this much.
 spec fn Planner.fit(self, pieces: [Piece], reserve: Int) -> Bool {
   covers(pieces, @cutter.text.size) and every i, piece in pieces {
-    @cutter.accounts_for_spans(piece)
-      and is_trimmed(@cutter.message, @cutter.options, piece.range, piece.shown)
-      and @cutter.markup.exact_cost(piece.shown)
-          + @pattern.exact_cost_without_total(i + 1)
-          + reserve
-        <= @limit
+    @is_sound(piece)
+      and @exact_cost(piece) + @pattern.exact_cost_without_total(i + 1) + reserve <= @limit
   }
 }
 
-// Whether they only cut spans that don't fit, if the total costs this much.
+spec fn Planner.is_sound(self, piece: Piece) -> Bool {
+  if @markdown is some(markdown) { return markdown.is_sound(piece) }
+  @cutter.accounts_for_spans(piece)
+    and is_trimmed(@cutter.message, @cutter.options, piece.range, piece.shown)
+}
+
+spec fn Planner.exact_cost(self, piece: Piece) -> Int {
+  if @markdown is none {
+    @cutter.markup.exact_cost(piece.shown)
+  } else {
+    @cutter.options.exact_cost(piece.markdown)
+  }
+}
+
+// Whether they only cut spans that don't fit, if the total costs this much. For Markdown that's
+// only tested.
 spec fn Planner.spare_spans(self, pieces: [Piece], reserve: Int) -> Bool {
-  every i, piece in pieces {
+  @markdown is not none or every i, piece in pieces {
     @cutter.spares_spans(piece, @limit - @pattern.exact_cost_without_total(i + 1) - reserve)
   }
 }

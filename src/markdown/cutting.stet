@@ -3,6 +3,7 @@
 
 import ../boundaries { Boundary }
 import ../cuts { Cutter, Goal, Piece, Stop }
+import ../meaning { char_is_whole, is_all_spaces, lacks_only_spaces }
 import ../message { Range }
 import ../numbering { Numbering }
 import ../problem { Problem }
@@ -24,12 +25,21 @@ pub fn MarkdownCutter.new(
   places: [Boundary?],
   pattern: Numbering,
 ) -> MarkdownCutter {
+  claim identical(result.base, base)
+
   (before, after) = pattern.sides(1, 1)
   MarkdownCutter { base, places, writer: Writer { source, frame: Frame { before, after } } }
 }
 
 // Returns the whole message as one piece, if it fits without numbering.
 pub fn MarkdownCutter.lone_piece(self, room: Int) -> Piece? {
+  claim if result is some(piece) {
+    piece.range.start == 0
+      and 0 < piece.range.end == @base.text.size
+      and @is_sound(piece)
+      and @base.options.exact_cost(piece.markdown) <= room
+  }
+
   if @base.text.is_empty() { return none }
   unnumbered = MarkdownCutter { ..self, writer: Writer { ..@writer, frame: Frame {} } }
   piece = unnumbered.piece_from(0, [], room) catch _ { return none }
@@ -45,12 +55,28 @@ pub fn MarkdownCutter.piece_from(
   prized: Boundary = :paragraph,
   goal: Goal? = none,
 ) -> Piece fails Problem {
+  require start < @base.text.size
+  proved require @base.text.is_boundary(start), @base.lists_cuts(resumed, start)
+  claim if succeeds {
+    start == result.range.start < result.range.end <= @base.text.size
+  }
+
+  claim if succeeds {
+    @is_sound(result) and @base.options.exact_cost(result.markdown) <= room
+  }
+
   piece = @piece_of(start, resumed, @best_cut(start, resumed, room, prized, goal))
   span = @span_cut_early(piece, room) else return piece
   @piece_of(start, resumed, @cut_after(piece.shown.start, span, room) else panic("the span fits"))
 }
 
 fn MarkdownCutter.piece_of(self, start: Size, resumed: [Range], take cut: Cut) -> Piece {
+  proved require @base.lists_cuts(resumed, start), start < cut.end
+  claim @base.lists_cuts(result.cut_spans, cut.end)
+  claim result.range == Range { start, end: cut.end }
+    and result.shown == cut.shown
+    and result.markdown == cut.markdown
+
   range = Range { start, end: cut.end }
   nearby = resumed + @base.spans.starting_in(range)
   cut_spans = nearby.filter(span => span.is_cut_at(range.end))
@@ -65,8 +91,12 @@ fn MarkdownCutter.best_cut(
   prized: Boundary,
   goal: Goal?,
 ) -> Cut fails Problem {
+  proved require start < @base.text.size, @base.text.is_boundary(start)
+  claim if succeeds { @is_cut_from(start, result, room) }
+
   shown_start = @base.skip_spaces(start)
-  if shown_start == @base.text.size and room >= 0 {
+  if shown_start == @base.text.size {
+    if room < 0 { fail :no_room(shown_start) }
     return Cut {
       end: shown_start,
       shown: Range { start: shown_start, end: shown_start },
@@ -81,6 +111,10 @@ fn MarkdownCutter.best_cut(
   // back.
   var window = first_window, best: Cut? = none
   loop {
+    invariant window > 0
+    invariant if best is some(cut) { cut.shown.start == shown_start and @ends_well(cut, room) }
+    decreases max(@base.text.size - window, 0)
+
     stops = @stops_that_fit(shown_start, room, window)
     furthest = stops.last() else break
     found = @best_of(stops, shown_start, resumed, room, prized, goal)
@@ -104,10 +138,17 @@ fn MarkdownCutter.best_of(
   prized: Boundary,
   goal: Goal?,
 ) -> Cut? {
+  proved require every stop in all { @is_stop_from(shown_start, stop.shown_end, stop.end) }
+  claim if result is some(cut) { cut.shown.start == shown_start and @ends_well(cut, room) }
+
   // A span that only has openers before it begins the piece.
   first = @skip_openers(shown_start)
   var stops = all, step = 1
   while stops.last() is some(furthest) {
+    invariant every stop in stops { @is_stop_from(shown_start, stop.shown_end, stop.end) }
+    invariant stops.is_empty() or step > 0
+    decreases stops.size
+
     reach = Range { start: first, end: furthest.end }
     nearby = resumed + @base.spans.starting_in(Range { start: shown_start, end: reach.end })
     stop = @base.stop_for_goal(stops, reach, nearby, goal)
@@ -122,7 +163,7 @@ fn MarkdownCutter.best_of(
     }
 
     // Each try costs as much as the piece is long, so each goes further back than the last.
-    earlier = stops.partition_point(each => each.end < stop.end)
+    earlier = stops.find(stop) else panic("it's one of the stops")
     stops = stops[..max(earlier + 1 - step, @count_to_first_word(stops[..earlier], reach, nearby))]
     step = min(step * 2, stops.size.ceil_div(2))
   }
@@ -133,9 +174,22 @@ fn MarkdownCutter.best_of(
 // Returns all of the message unchanged, if it fits. It keeps a character of the white space at an
 // end if it would be misread without, as " > a" would.
 fn MarkdownCutter.whole(self, shown_start: Size, room: Int) -> Cut? {
+  proved require shown_start < @base.text.size,
+    is_all_spaces(@base.text, @base.options, 0, shown_start)
+  claim if result is some(cut) { @is_cut_from(0, cut, room) }
+
   text = @base.text
-  var rest = text, shown_end = text.size
-  while rest.next_back() is some(c) and @may_drop(c, rest.size) { shown_end = rest.size }
+  var shown_end = text.size
+  for at in reverse shown_start..text.size {
+    invariant at <= shown_end <= text.size and is_all_spaces(text, @base.options, at, text.size)
+
+    if not text.is_boundary(at) { continue }
+    proof char_is_whole(text, at)
+    (c, _) = text.bytes.decode_char(at) else panic("a character begins here")
+    if not @may_drop(c, at) { break }
+    shown_end = at
+  }
+
   var before = text[..shown_start]
   _ = before.next_back()
   after = shown_end + (text[shown_end..].chars.first()?.utf8_size() else 0)
@@ -156,6 +210,8 @@ fn MarkdownCutter.whole(self, shown_start: Size, room: Int) -> Cut? {
 
 // How many of the stops it takes to reach the first that leaves as much whole as any does.
 fn MarkdownCutter.count_to_first_word(self, stops: [Stop], reach: Range, nearby: [Range]) -> Size {
+  claim result <= stops.size
+
   is_in_span = spans.interiors(nearby, reach)
   index = stops.find_min_by(stop => {
     (is_in_span[stop.end - reach.start], -@base.wholeness(stop.end).rank, stop.end)
@@ -165,12 +221,19 @@ fn MarkdownCutter.count_to_first_word(self, stops: [Stop], reach: Range, nearby:
 }
 
 fn MarkdownCutter.cut(self, shown: Range, end: Size, room: Int) -> Cut? {
+  claim if result is some(cut) {
+    cut.shown == shown and cut.end == end and @base.options.exact_cost(cut.markdown) <= room
+  }
+
   if @base.markup.cost(shown) > room { return none }
   Cut { end, shown, markdown: try @writer.write(shown, text => @cost_of(text) <= room) }
 }
 
 // Returns the first cut that leaves a span whole, if that fits.
 fn MarkdownCutter.cut_after(self, shown_start: Size, span: Range, room: Int) -> Cut? {
+  proved require shown_start < span.end
+  claim if result is some(cut) { cut.shown.start == shown_start and @ends_well(cut, room) }
+
   var end = span.end
   while not @may_cut(end) { end += 1 }
   @cut(Range { start: shown_start, end }, @base.skip_spaces(end), room)
@@ -178,6 +241,9 @@ fn MarkdownCutter.cut_after(self, shown_start: Size, span: Range, room: Int) -> 
 
 // As `Cutter.span_cut_early`.
 pub fn MarkdownCutter.span_cut_early(self, piece: Piece, room: Int) -> Range? {
+  proved require @is_sound(piece)
+  claim if result is some(span) { piece.shown.start < span.end }
+
   piece.cut_spans.first_where(span => {
     span.start >= piece.range.start and @cut_after(piece.shown.start, span, room) is not none
   })
@@ -185,19 +251,31 @@ pub fn MarkdownCutter.span_cut_early(self, piece: Piece, room: Int) -> Range? {
 
 // As `Cutter.cuts_word_early`.
 pub fn MarkdownCutter.cuts_word_early(self, piece: Piece, room: Int) -> Bool {
+  require piece.range.start < @base.text.size, @base.text.is_boundary(piece.range.start)
+
   cut = @best_cut(piece.range.start, [], room, :word, none) catch _ { return false }
   cut.end > piece.range.end
     and @base.wholeness(cut.end).rank > @base.wholeness(piece.range.end).rank
 }
 
-pub fn MarkdownCutter.may_cut(self, at: Size) -> Bool { @places[at] is not none }
+pub fn MarkdownCutter.may_cut(self, at: Size) -> Bool {
+  @places[at] is not none and @base.text.is_boundary(at)
+}
 
 // Returns a stop at each place where a part may end, up to the first that doesn't fit or just past
 // the window. It adds up what the writer would write, in constant time for each character.
 fn MarkdownCutter.stops_that_fit(self, start: Size, room: Int, window: Int) -> List<Stop> {
+  proved require @base.text.is_boundary(start)
+  claim every stop in result { @is_stop_from(start, stop.shown_end, stop.end) }
+
   var stops = List<Stop>(), end = start, shown_end = start
   var solid = Range { start, end: start }, last_look: Look? = none, opening = 0, closing = 0
   while @base.text.bytes.decode_char(end) is some((c, size)) {
+    invariant start <= shown_end <= end and @base.text.is_boundary(end)
+    invariant is_all_spaces(@base.text, @base.options, shown_end, end)
+    invariant every stop in stops { @is_stop_from(start, stop.shown_end, stop.end) }
+
+    proof char_is_whole(@base.text, end)
     at = end
     end += size
     if at == start {
@@ -240,4 +318,28 @@ fn MarkdownCutter.may_drop(self, c: Char, at: Size) -> Bool {
 fn MarkdownCutter.skip_openers(self, start: Size) -> Size {
   rest = @writer.source.looks[start..]
   start + (rest.find_where(look => look.role.side != :opens) else rest.size)
+}
+
+// Whether the piece reports the spans that it cuts, and only leaves out white space.
+pub spec fn MarkdownCutter.is_sound(self, piece: Piece) -> Bool {
+  @base.lists_cuts(piece.cut_spans, piece.range.end)
+    and lacks_only_spaces(@base.text, @base.options, piece.range, piece.shown)
+}
+
+spec fn MarkdownCutter.is_stop_from(self, start: Int, shown_end: Int, end: Int) -> Bool {
+  start <= shown_end <= end
+    and start < end
+    and @base.text.is_boundary(end)
+    and is_all_spaces(@base.text, @base.options, shown_end, end)
+}
+
+spec fn MarkdownCutter.ends_well(self, cut: Cut, room: Int) -> Bool {
+  @is_stop_from(cut.shown.start, cut.shown.end, cut.end)
+    and @base.options.exact_cost(cut.markdown) <= room
+}
+
+spec fn MarkdownCutter.is_cut_from(self, start: Size, cut: Cut, room: Int) -> Bool {
+  start < cut.end
+    and lacks_only_spaces(@base.text, @base.options, Range { start, end: cut.end }, cut.shown)
+    and @base.options.exact_cost(cut.markdown) <= room
 }

@@ -5,6 +5,8 @@ import ../message { Range }
 
 pub type Kind = code | link | address | escape
 
+type PairSize = Size where it >= 2
+
 // Its tables are made on first use. With them, an opener that doesn't pair costs no search.
 pub type LineSpans {
   // The text up to the line's end.
@@ -12,8 +14,8 @@ pub type LineSpans {
   start: Size,
   // For each size of a run of backticks, where the last one begins.
   last_runs: Map<Int, Size>? = none,
-  // For each bracket or parenthesis that's closed, where that is.
-  closers: Map<Int, Size>? = none,
+  // For each bracket or parenthesis that's closed, the size of the pair and what's in it.
+  pair_sizes: Map<Int, PairSize>? = none,
 }
 
 pub fn LineSpans.new(text: Str, line: Range) -> LineSpans {
@@ -22,6 +24,8 @@ pub fn LineSpans.new(text: Str, line: Range) -> LineSpans {
 
 // Returns the kind and the end of the span that begins here, if one does.
 pub fn LineSpans.span_at(edit self, at: Size) -> (Kind, Size)? {
+  claim if result is some((_, end)) { end > at }
+
   match @text[at] {
     '`' => (:code, try @code_end(at))
     '[' => (:link, try @link_end(at))
@@ -56,20 +60,20 @@ fn last_runs_in(text: Str, start: Size) -> Map<Int, Size> {
 }
 
 fn LineSpans.link_end(edit self, start: Size) -> Size? {
-  if @closers is none { @closers = closers_in(@text, start) }
-  bracket = try @closers?.get(start)
-  if @text.get(bracket + 1) != '(' { return none }
-  try @closers?.get(bracket + 1) + 1
+  if @pair_sizes is none { @pair_sizes = pair_sizes_in(@text, start) }
+  address = start + try @pair_sizes?.get(start)
+  if @text.get(address) != '(' { return none }
+  address + try @pair_sizes?.get(address)
 }
 
-fn closers_in(text: Str, start: Size) -> Map<Int, Size> {
-  var found = Map<Int, Size>(), brackets = List<Size>(), parentheses = List<Size>(), at = start
+fn pair_sizes_in(text: Str, start: Size) -> Map<Int, PairSize> {
+  var found = Map<Int, PairSize>(), brackets = List<Size>(), parentheses = List<Size>(), at = start
   while at < text.size {
     match text[at] {
       '[' => brackets.push(at)
       '(' => parentheses.push(at)
-      ']' => if brackets.pop() is some(opener) { found[opener] = at }
-      ')' => if parentheses.pop() is some(opener) { found[opener] = at }
+      ']' => if brackets.pop() is some(opener) { found[opener] = at + 1 - opener }
+      ')' => if parentheses.pop() is some(opener) { found[opener] = at + 1 - opener }
       else => {}
     }
 
@@ -82,10 +86,9 @@ fn closers_in(text: Str, start: Size) -> Map<Int, Size> {
 const trailers = ascii_set(".,:;!?*_~)")
 
 fn address_end(text: Str, start: Size) -> Size? {
-  rest = text[start..]
-  if not rest.starts_with("http://") and not rest.starts_with("https://") { return none }
+  rest = try (text[start..].strip_prefix("http://") else text[start..].strip_prefix("https://"))
   (word, _) = unicode.split_prefix_where(rest, c => not c.is_space())
-  start + word.trim_end_chars(trailers).size
+  text.size - rest.size + word.trim_end_chars(trailers).size
 }
 
 fn is_escape(text: Str, at: Size) -> Bool {

@@ -131,6 +131,8 @@ fn Reading.read_line(edit self, line: Range, edit pairing: Pairing) {
   if @text[at..line.end].chars.all(c => c.is_space()) { pairing.end_paragraph() }
   var finder = LineSpans(@text, line)
   while at < line.end {
+    decreases max(line.end - at, 0)
+
     if finder.span_at(at) is some((kind, end)) {
       @add_span(kind, Range { start: at, end })
       at = end

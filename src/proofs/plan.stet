@@ -2,8 +2,9 @@
 
 part of plan
 
+// Refusals of Markdown are only tested.
 spec fn Planner.justifies(self, problem: Problem) -> Bool {
-  is_justified(problem, @cutter.message, @cutter.options)
+  @markdown is not none or is_justified(problem, @cutter.message, @cutter.options)
 }
 
 // Whether this is nothing, or what some total that the text could have costs.
@@ -82,7 +83,7 @@ proof fn total_decides(planner: Planner, pieces: [Piece], index: Int, span: Rang
   spec cutter = planner.cutter
   spec reserve = planner.pattern.exact_cost_of_total(pieces.size)
 
-  require planner.fit(pieces, reserve), 0 <= index < pieces.size
+  require planner.markdown is none, planner.fit(pieces, reserve), 0 <= index < pieces.size
   require any total in 1..cutter.text.size + 1 {
     planner.spare_spans(pieces, planner.pattern.exact_cost_of_total(total))
   }
