@@ -142,8 +142,45 @@ test "a refusal names the character that has no room for its markers" {
 test "an empty message has no parts, a blank one has an empty part, and a bad pattern is refused" {
   expect split("", 0).is_empty()
   expect texts(split(" \n ", 0)) == [""]
+  expect parts.split_markdown(" ", Options { limit: 5, numbers_lone_part: true }) fails :no_room(1)
   expect parts.split_markdown("a", Options {
     limit: 9,
     numbering: `{part}`,
   }) fails :pattern_lacks_text
+}
+
+test "numbering whose fence would take in the text is refused" {
+  options = Options { limit: 99, numbering: "```\n\{text}\n```", numbers_lone_part: true }
+  expect parts.split_markdown("a ".repeat(30), options) fails :no_room(0)
+}
+
+test "a minimum fill of 100 may save a span from a longer total" {
+  markdown =
+    "All boats stay in until noon, and no ferry sails.\n\n".repeat(9) + "`{"x".repeat(72)}`"
+  expect not reports_nothing(split(markdown, 80))
+  expect reports_nothing(parts.split_markdown(markdown, Options { limit: 80, min_fill: 100 }))
+}
+
+// Room for "10" makes 11 parts, and room for "11" makes 10, as in totals.tests.
+fn pixels(c: Char) -> u32 {
+  if c is '`' | '*' { 0 } else if c is ' ' | '1' { 2 } else if c == 'W' { 14 } else { 4 }
+}
+
+fn with_uneven_digits(markdown: Str) -> List<Text> {
+  texts(parts.split_markdown(markdown, Options {
+    limit: 40,
+    cost: pixels,
+    numbering: `{part}/{total} {text}`,
+  }))
+}
+
+test "a span or a word that fits with the true total is kept whole, by a cut that's added" {
+  first = each("`xxxxxxx`", "xxxxxxx")
+  all = with_uneven_digits(first + " yyyyy".repeat(8) + " **yy yy**")
+  expect all[0] == "1/11 {first}"
+  expect all[8..] == ["9/11 yyyyy", "10/11 **yy**", "11/11 **yy**"]
+}
+
+test "a span that no total suits is named by its bytes" {
+  expect with_uneven_digits("**`WW`**" + " `yyyy`".repeat(9)) fails :no_total(range(2, 6))
 }

@@ -255,6 +255,32 @@ test "random Markdown is only refused for a character that has no room" (seed: u
   }
 }
 
+test "a word of random Markdown isn't cut if its part could have ended at a space" (seed: u32) {
+  var rng = random.new(seed)
+  markdown = random_markdown(edit rng)
+  page = page_of(markdown)
+  for limit in 12..32 {
+    split = parts.split_markdown(markdown, Options {
+      limit,
+      numbering: `{text}`,
+    }) catch :no_room(_) {
+      continue
+    }
+
+    for part in split {
+      end = part.range.end
+      is_in_word = markdown[end - 1].is_letter() and (markdown.get(end) else ' ').is_letter()
+      if not is_in_word or page.spans.any(span => span.range.start <= end <= span.range.end) {
+        continue
+      }
+
+      expect not page.seen.any(each => {
+        each.c == ' ' and each.kind == :text and part.shown.start < each.at < end
+      })
+    }
+  }
+}
+
 test "random Markdown that fits is sent unchanged" (seed: u32) {
   var rng = random.new(seed)
   for _ in 0..20 {
