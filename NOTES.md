@@ -45,8 +45,9 @@ For Markdown:
 - A block's span runs from the start of its first line to its last backtick, and a line's span leaves out the line break. `no_room` names the character after any openers.
 - Boundaries are found in the text without its markers, so a sentence ends after `**noon.**`.
 - A cut block is closed by its own closing fence, with that fence's indentation. An added line break is LF.
-- A part is sent as it was written if it reads right that way. If not, the signs at its two ends get backslashes, or else all its ordinary signs do. If those don't fit or don't help, the part ends earlier.
+- A part is sent as it was written if it reads right that way, or set apart from the numbering. If not, the signs at its two ends get backslashes, or else all its ordinary signs do. If those don't fit or don't help, the part ends earlier.
 - Where the numbering touches the text or has markup, and would change how the text reads, a line break goes between them. That's a blank line if the numbering has a `*`, `_` or `~`.
-- Code is cut beside a backtick of its own only as a last resort. In inline code, a space then keeps that backtick off the marker.
+- Inline code is cut beside a backtick of its own only as a last resort, and a space then keeps that backtick off the marker. A line of code is never cut so as to leave a closing fence.
 - A message that fits in one part keeps a character of white space at an end if it would read differently without, as ` > a` would.
+- A block's blank line may get a part to itself, if it fits beside neither of its neighbors.
 - A quote's `> ` is sent whole, so a part may show nothing else, if the quote's line is blank or indented.

@@ -1,5 +1,5 @@
 # parts
-Splits a long message into numbered parts that each fit a limit, for a chat service, a pager or a small display. It cuts at paragraphs, sentences or words, closes and reopens the styles that cross a cut, and counts those markers and the numbering against the limit.
+Splits a long message into numbered parts that each fit a limit, for a chat service, a pager or a small display. It cuts at paragraphs, sentences or words, closes and reopens the styles that cross a cut, and counts those markers and the numbering against the limit. The message may be plain text that's marked by ranges, or Markdown.
 
 Add it to your project with `stet add DIR text/parts`, where DIR is this folder.
 
@@ -29,7 +29,57 @@ demo/main.stet also splits for a display with a proportional font. Run it with `
 ## The message
 A `Message` is plain text, with byte ranges that mark its styles and unbreakable spans. Build one as above, or from ranges that you already have: `Message { text, styled, unbreakable }`. Styles may nest or overlap, and spans may nest.
 
-The text is neither parsed nor escaped. If your channel needs `&amp;` or `\*`, escape the text yourself, and mark each escape as unbreakable.
+`split` neither parses nor escapes the text. If your channel needs `&amp;` or `\*`, escape the text yourself, and mark each escape as unbreakable.
+
+## Markdown
+`split_markdown` takes Markdown in place of a `Message`, with the same options and the same kind of parts.
+
+````stet
+import text/parts { Options }
+
+fn main() {
+  reply = "Gale warning. **All boats stay in until noon.** Run:\n```sh\ntide --pier north\nwind\n```"
+  for part in parts.split_markdown(reply, Options { limit: 34 }) { Console.print(part.text) }
+}
+````
+````
+Gale warning. **All boats** (1/4)
+**stay in until noon.** Run: (2/4)
+```sh
+tide --pier north
+```
+ (3/4)
+```sh
+wind
+```
+ (4/4)
+````
+
+This is the Markdown that's understood. Anything else is ordinary text, including a marker or a fence that doesn't pair.
+
+| Markup | What's read |
+|-|-|
+| Code block | From a fence, which is a line that begins, after any spaces, with three or more backticks and has no others, to the next line of only spaces and a run of at least as many backticks. |
+| Inline code | Between equal runs of backticks on one line. |
+| Link | `[words](address)` on one line, where brackets nest in the words and parentheses in the address. Or a bare address, from any `http://` or `https://` up to white space, less any of `.,:;!?*_~)` at its end. |
+| Escape | A backslash and the ASCII punctuation mark after it. |
+| Styles | Pairs of `**`, `*`, `__`, `_` or `~~` within a paragraph. An opener has no white space after it, and a closer none before it. Underscores inside a word are neither. Styles nest, and `***` is two. |
+| Quote | A line that begins with `> `. |
+
+The first four are unbreakable spans, markers included, and so is each line of a code block. Nothing inside them is markup. Where that leaves a choice:
+- A line ends at LF or CR LF. A paragraph ends at a code block or a blank line, even one in a quote.
+- Blocks are found first. Of the other spans, the one that begins first wins.
+- A marker closes a style if it can, and takes the nearest opener that suits it. Any openers between the two are ordinary text.
+- A run of two signs is one marker, so `**a*` has no style. A longer run is divided as needed, in twos where both runs allow it.
+- A style doesn't nest in the same marker: in `*a *b* c*`, the inner pair is ordinary text.
+
+Markup is sent as it was written, and a message that fits in one part is unchanged but for white space at its ends. Otherwise this is added, and counts against the limit:
+- Styles and inline code that cross a cut are closed and reopened. A style's markers always touch its text.
+- A cut code block is closed by its fence and reopened by its whole opening line, and a cut quote gets its `> ` again.
+- A line break keeps the numbering off a fence's line and a quote's start, and away from any text whose reading it would change.
+- A backslash goes before ordinary text that a cut would turn into markup, as in `\> 5 knots`. Failing that, the cut goes elsewhere.
+
+Ranges, reported spans and the offsets in a `Problem` are bytes of the Markdown as you gave it. An opener goes with the text after it, and a closer with the text before it.
 
 ## Options
 | Option | Default | Meaning |
@@ -51,9 +101,13 @@ The text is neither parsed nor escaped. If your channel needs `&amp;` or `\*`, e
 
 A part ends at the last place that fits of the best kind: a blank line, a line break, a sentence, a word, a hyphen or slash, a grapheme, and only then any character. If that makes so many parts that their numbering leaves no room, they're filled further, even if that cuts words.
 
-`split` fails with a `Problem` if some character doesn't fit in a part with its markers and the numbering, if the pattern or a range is malformed, or if two unbreakable spans overlap without nesting. Rarely, it also fails because a span only fits with some totals, and it finds no way to make one of those true (see NOTES.md).
+The text isn't packed tighter to save a span. So a span may be cut because short parts before it gave the total another digit, and a `min_fill` of 100 may save it.
+
+`split` fails with a `Problem` if some character doesn't fit in a part with its markers and the numbering, if the pattern or a range is malformed, or if two unbreakable spans overlap without nesting. Rarely, it also fails because a span only fits with some totals, and it finds no way to make one of those true (see NOTES.md). `split_markdown` fails in the same ways, except that Markdown has no bad ranges or tangled spans.
 
 Time and memory grow with the size of the parts, and with the message's size times how deeply its marks nest. Spans that nest a thousand deep take longer than that. Two megabytes of styled prose take under half a second. Before a refusal, or where digits differ in cost and the total has to be searched for, the text is cut several more times, which at that size can take seconds.
+
+For Markdown they grow in step with the size of the message and its parts, whatever the markup. Two megabytes of prose take about a second, and ten before a refusal. The worst markup found, a line of code that's two million backticks, takes a minute.
 
 ## What's proved
 These hold for any message, pattern and cost function. They're the claims on `split` in parts.stet, and src/meaning.stet defines their terms.
@@ -77,8 +131,17 @@ For the first two, the proof allows any number and total up to the text's size i
 
 `split` always ends, if the cost function does.
 
+`split_markdown` has claims of its own. It always ends too, and whenever it returns parts:
+- No part's text costs more than the limit, with all that's added.
+- The parts' ranges cover the Markdown exactly once, in order, and none is empty or ends inside a character.
+- `shown` only leaves out white space from `range`: no no-break space, and nothing at all under `keeps_spaces`.
+- Where there are several parts, or `numbers_lone_part` is set, each is the pattern around some text, with its own number and the true total.
+- Each part reports exactly those of the spans that were found that its range ends inside. Finding them is only tested.
+
+That a part of Markdown shows each character in the styles, code or quote that it had isn't proved, but is checked on every call. The part is read again with numbering around it, and isn't sent if it differs, except in a link or an escape that's reported as cut. The reader itself is only tested.
+
 ## What's only tested
-These are tested by examples, and on random messages against a slow model:
+For `split`, these are tested by examples, and on random messages against a slow model:
 - Each cut is at the best boundary, and a word that fits isn't cut. Where digits differ in cost, only the second is tested on random messages. Those mix styles and spans with sentences, quotes, hyphens, slashes, no-break spaces, CR LF, accents, flags and Chinese text. Other scripts' stops, and Unicode's rarer line breaks, have examples only.
 - Where the total is exact, the rest of a cut span isn't cut again if it fits.
 - No part shows nothing, unless the whole message is white space.
@@ -88,3 +151,13 @@ These are tested by examples, and on random messages against a slow model:
 - `split` doesn't panic.
 
 The offset in `bad_pattern`, `Message.add`, `add_unbreakable` and the two cost functions have examples only. test/large.stet splits messages of two megabytes, and test/growth.stet checks that the time grows in step with the size.
+
+For `split_markdown`, these are tested by examples, and on random Markdown against a slow reader:
+- Each part has all of its `shown` text, and reads as that did in the whole message, even where the numbering has markup. No cut leaves an empty block.
+- A span is only cut if it doesn't fit in a part alone, and a word isn't cut if the part could have ended at a space.
+- A message that fits is sent unchanged.
+- Without numbering, and where each character costs 1, `no_room` names a character that doesn't fit with its markers, and any backslash or spaces that it may need.
+- Words in styles and inline code give just the same parts as they do when they're marked by ranges, whatever the digits cost.
+- It doesn't panic.
+
+test/markdown.stet checks the growth of its time on twenty shapes of markup.

@@ -64,6 +64,17 @@ test "a cut doesn't make a quote of ordinary text" {
   expect texts(split("aaaa bbbb > cccc", 16)) == ["aaaa bbbb > cccc"]
 }
 
+test "the README's example" {
+  reply =
+    "Gale warning. **All boats stay in until noon.** Run:\n```sh\ntide --pier north\nwind\n```"
+  expect texts(split(reply, 34)) == [
+    "Gale warning. **All boats** (1/4)",
+    "**stay in until noon.** Run: (2/4)",
+    "```sh\ntide --pier north\n```\n (3/4)",
+    "```sh\nwind\n```\n (4/4)",
+  ]
+}
+
 // Splits without numbering, joins the parts with bars, and gives each a ! for every span it
 // reports.
 fn cut(markdown: Str, limit: Size, keeps_spaces: Bool = false) -> Text {
