@@ -323,7 +323,10 @@ test "Markdown is cut just where the same message is when it's marked by ranges"
   var rng = random.new(seed)
   for _ in 0..10 {
     (markdown, message) = random_twins(edit rng)
-    options = Options { ..random_options(edit rng, plain_patterns), keeps_spaces: false }
+    var options = Options { ..random_options(edit rng, plain_patterns), keeps_spaces: false }
+
+    // The search for a cut widens in steps, and only a large part takes several.
+    options.limit += pick(edit rng, [0, 0, 120])
     expect outcome(() => parts.split_markdown(markdown, options))
       == outcome(() => parts.split(message, options))
   }

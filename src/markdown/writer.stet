@@ -25,6 +25,8 @@ table Parting | is_before: Bool | is_after: Bool {
 pub fn Writer.write(self, shown: Range, fits: pure fn(Str) -> Bool) -> Text? {
   for escaping in Escaping.all {
     if @write_escaping(shown, escaping, fits) is some(text) { return text }
+
+    // A block has no sign to escape.
     if @source.looks[shown.start..shown.end].all(look => look.line == :block) { break }
   }
 
