@@ -85,7 +85,6 @@ pub fn settle(cutter: Cutter, pattern: Numbering, options: Options) -> Plan fail
   prove planner.is_final(pieces)
   prove if pieces.size == 1 { fits_whole(cutter.message, cutter.options, options.limit) } by {
     markup.cost_is_styled(cutter.markup, pieces[0].shown)
-    prove pieces[0].range == Range { start: 0, end: cutter.text.size }
   }
 
   prove every i, piece in pieces {

@@ -184,7 +184,6 @@ fn MarkdownCutter.whole(self, shown_start: Size, room: Int) -> Cut? {
     invariant at <= shown_end <= text.size and is_all_spaces(text, @base.options, at, text.size)
 
     if not text.is_boundary(at) { continue }
-    proof char_is_whole(text, at)
     (c, _) = text.bytes.decode_char(at) else panic("a character begins here")
     if not @may_drop(c, at) { break }
     shown_end = at
@@ -273,7 +272,6 @@ fn MarkdownCutter.stops_that_fit(self, start: Size, room: Int, window: Int) -> L
   while @base.text.bytes.decode_char(end) is some((c, size)) {
     invariant start <= shown_end <= end and @base.text.is_boundary(end)
     invariant is_all_spaces(@base.text, @base.options, shown_end, end)
-    invariant every stop in stops { @is_stop_from(start, stop.shown_end, stop.end) }
 
     proof char_is_whole(@base.text, end)
     at = end
