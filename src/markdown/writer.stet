@@ -51,6 +51,7 @@ pub fn Writer.write_escaping(
 
 fn Writer.draft(self, shown: Range, escaping: Escaping, parting: Parting) -> Draft {
   var draft = Draft()
+  if shown.start == shown.end { return draft }
   solid = @solid_in(shown)
   draft.add(if parting.is_before { gap_beside(@frame.before) } else { @break_before(shown.start) })
   draft.add_markers(@quote_marker(shown.start))

@@ -20,6 +20,8 @@ test "styles and inline code are closed and reopened in their order" {
   expect written("``a|`b`|c``") == "`` `b` ``"
 }
 
+test "an empty range is written as nothing" { expect written(each("||", "> *a||b*")) == "" }
+
 test "a style's markers touch its text" {
   expect written("*a| b\u{a0}|c*") == " *b*\u{a0}"
   expect written("*a| |b*") == " "
