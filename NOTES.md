@@ -1,8 +1,10 @@
 # Notes
 
 ## Open questions about the spec
-- **Does a Markdown style nest in itself?** It doesn't: in `*a *b c* d*` the inner pair is ordinary text, in italics like the rest. Reopening both would give `**c**`, which is bold. So a cut through the inner pair sends `*a \*b*`, with a star that some services didn't show in the whole message. Leaving the inner markers out would look better, and break rule 2.
-- **May the numbering put Markdown in a style, a quote or a code block?** No, by rule 8. With `**{text}**` or `> {text}`, line breaks set the text apart from the numbering. A numbering whose fence would take in the text is refused, with `no_room`.
+- **May a word or a span be cut to keep a heading with it?** No: rules 3 and 7 outrank rule 9. So a heading stays behind if the block or link after it fits in a part alone but not beside it, or if not even the first word fits there. That includes a word or a bare address that's too long for any part.
+- **What if a row of headings can't be kept with its text, but the last of them could?** The row counts as one heading, so the part ends as it would without them. Moving only the last would divide the row, and still leave a heading at the foot of a part.
+- **When is there "room" for the line break before a heading?** The part ends earlier to make room, as it does for a quote. The break is only left out if making room would part the heading from its text, move the cut of a heading that can't be kept, or split a message that fits in one numbered part.
+- **Is a list's `-` or `1.` enough of its start?** It is, since lists aren't read and that's a word like any other. So a part can end with `## Steps` and `1.`.
 
 ## Rules that always hold
 1. No part costs more than the limit, with its numbering, its markers and all else that's added, even when the total gains a digit.
@@ -13,6 +15,8 @@
 6. Each part shows its own number and the true total.
 7. A word isn't cut if the part could have ended between words, unless no total is exact (see below), or the message would otherwise be refused. It may also be cut at a span's edge: before one that has to begin a part, or after one whose rest just fits.
 8. Read alone, a part of Markdown shows every character in the styles, code or quote that it had in the whole message. Only a link or an escape that's reported as cut is excused.
+9. No part of Markdown ends in a heading, or between it and its text, if the heading could have gone with the start of that text. Rules 3 and 7 come first.
+10. Headings change nothing for Markdown that has none, or for a message that's marked by ranges. No message is refused for a heading's sake.
 
 ## Other rules
 - Numbers are written in digits, as in `part 2 of 5`.
@@ -25,7 +29,7 @@
   6. The message is refused, with `no_total`, since a rare refusal is better than cutting a span that fits.
 - Not every split is tried. So where digits differ in cost, a message that has one may be refused, if a character or a span only fits with certain numbers.
 - An empty message has no parts. One that's all white space has one part, which shows nothing.
-- A span that's too long for a part begins a new part, and is then cut at its best boundaries. A span inside it is still kept whole if it fits.
+- A span that's too long for a part begins a new part, along with any Markdown headings just before it, and is then cut at its best boundaries. A span inside it is still kept whole if it fits.
 - Whether a span or a character fits is judged with the number of the part that it would begin.
 - If a total leaves no room for some character, the totals within ten of it are tried, as in steps 2 and 4 above.
 - Before a message is refused, it's packed tighter, since fewer parts may have shorter numbers. Every part then ends at the last word that fits, or failing that at the last grapheme, or the last character.
@@ -40,6 +44,8 @@
 - A style or a span on no text is ignored, and a span that's listed twice is reported once.
 
 For Markdown:
+- A style doesn't nest in the same marker. So a cut through the inner pair of `*a *b c* d*` sends `*a \*b*`.
+- The numbering doesn't restyle the text. With `**{text}**` or `> {text}`, line breaks set the text apart from it. A numbering whose fence would take in the text is refused, with `no_room`.
 - A marker is never cut, and nor is a fence's line. If one leaves no room for a character beside it, the message is refused.
 - A span is judged alone with the markers that touch it, and a code block's line with its two fences.
 - A block's span runs from the start of its first line to its last backtick, and a line's span leaves out the line break. `no_room` names the character after any openers.
@@ -51,3 +57,10 @@ For Markdown:
 - A message that fits in one part keeps a character of white space at an end if it would read differently without, as ` > a` would.
 - A block's blank line may get a part to itself, if it fits beside neither of its neighbors.
 - A quote's `> ` is sent whole, so a part may show nothing else, if the quote's line is blank or indented.
+- A heading's text begins at the first character after it that isn't white space or an opener, so a blank line of a quote or a block isn't enough.
+- A heading only moves on if it can be kept in the next part, judged with that part's number. The rest of a heading that was cut is kept with its text too, if it can be.
+- Headings in a row at the message's end stay together if they fit in one part, though a cut inside the last of them isn't moved.
+- If keeping headings makes so many parts that the message would be refused, every part ends at the last word that it may. If that fails too, the message is cut as if it had no headings.
+- Cuts that are added to make a total true go outside headings, and not between one and its text.
+- A heading doesn't end a paragraph's styles. One that crosses into a heading is reopened after the `#` and its space.
+- A `#` in ordinary text gets no backslash, even if a cut puts it at the start of a part.
