@@ -1,0 +1,40 @@
+import ./reading { read_markdown }
+
+fn rows(text: Str) -> Text {
+  Headings.find(read_markdown(text)).rows.map(row => text[row.start..row.end]).join("|")
+}
+
+test "a heading is a line that begins with one to six signs and a space" {
+  expect rows("# a\nb\n###### c\r\nd\n# \ne") == "# a\nb|###### c\r\nd|# \ne"
+  expect rows(
+    each("#a\nb", "#\nb", "#\ta\nb", "####### a\nb", " # a\nb", "a # b", "> # a", "#", "")
+  ) == ""
+}
+
+test "a block has no headings, but a fence that doesn't pair hides none" {
+  expect rows("```\n# a\nb\n```") == ""
+  expect rows("```\n# a\nb") == "# a\nb"
+}
+
+test "headings in a row count as one" {
+  expect rows("x\n# a\n\n## b\n### c\n\nde") == "# a\n\n## b\n### c\n\nd"
+}
+
+test "a heading's text begins after any white space and openers" {
+  expect rows("# a\n \u{a0}\n  **bc**") == "# a\n \u{a0}\n  **b"
+  expect rows("# a\n> \n> bc") == "# a\n> \n> b"
+  expect rows("# a\n```sh\n\n # b\n```") == "# a\n```sh\n\n #"
+  expect rows("# a\n```\n```\nb") == "# a\n```\n`"
+}
+
+test "a row that has no text runs to the end" {
+  expect rows("a\n# b\n# c\n\n") == "# b\n# c\n\n"
+  expect Headings.find(read_markdown("a\n# b\n# c\n\n")).last == 6
+  expect Headings.find(read_markdown("a\n# b\nc")).last is none
+}
+
+test "a cut is in a row from after its first sign up to its text" {
+  headings = Headings.find(read_markdown("a\n# b\ncd"))
+  at = each(0..=8)
+  expect (headings.row_cut_at(at) is not none) == (3 <= at <= 6)
+}
