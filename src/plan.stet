@@ -124,7 +124,7 @@ pub fn settle_markdown(markdown: MarkdownCutter, pattern: Numbering) -> Plan fai
     return Plan { pieces: [piece], numbering: Numbering.blank(pattern.options) }
   }
 
-  planner = Planner {
+  keeper = Planner {
     cutter: markdown.base,
     pattern,
     limit: options.limit,
@@ -132,6 +132,14 @@ pub fn settle_markdown(markdown: MarkdownCutter, pattern: Numbering) -> Plan fai
     markdown,
   }
 
+  if not markdown.headings.rows.is_empty()
+      and keeper.packed_pieces([:paragraph, :word]) is some(pieces) {
+    return Plan { pieces, numbering: pattern }
+  }
+
+  // Keeping headings may lengthen the numbers, and isn't worth a cut word or a refusal.
+  heedless = markdown.without_headings()
+  planner = Planner { ..keeper, markdown: heedless }
   pieces = planner.numbered_pieces() catch problem { planner.packed_pieces() else fail problem }
   Plan { pieces, numbering: pattern }
 }
@@ -181,10 +189,10 @@ fn Planner.numbered_pieces(self) -> List<Piece> fails Problem {
 
 // Fuller parts are fewer, so their numbering may leave more room. A natural boundary is only a
 // preference, so each kind is given up in turn before a message is refused.
-fn Planner.packed_pieces(self) -> List<Piece>? {
+fn Planner.packed_pieces(self, packings: [Boundary] = [:word, :grapheme, :char]) -> List<Piece>? {
   claim if result is some(pieces) { @is_final(pieces) }
 
-  for prized in [Boundary.word, :grapheme, :char] {
+  for prized in packings {
     packer = Planner { ..self, prized }
     return packer.numbered_pieces() catch _ { continue }
   }
@@ -278,7 +286,9 @@ fn Planner.cut_all(self, reserve: Int, goals: [Goal] = []) -> List<Piece> fails 
     goal = goals.get(pieces.size)
     room = @room(pieces.size + 1, reserve)
     piece = match @markdown {
-      some(markdown) => markdown.piece_from(start, resumed, room, @prized, goal)
+      some(markdown) => {
+        markdown.piece_from(start, resumed, room, @room(pieces.size + 2, reserve), @prized, goal)
+      }
       none => @cutter.piece_from(start, resumed, room, @prized, goal)
     }
 

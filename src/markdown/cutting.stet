@@ -1,6 +1,8 @@
 // Decides where each part of Markdown ends. A plain Cutter of the same text and spans picks the
 // best stop, from those that Markdown allows.
 
+part keeping
+
 import ../boundaries { Boundary }
 import ../cuts { Cutter, Goal, Piece, Stop }
 import ../meaning { char_is_whole, is_all_spaces, lacks_only_spaces }
@@ -8,10 +10,17 @@ import ../message { Range }
 import ../numbering { Numbering }
 import ../problem { Problem }
 import ../spans
+import ./headings { Headings }
 import ./reading { Look, Reading }
 import ./writer { Frame, Writer }
 
-pub type MarkdownCutter { pub readonly base: read Cutter, places: [Boundary?], writer: Writer }
+pub type MarkdownCutter {
+  pub readonly base: read Cutter,
+  places: [Boundary?],
+  writer: Writer,
+  // Those that are to be kept with their text.
+  pub readonly headings: Headings,
+}
 
 // A piece, before its spans are listed. It's forced if a better one couldn't be written.
 type Cut { end: Size, shown: Range, markdown: Text, is_forced: Bool = false }
@@ -28,7 +37,14 @@ pub fn MarkdownCutter.new(
   claim identical(result.base, base)
 
   (before, after) = pattern.sides(1, 1)
-  MarkdownCutter { base, places, writer: Writer { source, frame: Frame { before, after } } }
+  writer = Writer { source, frame: Frame { before, after } }
+  MarkdownCutter { base, places, writer, headings: Headings.find(source) }
+}
+
+pub fn MarkdownCutter.without_headings(self) -> MarkdownCutter {
+  claim identical(result.base, @base)
+
+  MarkdownCutter { ..self, headings: Headings {} }
 }
 
 // Returns the whole message as one piece, if it fits without numbering.
@@ -41,17 +57,22 @@ pub fn MarkdownCutter.lone_piece(self, room: Int) -> Piece? {
   }
 
   if @base.text.is_empty() { return none }
-  unnumbered = MarkdownCutter { ..self, writer: Writer { ..@writer, frame: Frame {} } }
-  piece = unnumbered.piece_from(0, [], room) catch _ { return none }
+  unnumbered = MarkdownCutter {
+    ..@without_headings(),
+    writer: Writer { ..@writer, frame: Frame {} },
+  }
+
+  piece = unnumbered.piece_from(0, [], room, room) catch _ { return none }
   if piece.range.end == @base.text.size { piece } else { none }
 }
 
-// As `Cutter.piece_from`.
+// As `Cutter.piece_from`. A heading may move on to the next piece, which has `next_room`.
 pub fn MarkdownCutter.piece_from(
   self,
   start: Size,
   resumed: [Range],
   room: Int,
+  next_room: Int,
   prized: Boundary = :paragraph,
   goal: Goal? = none,
 ) -> Piece fails Problem {
@@ -65,7 +86,12 @@ pub fn MarkdownCutter.piece_from(
     @is_sound(result) and @base.options.exact_cost(result.markdown) <= room
   }
 
-  piece = @piece_of(start, resumed, @best_cut(start, resumed, room, prized, goal))
+  usual = @best_cut(start, resumed, room, prized, goal)
+  if @cut_for_headings(usual, resumed, room, next_room, prized, goal) is some(cut) {
+    return @piece_of(start, resumed, cut)
+  }
+
+  piece = @piece_of(start, resumed, usual)
   span = @span_cut_early(piece, room) else return piece
   @piece_of(start, resumed, @cut_after(piece.shown.start, span, room) else panic("the span fits"))
 }
@@ -117,7 +143,8 @@ fn MarkdownCutter.best_cut(
 
     stops = @stops_that_fit(shown_start, room, window)
     furthest = stops.last() else break
-    found = @best_of(stops, shown_start, resumed, room, prized, goal)
+    nearby = resumed + @base.spans.starting_in(Range { start: shown_start, end: furthest.end })
+    found = @best_of(stops, shown_start, nearby, room, prized, goal)
     if found is some(cut) and not (cut.is_forced and cut.end < (best?.end else 0)) { best = cut }
     if furthest.end - shown_start <= window or furthest.end == @base.text.size { break }
     is_forced = found?.is_forced else true
@@ -133,7 +160,7 @@ fn MarkdownCutter.best_of(
   self,
   all: [Stop],
   shown_start: Size,
-  resumed: [Range],
+  nearby: [Range],
   room: Int,
   prized: Boundary,
   goal: Goal?,
@@ -150,7 +177,6 @@ fn MarkdownCutter.best_of(
     decreases stops.size
 
     reach = Range { start: first, end: furthest.end }
-    nearby = resumed + @base.spans.starting_in(Range { start: shown_start, end: reach.end })
     stop = @base.stop_for_goal(stops, reach, nearby, goal)
       else if reach.end == @base.text.size {
         furthest

@@ -3,30 +3,40 @@
 import ../message { Range }
 import ./reading { Reading }
 
-pub data Headings {
-  // Each row of headings, along with the first byte of the text that follows it, if any does.
-  rows: List<Range> = [],
-  // Where a heading begins that's the last thing in the message.
-  last: Size? = none,
+// Headings that only have white space between them.
+pub data Row {
+  // From the first heading through the first byte of the text after the last, or else to the end.
+  range: Range,
+  // The last heading, without any white space at its end.
+  last: Range,
+  has_text: Bool = false,
 }
 
+pub data Headings { rows: List<Row> = [] }
+
 pub fn Headings.find(source: Reading) -> Headings {
-  var rows = List<Range>(), row_start: Size? = none, last: Size? = none, start = 0
+  var rows = List<Row>(), open: Row? = none, start = 0
   for line in source.text.split('\n') {
     if marker_size(source, start) is not none {
-      row_start = row_start else start
-      last = start
-    } else if row_start is some(first) and text_offset(source, start, line) is some(offset) {
-      rows.push(Range { start: first, end: start + offset + 1 })
-      row_start = none
-      last = none
+      open = Row {
+        range: Range { start: open?.range.start else start, end: source.text.size },
+        last: Range { start, end: start + line.trim_end().size },
+      }
+    } else if open is some(row) and text_offset(source, start, line) is some(offset) {
+      rows.push(Row {
+        ..row,
+        range: Range { ..row.range, end: start + offset + 1 },
+        has_text: true,
+      })
+
+      open = none
     }
 
     start += line.size + 1
   }
 
-  if row_start is some(first) { rows.push(Range { start: first, end: source.text.size }) }
-  Headings { rows, last }
+  if open is some(row) { rows.push(row) }
+  Headings { rows }
 }
 
 // If a heading begins here, returns the size of its signs and their space.
@@ -48,8 +58,19 @@ fn text_offset(source: Reading, start: Size, line: Str) -> Size? {
   none
 }
 
+// Returns the first row that ends after this offset.
+pub fn Headings.row_after(self, at: Size) -> Row? {
+  @rows.get(@rows.partition_point(row => row.range.end <= at))
+}
+
 // Returns the row that a cut here would divide, or part from its text.
-pub fn Headings.row_cut_at(self, at: Size) -> Range? {
-  row = try @rows.get(@rows.partition_point(each => each.end <= at))
-  if row.is_cut_at(at) { row } else { none }
+pub fn Headings.row_cut_at(self, at: Size) -> Row? {
+  row = try @row_after(at)
+  if row.range.is_cut_at(at) { row } else { none }
+}
+
+// Whether a piece with this range would end with a heading that something follows.
+pub fn Headings.is_stranded_by(self, piece: Range) -> Bool {
+  row = @row_cut_at(piece.end) else return false
+  piece.start < row.last.end and (row.has_text or piece.end <= row.last.start)
 }

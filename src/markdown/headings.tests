@@ -1,7 +1,7 @@
 import ./reading { read_markdown }
 
 fn rows(text: Str) -> Text {
-  Headings.find(read_markdown(text)).rows.map(row => text[row.start..row.end]).join("|")
+  Headings.find(read_markdown(text)).rows.map(row => text[row.range.start..row.range.end]).join("|")
 }
 
 test "a heading is a line that begins with one to six signs and a space" {
@@ -29,8 +29,8 @@ test "a heading's text begins after any white space and openers" {
 
 test "a row that has no text runs to the end" {
   expect rows("a\n# b\n# c\n\n") == "# b\n# c\n\n"
-  expect Headings.find(read_markdown("a\n# b\n# c\n\n")).last == 6
-  expect Headings.find(read_markdown("a\n# b\nc")).last is none
+  expect Headings.find(read_markdown("a\n# b\n# c\n\n")).rows.map(row => (row.last, row.has_text))
+    == [(Range { start: 6, end: 9 }, false)]
 }
 
 test "a cut is in a row from after its first sign up to its text" {

@@ -1,0 +1,115 @@
+// How a heading is kept with what follows it. The first tests are the ticket's cases.
+
+import parts { Options, Part, Range }
+
+fn range(start: Size, end: Size) -> Range { Range { start, end } }
+
+fn split(markdown: Str, limit: Size) -> List<Part> {
+  parts.split_markdown(markdown, Options { limit })
+}
+
+fn texts(all: [Part]) -> List<Text> { all.map(part => part.text) }
+
+const harbor = "The harbor is shut today.\n\n## Tides\n\nHigh water is at noon."
+
+test "a heading moves on to the part that has its text" {
+  all = split(harbor, 42)
+  expect texts(all)
+    == ["The harbor is shut today. (1/2)", "## Tides\n\nHigh water is at noon. (2/2)"]
+  expect all.map(part => part.range) == [range(0, 27), range(27, 59)]
+}
+
+test "headings in a row move together" {
+  expect texts(
+    split("The harbor is shut today.\n\n# Sea\n\n## Tides\n\nHigh water is at noon.", 48)
+  ) == ["The harbor is shut today. (1/2)", "# Sea\n\n## Tides\n\nHigh water is at noon. (2/2)"]
+}
+
+test "a part that begins with a heading goes on past it" {
+  expect texts(split("## Tides and winds\n\nHigh water is at noon.", 36))
+    == ["## Tides and winds\n\nHigh water (1/2)", "is at noon. (2/2)"]
+}
+
+test "a heading that fills its part stays there" {
+  expect texts(split("## Tides and winds\n\nHigh water.", 24))
+    == ["## Tides and winds (1/2)", "High water. (2/2)"]
+}
+
+test "a # without a space makes no heading" {
+  expect texts(split("The harbor is shut today.\n\n#harbor\n\nHigh water is at noon.", 42))
+    == ["The harbor is shut today.\n\n#harbor (1/2)", "High water is at noon. (2/2)"]
+}
+
+// Splits without numbering, joins the parts with bars, and gives each a ! for every span it
+// reports.
+fn cut(markdown: Str, limit: Size, keeps_spaces: Bool = false) -> Text {
+  parts.split_markdown(markdown, Options { limit, numbering: `{text}`, keeps_spaces })
+    .map(part => part.text + "!".repeat(part.cut_spans.size))
+    .join("|")
+}
+
+test "a part ends at the best of the other places, before the heading or after it" {
+  expect cut("aaaa bbbb\n\n# c\n\ndd ee ff", 18) == "aaaa bbbb|# c\n\ndd ee ff"
+  expect cut("aaaa\n\n# bbb c\n\ndd ee ff", 18) == "aaaa\n\n# bbb c\n\ndd|ee ff"
+  expect cut("aaaa bbbb\n\nc\n# d\n\neeee", 18) == "aaaa bbbb|c\n# d\n\neeee"
+  expect cut("a\n\n# bb cc dd\ne", 12) == "a|# bb cc dd\ne"
+}
+
+test "a heading is kept with a list, a quote or code" {
+  expect cut("aaaa\n# b\n- c d", 9) == "aaaa|# b\n- c d"
+  expect cut("aaaaaaa\n# b\n> \n> c", 15) == "aaaaaaa|# b\n> \n> c"
+  expect cut("aaaa\n# b\n```\nc\n```", 13) == "aaaa|# b\n```\nc\n```"
+  expect cut("aaaa\n# b\n**c d**", 9) == "aaaa|# b\n**c**|**d**"
+  expect cut("aaaa\r\n# b\r\nc d", 9, keeps_spaces: true) == "aaaa\r\n|# b\r\nc d"
+}
+
+test "no word or span is cut to keep a heading, so it stays where it was" {
+  expect cut("a\n# b\ncccccc", 9) == "a\n# b|cccccc"
+  expect cut("a\n# b\ncccccccccc", 9) == "a\n# b|ccccccccc|c"
+  expect cut("a\n# b\n[c d](e)", 9) == "a\n# b|[c d](e)"
+  expect cut("a\n# b\n```\nc\nd\ne\n```", 14) == "a\n# b|```\nc\nd\ne\n```"
+}
+
+test "a heading that can't be kept doesn't stop an earlier one from being kept" {
+  expect cut("# aaaaaa\n\nb\n# c\nddddddddddddd", 15) == "# aaaaaa\n\nb\n# c|ddddddddddddd"
+}
+
+test "a row that can't be kept is cut as usual" {
+  expect cut("# aaaa\n# b\ncc dd", 10) == "# aaaa\n# b|cc dd"
+}
+
+test "a heading that's cut doesn't get its # again, and its rest is kept with its text" {
+  expect cut("# aaa bbb ccccc\n\nd e f", 9) == "# aaa bbb|ccccc\n\nd|e f"
+}
+
+test "once a heading has been left behind, the blank lines after it are cut as usual" {
+  expect cut("# aaaaaaaa\n> \n> \n> b cccc", 10) == "# aaaaaaaa|> \n> |> b cccc"
+}
+
+test "a cut in a heading that ends the message isn't moved, but one before it in its row is" {
+  expect cut("a\n\n# bbb ccc\n", 10) == "a\n\n# bbb|ccc"
+  expect cut("aaaa\n# b\n# cc", 10) == "aaaa|# b\n# cc"
+}
+
+test "a heading is judged by the room in the part that it would move to" {
+  options = Options { limit: 11, numbering: `{text} {part}` }
+  eight = "aaaaaaaaa ".repeat(8)
+  expect texts(parts.split_markdown(eight + "b\n# c\ndddd", options))[8..]
+    == ["b 9", "# c\ndddd 10"]
+  expect texts(parts.split_markdown(eight + "b\n# c\nddddd", options))[8..]
+    == ["b\n# c 9", "ddddd 10"]
+}
+
+// The block only has room for its fences if the total has one digit.
+const tight_block = "```abcdefgh\nx\n```\n"
+
+test "parts are filled further if keeping a heading would have the message refused" {
+  markdown = tight_block + "aaaaaaaaaaaaaaaaa ".repeat(6) + "bbbbbbbbb\n# c\n\nddd eeee ffff gggg"
+  expect texts(split(markdown, 24))[7..] == ["bbbbbbbbb\n# c\n\nddd (8/9)", "eeee ffff gggg (9/9)"]
+}
+
+test "if that doesn't help, the heading is given up" {
+  markdown =
+    tight_block + "aaaaaaaaaaaaaaaaa ".repeat(6) + "bbbbbbbbbbbb\n# c\n\ndddd eeee ffff ggg"
+  expect texts(split(markdown, 24))[7..] == ["bbbbbbbbbbbb\n# c (8/9)", "dddd eeee ffff ggg (9/9)"]
+}
