@@ -30,6 +30,14 @@ test "a part that begins with a heading goes on past it" {
     == ["## Tides and winds\n\nHigh water (1/2)", "is at noon. (2/2)"]
 }
 
+test "a block that's too long for a part begins beside its heading" {
+  all = split("## Run\n```sh\ntide north\nwind east\nswell west\n```", 40)
+  expect texts(all)
+    == ["## Run\n```sh\ntide north\n```\n (1/2)", "```sh\nwind east\nswell west\n```\n (2/2)"]
+  expect all.map(part => part.range) == [range(0, 24), range(24, 48)]
+  expect all.map(part => part.cut_spans) == [[range(7, 48)], []]
+}
+
 test "a heading that fills its part stays there" {
   expect texts(split("## Tides and winds\n\nHigh water.", 24))
     == ["## Tides and winds (1/2)", "High water. (2/2)"]
@@ -68,6 +76,21 @@ test "no word or span is cut to keep a heading, so it stays where it was" {
   expect cut("a\n# b\ncccccccccc", 9) == "a\n# b|ccccccccc|c"
   expect cut("a\n# b\n[c d](e)", 9) == "a\n# b|[c d](e)"
   expect cut("a\n# b\n```\nc\nd\ne\n```", 14) == "a\n# b|```\nc\nd\ne\n```"
+}
+
+test "a span that's too long begins a new part, along with its heading" {
+  expect cut("a\n# b\n```\nc\nd\ne\nf\ng\n```", 15) == "a|# b\n```\nc\nd\n```!|```\ne\nf\ng\n```"
+  expect cut("a\n# b\n> **[c d e f](g)**", 15) == "a|# b\n> **[c d** !|> **e f](g)**"
+}
+
+test "a long block's first line is only cut beside a heading if it's too long as well" {
+  expect cut("a\n# b\n```\ncc dd\ne\n```", 14) == "a\n# b|```\ncc dd\n```!|```\ne\n```"
+  expect cut("a\n# b\n```\nc dd ee\n```", 14) == "a|# b\n```\nc \n```!!|```\ndd ee\n```"
+}
+
+test "a span is judged alone with the markers that touch it" {
+  expect cut("# a\n**`b c d`**", 11) == "# a|**`b c d`**"
+  expect cut("# a\n**`b c dd`**", 11) == "# a\n**`b`**!|**` c dd`**"
 }
 
 test "a heading that can't be kept doesn't stop an earlier one from being kept" {

@@ -270,8 +270,17 @@ pub fn MarkdownCutter.span_cut_early(self, piece: Piece, room: Int) -> Range? {
   claim if result is some(span) { piece.shown.start < span.end }
 
   piece.cut_spans.first_where(span => {
-    span.start >= piece.range.start and @cut_after(piece.shown.start, span, room) is not none
+    span.start >= piece.range.start and @fits_alone(span, piece.shown.start, room)
   })
+}
+
+// Whether the span fits in a piece that begins with its openers, from `earliest` on.
+fn MarkdownCutter.fits_alone(self, span: Range, earliest: Size, room: Int) -> Bool {
+  proved require earliest < span.end
+
+  var start = max(span.start, earliest)
+  while start > earliest and @writer.source.looks[start - 1].role.side == :opens { start -= 1 }
+  start < span.end and @cut_after(start, span, room) is not none
 }
 
 // As `Cutter.cuts_word_early`.

@@ -69,6 +69,12 @@ pub fn Headings.row_cut_at(self, at: Size) -> Row? {
   if row.range.is_cut_at(at) { row } else { none }
 }
 
+// If this offset is among a row's headings, returns where their text begins.
+pub fn Headings.text_after(self, at: Size) -> Size? {
+  row = try @row_after(at)
+  if row.has_text and row.range.start <= at < row.last.end { row.range.end - 1 } else { none }
+}
+
 // Whether a piece with this range would end with a heading that something follows.
 pub fn Headings.is_stranded_by(self, piece: Range) -> Bool {
   row = @row_cut_at(piece.end) else return false

@@ -47,7 +47,8 @@ fn MarkdownCutter.can_keep(self, row: Range, room: Int) -> Bool {
   @best_of(stops, row.start, [], room, :word, none) is not none
 }
 
-// No word or span is cut for a heading's sake.
+// No word or span is cut for a heading's sake. But a span that's too long anyway may begin a piece
+// along with its headings.
 fn MarkdownCutter.stops_between_words(
   self,
   start: Size,
@@ -60,6 +61,12 @@ fn MarkdownCutter.stops_between_words(
 
   stops = @stops_that_fit(start, room, window)
   reach = Range { start, end: stops.last()?.end else start }
-  is_barred = spans.interiors(resumed + @base.spans.starting_in(reach), reach)
+  text_start = @headings.text_after(start)
+  spared = @base.spans.starting_in(reach).filter(span => {
+    is_first = text_start is some(at) and span.start <= at < span.end
+    not is_first or @fits_alone(span, start, room)
+  })
+
+  is_barred = spans.interiors(resumed + spared, reach)
   stops.filter(stop => @base.wholeness(stop.end) == :word and not is_barred[stop.end - start])
 }
