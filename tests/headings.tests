@@ -19,6 +19,16 @@ test "a heading moves on to the part that has its text" {
   expect all.map(part => part.range) == [range(0, 27), range(27, 59)]
 }
 
+// The numbering is in the way of a heading.
+fn after_numbers(markdown: Str, limit: Size) -> List<Text> {
+  texts(parts.split_markdown(markdown, Options { limit, numbering: `{part}/{total} {text}` }))
+}
+
+test "a line break goes between the numbering and a heading" {
+  expect after_numbers(harbor, 40)
+    == ["1/2 The harbor is shut today.", "2/2 \n## Tides\n\nHigh water is at noon."]
+}
+
 test "headings in a row move together" {
   expect texts(
     split("The harbor is shut today.\n\n# Sea\n\n## Tides\n\nHigh water is at noon.", 48)
@@ -135,4 +145,36 @@ test "if that doesn't help, the heading is given up" {
   markdown =
     tight_block + "aaaaaaaaaaaaaaaaa ".repeat(6) + "bbbbbbbbbbbb\n# c\n\ndddd eeee ffff ggg"
   expect texts(split(markdown, 24))[7..] == ["bbbbbbbbbbbb\n# c (8/9)", "dddd eeee ffff ggg (9/9)"]
+}
+
+test "a part ends earlier to make room for the line break" {
+  expect after_numbers(harbor, 36)[1..] == ["2/3 \n## Tides\n\nHigh water is at", "3/3 noon."]
+}
+
+test "the line break is left out if the heading's text needs its room" {
+  expect after_numbers("a\n# b\nccc ddd", 11) == ["1/3 a", "2/3 # b\nccc", "3/3 ddd"]
+}
+
+test "a heading that can't be kept only gets the line break if its usual cut leaves room" {
+  expect after_numbers("# a b\nccccc", 10) == ["1/2 \n# a b", "2/2 ccccc"]
+  expect after_numbers("# a b\ncccc", 9) == ["1/2 # a b", "2/2 cccc"]
+  expect after_numbers("aaaaa\n# b c", 9) == ["1/2 aaaaa", "2/2 # b c"]
+  expect after_numbers("# a\nb c", 5) == ["1/4 #", "2/4 a", "3/4 b", "4/4 c"]
+}
+
+test "a message that fits in one numbered part isn't split for the line break" {
+  options = Options { limit: 11, numbering: `{part}/{total} {text}`, numbers_lone_part: true }
+  expect texts(parts.split_markdown("# a\nb c", options)) == ["1/1 # a\nb c"]
+  expect texts(parts.split_markdown("# a\nbc", options)) == ["1/1 \n# a\nbc"]
+}
+
+test "numbering that ends its line needs no line break, and nor does the rest of a heading" {
+  options = Options { limit: 8, numbering: "\{part}\n\{text}" }
+  expect texts(parts.split_markdown("aaaa\n# b\nc", options)) == ["1\naaaa", "2\n# b\nc"]
+  expect after_numbers("# aaa # bbb", 10) == ["1/2 \n# aaa", "2/2 # bbb"]
+}
+
+test "a style that crosses into a heading is reopened after its #" {
+  expect cut("*aaaa\n# b\nc*", 8) == "*aaaa*|# *b\nc*"
+  expect after_numbers("*aaaaa\n# b\nc*", 12) == ["1/2 *aaaaa*", "2/2 \n# *b\nc*"]
 }

@@ -86,14 +86,15 @@ pub fn MarkdownCutter.piece_from(
     @is_sound(result) and @base.options.exact_cost(result.markdown) <= room
   }
 
-  usual = @best_cut(start, resumed, room, prized, goal)
+  usual = @front_heading(@best_cut(start, resumed, room, prized, goal), room)
   if @cut_for_headings(usual, resumed, room, next_room, prized, goal) is some(cut) {
-    return @piece_of(start, resumed, cut)
+    return @piece_of(start, resumed, @front_heading(cut, room))
   }
 
   piece = @piece_of(start, resumed, usual)
   span = @span_cut_early(piece, room) else return piece
-  @piece_of(start, resumed, @cut_after(piece.shown.start, span, room) else panic("the span fits"))
+  longer = @cut_after(piece.shown.start, span, room) else panic("the span fits")
+  @piece_of(start, resumed, @front_heading(longer, room))
 }
 
 fn MarkdownCutter.piece_of(self, start: Size, resumed: [Range], take cut: Cut) -> Piece {

@@ -1,4 +1,4 @@
-// Moves a cut that would part a heading from its text.
+// Keeps a heading with its text, and at the start of its line.
 
 part of cutting
 
@@ -17,24 +17,55 @@ fn MarkdownCutter.cut_for_headings(
     cut.shown.start == usual.shown.start and @ends_well(cut, room)
   }
 
+  if @headings.rows.is_empty() { return none }
+
+  // A message that fits in one part isn't split to make room for a line break.
   start = usual.shown.start
-  if not @headings.is_stranded_by(Range { start, end: usual.end }) { return none }
+  is_whole = usual.end == @base.text.size and start == @base.skip_spaces(0)
+  lacks_break = not is_whole and @lacks_break(start, usual.markdown)
+  if not @headings.is_stranded_by(Range { start, end: usual.end }) and not lacks_break {
+    return none
+  }
 
   // As in `best_cut`, a short piece that was forced mustn't cost a look through all of the room.
   window = if usual.is_forced { 4 * max(usual.end - start, first_window) } else { @base.text.size }
-  var stops = @stops_between_words(start, resumed, room, window)
+  stops = @stops_between_words(start, resumed, room, window)
+
+  // Room is left for a line break before a heading, unless its text needs that room.
+  spare = @cost_of(@heading_break(start))
+  if spare > 0 {
+    roomy = stops.filter(stop => stop.cost <= room - spare)
+    if @best_outside_rows(roomy, start, room - spare, next_room, prized, goal) is some(cut) {
+      return cut
+    }
+  }
+
+  @best_outside_rows(stops, start, room, next_room, prized, goal)
+}
+
+fn MarkdownCutter.best_outside_rows(
+  self,
+  stops: [Stop],
+  start: Size,
+  room: Int,
+  next_room: Int,
+  prized: Boundary,
+  goal: Goal?,
+) -> Cut? {
+  proved require every stop in stops { @is_stop_from(start, stop.shown_end, stop.end) }
+  claim if result is some(cut) { cut.shown.start == start and @ends_well(cut, room) }
 
   // Only the last row that the piece reaches can lack its text. One that the next piece couldn't
   // keep either is cut like any other text.
   last_row = @headings.row_cut_at((try stops.last()).end)
   is_hopeless =
     last_row is some(row) and start < row.range.start and not @can_keep(row.range, next_room)
-  stops.retain(stop => {
+  allowed = stops.filter(stop => {
     row = @headings.row_cut_at(stop.end)
     row is none or (is_hopeless and row == last_row)
   })
 
-  @best_of(stops, start, [], room, prized, goal)
+  @best_of(allowed, start, [], room, prized, goal)
 }
 
 // Whether a piece that begins with this row has room for the start of its text.
@@ -69,4 +100,26 @@ fn MarkdownCutter.stops_between_words(
 
   is_barred = spans.interiors(resumed + spared, reach)
   stops.filter(stop => @base.wholeness(stop.end) == :word and not is_barred[stop.end - start])
+}
+
+// Rewrites a cut so that a heading at its start begins its line, if there's room for that.
+fn MarkdownCutter.front_heading(self, take cut: Cut, room: Int) -> Cut {
+  claim result.end == cut.end and result.shown == cut.shown
+  claim result.markdown == cut.markdown or @base.options.exact_cost(result.markdown) <= room
+
+  start = cut.shown.start
+  if headings.marker_size(@writer.source, start) is none { return cut }
+  if @heading_break(start).is_empty() and cut.markdown.starts_with("#") { return cut }
+  fronter = Writer { ..@writer, fronts_heading: true }
+  markdown = fronter.write(cut.shown, text => @cost_of(text) <= room) else return cut
+  Cut { ..cut, markdown }
+}
+
+// What has to go between the numbering and a heading that begins here, if one does.
+fn MarkdownCutter.heading_break(self, start: Size) -> Str {
+  if headings.marker_size(@writer.source, start) is none { "" } else { @writer.frame.line_break() }
+}
+
+fn MarkdownCutter.lacks_break(self, start: Size, markdown: Str) -> Bool {
+  not markdown.starts_with(@heading_break(start))
 }

@@ -3,12 +3,18 @@
 import unicode
 import ../message { Range }
 import ./draft { Draft }
+import ./headings
 import ./reading { Look, Reading, begins_with_break }
 
 // The numbering on each side of a part's text. Any digits read alike, so one serves for all parts.
 pub data Frame { before: Text = "", after: Text = "" }
 
-pub data Writer { source: read Reading, frame: Frame }
+pub data Writer {
+  source: read Reading,
+  frame: Frame,
+  // Whether a heading at a range's start is written so that it begins its line.
+  fronts_heading: Bool = false,
+}
 
 // Which of a part's ordinary signs get a backslash.
 pub type Escaping = no_signs | end_signs | all_signs
@@ -52,7 +58,10 @@ pub fn Writer.write_escaping(
 fn Writer.draft(self, shown: Range, escaping: Escaping, parting: Parting) -> Draft {
   var draft = Draft()
   if shown.start == shown.end { return draft }
-  solid = @solid_in(shown)
+
+  // Styles are reopened after a heading's marker, as they are after a quote's.
+  solid =
+    @solid_in(Range { ..shown, start: min(shown.start + @fronted_size(shown.start), shown.end) })
   draft.add(if parting.is_before { gap_beside(@frame.before) } else { @break_before(shown.start) })
   draft.add_markers(@quote_marker(shown.start))
   draft.add(@source.text[shown.start..solid.start])
@@ -138,12 +147,22 @@ fn Writer.solid_in(self, shown: Range) -> Range {
   Range { start: start else end, end }
 }
 
-// A fence or a quote has to begin its line.
+// The size of the heading's marker that's here, if that has to begin its line, or else 0.
+fn Writer.fronted_size(self, start: Size) -> Size {
+  if @fronts_heading { headings.marker_size(@source, start) else 0 } else { 0 }
+}
+
+// A fence or a quote has to begin its line, and a heading should.
 pub fn Writer.break_before(self, start: Size) -> Str {
   look = @source.looks[start]
-  begins_line = look.line == :quote or look.role is :block_opener | :block
-  is_in_way = not @frame.before.is_empty() and not @frame.before.ends_with("\n")
-  if begins_line and is_in_way { "\n" } else { "" }
+  begins_line =
+    look.line == :quote or look.role is :block_opener | :block or @fronted_size(start) > 0
+  if begins_line { @frame.line_break() } else { "" }
+}
+
+// What it takes for the text to begin a line.
+pub fn Frame.line_break(self) -> Str {
+  if @before.is_empty() or @before.ends_with("\n") { "" } else { "\n" }
 }
 
 // A fence has to end its line.
