@@ -21,7 +21,7 @@
 ## Other rules
 - Numbers are written in digits, as in `part 2 of 5`.
 - Where digits differ in cost, room for "10" can make 11 parts while room for "11" makes 10. Then the first of these that works is used:
-  1. The parts that the smaller room makes, if it cuts no span or word that fits with their total.
+  1. The parts that the smaller room makes, if it cuts no span or word that fits with their total, and leaves no heading without text or a line break that would fit.
   2. The least total, within ten of that one, that's exact or is made true by more cuts between words.
   3. The parts that the smaller room makes, if it cuts no span that fits.
   4. The least such total that's made true by cuts inside words. So rule 7 gives way to rule 3.
@@ -61,6 +61,7 @@ For Markdown:
 - A heading only moves on if it can be kept in the next part, judged with that part's number. The rest of a heading that was cut is kept with its text too, if it can be.
 - Headings in a row at the message's end stay together if they fit in one part, though a cut inside the last of them isn't moved.
 - If keeping headings makes so many parts that the message would be refused, every part ends at the last word that it may. If that fails too, the message is cut as if it had no headings.
+- Less room can make fewer parts, by leaving a heading behind. So the steps for uneven digits may be needed even where all digits cost the same.
 - Cuts that are added to make a total true go outside headings, and not between one and its text.
 - A heading doesn't end a paragraph's styles. One that crosses into a heading is reopened after the `#` and its space.
 - A `#` in ordinary text gets no backslash, even if a cut puts it at the start of a part.

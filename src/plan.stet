@@ -201,7 +201,7 @@ fn Planner.packed_pieces(self, packings: [Boundary] = [:word, :grapheme, :char])
 }
 
 // These pieces were cut with less room than their total leaves them. They'll do, unless that cut a
-// span or a word. A word is only given up where that's the way to keep a span whole.
+// span, a word or a heading. A word is only given up where that's the way to keep a span whole.
 fn Planner.keep_or_replace(self, take cramped: List<Piece>, reserve: Int) -> List<Piece>
     fails Problem {
   proved require reserve == @pattern.exact_cost_of_total(cramped.size), @fit(cramped, reserve)
@@ -212,7 +212,7 @@ fn Planner.keep_or_replace(self, take cramped: List<Piece>, reserve: Int) -> Lis
   claim if succeeds { @is_final(result) }
   claim if fails problem { @justifies(problem) }
 
-  var hurt_span: Range? = none, hurts_word = false
+  var hurt_span: Range? = none, hurts_word = false, hurts_heading = false
   for index, piece in cramped {
     invariant if hurt_span is none { @spare_spans(cramped[..index], reserve) }
 
@@ -224,9 +224,12 @@ fn Planner.keep_or_replace(self, take cramped: List<Piece>, reserve: Int) -> Lis
 
     hurt_span = hurt_span else found
     hurts_word = hurts_word or @cuts_word_early(piece, room)
+    if @markdown is some(markdown) and not hurts_heading {
+      hurts_heading = markdown.slights_heading(piece, room, @room(index + 2, reserve))
+    }
   }
 
-  if hurt_span is none and not hurts_word { return cramped }
+  if hurt_span is none and not hurts_word and not hurts_heading { return cramped }
   if @search(cramped.size, :word) is some(pieces) { return pieces }
   span = hurt_span else return cramped
   @search_inside_words(cramped.size) else fail :no_total(span)
@@ -260,7 +263,10 @@ fn Planner.search(self, near: Size, worst: Boundary) -> List<Piece>? {
 fn Planner.goals_for(self, pieces: [Piece], total: Int, worst: Boundary) -> List<Goal>? {
   missing = try Size.of(total - pieces.size)
   var spare = @cutter.spare_cuts(pieces, worst)
-  if @markdown is some(markdown) { spare.retain(at => markdown.may_cut(at)) }
+  if @markdown is some(markdown) {
+    spare.retain(at => markdown.may_cut(at) and markdown.headings.row_cut_at(at) is none)
+  }
+
   if spare.size < missing { return none }
   var ends = pieces.map(piece => piece.range.end)
   ends.extend(spare.last_items(missing))

@@ -178,3 +178,31 @@ test "a style that crosses into a heading is reopened after its #" {
   expect cut("*aaaa\n# b\nc*", 8) == "*aaaa*|# *b\nc*"
   expect after_numbers("*aaaaa\n# b\nc*", 12) == ["1/2 *aaaaa*", "2/2 \n# *b\nc*"]
 }
+
+// Room for "10" makes 11 parts, and room for "11" makes 10, as in totals.tests.
+fn pixels(c: Char) -> u32 {
+  if c is ' ' | '1' { 2 } else { 4 }
+}
+
+fn with_uneven_digits(markdown: Str) -> List<Text> {
+  options = Options { limit: 40, cost: pixels, numbering: `{text} {part}/{total}` }
+  texts(parts.split_markdown(markdown, options))
+}
+
+test "a heading that can be kept with the true total is kept, by a cut that's added" {
+  all = with_uneven_digits("# xx1\nxx" + " yyyyy".repeat(8) + " yy yy")
+  expect all[0] == "# xx1\nxx 1/11"
+  expect all[8..] == ["yyyyy 9/11", "yy 10/11", "yy 11/11"]
+}
+
+test "a cut that's added doesn't part a heading from its text" {
+  all = with_uneven_digits("xxxxxxx" + " yyyyy".repeat(7) + " yy yy\n# z\nz")
+  expect all[8..] == ["yy 9/11", "yy 10/11", "# z\nz 11/11"]
+}
+
+test "a heading isn't left behind with a total that has room for it" {
+  // Keeping it makes ten parts, and with that total it has no room.
+  options = Options { limit: 13, numbering: `{text} {part}/{total}` }
+  expect texts(parts.split_markdown("aaaaaaaa ".repeat(7) + "b\n# c\nddddd e", options))[7..]
+    == ["b\n# c 8/10", "ddddd 9/10", "e 10/10"]
+}

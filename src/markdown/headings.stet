@@ -75,8 +75,9 @@ pub fn Headings.text_after(self, at: Size) -> Size? {
   if row.has_text and row.range.start <= at < row.last.end { row.range.end - 1 } else { none }
 }
 
-// Whether a piece with this range would end with a heading that something follows.
-pub fn Headings.is_stranded_by(self, piece: Range) -> Bool {
-  row = @row_cut_at(piece.end) else return false
-  piece.start < row.last.end and (row.has_text or piece.end <= row.last.start)
+// Returns the row that a piece with this range would end with, if something follows that heading.
+pub fn Headings.stranded_by(self, piece: Range) -> Row? {
+  row = try @row_cut_at(piece.end)
+  is_followed = row.has_text or piece.end <= row.last.start
+  if piece.start < row.last.end and is_followed { row } else { none }
 }

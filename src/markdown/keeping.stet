@@ -23,7 +23,7 @@ fn MarkdownCutter.cut_for_headings(
   start = usual.shown.start
   is_whole = usual.end == @base.text.size and start == @base.skip_spaces(0)
   lacks_break = not is_whole and @lacks_break(start, usual.markdown)
-  if not @headings.is_stranded_by(Range { start, end: usual.end }) and not lacks_break {
+  if @headings.stranded_by(Range { start, end: usual.end }) is none and not lacks_break {
     return none
   }
 
@@ -59,7 +59,7 @@ fn MarkdownCutter.best_outside_rows(
   // keep either is cut like any other text.
   last_row = @headings.row_cut_at((try stops.last()).end)
   is_hopeless =
-    last_row is some(row) and start < row.range.start and not @can_keep(row.range, next_room)
+    last_row is some(row) and start < row.range.start and not @can_keep(row.range.start, next_room)
   allowed = stops.filter(stop => {
     row = @headings.row_cut_at(stop.end)
     row is none or (is_hopeless and row == last_row)
@@ -68,14 +68,31 @@ fn MarkdownCutter.best_outside_rows(
   @best_of(allowed, start, [], room, prized, goal)
 }
 
-// Whether a piece that begins with this row has room for the start of its text.
-fn MarkdownCutter.can_keep(self, row: Range, room: Int) -> Bool {
-  require @base.text.is_boundary(row.start)
+// Whether a piece that begins here, in a row of headings, has room for the start of their text.
+fn MarkdownCutter.can_keep(self, start: Size, room: Int) -> Bool {
+  require @base.text.is_boundary(start)
 
-  window = (@headings.row_after(row.end)?.range.start else @base.text.size) - row.start
-  stops = @stops_between_words(row.start, [], room, window)
-    .filter(stop => @headings.row_cut_at(stop.end) is none)
-  @best_of(stops, row.start, [], room, :word, none) is not none
+  row = @headings.row_after(start) else panic("it begins in a row")
+  window = (@headings.row_after(row.range.end)?.range.start else @base.text.size) - start
+  stops = @stops_between_words(start, [], room, window).filter(stop => stop.end >= row.range.end)
+  @best_of(stops, start, [], room, :word, none) is not none
+}
+
+// Whether the piece leaves a heading without its text or its line break, though there's room here.
+pub fn MarkdownCutter.slights_heading(self, piece: Piece, room: Int, next_room: Int) -> Bool {
+  if @headings.rows.is_empty() { return false }
+  start = piece.shown.start
+  if @lacks_break(start, piece.markdown) {
+    cut = Cut { end: piece.range.end, shown: piece.shown, markdown: piece.markdown }
+    if not @lacks_break(start, @front_heading(cut, room).markdown) { return true }
+  }
+
+  row = @headings.stranded_by(Range { start, end: piece.range.end }) else return false
+  if start < row.range.start {
+    @can_keep(row.range.start, next_room)
+  } else {
+    @can_keep(start, room)
+  }
 }
 
 // No word or span is cut for a heading's sake. But a span that's too long anyway may begin a piece
