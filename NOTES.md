@@ -61,7 +61,7 @@ For Markdown:
 - A heading only moves on if it can be kept in the next part, judged with that part's number. The rest of a heading that was cut is kept with its text too, if it can be.
 - Headings in a row at the message's end stay together if they fit in one part, though a cut inside the last of them isn't moved.
 - If keeping headings makes so many parts that the message would be refused, every part ends at the last word that it may. If that fails too, the message is cut as if it had no headings.
-- Less room can make fewer parts, by leaving a heading behind. So the steps for uneven digits may be needed even where all digits cost the same.
+- Less room can make fewer parts, by leaving a heading behind. So the steps for uneven digits may be needed even where all digits cost the same, and a heading isn't kept if the longer total that this would make takes its room.
 - Cuts that are added to make a total true go outside headings, and not between one and its text.
 - A heading doesn't end a paragraph's styles. One that crosses into a heading is reopened after the `#` and its space.
 - A `#` in ordinary text gets no backslash, even if a cut puts it at the start of a part.

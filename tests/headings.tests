@@ -1,6 +1,7 @@
 // How a heading is kept with what follows it. The first tests are the ticket's cases.
 
 import parts { Options, Part, Range }
+import ./markdown_rules { lumpy }
 
 fn range(start: Size, end: Size) -> Range { Range { start, end } }
 
@@ -77,6 +78,7 @@ test "a heading is kept with a list, a quote or code" {
   expect cut("aaaa\n# b\n- c d", 9) == "aaaa|# b\n- c d"
   expect cut("aaaaaaa\n# b\n> \n> c", 15) == "aaaaaaa|# b\n> \n> c"
   expect cut("aaaa\n# b\n```\nc\n```", 13) == "aaaa|# b\n```\nc\n```"
+  expect cut("aaaa\n# b\n` ` cccccc", 9) == "aaaa|# b\n` `|cccccc"
   expect cut("aaaa\n# b\n**c d**", 9) == "aaaa|# b\n**c**|**d**"
   expect cut("aaaa\r\n# b\r\nc d", 9, keeps_spaces: true) == "aaaa\r\n|# b\r\nc d"
 }
@@ -109,6 +111,13 @@ test "a heading that can't be kept doesn't stop an earlier one from being kept" 
 
 test "a row that can't be kept is cut as usual" {
   expect cut("# aaaa\n# b\ncc dd", 10) == "# aaaa\n# b|cc dd"
+}
+
+test "a heading that can't be kept is cut as usual, even if the best cut can't be written" {
+  markdown =
+    "\n\n__ * _é * _\n# 7~ ***bc *** #7_ *~~ 7_ _\n# \n\n## a\n *7 **你~~ **  * ~~ Def *  * 你*你"
+  options = Options { limit: 13, numbering: `{text}`, cost: lumpy }
+  expect parts.split_markdown(markdown, options)[2].range == range(12, 17)
 }
 
 test "a heading that's cut doesn't get its # again, and its rest is kept with its text" {
@@ -205,4 +214,20 @@ test "a heading isn't left behind with a total that has room for it" {
   options = Options { limit: 13, numbering: `{text} {part}/{total}` }
   expect texts(parts.split_markdown("aaaaaaaa ".repeat(7) + "b\n# c\nddddd e", options))[7..]
     == ["b\n# c 8/10", "ddddd 9/10", "e 10/10"]
+}
+
+test "if no total is exact either, a heading stays behind rather than lengthen the total" {
+  command = "_`a very long command`_"
+  markdown = "a\n# A\n## Sea\n> \n> so it goes\n## Sea\n\n[a tide](b) c\n# Ebb. Flow\n\n{command}\n"
+    + "# Ebb. Flow\n> \n> so it goes\n### Tides and winds\n\n### Tides and winds\r\n{command}\n"
+    + "# A\r\n{command}\n\n"
+  options = Options {
+    limit: 32,
+    numbering: "\{part}\n\{text}\n\{total}",
+    min_fill: 100,
+    keeps_spaces: true,
+  }
+
+  expect texts(parts.split_markdown(markdown, options))[7..]
+    == ["8\n{command}\n# A\n9", "9\n\r\n{command}\n\n\n9"]
 }

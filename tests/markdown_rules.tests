@@ -19,15 +19,18 @@ const vocabularies: List<List<Text>> = [
 
 const words: List<Text> = ["a", "bc", "Def", "é", "你", "7", " ", " ", " ", ". "]
 
+// One message in three has these as well.
+const heading_signs: List<Text> = ["\n# ", "\n# ", "\n\n## ", "\n", "\n\n", "#"]
+
 // These have no markup, and don't touch the text.
-const plain_patterns: List<Text> = [
+pub const plain_patterns: List<Text> = [
   `{text}`,
   `{text} ({part}/{total})`,
   `{part}/{total} {text}`,
   "\{part}\n\{text}\n\{total}",
 ]
 
-const awkward_patterns: List<Text> = [
+pub const awkward_patterns: List<Text> = [
   `{part}{text}{total}`,
   `{text}({part})`,
   `**{part}** {text} _{total}_`,
@@ -36,19 +39,20 @@ const awkward_patterns: List<Text> = [
   "`\{part}` [\{text}",
 ]
 
-fn pick<T: Copy>(edit rng: Rng, items: [T]) -> T { items[rng.below(items.size)] }
+pub fn pick<T: Copy>(edit rng: Rng, items: [T]) -> T { items[rng.below(items.size)] }
 
-fn random_markdown(edit rng: Rng) -> Text {
-  tokens = words + pick(edit rng, vocabularies) + pick(edit rng, vocabularies)
+pub fn random_markdown(edit rng: Rng) -> Text {
+  var tokens = words + pick(edit rng, vocabularies) + pick(edit rng, vocabularies)
+  if rng.below(3) == 0 { tokens.extend(heading_signs) }
   var markdown = ""
   for _ in 0..rng.below(50) { markdown.add(pick(edit rng, tokens)) }
   markdown
 }
 
 // Some characters are free, and digits differ.
-fn lumpy(c: Char) -> u32 { u32(Int(c) % 3) }
+pub fn lumpy(c: Char) -> u32 { u32(Int(c) % 3) }
 
-fn random_options(edit rng: Rng, patterns: [Text]) -> Options {
+pub fn random_options(edit rng: Rng, patterns: [Text]) -> Options {
   var options = Options {
     limit: rng.below(pick(edit rng, [12, 24, 60])) + 10,
     numbering: pick(edit rng, patterns),
@@ -67,7 +71,7 @@ fn random_options(edit rng: Rng, patterns: [Text]) -> Options {
 }
 
 // The numbering on each side of a part's text.
-fn sides(part: Int, total: Int, options: Options) -> (Text, Text) {
+pub fn sides(part: Int, total: Int, options: Options) -> (Text, Text) {
   if total == 1 and not options.numbers_lone_part { return ("", "") }
   filled = model.numbered("|", part, total, options)
   (before, after) = filled.cut('|')
@@ -91,11 +95,24 @@ fn excuse_at(page: Page, at: Int) -> Range? {
   spans_cut_at(page, at).first_where(span => span.kind is :link | :escape)?.range
 }
 
+fn run_of_signs(page: Page, start: Size) -> Size {
+  page.seen.filter(each => each.at >= start).find_where(each => each.c != '#') else 0
+}
+
 fn expect_same_reading(whole: Page, range: Range, alone: Page, inside: Range) {
   (head, tail) = (excuse_at(whole, range.start), excuse_at(whole, range.end))
-  meant =
+  var meant =
     looks_in(whole, Range { start: head?.end else range.start, end: tail?.start else range.end })
   found = looks_in(alone, inside)
+
+  // Styles may be reopened after the marker of a heading that begins the part.
+  first = whole.seen.first_where(each => each.at >= range.start and not each.c.is_space())
+  if whole.headings.any(heading => heading.start == first?.at) and found.first()?.styles == [] {
+    for edit each in meant[..min(run_of_signs(whole, first?.at else 0), meant.size)] {
+      each.styles = []
+    }
+  }
+
   if head is none and tail is none {
     expect found == meant
   } else if head is none {
@@ -123,7 +140,7 @@ fn is_empty_block(markdown: Str, span: Span) -> Bool {
   span.kind == :block and markdown[span.range.start..span.range.end] == span.open + span.close
 }
 
-fn expect_rules(markdown: Str, split: [Part], options: Options) {
+pub fn expect_rules(markdown: Str, split: [Part], options: Options) {
   whole = page_of(markdown)
   may_be_added = ("*_~`\\> \n" + whole.spans.map(span => span.open).join("")).char_list()
   var at = 0, empty_blocks = 0

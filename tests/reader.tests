@@ -11,7 +11,7 @@ pub data Seen { at: Size, c: Char, kind: Kind, is_quoted: Bool = false, styles: 
 // A block's `open` and `close` are its fences' lines, and a line's are its block's.
 pub data Span { range: Range, kind: Kind, open: Text = "", close: Text = "" }
 
-pub data Page { seen: List<Seen> = [], spans: List<Span> = [] }
+pub data Page { seen: List<Seen> = [], spans: List<Span> = [], headings: List<Range> = [] }
 
 data Line { start: Size, text: Text, next: Size }
 
@@ -88,6 +88,10 @@ fn Page.add_block(edit self, markdown: Str, lines: [Line]) {
 }
 
 fn Page.add_line(edit self, markdown: Str, line: Line, edit runs: List<Run>) {
+  if 1 <= run_size(line.text, '#') <= 6 and line.text.trim_start_chars("#").starts_with(" ") {
+    @headings.push(Range { start: line.start, end: line.start + line.text.trim_end().size })
+  }
+
   is_quoted = line.text.starts_with("> ")
   var at = line.start + if is_quoted { 2 } else { 0 }
   while markdown[at..line.start + line.text.size].chars.first() is some(c) {

@@ -3,40 +3,39 @@
 import ../message { Range }
 import ./reading { Reading }
 
-// Headings that only have white space between them.
-pub data Row {
-  // From the first heading through the first byte of the text after the last, or else to the end.
-  range: Range,
-  // The last heading, without any white space at its end.
-  last: Range,
-  has_text: Bool = false,
+// Headings that have no text between them. The range runs through the first byte of the text after
+// them, or to the message's end if there's none.
+pub data Row { range: Range, has_text: Bool }
+
+pub data Headings {
+  // Each heading, without any white space at its end.
+  lines: List<Range> = [],
+  rows: List<Row> = [],
 }
 
-pub data Headings { rows: List<Row> = [] }
-
 pub fn Headings.find(source: Reading) -> Headings {
-  var rows = List<Row>(), open: Row? = none, start = 0
+  var found = Headings {}, row_start: Size? = none, start = 0
   for line in source.text.split('\n') {
     if marker_size(source, start) is not none {
-      open = Row {
-        range: Range { start: open?.range.start else start, end: source.text.size },
-        last: Range { start, end: start + line.trim_end().size },
-      }
-    } else if open is some(row) and text_offset(source, start, line) is some(offset) {
-      rows.push(Row {
-        ..row,
-        range: Range { ..row.range, end: start + offset + 1 },
+      found.lines.push(Range { start, end: start + line.trim_end().size })
+      row_start = row_start else start
+    } else if row_start is some(first) and text_offset(source, start, line) is some(offset) {
+      found.rows.push(Row {
+        range: Range { start: first, end: start + offset + 1 },
         has_text: true,
       })
 
-      open = none
+      row_start = none
     }
 
     start += line.size + 1
   }
 
-  if open is some(row) { rows.push(row) }
-  Headings { rows }
+  if row_start is some(first) {
+    found.rows.push(Row { range: Range { start: first, end: source.text.size }, has_text: false })
+  }
+
+  found
 }
 
 // If a heading begins here, returns the size of its signs and their space.
@@ -69,15 +68,16 @@ pub fn Headings.row_cut_at(self, at: Size) -> Row? {
   if row.range.is_cut_at(at) { row } else { none }
 }
 
-// If this offset is among a row's headings, returns where their text begins.
+// If this offset is in a row, returns where its text begins.
 pub fn Headings.text_after(self, at: Size) -> Size? {
   row = try @row_after(at)
-  if row.has_text and row.range.start <= at < row.last.end { row.range.end - 1 } else { none }
+  if row.has_text and row.range.start <= at { row.range.end - 1 } else { none }
 }
 
 // Returns the row that a piece with this range would end with, if something follows that heading.
 pub fn Headings.stranded_by(self, piece: Range) -> Row? {
   row = try @row_cut_at(piece.end)
-  is_followed = row.has_text or piece.end <= row.last.start
-  if piece.start < row.last.end and is_followed { row } else { none }
+  count = @lines.partition_point(line => line.start < piece.end)
+  is_followed = row.has_text or count < @lines.size
+  if piece.start < @lines[count - 1].end and is_followed { row } else { none }
 }

@@ -29,12 +29,18 @@ test "a heading's text begins after any white space and openers" {
 
 test "a row that has no text runs to the end" {
   expect rows("a\n# b\n# c\n\n") == "# b\n# c\n\n"
-  expect Headings.find(read_markdown("a\n# b\n# c\n\n")).rows.map(row => (row.last, row.has_text))
-    == [(Range { start: 6, end: 9 }, false)]
+  expect Headings.find(read_markdown("a\n# b\n# c\n\n")).rows.map(row => row.has_text) == [false]
 }
 
 test "a cut is in a row from after its first sign up to its text" {
   headings = Headings.find(read_markdown("a\n# b\ncd"))
   at = each(0..=8)
   expect (headings.row_cut_at(at) is not none) == (3 <= at <= 6)
+}
+
+test "a piece only strands a heading that it shows, and that something follows" {
+  headings = Headings.find(read_markdown("a\n# b\n\n\n# c d"))
+  expect headings.stranded_by(Range { start: each(0, 2, 4), end: each(5, 8) }) is not none
+  expect headings.stranded_by(Range { start: 5, end: 8 }) is none
+  expect headings.stranded_by(Range { start: 0, end: each(2, 9, 12, 13) }) is none
 }

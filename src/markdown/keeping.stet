@@ -40,7 +40,8 @@ fn MarkdownCutter.cut_for_headings(
     }
   }
 
-  @best_outside_rows(stops, start, room, next_room, prized, goal)
+  cut = try @best_outside_rows(stops, start, room, next_room, prized, goal)
+  if @headings.row_cut_at(cut.end) == @headings.row_cut_at(usual.end) { none } else { cut }
 }
 
 fn MarkdownCutter.best_outside_rows(
