@@ -52,6 +52,12 @@ fn shapes(size: Size) -> List<(Text, Text)> {
     ("backticks in inline code", "{fence}a" + fill("`a", size) + fence),
     ("one quote", "> " + fill("a > ", size)),
     ("white space", "**a" + fill(" ", size) + "b**"),
+    ("sections", fill("## Tides\n\nHigh water is at noon, and **low** at six.\n\n", size)),
+    ("one row of headings", fill("# a\n\n", size) + "b"),
+    ("one heading", "# " + fill("a ", size) + "\nb"),
+    ("headings that can't be kept", fill("# a\n{"b".repeat(200)}\n", size)),
+    ("a heading of short parts", "# *a " + fill("*http://b* ", less) + "c*\nd"),
+    ("headings among short parts", "*a " + fill("*http://b*\n# c\n", less) + "d*"),
   ]
 }
 
