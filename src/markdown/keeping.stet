@@ -12,7 +12,7 @@ fn MarkdownCutter.cut_for_headings(
   prized: Boundary,
   goal: Goal?,
 ) -> Cut? {
-  proved require @base.text.is_boundary(usual.shown.start)
+  require @base.text.is_boundary(usual.shown.start)
   claim if result is some(cut) {
     cut.shown.start == usual.shown.start and @ends_well(cut, room)
   }
