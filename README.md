@@ -65,6 +65,7 @@ This is the Markdown that's understood. Anything else is ordinary text, includin
 | Escape | A backslash and the ASCII punctuation mark after it. |
 | Styles | Pairs of `**`, `*`, `__`, `_` or `~~` within a paragraph. An opener has no white space after it, and a closer none before it. Underscores inside a word are neither. Styles nest, and `***` is two. |
 | Quote | A line that begins with `> `. |
+| Heading | A line outside a code block that begins with one to six `#` and a space. |
 
 The first four are unbreakable spans, markers included, and so is each line of a code block. Nothing inside them is markup. Where that leaves a choice:
 - A line ends at LF or CR LF. A paragraph ends at a code block or a blank line, even one in a quote.
@@ -80,6 +81,23 @@ Markup is sent as it was written, and a message that fits in one part is unchang
 - A backslash goes before ordinary text that a cut would turn into markup, as in `\> 5 knots`. Failing that, the cut goes elsewhere.
 
 Ranges, reported spans and the offsets in a `Problem` are bytes of the Markdown as you gave it. An opener goes with the text after it, and a closer with the text before it.
+
+### Headings
+A part doesn't end inside a heading, or between a heading and the start of what follows it, whether that's a paragraph, a list, a quote or code. It ends at the best of the other places, before the heading or after that start. Headings in a row stay together. There's no option for this.
+
+With a limit of 42, `"The harbor is shut today.\n\n## Tides\n\nHigh water is at noon."` is sent as these two parts:
+```
+The harbor is shut today. (1/2)
+```
+```
+## Tides
+
+High water is at noon. (2/2)
+```
+- The start is a whole word, or a whole span if that fits in a part alone. A span that's too long anyway begins beside its heading, and is cut between lines or words.
+- If a heading and that start don't fit in a part together, the part ends where it would have if there were no heading. So does a part whose heading is the last thing in the message. No message is refused for a heading's sake.
+- A heading begins its line. If the numbering is in the way, a line break goes between them, and the part ends earlier if it has to. The break is left out if there's no room for it beside the heading and the start of its text, or beside a whole message that fits in one part.
+- A heading that has to be cut doesn't get its `#` again.
 
 ## Options
 | Option | Default | Meaning |
@@ -101,7 +119,7 @@ Ranges, reported spans and the offsets in a `Problem` are bytes of the Markdown 
 
 A part ends at the last place that fits of the best kind: a blank line, a line break, a sentence, a word, a hyphen or slash, a grapheme, and only then any character. If that makes so many parts that their numbering leaves no room, they're filled further, even if that cuts words.
 
-The text isn't packed tighter to save a span. So a span may be cut because short parts before it gave the total another digit, and a `min_fill` of 100 may save it.
+The text isn't packed tighter to save a span. So a span may be cut because short parts before it gave the total another digit, and a `min_fill` of 100 may save it. Keeping headings can add such a digit too.
 
 `split` fails with a `Problem` if some character doesn't fit in a part with its markers and the numbering, if the pattern or a range is malformed, or if two unbreakable spans overlap without nesting. Rarely, it also fails because a span only fits with some totals, and it finds no way to make one of those true (see NOTES.md). `split_markdown` fails in the same ways, except that Markdown has no bad ranges or tangled spans.
 
@@ -160,4 +178,10 @@ For `split_markdown`, these are tested by examples, and on random Markdown again
 - Words in styles and inline code give just the same parts as they do when they're marked by ranges, whatever the digits cost.
 - It doesn't panic.
 
-test/markdown.stet checks the growth of its time on twenty shapes of markup.
+Nothing about keeping headings is proved, though all that's proved above holds with them. These are tested by examples, and on random Markdown:
+- No part ends with a heading that could have gone with its text, unless a total that's one larger would take its room. This is judged on headings before ten kinds of text, where all digits cost the same. Uneven digits have examples only.
+- The first cut that differs from those of the same message without headings is one that ended a part with a heading, and it no longer does. This is judged without numbers in the numbering.
+- A message isn't refused if it would be sent with another sign in place of each `#`.
+- A heading only lacks its line break in a part that's full.
+
+test/markdown.stet checks the growth of its time on twenty-six shapes of markup.
