@@ -277,11 +277,12 @@ pub fn MarkdownCutter.span_cut_early(self, piece: Piece, room: Int) -> Range? {
 
 // Whether the span fits in a piece that begins with its openers, from `earliest` on.
 fn MarkdownCutter.fits_alone(self, span: Range, earliest: Size, room: Int) -> Bool {
+  require span.start < span.end
   proved require earliest < span.end
 
   var start = max(span.start, earliest)
   while start > earliest and @writer.source.looks[start - 1].role.side == :opens { start -= 1 }
-  start < span.end and @cut_after(start, span, room) is not none
+  @cut_after(start, span, room) is not none
 }
 
 // As `Cutter.cuts_word_early`.
