@@ -128,7 +128,7 @@ Time and memory grow with the size of the parts, and with the message's size tim
 For Markdown they grow in step with the size of the message and its parts, whatever the markup. Two megabytes of prose take about a second, and ten before a refusal. The worst markup found, a line of code that's two million backticks, takes a minute.
 
 ## What's proved
-These hold for any message, pattern and cost function. They're the claims on `split` in parts.stet, and src/meaning.stet defines their terms.
+These hold for any message, pattern and cost function. They're the claims in parts.stet, and src/meaning.stet defines their terms.
 
 Whenever `split` returns parts:
 - No part's text costs more than the limit, numbering and markers included, however many digits the total has.
@@ -145,18 +145,20 @@ Whenever it fails, the reason is true:
 - `no_total` names a span that fits with one total and not with another.
 - `bad_range` and `tangled_spans` name ranges that are at fault, and a pattern is only refused if it's malformed.
 
-For the first two, the proof allows any number and total up to the text's size in bytes. So well-formed input is never refused if every character fits with all of those, and no span's fit depends on the total. Closer to the limit than that, refusals are only tested.
+For the first two, the number and the total may be any up to the text's size in bytes, and not just those that the parts would have had. So well-formed input is never refused if every character fits with all such numbers, and no span's fit depends on the total. With a tighter limit than that, it's only tested that a message isn't refused needlessly.
 
 `split` always ends, if the cost function does.
 
-`split_markdown` has claims of its own. It always ends too, and whenever it returns parts:
+Less is proved of `split_markdown`. It always ends, if the cost function does, and whenever it returns parts:
 - No part's text costs more than the limit, with all that's added.
 - The parts' ranges cover the Markdown exactly once, in order, and none is empty or ends inside a character.
-- `shown` only leaves out white space from `range`: no no-break space, and nothing at all under `keeps_spaces`.
-- Where there are several parts, or `numbers_lone_part` is set, each is the pattern around some text, with its own number and the true total.
-- Each part reports exactly those of the spans that were found that its range ends inside. Finding them is only tested.
+- The range `shown` only leaves out white space from `range`: no no-break space, and nothing at all under `keeps_spaces`.
+- Where there are several parts, or `numbers_lone_part` is set, each has the numbering, with its own number and the true total.
+- Each part reports exactly the spans that its range ends inside, of those that were found.
 
-That a part of Markdown shows each character in the styles, code or quote that it had isn't proved, but is checked on every call. The part is read again with numbering around it, and isn't sent if it differs, except in a link or an escape that's reported as cut. The reader itself is only tested.
+For Markdown, these are only tested: that a part's text really has all that its `shown` range does, that every span is found, that a span is only cut if it doesn't fit alone, and that a refusal is for a true reason.
+
+That each character keeps its styles, code or quote isn't proved, but is checked on every call. Each part is read again with numbering around it, and isn't sent if it reads differently, except in a link or an escape that's reported as cut. The code that reads it is only tested. It ignores headings, so it doesn't notice when a cut puts an ordinary `# ` at a part's start and makes one.
 
 ## What's only tested
 For `split`, these are tested by examples, and on random messages against a slow model:
