@@ -37,4 +37,4 @@ NOTES.md or README.md allows each of these, but a reader could be hurt.
 5. **A row of headings stays behind, though its last could go on.** At 48, `# The harbor report for today\n\n## Tides\n\nHighwater is at noon.` ends its first part with `## Tides`.
 6. **A sign before a span that's too long gets a part to itself.** At 50, `Look: ![pier](http://x.io/…) now`, with an address that's too long for a part, begins `Look: (1/5)`, `! (2/5)`. The `(` before a long bare address does the same.
 7. **A block that's never closed isn't code,** as when a bot's answer is cut short. At 30, ```` ```sh\ntide north\nwind east\nswell west\n# note\nrain *a* south ```` has a fence only in its first part, and its third begins with the heading `# note`. The same goes for a fence in a quote, after a tab, or after a byte-order mark.
-8. **A stray `*` pairs across a heading.** At 32, `Delete *.log first.\n# Next\nThen run a*b again.` gives `Delete *.log first.* (1/3)` and `# *Next\nThen run a*b (2/3)`. On a service that ends a paragraph at a heading, the whole message has no italics, and both of these parts do.
+8. **A stray `*` pairs across a heading.** At 32, `Delete *.log first.\n# Next\nThen run a*b again.` gives `Delete *.log first.* (1/3)` and `# *Next\nThen run a*b (2/3)`. On a service that ends a paragraph at a heading, the whole message has no italics, but the first part does, and the second shows an extra star.
