@@ -1,9 +1,6 @@
 # Notes
 
 ## Open questions about the spec
-- **May a word or a span be cut to keep a heading with it?** No: rules 3 and 7 outrank rule 9. So a heading stays behind if the block or link after it fits in a part alone but not beside it, or if not even the first word fits there. That includes a word or a bare address that's too long for any part.
-- **What if a row of headings can't be kept with its text, but the last of them could?** The row counts as one heading, so the part ends as it would without them. Moving only the last would divide the row, and still leave a heading at the foot of a part.
-- **When is there "room" for the line break before a heading?** The part ends earlier to make room, as it does for a quote. The break is only left out if making room would part the heading from its text, move the cut of a heading that can't be kept, or split a message that fits in one numbered part.
 - **Is a list's `-` or `1.` enough of its start?** It is, since lists aren't read and that's a word like any other. So a part can end with `## Steps` and `1.`.
 
 ## Rules that always hold
@@ -58,6 +55,9 @@ For Markdown:
 - A block's blank line may get a part to itself, if it fits beside neither of its neighbors.
 - A quote's `> ` is sent whole, so a part may show nothing else, if the quote's line is blank or indented.
 - A heading's text begins at the first character after it that isn't white space or an opener, so a blank line of a quote or a block isn't enough.
+- No word or span is cut to keep a heading with it. So a heading stays behind if the block or link after it fits in a part alone but not beside it, or if not even the first word fits there. That includes a word or a bare address that's too long for any part.
+- A row of headings counts as one. If it can't be kept with its text, the part ends as it would without them, even if the last of them could be kept.
+- A part ends earlier to make room for the line break before a heading, as it does for a quote. The break is only left out if making room would part the heading from its text, move the cut of a heading that can't be kept, or split a message that fits in one numbered part.
 - A heading only moves on if it can be kept in the next part, judged with that part's number. The rest of a heading that was cut is kept with its text too, if it can be.
 - Headings in a row at the message's end stay together if they fit in one part, though a cut inside the last of them isn't moved.
 - If keeping headings makes so many parts that the message would be refused, every part ends at the last word that it may. If that fails too, the message is cut as if it had no headings.
