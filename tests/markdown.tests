@@ -53,6 +53,26 @@ test "a link is whole, and signs that aren't markup are left alone" {
     == ["See (1/3)", "[the tide table](https://t.io/a_b_c) (2/3)", "and 2 * 3 in snake_case. (3/3)"]
 }
 
+test "a bare address ends at Chinese punctuation, so the style after it is kept" {
+  all = split(
+    "详情请见 https://t.io/a。港口关闭，**所有船只今天全部留港，中午之前不得出港，渡轮停航，请耐心等待通知**。",
+    40,
+  )
+  expect texts(all) == [
+    "详情请见 https://t.io/a。 (1/3)",
+    "港口关闭，**所有船只今天全部留港，中午之前不得出港，渡轮停航，** (2/3)",
+    "**请耐心等待通知**。 (3/3)",
+  ]
+  expect reports_nothing(all)
+}
+
+test "a bare address has the ) that closes its own (, so a cut before that is reported" {
+  all = split("Look at https://en.wikipedia.org/wiki/Tide_(disambiguation) now", 56)
+  expect texts(all)
+    == ["Look at (1/3)", "https://en.wikipedia.org/wiki/ (2/3)", "Tide_(disambiguation) now (3/3)"]
+  expect all.map(part => part.cut_spans) == [[], [range(8, 59)], []]
+}
+
 test "inline code that's too long is cut, and keeps its spaces" {
   all = split("`alpha beta gamma`", 17)
   expect texts(all) == ["`alpha ` (1/3)", "`beta ` (2/3)", "`gamma` (3/3)"]
