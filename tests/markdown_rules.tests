@@ -14,6 +14,7 @@ const vocabularies: List<List<Text>> = [
   ["\n```\n", "\n```\n", "\n```py\n", "\n ````\r\n", "\n     ```\n", "```", "\n", "\n  ", "``` "],
   ["\n> ", "\n> ", "> ", ">", "\n", "\n\n", "\r\n", "\t", "\u{a0}"],
   ["[", "](", ")", "[a *b*](c_d)", "http://", " https://e_f", "(", "]", "."],
+  [" http://g", "http://", "(", "_(", ")", ")", ".", "。", "，", "（", "）", "*"],
   ["\\", "\\", "\\*", "\\`", "*", "_"],
 ]
 
@@ -175,6 +176,18 @@ test "each part of random Markdown fits, and reads as it did in the whole" (seed
     options = random_options(edit rng, plain_patterns + awkward_patterns)
     split = parts.split_markdown(markdown, options) catch :no_room(_) { continue }
     expect_rules(markdown, split, options)
+  }
+}
+
+// With one character in each part, every cut inside an address has to be reported, and no other.
+test "a bare address is found just where the slow reader finds it" (seed: u32) {
+  var rng = random.new(seed)
+  signs = "a你((())).,:;!?。，、；：！？（）「 ".char_list()
+  for _ in 0..20 {
+    var markdown = pick(edit rng, ["", "(", "（"]) + "http://"
+    for _ in 0..rng.below(8) { markdown.push_char(pick(edit rng, signs)) }
+    options = Options { limit: 1, numbering: `{text}` }
+    expect_rules(markdown, parts.split_markdown(markdown, options), options)
   }
 }
 

@@ -137,15 +137,28 @@ fn token(rest: Str, c: Char) -> (Kind, Size) {
 
   if rest.starts_with("http://") or rest.starts_with("https://") {
     var size = rest.chars.list()
-        .split_where(each => each.is_space())
+        .split_where(each => each.is_space() or "。，、；：！？（）".char_list().has(each))
         .first()
         ?.sum(each => each.utf8_size())
       else 0
-    while ".,:;!?*_~)".has(rest[size - 1]) { size -= 1 }
+    while ".,:;!?*_~)".has(rest[size - 1]) and not ends_with_pair(rest[..size]) { size -= 1 }
     return (:link, size)
   }
 
   (:text, if c is '`' | '*' | '_' | '~' { run_size(rest, rest[0]) } else { c.utf8_size() })
+}
+
+// Whether the last character is a ) that closes a ( before it.
+fn ends_with_pair(text: Str) -> Bool {
+  var depth = 0
+  for byte in reverse text.bytes {
+    if byte == ')' { depth += 1 }
+    if depth == 0 { return false }
+    if byte == '(' { depth -= 1 }
+    if depth == 0 { return true }
+  }
+
+  false
 }
 
 fn nested_size(rest: Str, open: u8, close: u8) -> Size? {
