@@ -61,7 +61,7 @@ This is the Markdown that's understood. Anything else is ordinary text, includin
 |-|-|
 | Code block | From a fence, which is a line that begins, after any spaces, with three or more backticks and has no others, to the next line of only spaces and a run of at least as many backticks. |
 | Inline code | Between equal runs of backticks on one line. |
-| Link | `[words](address)` on one line, where brackets nest in the words and parentheses in the address. Or a bare address, from any `http://` or `https://` up to white space, less any of `.,:;!?*_~)` at its end. |
+| Link | `[words](address)` on one line, where brackets nest in the words and parentheses in the address. Or a bare address, from any `http://` or `https://` up to white space or one of `。，、；：！？（）`, less any of `.,:;!?*_~)` at its end. But a `)` stays if it closes a `(` of the address. |
 | Escape | A backslash and the ASCII punctuation mark after it. |
 | Styles | Pairs of `**`, `*`, `__`, `_` or `~~` within a paragraph. An opener has no white space after it, and a closer none before it. Underscores inside a word are neither. Styles nest, and `***` is two. |
 | Quote | A line that begins with `> `. |
@@ -70,6 +70,7 @@ This is the Markdown that's understood. Anything else is ordinary text, includin
 The first four are unbreakable spans, markers included, and so is each line of a code block. Nothing inside them is markup. Where that leaves a choice:
 - A line ends at LF or CR LF. A paragraph ends at a code block or a blank line, even one in a quote.
 - Blocks are found first. Of the other spans, the one that begins first wins.
+- The text can't always settle where a bare address ends, so only the table's rules are used. In `(see https://x.io/Tide_(sea)).` it ends after `(sea)`. But an address that really has a `，` in it or a `.` at its end is ended too soon, and one that other text follows directly, as in `https://t.io/a港口`, takes that in. Write those as `[words](address)`.
 - A marker closes a style if it can, and takes the nearest opener that suits it. Any openers between the two are ordinary text.
 - A run of two signs is one marker, so `**a*` has no style. A longer run is divided as needed, in twos where both runs allow it.
 - A style doesn't nest in the same marker: in `*a *b* c*`, the inner pair is ordinary text.

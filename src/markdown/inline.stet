@@ -87,8 +87,28 @@ const trailers = ascii_set(".,:;!?*_~)")
 
 fn address_end(text: Str, start: Size) -> Size? {
   rest = try (text[start..].strip_prefix("http://") else text[start..].strip_prefix("https://"))
-  (word, _) = unicode.split_prefix_where(rest, c => not c.is_space())
-  text.size - rest.size + word.trim_end_chars(trailers).size
+  (word, _) = unicode.split_prefix_where(rest, c => not ends_address(c))
+  text.size - rest.size + max(word.trim_end_chars(trailers).size, end_of_last_pair(word))
+}
+
+// Chinese has no space after its punctuation.
+pub fn ends_address(c: Char) -> Bool {
+  c.is_space() or c is '。' | '，' | '、' | '；' | '：' | '！' | '？' | '（' | '）'
+}
+
+// Returns the offset after the last `)` that closes a `(`, or 0 if none does.
+fn end_of_last_pair(word: Str) -> Size {
+  var depth = 0, end: Size = 0
+  for at, byte in word.bytes {
+    if byte == '(' {
+      depth += 1
+    } else if byte == ')' and depth > 0 {
+      depth -= 1
+      end = at + 1
+    }
+  }
+
+  end
 }
 
 fn is_escape(text: Str, at: Size) -> Bool {

@@ -68,6 +68,17 @@ test "a bare address runs to white space, less the punctuation at its end" {
   expect spans("https://a/b_(c)?d.,:;!?*_~)\u{a0}e http:/f xhttp://") == "https://a/b_(c)?d|http://"
 }
 
+test "a bare address ends before Chinese punctuation" {
+  sign = each("。", "，", "、", "；", "：", "！", "？", "（", "）")
+  expect spans("http://a/港.{sign}b") == "http://a/港"
+}
+
+test "a ) at a bare address's end only stays if it closes a ( of the address" {
+  expect spans("(see https://x.io/Tide_(sea)).") == "https://x.io/Tide_(sea)"
+  expect spans("http://a(b(c).)!) http://d)(e)) http://f(g)h) http://i(j。)")
+    == "http://a(b(c).)|http://d)(e)|http://f(g)h|http://i(j"
+}
+
 test "an escape is a backslash and a punctuation mark" {
   expect roles(`\*a\b\\\`) == "ee...ee."
   expect roles("\\``a`") == "ee(c)"

@@ -4,6 +4,7 @@ import unicode
 import ../message { Range }
 import ./draft { Draft }
 import ./headings
+import ./inline { ends_address }
 import ./reading { Look, Reading, begins_with_break }
 
 // The numbering on each side of a part's text. Any digits read alike, so one serves for all parts.
@@ -110,7 +111,7 @@ fn Writer.copy_text(self, edit draft: Draft, solid: Range, escaping: Escaping) {
 
     // A backslash would become part of a bare address.
     follows_address =
-      (look.role == :address and at >= intact.start) or (follows_address and not c.is_space())
+      (look.role == :address and at >= intact.start) or (follows_address and not ends_address(c))
     may_escape =
       signs.has(text[offset]) and (look.role == :text or not is_intact) and not follows_address
     is_escaped = may_escape and match escaping {

@@ -66,6 +66,10 @@ test "what's left of a link is only escaped if it would change other text" {
   expect written("http://a|_b c_|") == `\_b c\_`
 }
 
+test "a sign can have a backslash once Chinese punctuation has ended an address" {
+  expect written("|**http://a。2*| 3**") == `**http://a。2\***`
+}
+
 test "numbering that would change the text is set apart from it" {
   expect framed("|a\n>|\nb", Frame { after: " 1" }) == "a\n>\n 1"
   expect framed("_a |b| c_", Frame { before: "1", after: " 2" }) == "1\n_b_ 2"
