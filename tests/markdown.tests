@@ -84,6 +84,11 @@ test "a cut doesn't make a quote of ordinary text" {
   expect texts(split("aaaa bbbb > cccc", 16)) == ["aaaa bbbb > cccc"]
 }
 
+test "a cut doesn't make a heading of ordinary text" {
+  expect texts(split("To hear the tides, press the # key on your phone.", 34))
+    == ["To hear the tides, press the (1/2)", `\# key on your phone. (2/2)`]
+}
+
 test "the README's example" {
   reply =
     "Gale warning. **All boats stay in until noon.** Run:\n```sh\ntide --pier north\nwind\n```"
