@@ -21,7 +21,7 @@ const vocabularies: List<List<Text>> = [
 const words: List<Text> = ["a", "bc", "Def", "é", "你", "7", " ", " ", " ", ". "]
 
 // One message in three has these as well.
-const heading_signs: List<Text> = ["\n# ", "\n# ", "\n\n## ", "\n", "\n\n", "#"]
+const heading_signs: List<Text> = ["\n# ", "\n# ", "\n\n## ", "\n", "\n\n", "#", " # "]
 
 // These have no markup, and don't touch the text.
 pub const plain_patterns: List<Text> = [
@@ -127,6 +127,13 @@ fn expect_same_reading(whole: Page, range: Range, alone: Page, inside: Range) {
   }
 }
 
+// How many of a page's headings have a sign in this range.
+fn count_headings(markdown: Str, page: Page, range: Range) -> Size {
+  page.headings.count(heading => {
+    heading.start < range.end and range.start < markdown.bytes.skip(heading.start, "#")
+  })
+}
+
 // Returns what has been put into the original to make the text, or none if something is missing.
 fn additions(original: Str, text: Str) -> Text? {
   var rest = original, added = ""
@@ -162,6 +169,7 @@ pub fn expect_rules(markdown: Str, split: [Part], options: Options) {
     expect added is some(signs) and signs.chars.all(c => may_be_added.has(c))
     alone = page_of(part.text)
     expect_same_reading(whole, part.range, alone, inside)
+    expect count_headings(part.text, alone, inside) <= count_headings(markdown, whole, part.shown)
     empty_blocks += alone.spans.count(span => is_empty_block(part.text, span))
   }
 
@@ -317,6 +325,30 @@ test "random Markdown that fits is sent unchanged" (seed: u32) {
     markdown = "a" + random_markdown(edit rng) + "z"
     split = parts.split_markdown("\n " + markdown + " \n", Options { limit: markdown.char_count() })
     expect split.map(part => part.text) == [markdown]
+  }
+}
+
+test "an ordinary # is sent just as an ordinary > is, even where its backslash has no room" (
+  seed: u32,
+) {
+  var rng = random.new(seed)
+  for _ in 0..20 {
+    // There's only one, since a > at a part's other end would get a backslash too.
+    var tokens = List.filled_by(rng.below(20), _ => pick(edit rng, words))
+    tokens.insert(
+      rng.below(tokens.size + 1),
+      pick(edit rng, [" > ", "a> ", "\n>b", "\n>\n", " `a > b`"]),
+    )
+    markdown = tokens.join("")
+    options = Options {
+      ..random_options(edit rng, plain_patterns + [`{part}{text}{total}`, `**{part}** {text}`]),
+      limit: rng.below(24),
+      cost: parts.utf8_bytes,
+    }
+
+    quoted = outcome(() => parts.split_markdown(markdown, options))
+    expect outcome(() => parts.split_markdown(markdown.replace(">", "#"), options))
+      == quoted.map(all => all.map(((text, cuts)) => (text.replace(">", "#"), cuts)))
   }
 }
 
