@@ -13,7 +13,8 @@
 7. A word isn't cut if the part could have ended between words, unless no total is exact (see below), or the message would otherwise be refused. It may also be cut at a span's edge: before one that has to begin a part, or after one whose rest just fits.
 8. Read alone, a part of Markdown shows every character in the styles, code or quote that it had in the whole message. Only a link or an escape that's reported as cut is excused.
 9. No part of Markdown ends in a heading, or between it and its text, if the heading could have gone with the start of that text. Rules 3 and 7 come first.
-10. Headings change nothing for Markdown that has none, or for a message that's marked by ranges. No message is refused for a heading's sake.
+10. Keeping headings changes nothing for Markdown that has none, or for a message that's marked by ranges. No message is refused for a heading's sake.
+11. No cut makes a heading out of ordinary text.
 
 ## Other rules
 - Numbers are written in digits, as in `part 2 of 5`.
@@ -64,4 +65,4 @@ For Markdown:
 - Less room can make fewer parts, by leaving a heading behind. So the steps for uneven digits may be needed even where all digits cost the same, and a heading isn't kept if the longer total that this would make takes its room.
 - Cuts that are added to make a total true go outside headings, and not between one and its text.
 - A heading doesn't end a paragraph's styles. One that crosses into a heading is reopened after the `#` and its space.
-- A `#` in ordinary text gets no backslash, even if a cut puts it at the start of a part.
+- An ordinary `#` that a cut would make a heading is treated as a `>` that would make a quote. But only the first of a run gets a backslash, and none does unless it would begin a heading, so `**# a**` and `> # a` have none. One in what's left of a cut link does get it.

@@ -79,7 +79,7 @@ Markup is sent as it was written, and a message that fits in one part is unchang
 - Styles and inline code that cross a cut are closed and reopened. A style's markers always touch its text.
 - A cut code block is closed by its fence and reopened by its whole opening line, and a cut quote gets its `> ` again.
 - A line break keeps the numbering off a fence's line and a quote's start, and away from any text whose reading it would change.
-- A backslash goes before ordinary text that a cut would turn into markup, as in `\> 5 knots`. Failing that, the cut goes elsewhere.
+- A backslash goes before ordinary text that a cut would turn into markup, as in `\> 5 knots` or `\# key`. Failing that, the cut goes elsewhere.
 
 Ranges, reported spans and the offsets in a `Problem` are bytes of the Markdown as you gave it. An opener goes with the text after it, and a closer with the text before it.
 
@@ -159,7 +159,7 @@ Less is proved of `split_markdown`. It always ends, if the cost function does, a
 
 For Markdown, these are only tested: that a part's text really has all that its `shown` range does, that every span is found, that a span is only cut if it doesn't fit alone, and that a refusal is for a true reason.
 
-That each character keeps its styles, code or quote isn't proved, but is checked on every call. Each part is read again with numbering around it, and isn't sent if it reads differently, except in a link or an escape that's reported as cut. The code that reads it is only tested. It ignores headings, so it doesn't notice when a cut puts an ordinary `# ` at a part's start and makes one.
+That each character keeps its styles, code or quote isn't proved, but is checked on every call. Each part is read again with numbering around it, and isn't sent if it reads differently, except in a link or an escape that's reported as cut. Nor is it sent if an ordinary `#` would begin a heading. The code that reads it is only tested.
 
 ## What's only tested
 For `split`, these are tested by examples, and on random messages against a slow model:
@@ -174,7 +174,7 @@ For `split`, these are tested by examples, and on random messages against a slow
 The offset in `bad_pattern`, `Message.add`, `add_unbreakable` and the two cost functions have examples only. test/large.stet splits messages of two megabytes, and test/growth.stet checks that the time grows in step with the size.
 
 For `split_markdown`, these are tested by examples, and on random Markdown against a slow reader:
-- Each part has all of its `shown` text, and reads as that did in the whole message, even where the numbering has markup. No cut leaves an empty block.
+- Each part has all of its `shown` text, and reads as that did in the whole message, even where the numbering has markup. No cut leaves an empty block or makes a heading, and an ordinary `#` is sent just as a `>` is.
 - A span is only cut if it doesn't fit in a part alone, and a word isn't cut if the part could have ended at a space.
 - A message that fits is sent unchanged.
 - Without numbering, and where each character costs 1, `no_room` names a character that doesn't fit with its markers, and any backslash or spaces that it may need.
@@ -184,7 +184,7 @@ For `split_markdown`, these are tested by examples, and on random Markdown again
 Nothing about keeping headings is proved, though all that's proved above holds with them. These are tested by examples, and on random Markdown:
 - No part ends with a heading that could have gone with its text, unless a total that's one larger would take its room. This is judged on headings before ten kinds of text, where all digits cost the same. Uneven digits have examples only.
 - The first cut that differs from those of the same message without headings is one that ended a part with a heading, and it no longer does. This is judged without numbers in the numbering.
-- A message isn't refused if it would be sent with another sign in place of each `#`.
+- A message isn't refused if it would be sent with another sign in place of each heading's `#`.
 - A heading only lacks its line break in a part that's full.
 
 test/markdown.stet checks the growth of its time on twenty-six shapes of markup.

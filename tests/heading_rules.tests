@@ -1,5 +1,5 @@
-// The rules for headings in NOTES.md, on random Markdown. With & in place of each #, a message has
-// the same costs and boundaries but no headings, and so shows where the usual cuts are.
+// The rules for headings in NOTES.md, on random Markdown. With & in place of each heading's #, a
+// message has the same costs and boundaries but no headings, and so shows where the usual cuts are.
 
 import parts { Options, Part, Range }
 import random { Rng }
@@ -31,12 +31,23 @@ fn with_headings(edit rng: Rng) -> Text {
   random_markdown(edit rng) + pick(edit rng, ["\n# ", "\n\n## a\n"]) + random_markdown(edit rng)
 }
 
+fn without_headings(markdown: Str) -> Text {
+  var out = "", at: Size = 0
+  for heading in page_of(markdown).headings {
+    end = markdown.bytes.skip(heading.start, "#")
+    out.add(markdown[at..heading.start] + "&".repeat(end - heading.start))
+    at = end
+  }
+
+  out + markdown[at..]
+}
+
 test "no message is refused for a heading's sake" (seed: u32) {
   var rng = random.new(seed)
   for _ in 0..10 {
     markdown = with_headings(edit rng)
     options = random_options(edit rng, plain_patterns + awkward_patterns)
-    _ = parts.split_markdown(markdown.replace("#", "&"), options) catch _ { continue }
+    _ = parts.split_markdown(without_headings(markdown), options) catch _ { continue }
     expect_rules(markdown, parts.split_markdown(markdown, options), options)
   }
 }
@@ -48,7 +59,7 @@ test "a cut is only moved if it ended its part with a heading, and then it doesn
 
     // The room doesn't depend on the count, so the parts before a moved cut are the same.
     options = random_options(edit rng, [`{text}`, `{text} (more)`])
-    usual = parts.split_markdown(markdown.replace("#", "&"), options) catch _ { continue }
+    usual = parts.split_markdown(without_headings(markdown), options) catch _ { continue }
     split = parts.split_markdown(markdown, options)
     page = page_of(markdown)
     for index, part in split {

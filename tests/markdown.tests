@@ -111,6 +111,7 @@ fn cut(markdown: Str, limit: Size, keeps_spaces: Bool = false) -> Text {
 test "a message that fits is unchanged, but for white space that makes no difference" {
   expect cut("\n **a** > `b`\n> \n", 14) == "**a** > `b`\n> "
   expect cut("   > a\n", 4) == " > a"
+  expect cut("   # a\n", 4) == " # a"
   expect cut("```\na\n```\t\n", 10) == "```\na\n```\t"
   expect cut(" \t```\na\n```", 10) == "\t```\na\n```"
   numbered = Options { limit: 15, numbers_lone_part: true }
@@ -151,6 +152,7 @@ test "a block that fits isn't refused because its opening fence is wider than it
 
 test "a part ends earlier if its backslashes don't fit, or can't be added" {
   expect cut("**one two * three**", 13) == "**one two**|**\\* three**"
+  expect cut("aaaa # bb", 4) == "aaaa|#|bb"
   expect cut("__a http://b_ c__", 15) == "__a__|__http://b_ c__"
 }
 

@@ -1,7 +1,7 @@
 // Finds the headings in Markdown, and what has to stay beside them.
 
 import ../message { Range }
-import ./reading { Reading }
+import ./reading { Reading, heading_signs }
 
 // Headings that have no text between them. The range runs through the first byte of the text after
 // them, or to the message's end if there's none.
@@ -40,10 +40,9 @@ pub fn Headings.find(source: Reading) -> Headings {
 
 // If a heading begins here, returns the size of its signs and their space.
 pub fn marker_size(source: Reading, at: Size) -> Size? {
-  if (try source.looks.get(at)).line != :plain { return none }
+  if (try source.looks.get(at)).role != :heading_sign { return none }
   if at > 0 and source.text[at - 1] != '\n' { return none }
-  signs = source.text.bytes[at..].first_items(6).skip(0, "#")
-  if signs > 0 and source.text.get(at + signs) == ' ' { signs + 1 } else { none }
+  heading_signs(source.text.bytes[at..]) + 1
 }
 
 // Where a line has more than white space and openers. A closer counts, since a block may be empty.

@@ -10,6 +10,7 @@ pub type Side = opens | closes | neither
 pub table Role | side: Side {
   text         | :neither
   quote_marker | :opens
+  heading_sign | :neither
   block_opener | :opens  // The whole opening line, with its line break.
   block        | :neither
   block_closer | :closes
@@ -93,6 +94,12 @@ fn closing_size(line: Str) -> Size {
   if fence.bytes.skip(0, "`") == fence.size { fence.size } else { 0 }
 }
 
+// How many signs this line would begin a heading with, or 0.
+pub fn heading_signs(line: [u8]) -> Size {
+  count = line.first_items(6).skip(0, "#")
+  if line.get(count) == ' ' { count } else { 0 }
+}
+
 // For each line, the longest closing fence from there on. So one that doesn't pair costs no search.
 fn longest_closers_from(text: Str, lines: [Range]) -> List<Size> {
   var longest = List.filled(lines.size + 1, Size(0))
@@ -122,6 +129,7 @@ fn Reading.read_block(edit self, lines: [Range]) {
 
 fn Reading.read_line(edit self, line: Range, edit pairing: Pairing) {
   var at = line.start
+  @set_role(at, at + heading_signs(@text[line.start..line.end]), :heading_sign)
   if @text[line.start..line.end].starts_with("> ") {
     for edit look in @looks[line.start..line.end] { look.line = :quote }
     @set_role(at, at + 2, :quote_marker)

@@ -1,6 +1,7 @@
 table letter_of(role: Role) -> Str {
   :text         => "."
   :quote_marker => ">"
+  :heading_sign => "#"
   :block_opener => "["
   :block        => "b"
   :block_closer => "]"
@@ -46,6 +47,10 @@ test "a quote is a line that begins with a > and a space" {
   expect roles("```\n> a\n```") == "[[[[bbbb]]]"
   expect read_markdown("> a\nb").looks.map(look => look.line)
     == [:quote, :quote, :quote, :plain, :plain]
+}
+
+test "a heading's signs are those that begin its line" {
+  expect roles("## a # b\n#c\n> # d") == "##..........>>..."
 }
 
 test "inline code is between equal runs of backticks on one line" {

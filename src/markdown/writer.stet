@@ -17,7 +17,7 @@ pub data Writer {
   fronts_heading: Bool = false,
 }
 
-// Which of a part's ordinary signs get a backslash.
+// Which of a part's ordinary signs get a backslash. A # only does if it would begin a heading.
 pub type Escaping = no_signs | end_signs | all_signs
 
 // The sides on which the text is set apart from the numbering.
@@ -78,6 +78,7 @@ fn Writer.draft(self, shown: Range, escaping: Escaping, parting: Parting) -> Dra
   draft.add(
     if parting.is_after { gap_beside(@frame.after) } else { @break_after(solid, shown.end) }
   )
+  if escaping != :no_signs { draft.escape_headings(@frame.before, @frame.after) }
   draft
 }
 

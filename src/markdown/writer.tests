@@ -61,6 +61,22 @@ test "if that doesn't help, all the ordinary signs do" {
   expect written("|*a *b c_d| e* f*") == `*a \*b c\_d*`
 }
 
+test "a # that would begin a heading gets a backslash, even in what's left of a link" {
+  expect written("a |## b # c|") == `\## b # c`
+  expect written("# a |# b|") == `\# b`
+  expect written("[a |# b](c)|") == `\# b](c)`
+}
+
+test "no other # does" {
+  expect written("a |#b|") == "#b"
+  expect written("a |####### b|") == "####### b"
+  expect written("*a |# b|*") == "*# b*"
+  expect written("> a |# b|") == "> # b"
+  expect written("`a |# b|`") == "`# b`"
+  expect written("a |> b\n# c\n#\n```\n# d\n```|") == "\\> b\n# c\n#\n```\n# d\n```"
+  expect framed("a |# b|", Frame { before: "1 " }) == "1 # b"
+}
+
 test "what's left of a link is only escaped if it would change other text" {
   expect written("http://a|_b_/c d|") == "_b_/c d"
   expect written("http://a|_b c_|") == `\_b c\_`
@@ -72,6 +88,7 @@ test "a sign can have a backslash once Chinese punctuation has ended an address"
 
 test "numbering that would change the text is set apart from it" {
   expect framed("|a\n>|\nb", Frame { after: " 1" }) == "a\n>\n 1"
+  expect framed("|a\n#|\nb", Frame { after: " 1" }) == "a\n#\n 1"
   expect framed("_a |b| c_", Frame { before: "1", after: " 2" }) == "1\n_b_ 2"
   expect framed("|http://a| b", Frame { after: "(1)" }) == "http://a\n(1)"
   expect framed("|a|", Frame { before: "> " }) == "> \na"
