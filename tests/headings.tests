@@ -59,6 +59,12 @@ test "a # without a space makes no heading" {
     == ["The harbor is shut today.\n\n#harbor (1/2)", "High water is at noon. (2/2)"]
 }
 
+test "a list's number isn't enough to keep a heading with" {
+  expect texts(
+    split("## How to moor a boat\n\n1. Come in slowly against the tide.\n2. Tie up.", 42)
+  ) == ["## How to moor a boat\n\n1. Come in (1/2)", "slowly against the tide.\n2. Tie up. (2/2)"]
+}
+
 // Splits without numbering, joins the parts with bars, and gives each a ! for every span it
 // reports.
 fn cut(markdown: Str, limit: Size, keeps_spaces: Bool = false) -> Text {
