@@ -9,11 +9,27 @@ import ./markdown_rules {
 import ./model
 import ./reader { Page, page_of }
 
-// Returns the heading that a part ends in or after, if it has no text or code after that.
-fn last_heading(page: Page, part: Part) -> Range? {
+// If a list's marker is the first thing that's shown after this offset, returns where it ends.
+fn list_marker_end(markdown: Str, page: Page, start: Size) -> Size? {
+  first = try page.seen.first_where(each => each.at >= start and not each.c.is_space())
+  (marker, rest) = markdown[first.at..].cut(' ')
+  number = marker.strip_suffix(".") else marker.strip_suffix(")") else ""
+  is_marker =
+    marker is "-" | "*" | "+" or (not number.is_empty() and number.chars.all(c => c.is_digit()))
+  begins_line = markdown[..first.at].trim_end_chars(" ").ends_with("\n")
+  if is_marker and rest is not none and begins_line and first.kind == :text {
+    first.at + marker.size
+  } else {
+    none
+  }
+}
+
+// Returns the heading that a part ends in or after, if it has no text or code after that. A list's
+// marker isn't enough.
+fn last_heading(markdown: Str, page: Page, part: Part) -> Range? {
   heading = try page.headings.last_where(each => each.start < part.range.end)
-  has_text =
-    page.seen.any(each => heading.end <= each.at < part.range.end and not each.c.is_space())
+  text_start = list_marker_end(markdown, page, heading.end) else heading.end
+  has_text = page.seen.any(each => text_start <= each.at < part.range.end and not each.c.is_space())
   has_code = page.spans.any(span => {
     span.kind is :code | :block
       and heading.end <= span.range.start
@@ -28,7 +44,9 @@ fn begins_with_heading(page: Page, part: Part) -> Bool {
 }
 
 fn with_headings(edit rng: Rng) -> Text {
-  random_markdown(edit rng) + pick(edit rng, ["\n# ", "\n\n## a\n"]) + random_markdown(edit rng)
+  random_markdown(edit rng)
+    + pick(edit rng, ["\n# ", "\n\n## a\n", "\n# a\n7. "])
+    + random_markdown(edit rng)
 }
 
 fn without_headings(markdown: Str) -> Text {
@@ -64,8 +82,8 @@ test "a cut is only moved if it ended its part with a heading, and then it doesn
     page = page_of(markdown)
     for index, part in split {
       if part.range == usual[index].range { continue }
-      heading = last_heading(page, usual[index])
-      expect heading is not none and last_heading(page, part) != heading
+      heading = last_heading(markdown, page, usual[index])
+      expect heading is not none and last_heading(markdown, page, part) != heading
       break
     }
   }
@@ -81,7 +99,12 @@ const bodies: List<Body> = [
   Body { markdown: "Well-established\nwords", least: "Well-established" },
   Body { markdown: "你好你好", least: "你" },
   Body { markdown: "**bold words** here", least: "**bold**" },
-  Body { markdown: "- one\n- two", least: "-" },
+  Body { markdown: "- one\n- two", least: "- one" },
+  Body { markdown: "1. Come in\n2. Tie up", least: "1. Come" },
+  Body { markdown: "  12)  **Come in**", least: "  12)  **Come**" },
+  Body { markdown: "* \n  one two", least: "* \n  one" },
+  Body { markdown: "+ [a tide](b)", least: "+ [a tide](b)", spans: [("[a tide](b)", "+ [a")] },
+  Body { markdown: "1.5 meters", least: "1.5" },
   Body { markdown: "> \n> so it goes", least: "> \n> so" },
   Body { markdown: "[a tide](b) c", least: "[a tide](b)", spans: [("[a tide](b)", "[a")] },
   Body {
@@ -152,7 +175,7 @@ test "no part ends with a heading that could have gone with its text" (seed: u32
     split = parts.split_markdown(markdown, options)
     page = page_of(markdown)
     for index, part in split {
-      heading = last_heading(page, part) else continue
+      heading = last_heading(markdown, page, part) else continue
       Section { headings, body } = sections.last_where(each => each.headings.start <= heading.start)
         else panic("each heading is in a section")
 
@@ -189,7 +212,10 @@ test "a heading begins its line, unless its part is full and can't end earlier" 
       })
 
       text = shown.map(each => "{each.c}").join("")
-      expect text.words().count() <= 1 or split.size == 1
+      heading = page.headings.last_where(each => each.start < part.range.end)
+        else panic("it begins with one")
+      markers = if list_marker_end(markdown, page, heading.end) is none { 0 } else { 1 }
+      expect text.words().count() <= 1 + markers or split.size == 1
     }
   }
 }
