@@ -1,7 +1,7 @@
 # Notes
 
 ## Open questions about the spec
-- **Is a list's `-` or `1.` enough of its start?** It is, since lists aren't read and that's a word like any other. So a part can end with `## Steps` and `1.`.
+None.
 
 ## Rules that always hold
 1. No part costs more than the limit, with its numbering, its markers and all else that's added, even when the total gains a digit.
@@ -56,6 +56,7 @@ For Markdown:
 - A block's blank line may get a part to itself, if it fits beside neither of its neighbors.
 - A quote's `> ` is sent whole, so a part may show nothing else, if the quote's line is blank or indented.
 - A heading's text begins at the first character after it that isn't white space or an opener, so a blank line of a quote or a block isn't enough.
+- If a list's marker is alone on its line, the word that goes with it is the first on a later line. The marker is only enough if another heading or the message's end comes next.
 - No word or span is cut to keep a heading with it. So a heading stays behind if the block or link after it fits in a part alone but not beside it, or if not even the first word fits there. That includes a word or a bare address that's too long for any part.
 - A row of headings counts as one. If it can't be kept with its text, the part ends as it would without them, even if the last of them could be kept.
 - A part ends earlier to make room for the line break before a heading, as it does for a quote. The break is only left out if making room would part the heading from its text, move the cut of a heading that can't be kept, or split a message that fits in one numbered part.

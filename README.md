@@ -96,6 +96,7 @@ The harbor is shut today. (1/2)
 High water is at noon. (2/2)
 ```
 - The start is a whole word, or a whole span if that fits in a part alone. A span that's too long anyway begins beside its heading, and is cut between lines or words.
+- If a list follows, the start is its marker along with that word or span. A marker is `-`, `*` or `+`, or digits and then `.` or `)`. It begins its line, after any spaces, and has a space after it. Lists are otherwise ordinary text.
 - If a heading and that start don't fit in a part together, the part ends where it would have if there were no heading. So does a part whose heading is the last thing in the message. No message is refused for a heading's sake.
 - A heading begins its line. If the numbering is in the way, a line break goes between them, and the part ends earlier if it has to. The break is left out if there's no room for it beside the heading and the start of its text, or beside a whole message that fits in one part.
 - A heading that has to be cut doesn't get its `#` again.
@@ -182,7 +183,7 @@ For `split_markdown`, these are tested by examples, and on random Markdown again
 - It doesn't panic.
 
 Nothing about keeping headings is proved, though all that's proved above holds with them. These are tested by examples, and on random Markdown:
-- No part ends with a heading that could have gone with its text, unless a total that's one larger would take its room. This is judged on headings before ten kinds of text, where all digits cost the same. Uneven digits have examples only.
+- No part ends with a heading that could have gone with its text, unless a total that's one larger would take its room. This is judged on headings before fifteen kinds of text, where all digits cost the same. Uneven digits have examples only.
 - The first cut that differs from those of the same message without headings is one that ended a part with a heading, and it no longer does. This is judged without numbers in the numbering.
 - A message isn't refused if it would be sent with another sign in place of each heading's `#`.
 - A heading only lacks its line break in a part that's full.

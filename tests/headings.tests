@@ -96,6 +96,12 @@ test "no word or span is cut to keep a heading, so it stays where it was" {
   expect cut("a\n# b\n```\nc\nd\ne\n```", 14) == "a\n# b|```\nc\nd\ne\n```"
 }
 
+test "a heading moves on with a list's marker and its word, or else stays where it was" {
+  expect cut("a\n# b\n- cccc", 10) == "a|# b\n- cccc"
+  expect cut("a\n# b\n- ccccc", 10) == "a\n# b|- ccccc"
+  expect cut("a\n# b\n- [c d e f](g)", 10) == "a|# b\n- [c d!| e f](g)"
+}
+
 test "a span that's too long begins a new part, along with its heading" {
   expect cut("a\n# b\n```\nc\nd\ne\nf\ng\n```", 15) == "a|# b\n```\nc\nd\n```!|```\ne\nf\ng\n```"
   expect cut("a\n# b\n> **[c d e f](g)**", 15) == "a|# b\n> **[c d** !|> **e f](g)**"

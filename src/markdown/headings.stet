@@ -4,7 +4,7 @@ import ../message { Range }
 import ./reading { Reading, heading_signs }
 
 // Headings that have no text between them. The range runs through the first byte of the text after
-// them, or to the message's end if there's none.
+// them, past any list's marker, or to the message's end if there's none.
 pub data Row { range: Range, has_text: Bool }
 
 pub data Headings {
@@ -20,11 +20,8 @@ pub fn Headings.find(source: Reading) -> Headings {
       found.lines.push(Range { start, end: start + line.trim_end().size })
       row_start = row_start else start
     } else if row_start is some(first) and text_offset(source, start, line) is some(offset) {
-      found.rows.push(Row {
-        range: Range { start: first, end: start + offset + 1 },
-        has_text: true,
-      })
-
+      text_start = item_text(source, start, line) else (start + offset)
+      found.rows.push(Row { range: Range { start: first, end: text_start + 1 }, has_text: true })
       row_start = none
     }
 
@@ -45,15 +42,31 @@ pub fn marker_size(source: Reading, at: Size) -> Size? {
   heading_signs(source.text.bytes[at..]) + 1
 }
 
-// Where a line has more than white space and openers. A closer counts, since a block may be empty.
-fn text_offset(source: Reading, start: Size, line: Str) -> Size? {
+// Where a text has more than white space and openers. A closer counts, since a block may be empty.
+fn text_offset(source: Reading, start: Size, text: Str) -> Size? {
   var offset = 0
-  for c in line.chars {
+  for c in text.chars {
     if not c.is_space() and source.looks[start + offset].role.side != :opens { return offset }
     offset += c.utf8_size()
   }
 
   none
+}
+
+// If this line begins with a list's marker, returns where the text after that begins. It may be on
+// a later line, but a heading has its own row.
+fn item_text(source: Reading, start: Size, line: Str) -> Size? {
+  (marker, rest) = line.trim_start_chars(" ").cut(' ')
+  if source.looks[start].line != :plain or not is_list_marker(marker) { return none }
+  end = start + line.size - (try rest).size
+  at = end + try text_offset(source, end, source.text[end..])
+  if marker_size(source, at) is none { at } else { none }
+}
+
+fn is_list_marker(word: Str) -> Bool {
+  if word is "-" | "*" | "+" { return true }
+  number = word.strip_suffix(".") else word.strip_suffix(")") else return false
+  not number.is_empty() and number.bytes.all(byte => byte.is_digit())
 }
 
 // Returns the first row that ends after this offset.

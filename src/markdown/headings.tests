@@ -27,6 +27,25 @@ test "a heading's text begins after any white space and openers" {
   expect rows("# a\n```\n```\nb") == "# a\n```\n`"
 }
 
+test "a list's marker goes with the word or span after it, even on a later line" {
+  marker = each("- ", "* ", "+ ", "1. ", "  120)  ", "- \r\n  ")
+  expect rows("# a\n{marker}**bc**") == "# a\n{marker}**b"
+  expect rows("# a\n- 1. b") == "# a\n- 1"
+}
+
+test "a marker begins its line, and has a space after it" {
+  expect rows("# a\n" + each("-b", "-\nb", "-\tb", "-- b")) == "# a\n-"
+  expect rows("# a\n" + each("1.b", "1 b", "1a. b", "1.5. b")) == "# a\n1"
+  expect rows("# a\n. b") == "# a\n."
+  before = each("\t", "> ", "```\n")
+  expect rows("# a\n{before}- b\n```") == "# a\n{before}-"
+}
+
+test "a marker that no text follows is enough" {
+  expect rows("# a\n- \n") == "# a\n-"
+  expect rows("# a\n- \n# b\nc") == "# a\n-|# b\nc"
+}
+
 test "a row that has no text runs to the end" {
   expect rows("a\n# b\n# c\n\n") == "# b\n# c\n\n"
   expect Headings.find(read_markdown("a\n# b\n# c\n\n")).rows.map(row => row.has_text) == [false]
