@@ -1,7 +1,7 @@
 // Checks that a refusal takes at most ten times as long as sending the rest of the message. It
 // compares the two, so the machine's speed doesn't matter.
 
-import parts { Options }
+import parts { Message, Options, Problem, Style }
 
 const section = "## Tides\n\nHigh water is at noon, and **low** at six.\n\n"
 const digit_widths: [u32; 10] = [61, 43, 56, 55, 57, 53, 58, 50, 60, 59]
@@ -15,31 +15,66 @@ fn width(c: Char) -> u32 {
 
 fn block(name_size: Size) -> Text { "```{"x".repeat(name_size)}\ncode\n```" }
 
-// Returns the offset that has no room, or none if the message is sent.
-fn refusal(markdown: Str, options: Options) -> Size? {
-  _ = parts.split_markdown(markdown, options) catch :no_room(at) { return at }
-  none
-}
-
-// The best of a few runs, since any one may be held up.
-fn time_of(name: Str, markdown: Str, options: Options, expected: Size?) -> Duration {
-  var best = 1h
-  for _ in 0..3 {
-    began = Clock.monotonic()
-    if refusal(markdown, options) != expected { fail WrongAnswer { name } }
-    best = min(best, Clock.monotonic() - began)
+// Returns how long a split takes, which has to be refused at this offset, or else be sent.
+fn time_of(name: Str, expected: Size?, split: fn() -> Size fails Problem) -> Duration {
+  began = Clock.monotonic()
+  var found: Size? = none
+  _ = split() catch :no_room(at) {
+    found = at
+    0
   }
 
-  best
+  if found != expected { fail WrongAnswer { name } }
+  Clock.monotonic() - began
 }
 
-fn main() {
-  prose = section.repeat(3700)
-  for options in [Options { limit: 160 }, Options { limit: 8000, cost: width }] {
-    name = "limit {options.limit}"
-    sent = time_of(name, prose, options, none)
-    refused = time_of(name, prose + block(400), options, 200_204)
+// It has a few tries, since any one may be held up.
+fn check(
+  name: Str,
+  at: Size,
+  send: fn() -> Size fails Problem,
+  refuse: fn() -> Size fails Problem,
+) {
+  for _ in 0..3 {
+    sent = time_of(name, none, send)
+    refused = time_of(name, at, refuse)
     Console.print("{name}: sent in {sent}, and refused in {refused}")
-    if refused > sent * 10 { fail TooSlow { name } }
+    if refused <= sent * 10 { return }
+  }
+
+  fail TooSlow { name }
+}
+
+fn check_markdown(name_size: Size, sections_after: Size, options: Options) {
+  before = section.repeat(3700 - sections_after)
+  after = "\n{section}".repeat(sections_after)
+  check(
+    "a fence of {name_size} before {sections_after} sections, at {options.limit}",
+    before.size + name_size + 4,
+    () => parts.split_markdown(before + after, options).size,
+    () => parts.split_markdown(before + block(name_size) + after, options).size,
+  )
+}
+
+fn check_ranges(marker_size: Size, options: Options) {
+  prose = Message { text: section.repeat(3700) }
+  var linked = copy prose
+  linked.add("x", [Style { open: "u".repeat(marker_size), close: "" }])
+  check(
+    "a marker of {marker_size}, at {options.limit}",
+    prose.text.size,
+    () => parts.split(prose, options).size,
+    () => parts.split(linked, options).size,
+  )
+}
+
+// The smaller sizes have room until the total is added to the numbering.
+fn main() {
+  for options in [Options { limit: 160 }, Options { limit: 8000, cost: width }] {
+    for name_size in [400, 141] {
+      for sections_after in [0, 700] { check_markdown(name_size, sections_after, options) }
+    }
+
+    for marker_size in [400, 150] { check_ranges(marker_size, options) }
   }
 }
