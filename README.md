@@ -127,7 +127,9 @@ The text isn't packed tighter to save a span. So a span may be cut because short
 
 Time and memory grow with the size of the parts, and with the message's size times how deeply its marks nest. Spans that nest a thousand deep take longer than that. Two megabytes of styled prose take under half a second. Before a refusal, or where digits differ in cost and the total has to be searched for, the text is cut several more times, which at that size can take seconds.
 
-For Markdown they grow in step with the size of the message and its parts, whatever the markup. Two megabytes of prose take about a second, and ten before a refusal. The worst markup found, a line of code that's two million backticks, takes a minute.
+For Markdown they grow in step with the size of the message and its parts, whatever the markup. Two megabytes of prose take about a second. The worst markup found, a line of code that's two million backticks, takes a minute.
+
+For either kind of message, a refusal for `no_room` takes less than ten times as long as a split. The exception is where digits differ in cost, and the character might have fitted beside cheaper ones. The totals that it might fit with are then tried in full, which has taken fifty times as long.
 
 ## What's proved
 These hold for any message, pattern and cost function. They're the claims in parts.stet, and src/meaning.stet defines their terms.
@@ -188,4 +190,4 @@ Nothing about keeping headings is proved, though all that's proved above holds w
 - A message isn't refused if it would be sent with another sign in place of each heading's `#`.
 - A heading only lacks its line break in a part that's full.
 
-test/markdown.stet checks the growth of its time on twenty-six shapes of markup.
+test/markdown.stet checks the growth of its time on twenty-six shapes of markup, and test/refusals.stet times refusals of both kinds of message.

@@ -187,6 +187,12 @@ pub fn Cutter.stop_for_goal(
   })
 }
 
+// Whether any piece with this room could have the character that's here.
+pub fn Cutter.may_fit(self, at: Size, room: Int) -> Bool {
+  size = @text[at..].chars.first()?.utf8_size() else 0
+  @markup.cost(Range { start: at, end: at + size }) <= room
+}
+
 // Returns a stop after each character, up to the first one that doesn't fit.
 fn Cutter.stops_that_fit(self, start: Size, room: Int) -> List<Stop> {
   proved require @text.is_boundary(start), not is_droppable(@message, @options, start)

@@ -170,7 +170,7 @@ fn Planner.numbered_pieces(self) -> List<Piece> fails Problem {
 
     // A total that's a little different may cost less, or give the character another part's number.
     pieces = @cut_all(reserve) catch problem {
-      return @search(total, :word) else @search_inside_words(total) else fail problem
+      return @search(@totals_with_room(total, problem), [:word, :grapheme, :char]) else fail problem
     }
 
     proof each_takes_a_byte(pieces, @cutter.text.size)
@@ -230,30 +230,65 @@ fn Planner.keep_or_replace(self, take cramped: List<Piece>, reserve: Int) -> Lis
   }
 
   if hurt_span is none and not hurts_word and not hurts_heading { return cramped }
-  if @search(cramped.size, :word) is some(pieces) { return pieces }
+  totals = totals_near(cramped.size)
+  if @search(totals, [:word]) is some(pieces) { return pieces }
   span = hurt_span else return cramped
-  @search_inside_words(cramped.size) else fail :no_total(span)
+  @search(totals, [:grapheme, :char]) else fail :no_total(span)
 }
 
-fn Planner.search_inside_words(self, near: Size) -> List<Piece>? {
-  claim if result is some(pieces) { @is_final(pieces) }
-
-  @search(near, :grapheme) else @search(near, :char)
+fn totals_near(near: Size) -> List<Int> {
+  least = max(near - search_distance, 1)
+  List.filled_by(near + search_distance + 1 - least, index => least + index)
 }
 
-// Tries the nearby totals in order, each with just the room that it leaves. If one makes too few
-// pieces, some are divided, at boundaries that are no worse than `worst`.
-fn Planner.search(self, near: Size, worst: Boundary) -> List<Piece>? {
+// Trying a total takes a pass over the text. So this leaves out those that are sure to have the
+// same problem, since the character has no room with any number that its part could have.
+fn Planner.totals_with_room(self, near: Size, problem: Problem) -> List<Int> {
+  totals = totals_near(near)
+  :no_room(at) = problem else return totals
+
+  least = @least_number(at, totals[0])
+  var kept = List<Int>(), most_room = @room(least, 0)
+  for number in least..=near + search_distance {
+    most_room = max(most_room, @room(number, 0))
+    if totals.has(number) and @may_fit(at, most_room - @pattern.cost_of_total(number)) {
+      kept.push(number)
+    }
+  }
+
+  kept
+}
+
+// The part with this character has no lower number, if there are at least `total`. The parts up to
+// it have to hold all that's sent before it, and each later one has a byte.
+fn Planner.least_number(self, at: Size, total: Int) -> Int {
+  before =
+    @cutter.text[..at].chars.filter(c => not c.is_space()).sum(c => Int(@cutter.options.cost(c)))
+  max(before.ceil_div(max(@limit, 1)), max(total - (@cutter.text.size - at), 1))
+}
+
+fn Planner.may_fit(self, at: Size, room: Int) -> Bool {
+  match @markdown {
+    some(markdown) => markdown.may_fit(at, room)
+    none => @cutter.may_fit(at, room)
+  }
+}
+
+// Tries the totals in order, each with just the room that it leaves. If one makes too few pieces,
+// some are divided, at boundaries that are no worse than the first of `worsts` that will do.
+fn Planner.search(self, totals: [Int], worsts: [Boundary]) -> List<Piece>? {
   claim if result is some(pieces) { @is_final(pieces) }
 
   var by_reserve = Map<Int, List<Piece>?>()
-  for total in max(near - search_distance, 1)..=near + search_distance {
-    reserve = @pattern.cost_of_total(total)
-    natural = by_reserve.get_or_insert_by(reserve, () => @try_cut_all(reserve, [])) else continue
-    goals = @goals_for(natural, total, worst) else continue
+  for worst in worsts {
+    for total in totals {
+      reserve = @pattern.cost_of_total(total)
+      natural = by_reserve.get_or_insert_by(reserve, () => @try_cut_all(reserve, [])) else continue
+      goals = @goals_for(natural, total, worst) else continue
 
-    // The pieces after a new cut have new numbers, and so may have less room, or more.
-    if @try_cut_all(reserve, goals) is some(pieces) and pieces.size == total { return pieces }
+      // The pieces after a new cut have new numbers, and so may have less room, or more.
+      if @try_cut_all(reserve, goals) is some(pieces) and pieces.size == total { return pieces }
+    }
   }
 
   none

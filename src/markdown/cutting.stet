@@ -294,6 +294,16 @@ pub fn MarkdownCutter.cuts_word_early(self, piece: Piece, room: Int) -> Bool {
     and @base.wholeness(cut.end).rank > @base.wholeness(piece.range.end).rank
 }
 
+// As `Cutter.may_fit`. A backtick in inline code may cost less further into a piece, where it
+// needs no space to keep it off the marker.
+pub fn MarkdownCutter.may_fit(self, at: Size, room: Int) -> Bool {
+  require @base.text.is_boundary(at)
+
+  if at == @base.text.size { return room >= 0 }
+  spaces = if @writer.source.looks[at].role == :code { @cost_of("  ") } else { 0 }
+  not @stops_that_fit(at, room + spaces, 0).is_empty()
+}
+
 pub fn MarkdownCutter.may_cut(self, at: Size) -> Bool {
   @places[at] is not none and @base.text.is_boundary(at)
 }
