@@ -42,6 +42,27 @@ test "a block that doesn't is cut between its lines, and reported" {
   expect all.map(part => part.cut_spans) == [[], [range(5, 40)], []]
 }
 
+test "a line's indentation goes before the first piece of a word that's too long" {
+  all = split("```\ncurl \\\n  https://example.com/tides/north-pier/2027/january\n```", 50)
+  expect texts(all) == [
+    "```\ncurl \\\n```\n (1/3)",
+    "```\n  https://example.com/tides/north-\n```\n (2/3)",
+    "```\npier/2027/january\n```\n (3/3)",
+  ]
+  expect all.map(part => part.range) == [range(0, 11), range(11, 45), range(45, 66)]
+  expect all.map(part => part.cut_spans) == [[range(0, 66)], [range(0, 66), range(11, 62)], []]
+}
+
+test "a block's blank first line goes with the next one" {
+  options = Options { limit: 32, min_fill: each(50, 0) }
+  expect texts(parts.split_markdown("```python\n\nimport os\nimport re\nprint(1)\n```", options))
+    == [
+      "```python\n\nimport os\n```\n (1/3)",
+      "```python\nimport re\n```\n (2/3)",
+      "```python\nprint(1)\n```\n (3/3)",
+    ]
+}
+
 test "a quote gets its marker again, on a line of its own after the numbering" {
   options = Options { limit: 20, numbering: `{part}/{total} {text}` }
   expect texts(parts.split_markdown("> one two three four five six", options))

@@ -53,6 +53,12 @@ test "each cut names its spans, outer ones first" {
     == [[range(0, 10)], [range(0, 10), range(2, 8)], []]
 }
 
+test "a space goes before the first piece of a word that's too long" {
+  split = unnumbered(bracketed("[North pier harbormasters]"), 10)
+  expect split.map(part => part.text) == ["North pier", " harbormas", "ters"]
+  expect split.map(part => part.cut_spans) == [[range(0, 24)], [range(0, 24)], []]
+}
+
 test "a span has to fit with its markers and the numbering" {
   var message = Message { text: "Run " }
   message.add_unbreakable("ls -l", [Style { open: "`", close: "`" }])
