@@ -5,7 +5,7 @@
 const in_grapheme = 0
 const in_word = 1
 const joint = 2
-const word = 3
+pub const word = 3
 const sentence = 4
 const line = 5
 const paragraph = 6
@@ -119,6 +119,13 @@ pub fn kinds(text: Str) -> List<Int> {
 // What a kind counts as in a part that's emptier than min_fill.
 pub fn when_early(kind: Int) -> Int {
   if kind == joint { in_word } else { min(kind, word) }
+}
+
+// Where the word that has this offset begins, if that's no earlier than `least`.
+pub fn word_start(found: [Int], at: Size, least: Size) -> Size {
+  var start = at
+  while start > least and is_in_word(found, start) { start -= 1 }
+  start
 }
 
 pub fn is_in_word(found: [Int], at: Size) -> Bool { at < found.size and found[at] < word }

@@ -2,6 +2,8 @@
 
 import parts { Message, Options, Part, Problem, Range, Style, Styled }
 import random { Rng }
+import unicode
+import ./blanks { Layout, needless_blank }
 import ./breaks
 import ./exhaustive
 import ./model
@@ -123,23 +125,40 @@ fn expect_no_needless_cut(message: Message, split: [Part], options: Options) {
   }
 }
 
+fn has_needless_blank(message: Message, split: [Part], options: Options) -> Bool {
+  seen =
+    unicode.char_indices(message.text).filter(((_, c)) => not c.is_space()).map(((at, _)) => at)
+  layout = Layout { text: message.text, seen, spans: message.unbreakable }
+  needless_blank(layout, split, (range, index) => {
+    model.cost(written(message, range, index + 1, split.size, options), options) <= options.limit
+  }) is not none
+}
+
 // How the model does with room for a total: it makes so many parts, or is stuck at an offset.
 type Attempt = made(Size) | stuck(Size)
 
-fn attempt(message: Message, total: Int, options: Options) -> Attempt {
-  ranges = model.shown_ranges(message, total, options) catch problem { return :stuck(problem.at) }
+fn attempt(message: Message, total: Int, options: Options, avoids_blanks: Bool = false) -> Attempt {
+  ranges = model.shown_ranges(message, total, options, avoids_blanks: avoids_blanks) catch problem {
+    return :stuck(problem.at)
+  }
+
   :made(ranges.size)
 }
 
 // Returns an attempt for each total that the message could have. The one at 0 leaves the total out.
-fn attempts_by_total(message: Message, options: Options) -> List<Attempt> {
+fn attempts_by_total(
+  message: Message,
+  options: Options,
+  avoids_blanks: Bool = false,
+) -> List<Attempt> {
   without_total = Options { ..options, numbering: options.numbering.replace(`{total}`, "") }
-  var attempts: List<Attempt> = [attempt(message, 0, without_total)], by_cost = Map<Int, Attempt>()
+  var attempts: List<Attempt> = [attempt(message, 0, without_total, avoids_blanks)]
+  var by_cost = Map<Int, Attempt>()
   for total in 1..=message.text.char_count() {
     attempts.push(
       by_cost.get_or_insert_by(
         model.cost("{total}", options),
-        () => attempt(message, total, options),
+        () => attempt(message, total, options, avoids_blanks),
       )
     )
   }
@@ -156,8 +175,8 @@ fn has_exact_total_near(attempts: [Attempt], near: Size) -> Bool {
 }
 
 // Whether the cuts can lead to a total that has no exact one within ten of it.
-fn lacks_exact_total(message: Message, options: Options) -> Bool {
-  attempts = attempts_by_total(message, options)
+fn lacks_exact_total(message: Message, options: Options, avoids_blanks: Bool = false) -> Bool {
+  attempts = attempts_by_total(message, options, avoids_blanks)
   attempts.any(each => each is :made(near) and not has_exact_total_near(attempts, near))
 }
 
@@ -178,13 +197,31 @@ fn lacks_room(message: Message, options: Options) -> Bool {
     .any(each => each is :stuck(at) and lacks_room_at(message, at, options))
 }
 
-// Tries no numbering, and then numbers the parts, packing them tighter until there's room.
-fn model_split(message: Message, options: Options) -> List<Range>? {
+// Whether saving blank parts can lead to a total that gets stuck or is false, with no exact one
+// near.
+fn lacks_total_without_blanks(message: Message, options: Options) -> Bool {
+  lacks_exact_total(message, options, true)
+    or attempts_by_total(message, options, true)[0] is :stuck(_)
+}
+
+// Tries no numbering, and then numbers the parts, packing them tighter until there's room. Returns
+// the splits that are right. Saving blank parts may make two totals exact, or none.
+fn model_splits(message: Message, options: Options) -> List<List<Range>>? {
   if attempt(message, 1, as_numbered(options, 1)) is :made(0 | 1) {
-    return model.shown_ranges(message, 1, as_numbered(options, 1)) catch _ { none }
+    return [model.shown_ranges(message, 1, as_numbered(options, 1)) catch _ { return none }]
   }
 
-  breaks.ceilings.filter_map(ceiling => numbered_split(message, ceiling, options)).first()
+  for ceiling in breaks.ceilings {
+    usual = numbered_split(message, ceiling, options) else continue
+    has_blank = usual.any(shown => model.is_blank(message.text[shown.start..shown.end]))
+    if not has_blank or model.is_blank(message.text) { return [usual] }
+    return [9, 99, 999].filter_map(total => {
+      ranges = model.shown_ranges(message, total, options, ceiling, true) catch _ { return none }
+      if total / 10 < ranges.size <= total { ranges } else { none }
+    })
+  }
+
+  none
 }
 
 // Tries totals of one, two and three digits.
@@ -204,13 +241,16 @@ test "a split keeps the rules, and cuts or refuses just where the model does" (s
     options = random_options(edit rng)
     split = parts.split(message, options) catch problem {
       expect problem is :no_room(at) and lacks_room_at(message, at, options)
-      expect model_split(message, options) is none
+      expect model_splits(message, options) is none
       continue
     }
 
     expect_whole_and_within_limit(message, split, options)
     expect_no_needless_cut(message, split, options)
-    expect model_split(message, options) == split.map(part => part.shown)
+    right = model_splits(message, options) else panic("the model refuses it")
+    if right.is_empty() { continue }
+    expect not has_needless_blank(message, split, options)
+    expect right.has(split.map(part => part.shown))
   }
 }
 
@@ -255,6 +295,10 @@ fn expect_rules_with_any_digits(message: Message, options: Options) {
   expect not model.cuts_word_needlessly(message, split, as_numbered(options, split.size))
     or lacks_exact_total(message, options)
     or lacks_room(message, options)
+    or lacks_total_without_blanks(message, options)
+  expect not has_needless_blank(message, split, options)
+    or lacks_room(message, options)
+    or lacks_total_without_blanks(message, options)
 }
 
 test "digits of different costs break no rule" (seed: u32) {
