@@ -1,7 +1,8 @@
 # Notes
 
 ## Open questions about the spec
-None.
+- **Does white space "fit beside" the part before it, if that part's last word moved on with it?** I took it that it doesn't, since case 3 of the ticket leaves "North pier" whole. So at 10, the span `North pier harbormast` is still "North pier", " " and "harbormast", though "North ", "pier " and "harbormast" has no blank part. Nor is white space divided between its two neighbors.
+- **Which gives way, a blank part or a heading?** White space may fit beside a heading, but not beside the heading and the start of its text. I kept rule 9, so it gets a part to itself, unless the part before has room.
 
 ## Rules that always hold
 1. No part costs more than the limit, with its numbering, its markers and all else that's added, even when the total gains a digit.
@@ -10,11 +11,12 @@ None.
 4. I'm told of every cut in an unbreakable span.
 5. Every character keeps its styles, and every part closes the styles that it opens.
 6. Each part shows its own number and the true total.
-7. A word isn't cut if the part could have ended between words, unless no total is exact (see below), or the message would otherwise be refused. It may also be cut at a span's edge: before one that has to begin a part, or after one whose rest just fits.
+7. A word isn't cut if the part could have ended between words, unless no total is exact (see below), the message would otherwise be refused, or the word is cut anyway and the part would be blank. It may also be cut at a span's edge: before one that has to begin a part, or after one whose rest just fits.
 8. Read alone, a part of Markdown shows every character in the styles, code or quote that it had in the whole message. Only a link or an escape that's reported as cut is excused.
 9. No part of Markdown ends in a heading, or between it and its text, if the heading could have gone with the start of that text. Rules 3 and 7 come first.
 10. Keeping headings changes nothing for Markdown that has none, or for a message that's marked by ranges. No message is refused for a heading's sake.
 11. No cut makes a heading out of ordinary text.
+12. No part is blank if its white space could have gone in a neighbor. Rules 3, 6 and 9 come first.
 
 ## Other rules
 - Numbers are written in digits, as in `part 2 of 5`.
@@ -27,14 +29,18 @@ None.
   6. The message is refused, with `no_total`, since a rare refusal is better than cutting a span that fits.
 - Not every split is tried. So where digits differ in cost, a message that has one may be refused, if a character or a span only fits with certain numbers.
 - An empty message has no parts. One that's all white space has one part, which shows nothing.
-- A span that's too long for a part begins a new part, along with any Markdown headings just before it, and is then cut at its best boundaries. A span inside it is still kept whole if it fits.
+- A span that's too long for a part begins a new part, along with any Markdown headings just before it or white space that would be alone, and is then cut at its best boundaries. A span inside it is still kept whole if it fits.
 - Whether a span or a character fits is judged with the number of the part that it would begin.
 - If a total leaves no room for some character, the totals within ten of it are tried, as in steps 2 and 4 above.
 - Before a message is refused, it's packed tighter, since fewer parts may have shorter numbers. Every part then ends at the last word that fits, or failing that at the last grapheme, or the last character.
-- Cuts that are added to make a total true go as late as they can, and outside spans if they can. So the last parts may have one word each.
+- Cuts that are added to make a total true go as late as they can. If they can, they go outside spans and leave no part blank. So the last parts may have one word each.
 - A span that's cut already may get another of those cuts, even if the rest of it would fit.
-- A part can show only white space if that's in an unbreakable span, or `keeps_spaces` is set. So in a message that's marked by ranges, a cut in a bold span may send `*one two *`.
-- A word that's too long for a part also begins a new one. It's cut at a hyphen or a slash only if that reaches `min_fill`.
+- A part is blank if it has only white space and markers. A no-break space counts as white space here.
+- White space that would be a part by itself goes with what follows if it can, and that part ends earlier if it has to. Otherwise it goes at the end of the part before, even if it's the indentation of a line that's too long.
+- A word after such white space is too long if it doesn't fit with the next part's number, and a span if it fits with neither that nor this part's.
+- If saving the blank parts leads to no true total, even by the steps above, they all stay. No message is refused for their sake. Saving one can leave no total exact, even where all digits cost the same.
+- White space in an unbreakable span is sent. So in a message that's marked by ranges, a cut in a bold span may send `*one two *`.
+- A word that's too long for a part also begins a new one, after any white space that would be alone. It's cut at a hyphen or a slash only if that reaches `min_fill`.
 - A no-break space isn't a place to cut between words, and is never dropped. In Chinese and Japanese each character counts as a word, along with its punctuation.
 - A space that has a combining mark or a joiner after it doesn't separate words. At a part's start it's dropped like any other, and the mark is sent.
 - A sentence ends between words, after a stop such as . ! ? or 。 and any closing quotes or brackets, but not after a period that a small letter follows. No abbreviations are known, so one ends after the "Dr." of "Dr. Lee".
@@ -53,8 +59,7 @@ For Markdown:
 - Where the numbering touches the text or has markup, and would change how the text reads, a line break goes between them. That's a blank line if the numbering has a `*`, `_` or `~`.
 - Inline code is cut beside a backtick of its own only as a last resort, and a space then keeps that backtick off the marker. A line of code is never cut so as to leave a closing fence.
 - A message that fits in one part keeps a character of white space at an end if it would read differently without, as ` > a` would.
-- A block's blank line may get a part to itself, if it fits beside neither of its neighbors.
-- A quote's `> ` is sent whole, so a part may show nothing else, if the quote's line is blank or indented.
+- A quote's `> ` is sent whole, so a part may show nothing else, if the quote's line is blank or indented and fits beside neither neighbor.
 - A heading's text begins at the first character after it that isn't white space or an opener, so a blank line of a quote or a block isn't enough.
 - If a list's marker is alone on its line, the word that goes with it is the first on a later line. The marker is only enough if another heading or the message's end comes next.
 - No word or span is cut to keep a heading with it. So a heading stays behind if the block or link after it fits in a part alone but not beside it, or if not even the first word fits there. That includes a word or a bare address that's too long for any part.

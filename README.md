@@ -121,11 +121,13 @@ High water is at noon. (2/2)
 
 A part ends at the last place that fits of the best kind: a blank line, a line break, a sentence, a word, a hyphen or slash, a grapheme, and only then any character. If that makes so many parts that their numbering leaves no room, they're filled further, even if that cuts words.
 
+White space only gets a part to itself if it fits beside neither neighbor. A word or a span that's too long for any part is cut anyway, so such white space goes before its first piece. But nothing that fits in a part is cut to make room, and nothing more is dropped. So a part can still be blank, as when a space in a span lies between two words that each fill a part. NOTES.md has the rarer cases.
+
 The text isn't packed tighter to save a span. So a span may be cut because short parts before it gave the total another digit, and a `min_fill` of 100 may save it. Keeping headings can add such a digit too.
 
 `split` fails with a `Problem` if some character doesn't fit in a part with its markers and the numbering, if the pattern or a range is malformed, or if two unbreakable spans overlap without nesting. Rarely, it also fails because a span only fits with some totals, and it finds no way to make one of those true (see NOTES.md). `split_markdown` fails in the same ways, except that Markdown has no bad ranges or tangled spans.
 
-Time and memory grow with the size of the parts, and with the message's size times how deeply its marks nest. Spans that nest a thousand deep take longer than that. Two megabytes of styled prose take under half a second. Before a refusal, or where digits differ in cost and the total has to be searched for, the text is cut several more times, which at that size can take seconds.
+Time and memory grow with the size of the parts, and with the message's size times how deeply its marks nest. Spans that nest a thousand deep take longer than that. Two megabytes of styled prose take under half a second. Before a refusal, to save a blank part, or where digits differ in cost and the total has to be searched for, the text is cut several more times, which at that size can take seconds.
 
 For Markdown they grow in step with the size of the message and its parts, whatever the markup. Two megabytes of prose take about a second. The worst markup found, a line of code that's two million backticks, takes a minute.
 
@@ -141,7 +143,7 @@ Whenever `split` returns parts:
 - A part's text is exactly the pattern, filled in with the part's own number, the true total and its `shown` text. That text has its styles opened before it, changed along it and closed after it.
 - Unless `numbers_lone_part` is set, a message that fits in one part isn't split, and a lone part isn't numbered.
 - A span is cut only if the part that it begins in would be over the limit with that span alone, its markers, that part's number and the true total.
-- Each part reports exactly the unbreakable spans that its range ends inside, and shows nothing from before them.
+- Each part reports exactly the unbreakable spans that its range ends inside. It has only white space before such a span, or else only white space of it.
 - The pattern and the ranges were well formed, and the spans nest.
 
 Whenever it fails, the reason is true:
@@ -168,8 +170,8 @@ That each character keeps its styles, code or quote isn't proved, but is checked
 For `split`, these are tested by examples, and on random messages against a slow model:
 - Each cut is at the best boundary, and a word that fits isn't cut. Where digits differ in cost, only the second is tested on random messages. Those mix styles and spans with sentences, quotes, hyphens, slashes, no-break spaces, CR LF, accents, flags and Chinese text. Other scripts' stops, and Unicode's rarer line breaks, have examples only.
 - Where the total is exact, the rest of a cut span isn't cut again if it fits.
-- No part shows nothing, unless the whole message is white space.
-- Where all digits cost the same, a message is refused only if it has no split at all that keeps the rules. That's checked against a search of every split.
+- No part shows nothing, unless the whole message is white space. None is blank if its white space had room in a neighbor, unless the total had to be searched for.
+- Where all digits cost the same, a message is refused only if it has no split at all that keeps the rules, and in which each span that's cut begins its part. That's checked against a search of every split.
 - Where they don't, a message is refused for `no_room` or `no_total` only if no total is exact within ten of one that the cuts led to. That search isn't exhaustive, so a message that it refuses may still have some split that keeps the rules. Long lists of words and spans are tested to be sent.
 - `cut_spans` has each span once, outer ones first.
 - `split` doesn't panic.
@@ -179,6 +181,7 @@ The offset in `bad_pattern`, `Message.add`, `add_unbreakable` and the two cost f
 For `split_markdown`, these are tested by examples, and on random Markdown against a slow reader:
 - Each part has all of its `shown` text, and reads as that did in the whole message, even where the numbering has markup. No cut leaves an empty block or makes a heading, and an ordinary `#` is sent just as a `>` is.
 - A span is only cut if it doesn't fit in a part alone, and a word isn't cut if the part could have ended at a space.
+- No part is blank if its white space had room in a neighbor. This is judged on blocks, quotes, inline code and links, without a total in the numbering. Styles and headings have examples only.
 - A message that fits is sent unchanged.
 - Without numbering, and where each character costs 1, `no_room` names a character that doesn't fit with its markers, and any backslash or spaces that it may need.
 - Words in styles and inline code give just the same parts as they do when they're marked by ranges, whatever the digits cost.
@@ -190,4 +193,4 @@ Nothing about keeping headings is proved, though all that's proved above holds w
 - A message isn't refused if it would be sent with another sign in place of each heading's `#`.
 - A heading only lacks its line break in a part that's full.
 
-test/markdown.stet checks the growth of its time on twenty-six shapes of markup, and test/refusals.stet times refusals of both kinds of message.
+test/markdown.stet checks the growth of its time on thirty-one shapes of markup, and test/refusals.stet times refusals of both kinds of message.

@@ -104,10 +104,12 @@ pub fn split(original: Message, settings: Options) -> List<Part> fails Problem {
     }
   }
 
-  // A span is never cut to make room for other text.
+  // A span is never cut to make room for other text. Only white space shares a part with its start.
   claim if succeeds {
     every part in result {
-      every span in part.cut_spans { span.start <= part.shown.start }
+      every span in part.cut_spans {
+        meaning.cuts_for_no_text(original.text, span, part.shown.start, part.range.end)
+      }
     }
   }
 

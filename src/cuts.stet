@@ -3,8 +3,8 @@
 import ./boundaries { Boundary }
 import ./markup { Markup }
 import ./meaning {
-  char_end, char_is_whole, ends_in_kept, fits_whole, has_good_ranges, has_tangles, is_all_droppable,
-  is_droppable, is_justified, is_trimmed, styled_cost,
+  char_end, char_is_whole, cuts_for_no_text, is_blank, ends_in_kept, fits_whole, has_good_ranges,
+  has_tangles, is_all_droppable, is_droppable, is_justified, is_trimmed, styled_cost,
 }
 import ./message { Message, Range }
 import ./monotone
@@ -108,6 +108,128 @@ pub fn Cutter.piece_from(
     shown: Range { start: shown_start, end: stop.shown_end },
     cut_spans: nearby.filter(span => span.is_cut_at(stop.end)),
   }
+}
+
+// Returns where the range's first character that isn't white space begins.
+pub fn Cutter.first_seen(self, range: Range) -> Size? {
+  require @text.is_boundary(range.start), range.end <= @text.size
+  claim is_blank(@text, range.start, result else range.end)
+
+  var at = range.start
+  while at < range.end and @text.bytes.decode_char(at) is some((c, size)) {
+    invariant @text.is_boundary(at) and is_blank(@text, range.start, at)
+
+    proof char_is_whole(@text, at)
+    if not c.is_space() { return at }
+    at += size
+  }
+
+  none
+}
+
+// Returns the best piece that begins as a blank one does, and goes on past the white space. It only
+// cuts a span or a word that would be cut even at the start of the next piece.
+pub fn Cutter.piece_past_blank(
+  self,
+  blank: Piece,
+  resumed: [Range],
+  room: Int,
+  next_room: Int,
+  prized: Boundary,
+  goal: Goal?,
+) -> Piece? {
+  proved require is_trimmed(@message, @options, blank.range, blank.shown)
+  proved require @lists_cuts(resumed, blank.range.start)
+  require blank.shown.start < blank.shown.end
+  claim if result is some(piece) {
+    blank.range.start == piece.range.start < piece.range.end <= @text.size and @is_good(piece, room)
+  }
+
+  start = blank.shown.start
+  stops = @stops_that_fit(start, room)
+  reach = Range { start, end: (try stops.last()).end }
+  first = try @first_seen(reach)
+  nearby = resumed + @spans.starting_in(Range { start: blank.range.start, end: reach.end })
+  alone = try @end_alone(@word_start(stops, first) else start, nearby, next_room)
+  spared = nearby.filter(span => span.start > first or span.end <= reach.end)
+  allowed = @stops_past(first, stops, reach, spared, alone, prized)
+  furthest = try allowed.last()
+  stop = @stop_for_goal(allowed, reach, [], goal)
+    else if furthest.end == @text.size {
+      furthest
+    } else {
+      @best_stop(allowed, reach, [], room, prized)
+    }
+
+  piece = Piece {
+    range: Range { ..blank.range, end: stop.end },
+    shown: Range { start, end: stop.shown_end },
+    cut_spans: nearby.filter(span => span.is_cut_at(stop.end)),
+  }
+
+  if @span_cut_early(piece, max(room, next_room)) is none { piece } else { none }
+}
+
+// Where a piece would end if it began with this word, and were filled to the last word that fits.
+fn Cutter.end_alone(self, word: Size, around: [Range], room: Int) -> Size? {
+  require @text.is_boundary(word)
+
+  start = @skip_spaces(word)
+  stops = @stops_that_fit(start, room)
+  reach = Range { start, end: (try stops.last()).end }
+  @best_stop(stops, reach, around + @spans.starting_in(reach), room, :word).end
+}
+
+// Returns the last stop between words that's no later than `at`.
+pub fn Cutter.word_start(self, stops: [Stop], at: Size) -> Size? {
+  stops.last_where(stop => stop.end <= at and @wholeness(stop.end) == :word)?.end
+}
+
+// Returns the stops after `first` that are outside the spared spans. If a piece without the white
+// space would end between words, at `alone`, they do too, unless words aren't prized.
+pub fn Cutter.stops_past(
+  self,
+  first: Size,
+  stops: [Stop],
+  reach: Range,
+  spared: [Range],
+  alone: Size,
+  prized: Boundary,
+) -> List<Stop> {
+  claim every stop in result {
+    stops.has(stop) and every span in spared { not span.is_cut_at(stop.end) }
+  }
+
+  is_barred = spans.interiors(spared, reach)
+  keeps_words = @wholeness(alone) == :word and prized.rank >= Boundary.word.rank
+  stops.filter(stop => {
+    stop.end > first
+      and (@wholeness(stop.end) == :word or not keeps_words)
+      and not is_barred[stop.end - reach.start]
+  })
+}
+
+// Returns a piece and the next as one, if that fits and cuts no span that would fit alone.
+pub fn Cutter.joined(self, piece: Piece, next: Piece, room: Int) -> Piece? {
+  proved require piece.range.end == next.range.start
+  proved require @accounts_for_spans(piece),
+    is_trimmed(@message, @options, piece.range, piece.shown)
+  proved require @accounts_for_spans(next), is_trimmed(@message, @options, next.range, next.shown)
+  proved require is_blank(@text, piece.range.start, piece.range.end)
+    or is_blank(@text, next.range.start, next.range.end)
+  require piece.shown.start < piece.shown.end, next.shown.start < next.shown.end
+  claim if result is some(longer) {
+    longer.range == Range { ..piece.range, end: next.range.end } and @is_good(longer, room)
+  }
+
+  longer = Piece {
+    range: Range { ..piece.range, end: next.range.end },
+    shown: Range { ..piece.shown, end: next.shown.end },
+    cut_spans: next.cut_spans,
+  }
+
+  if @markup.cost(longer.shown) > room or @span_cut_early(longer, room) is not none { return none }
+  longer
 }
 
 // Indentation is dropped even where it would fit. Otherwise less room could make for fewer parts,
@@ -361,6 +483,14 @@ pub spec fn Cutter.spares_spans(self, piece: Piece, room: Int) -> Bool {
   }
 }
 
+// Whether the piece keeps all of the rules, in this room.
+pub spec fn Cutter.is_good(self, piece: Piece, room: Int) -> Bool {
+  is_trimmed(@message, @options, piece.range, piece.shown)
+    and @markup.exact_cost(piece.shown) <= room
+    and @accounts_for_spans(piece)
+    and @spares_spans(piece, room)
+}
+
 // Whether the list has just the spans that a cut at this offset would divide.
 pub spec fn Cutter.lists_cuts(self, listed: [Range], at: Int) -> Bool {
   every span: Range {
@@ -368,8 +498,9 @@ pub spec fn Cutter.lists_cuts(self, listed: [Range], at: Int) -> Bool {
   }
 }
 
-// Whether the piece reports the spans that it cuts, and shows nothing from before any of them.
+// Whether the piece reports the spans that it cuts, and cuts none to make room for other text.
 pub spec fn Cutter.accounts_for_spans(self, piece: Piece) -> Bool {
-  @lists_cuts(piece.cut_spans, piece.range.end)
-    and every span in piece.cut_spans { span.start <= piece.shown.start }
+  @lists_cuts(piece.cut_spans, piece.range.end) and every span in piece.cut_spans {
+    cuts_for_no_text(@text, span, piece.shown.start, piece.range.end)
+  }
 }

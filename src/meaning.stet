@@ -62,6 +62,18 @@ pub spec fn is_all_spaces(text: Str, options: Options, start: Int, end: Int) -> 
   }
 }
 
+// Whether there's only white space from start to end, of any kind.
+pub spec fn is_blank(text: Str, start: Int, end: Int) -> Bool {
+  every at in start..end {
+    if text.is_boundary(at) { char_at(text, at) is some((c, _)) and c.is_space() }
+  }
+}
+
+// Whether a part that cuts this span only has white space before it, or only white space of it.
+pub spec fn cuts_for_no_text(text: Str, span: Range, shown_start: Int, end: Int) -> Bool {
+  is_blank(text, shown_start, span.start) or is_blank(text, span.start, end)
+}
+
 // Whether the last character from start to end is one that's never dropped.
 pub spec fn ends_in_kept(message: Message, options: Options, start: Int, end: Int) -> Bool {
   any at in start..end {

@@ -25,6 +25,8 @@ type Planner {
   prized: Boundary,
   // If the message is Markdown, this makes the pieces.
   markdown: read MarkdownCutter? = none,
+  // Whether white space goes in a neighbor, if it would be a piece by itself and there's room.
+  avoids_blanks: Bool = false,
 }
   claim agree(@cutter, @pattern) and @limit == @cutter.options.limit
   claim if @markdown is some(markdown) { identical(markdown.base, @cutter) }
@@ -155,9 +157,22 @@ fn Planner.lone_piece(self) -> Piece? fails Problem {
   if piece.range.end == @cutter.text.size { piece } else { none }
 }
 
+// Saving a blank piece can change the total, and with it any other cut. So that's only tried if the
+// usual cuts leave one, and they stand if no total is then true.
+fn Planner.numbered_pieces(self) -> List<Piece> fails Problem {
+  claim if succeeds { @is_final(result) }
+  claim if fails problem { @justifies(problem) }
+
+  usual = @pieces_with_true_total()
+  avoider = Planner { ..self, avoids_blanks: true }
+  has_blank = usual.any(piece => avoider.is_blank(piece.range))
+  if not has_blank or @cutter.text.chars.all(c => c.is_space()) { return usual }
+  avoider.pieces_with_true_total() catch _ { usual }
+}
+
 // The room in each part depends on the total, and the total depends on the room. So this begins by
 // reserving nothing for the total, and cuts again until the reserve is just what the total costs.
-fn Planner.numbered_pieces(self) -> List<Piece> fails Problem {
+fn Planner.pieces_with_true_total(self) -> List<Piece> fails Problem {
   claim if succeeds { @is_final(result) }
   claim if fails problem { @justifies(problem) }
 
@@ -223,7 +238,8 @@ fn Planner.keep_or_replace(self, take cramped: List<Piece>, reserve: Int) -> Lis
     }
 
     hurt_span = hurt_span else found
-    hurts_word = hurts_word or @cuts_word_early(piece, room)
+    hurts_word =
+      hurts_word or @cuts_word_early(piece, room) or @misplaces_space(cramped, index, reserve)
     if @markdown is some(markdown) and not hurts_heading {
       hurts_heading = markdown.slights_heading(piece, room, @room(index + 2, reserve))
     }
@@ -296,17 +312,35 @@ fn Planner.search(self, totals: [Int], worsts: [Boundary]) -> List<Piece>? {
 
 // Returns where the pieces should end in order to make this many, or none if they can't.
 fn Planner.goals_for(self, pieces: [Piece], total: Int, worst: Boundary) -> List<Goal>? {
-  missing = try Size.of(total - pieces.size)
+  if pieces.size > total { return none }
   var spare = @cutter.spare_cuts(pieces, worst)
   if @markdown is some(markdown) {
     spare.retain(at => markdown.may_cut(at) and markdown.headings.row_cut_at(at) is none)
   }
 
-  if spare.size < missing { return none }
+  // Two cuts with nothing to see between them would make a blank piece.
+  seen = @seen_counts()
   var ends = pieces.map(piece => piece.range.end)
-  ends.extend(spare.last_items(missing))
+  var taken = Set.of(ends.map(end => seen[end]) + [0])
+  while ends.size < total {
+    at = try spare.pop()
+    if taken.add(seen[at]) { ends.push(at) }
+  }
+
   ends.sort()
   ends.map(end => Goal { end, worst })
+}
+
+// For each offset, how many characters there are to see before it.
+fn Planner.seen_counts(self) -> List<Size> {
+  var counts: List<Size> = [0], count: Size = 0
+  for c in @cutter.text.chars {
+    at = counts.size - 1
+    if not @is_blank(Range { start: at, end: at + c.utf8_size() }) { count += 1 }
+    counts.grow_by(c.utf8_size(), count)
+  }
+
+  counts
 }
 
 fn Planner.try_cut_all(self, reserve: Int, goals: [Goal]) -> List<Piece>? {
@@ -321,24 +355,109 @@ fn Planner.cut_all(self, reserve: Int, goals: [Goal] = []) -> List<Piece> fails 
 
   var pieces = List<Piece>(), start: Size = 0, resumed = List<Range>()
   while start < @cutter.text.size {
-    invariant pieces.size <= start
-
-    proof refusals_are_fair(self, pieces.size + 1, reserve)
-    goal = goals.get(pieces.size)
-    room = @room(pieces.size + 1, reserve)
-    piece = match @markdown {
-      some(markdown) => {
-        markdown.piece_from(start, resumed, room, @room(pieces.size + 2, reserve), @prized, goal)
-      }
-      none => @cutter.piece_from(start, resumed, room, @prized, goal)
+    invariant pieces.size <= start <= @cutter.text.size and covers(pieces, start)
+    invariant @cutter.text.is_boundary(start) and @cutter.lists_cuts(resumed, start)
+    invariant every i, done in pieces {
+      @suits(done, @limit - @pattern.exact_cost_without_total(i + 1) - reserve)
     }
 
+    decreases @cutter.text.size - start
+
+    proof refusals_are_fair(self, pieces.size + 1, reserve)
+    piece = @piece_from(start, resumed, pieces.size + 1, reserve, goals.get(pieces.size))
     start = piece.range.end
     resumed = piece.cut_spans
-    pieces.push(piece)
+    if @avoids_blanks
+        and pieces.last() is some(last)
+        and @joined(last, piece, @room(pieces.size, reserve)) is some(longer) {
+      pieces[pieces.size - 1] = longer
+    } else {
+      pieces.push(piece)
+    }
   }
 
   pieces
+}
+
+fn Planner.piece_from(
+  self,
+  start: Size,
+  resumed: [Range],
+  part: Int,
+  reserve: Int,
+  goal: Goal?,
+) -> Piece fails Problem {
+  spec exact_room = @limit - @pattern.exact_cost_without_total(part) - reserve
+
+  require start < @cutter.text.size
+  proved require @cutter.text.is_boundary(start), @cutter.lists_cuts(resumed, start)
+  claim if succeeds {
+    start == result.range.start < result.range.end <= @cutter.text.size
+      and @suits(result, exact_room)
+  }
+
+  claim if fails problem and @markdown is none {
+    problem is :no_room(at) and start <= at and @cutter.lacks_room(at, exact_room)
+  }
+
+  room = @room(part, reserve)
+  if @markdown is some(markdown) {
+    return markdown.piece_from(
+      start,
+      resumed,
+      room,
+      @room(part + 1, reserve),
+      @prized,
+      goal,
+      @avoids_blanks,
+    )
+  }
+
+  piece = @cutter.piece_from(start, resumed, room, @prized, goal)
+  if not @is_blank(piece.range) { return piece }
+  @cutter.piece_past_blank(piece, resumed, room, @room(part + 1, reserve), @prized, goal) else piece
+}
+
+// Returns a piece and the next as one, if either is blank and there's room.
+fn Planner.joined(self, piece: Piece, next: Piece, room: Int) -> Piece? {
+  proved require piece.range.end == next.range.start, @is_sound(piece), @is_sound(next)
+  claim if result is some(longer) {
+    longer.range == Range { ..piece.range, end: next.range.end } and @suits(longer, room)
+  }
+
+  if not @is_blank(piece.range) and not @is_blank(next.range) { return none }
+  match @markdown {
+    some(markdown) => markdown.joined(piece, next, room)
+    none => @cutter.joined(piece, next, room)
+  }
+}
+
+// Whether a range has nothing to see, if that's to be avoided.
+fn Planner.is_blank(self, range: Range) -> Bool {
+  claim if result and @markdown is none { meaning.is_blank(@cutter.text, range.start, range.end) }
+
+  if not @avoids_blanks { return false }
+  first = match @markdown {
+    some(markdown) => markdown.first_seen(range)
+    none => @cutter.first_seen(range)
+  }
+
+  first is none
+}
+
+// Whether this reserve would save a blank piece, or a word that was cut to save one.
+fn Planner.misplaces_space(self, pieces: [Piece], index: Size, reserve: Int) -> Bool {
+  proved require @fit(pieces, reserve)
+
+  if not @avoids_blanks { return false }
+  piece = pieces[index]
+  if index > 0 and @joined(pieces[index - 1], piece, @room(index, reserve)) is not none {
+    return true
+  }
+
+  resumed = if index == 0 { [] } else { pieces[index - 1].cut_spans }
+  again = @piece_from(piece.range.start, resumed, index + 1, reserve, none) catch _ { return false }
+  @is_blank(again.range) != @is_blank(piece.range)
 }
 
 fn Planner.span_cut_early(self, piece: Piece, room: Int) -> Range? {
@@ -383,6 +502,13 @@ spec fn Planner.is_sound(self, piece: Piece) -> Bool {
   if @markdown is some(markdown) { return markdown.is_sound(piece) }
   @cutter.accounts_for_spans(piece)
     and is_trimmed(@cutter.message, @cutter.options, piece.range, piece.shown)
+}
+
+// Whether a piece keeps the rules in this room.
+spec fn Planner.suits(self, piece: Piece, room: Int) -> Bool {
+  @is_sound(piece)
+    and @exact_cost(piece) <= room
+    and (@markdown is not none or @cutter.spares_spans(piece, room))
 }
 
 spec fn Planner.exact_cost(self, piece: Piece) -> Int {

@@ -74,6 +74,11 @@ fn main() {
   check("flags", Message { text: "🇫🇷".repeat(size / 8) }, Options { limit: 40 })
   check("white space", Message { text: "a" + " \n".repeat(size / 2) + "b" }, Options { limit: 40 })
   check(
+    "white space that's kept",
+    Message { text: "a" + " \n".repeat(size / 2) + "b" },
+    Options { limit: 40, keeps_spaces: true },
+  )
+  check(
     "spaces after a stop",
     Message { text: "a." + " ".repeat(size) + "b" },
     Options { limit: 40 },

@@ -52,6 +52,11 @@ fn shapes(size: Size) -> List<(Text, Text)> {
     ("backticks in inline code", "{fence}a" + fill("`a", size) + fence),
     ("one quote", "> " + fill("a > ", size)),
     ("white space", "**a" + fill(" ", size) + "b**"),
+    ("blank lines of code", "```\n" + fill(" \n\n", size) + "a\n```"),
+    ("indented words that are too long", "```\n" + fill("\n  {"a".repeat(200)}\n", size) + "```"),
+    ("blank code among short parts", "*a " + fill("*http://b* ` ` ", less) + "c*"),
+    ("signs that would be headings", fill("a # ", size)),
+    ("empty lists", fill("# a\n- \n", half) + fill("\n", half) + "b"),
     ("sections", fill("## Tides\n\nHigh water is at noon, and **low** at six.\n\n", size)),
     ("one row of headings", fill("# a\n\n", size) + "b"),
     ("one heading", "# " + fill("a ", size) + "\nb"),

@@ -61,6 +61,25 @@ test "white space can be kept" {
     == ["one ", "two\n\n", "six"]
 }
 
+fn keeping_spaces(text: Str, limit: Size) -> Text {
+  texts(text, Options { limit, keeps_spaces: true, min_fill: 0 }).join("|")
+}
+
+test "white space that's kept only gets a part if it fits beside neither neighbor" {
+  expect keeping_spaces("aaaa\n\nbb cc", 4) == "aaaa|\n\nbb| cc"
+  expect keeping_spaces("a\n  bbbbb", 4) == "a\n|  bb|bbb"
+  expect keeping_spaces("a\n  bbbb", 4) == "a\n  |bbbb"
+  expect keeping_spaces("aaa\n  bbbb", 4) == "aaa\n|  |bbbb"
+}
+
+test "a word that's too long begins its part, if the white space before it has a place" {
+  expect keeping_spaces("a bbbbb", 4) == "a |bbbb|b"
+}
+
+test "a message that's all white space is cut at its best boundaries" {
+  expect keeping_spaces("\n\n \u{a0}\u{a0}\u{a0}\u{a0}", 4) == "\n\n| |\u{a0}\u{a0}\u{a0}\u{a0}"
+}
+
 test "white space is dropped from a part's start, whether or not it would fit" {
   expect cut("if a:\n  run()", 8) == "if a:|run()"
   expect cut("if a:\n    run()", 8) == "if a:|run()"

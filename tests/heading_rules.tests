@@ -82,8 +82,21 @@ test "a cut is only moved if it ended its part with a heading, and then it doesn
     page = page_of(markdown)
     for index, part in split {
       if part.range == usual[index].range { continue }
-      heading = last_heading(markdown, page, usual[index])
-      expect heading is not none and last_heading(markdown, page, part) != heading
+
+      // A part may also take white space from the next, if that has no room beside its heading.
+      gained = Range { start: usual[index].range.end, end: part.range.end }
+      takes_space = gained.start < gained.end
+        and not page.seen.any(
+          each => gained.start <= each.at < gained.end and not each.c.is_space()
+        )
+      moved = if takes_space and last_heading(markdown, page, usual[index]) is none {
+        index + 1
+      } else {
+        index
+      }
+
+      heading = last_heading(markdown, page, usual[moved])
+      expect heading is not none and last_heading(markdown, page, split[moved]) != heading
       break
     }
   }

@@ -137,7 +137,14 @@ test "a heading that's cut doesn't get its # again, and its rest is kept with it
 }
 
 test "once a heading has been left behind, the blank lines after it are cut as usual" {
-  expect cut("# aaaaaaaa\n> \n> \n> b cccc", 10) == "# aaaaaaaa|> \n> |> b cccc"
+  expect cut("# aaaaaaaa\n> \n> \n> bbbbbb", 10) == "# aaaaaaaa|> \n> |> bbbbbb"
+  expect cut("# aaaaaaaa\n> \n> \n> b cccc", 10) == "# aaaaaaaa|> \n> \n> b|> cccc"
+}
+
+test "white space goes with a heading, unless that would part the heading from its text" {
+  expect cut("aaaaaaaa\n# b\ncc dd", 8, keeps_spaces: true) == "aaaaaaaa|\n# b\ncc |dd"
+  expect cut("aaaaaaaa\n# b\n[c d e](f)", 8, keeps_spaces: true) == "aaaaaaaa|\n# b\n[c !|d e](f)"
+  expect cut("aaaaaaaa\n# b\ncccc", 8, keeps_spaces: true) == "aaaaaaaa|\n|# b\ncccc"
 }
 
 test "a cut in a heading that ends the message isn't moved, but one before it in its row is" {

@@ -155,6 +155,23 @@ test "white space that's kept goes outside a style's markers" {
   expect cut("**one two**", 7, keeps_spaces: true) == "**one**| |**two**"
 }
 
+test "white space in a link, inline code or a quote goes in a neighbor if it can" {
+  expect cut("**[aaaa bbbbbbb](c)**", 9) == "**[aaaa**!| **bbbb**!|**bbb](**!|**c)**"
+  expect cut("`aaaa bbbbb`", 6) == "`aaaa`!|` bbb`!|`bb`"
+  expect cut("aaaaaa\n> \n> b c d", 6) == "aaaaaa|> \n> b|> c d"
+}
+
+test "a block's blank line only gets a part if it fits beside neither neighbor" {
+  expect cut("```\naaaa\n\nbbbb\n```", 12) == "```\naaaa\n```!|```\n\n```!|```\nbbbb\n```"
+  expect cut("```\naaaa\n\nbbbbb\n```", 12) == "```\naaaa\n```!|```\n\nbbb\n```!!|```\nbb\n```"
+  expect cut("```\na\n  bbbb c\n```", 12) == "```\na\n  \n```!!|```\nbbbb\n```!!|```\n c\n```"
+}
+
+test "indented JSON has no blank part at a large limit" {
+  all = split("```json\n[\n    \"{"x".repeat(2500)}\"\n]\n```", 2000)
+  expect all.size == 3 and all[1].text.starts_with("```json\n    \"xxx")
+}
+
 test "a span is kept whole if it fits with the markers around it" {
   expect cut("a **[b c](d)** e", 12) == "a|**[b c](d)**|e"
   expect cut("a **[b c](d)** e", 11) == "a|**[b** !|**c](d)** e"

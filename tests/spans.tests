@@ -48,6 +48,17 @@ test cut {
   "a[]b", 1                 => "a|b"
 }
 
+test "white space goes before a span that's too long, but nothing that fits is cut for it" {
+  expect cut("[aaaa][ ][b cccc]", 4) == "aaaa| b !|cccc"
+  expect cut("[aaaa][ ][b cc]", 4) == "aaaa| |b cc"
+  expect cut("[aaaa][ ][bbbb c]", 4) == "aaaa| |bbbb!| c"
+  expect cut("[North pier harbormast]", 10) == "North pier!| !|harbormast"
+}
+
+test "a span's indentation goes in the part before, if its first word needs all the room" {
+  expect cut("a\n[  bbbb c]", 4) == "a\n  !|bbbb!| c"
+}
+
 test "each cut names its spans, outer ones first" {
   expect unnumbered(bracketed("[a [bcdefg] h]"), 4).map(part => part.cut_spans)
     == [[range(0, 10)], [range(0, 10), range(2, 8)], []]

@@ -93,6 +93,11 @@ test "a cut that's added goes outside a span if it can, even one that's cut alre
   expect split[9..] == ["10/11 zzzz z ", "11/11 zz"]
 }
 
+test "a cut that's added leaves no part blank, if another will do" {
+  split = texts(after_span(" yyyyy".repeat(4) + " yy yy" + " yyyyy".repeat(3) + " yyy \u{a0}"))
+  expect split[5..7] == ["6/11 yy", "7/11 yy"] and split[10..] == ["11/11 yyy \u{a0}"]
+}
+
 test "a total is made true though the added cuts change which spans fit" {
   // From part 20 on a span only fits beside a 1, so each cut before that pushes one more over.
   var message = Message { text: "x x x " }

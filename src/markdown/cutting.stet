@@ -1,8 +1,9 @@
 // Decides where each part of Markdown ends. A plain Cutter of the same text and spans picks the
 // best stop, from those that Markdown allows.
 
-part keeping
+part blanks, keeping
 
+import unicode
 import ../boundaries { Boundary }
 import ../cuts { Cutter, Goal, Piece, Stop }
 import ../meaning { char_is_whole, is_all_spaces, lacks_only_spaces }
@@ -75,6 +76,7 @@ pub fn MarkdownCutter.piece_from(
   next_room: Int,
   prized: Boundary = :paragraph,
   goal: Goal? = none,
+  avoids_blank: Bool = false,
 ) -> Piece fails Problem {
   require start < @base.text.size
   proved require @base.text.is_boundary(start), @base.lists_cuts(resumed, start)
@@ -86,8 +88,13 @@ pub fn MarkdownCutter.piece_from(
     @is_sound(result) and @base.options.exact_cost(result.markdown) <= room
   }
 
-  usual = @front_heading(@best_cut(start, resumed, room, prized, goal), room)
-  if @cut_for_headings(usual, resumed, room, next_room, prized, goal) is some(cut) {
+  var usual = @front_heading(@best_cut(start, resumed, room, prized, goal), room)
+  if avoids_blank and @cut_past_blank(usual, resumed, room, next_room, prized, goal) is some(cut) {
+    usual = cut
+  }
+
+  first = (if avoids_blank { @first_seen(usual.shown) } else { none }) else usual.shown.start
+  if @cut_for_headings(usual, first, resumed, room, next_room, prized, goal) is some(cut) {
     return @piece_of(start, resumed, @front_heading(cut, room))
   }
 
@@ -154,6 +161,12 @@ fn MarkdownCutter.best_cut(
   }
 
   best else fail :no_room(@skip_openers(shown_start))
+}
+
+// How far to look for a cut to use in place of this one. As in `best_cut`, a short piece that was
+// forced mustn't cost a look through all of the room.
+fn MarkdownCutter.window_for(self, cut: Cut) -> Int {
+  if cut.is_forced { 4 * max(cut.end - cut.shown.start, first_window) } else { @base.text.size }
 }
 
 // Returns a cut at the best of the stops, or at an earlier one if that can't be written.

@@ -2,10 +2,12 @@
 
 part of cutting
 
-// Returns a cut to use in place of the usual one, or none if that's fine or can't be helped.
+// Returns a cut to use in place of the usual one, or none if that's fine or can't be helped. The
+// piece should go on past `first`, since what's before that is blank.
 fn MarkdownCutter.cut_for_headings(
   self,
   usual: Cut,
+  first: Size,
   resumed: [Range],
   room: Int,
   next_room: Int,
@@ -27,20 +29,18 @@ fn MarkdownCutter.cut_for_headings(
     return none
   }
 
-  // As in `best_cut`, a short piece that was forced mustn't cost a look through all of the room.
-  window = if usual.is_forced { 4 * max(usual.end - start, first_window) } else { @base.text.size }
-  stops = @stops_between_words(start, resumed, room, window)
+  stops = @stops_between_words(start, first, resumed, room, @window_for(usual))
 
   // Room is left for a line break before a heading, unless its text needs that room.
   spare = @cost_of(@heading_break(start))
   if spare > 0 {
     roomy = stops.filter(stop => stop.cost <= room - spare)
-    if @best_outside_rows(roomy, start, room - spare, next_room, prized, goal) is some(cut) {
+    if @best_outside_rows(roomy, start, first, room - spare, next_room, prized, goal) is some(cut) {
       return cut
     }
   }
 
-  cut = try @best_outside_rows(stops, start, room, next_room, prized, goal)
+  cut = try @best_outside_rows(stops, start, first, room, next_room, prized, goal)
   if @headings.row_cut_at(cut.end) == @headings.row_cut_at(usual.end) { none } else { cut }
 }
 
@@ -48,6 +48,7 @@ fn MarkdownCutter.best_outside_rows(
   self,
   stops: [Stop],
   start: Size,
+  first: Size,
   room: Int,
   next_room: Int,
   prized: Boundary,
@@ -66,7 +67,10 @@ fn MarkdownCutter.best_outside_rows(
     row is none or (is_hopeless and row == last_row)
   })
 
-  @best_of(allowed, start, [], room, prized, goal)
+  // White space is only left alone if it has no room beside a heading and the start of its text.
+  cut = try @best_of(allowed, start, [], room, prized, goal)
+  if cut.end > first { return cut }
+  @best_of(allowed.filter(stop => stop.end > first), start, [], room, prized, goal) else cut
 }
 
 // Whether a piece that begins here, in a row of headings, has room for the start of their text.
@@ -75,7 +79,8 @@ fn MarkdownCutter.can_keep(self, start: Size, room: Int) -> Bool {
 
   row = @headings.row_after(start) else panic("it begins in a row")
   window = (@headings.row_after(row.range.end)?.range.start else @base.text.size) - start
-  stops = @stops_between_words(start, [], room, window).filter(stop => stop.end >= row.range.end)
+  stops =
+    @stops_between_words(start, start, [], room, window).filter(stop => stop.end >= row.range.end)
   @best_of(stops, start, [], room, :word, none) is not none
 }
 
@@ -101,6 +106,7 @@ pub fn MarkdownCutter.slights_heading(self, piece: Piece, room: Int, next_room: 
 fn MarkdownCutter.stops_between_words(
   self,
   start: Size,
+  first: Size,
   resumed: [Range],
   room: Int,
   window: Int,
@@ -110,7 +116,7 @@ fn MarkdownCutter.stops_between_words(
 
   stops = @stops_that_fit(start, room, window)
   reach = Range { start, end: stops.last()?.end else start }
-  text_start = @headings.text_after(start)
+  text_start = @headings.text_after(first)
   spared = @base.spans.starting_in(reach).filter(span => {
     is_first = text_start is some(at) and span.start <= at < span.end
     not is_first or @fits_alone(span, start, room)

@@ -1,0 +1,69 @@
+// Keeps white space from getting a piece to itself.
+
+part of cutting
+
+// As `Cutter.first_seen`, but a marker is nothing to see either.
+pub fn MarkdownCutter.first_seen(self, range: Range) -> Size? {
+  for (offset, c) in unicode.char_indices(@base.text[range.start..range.end]) {
+    at = range.start + offset
+    if not c.is_space() and @writer.source.looks[at].role.side == :neither { return at }
+  }
+
+  none
+}
+
+// If the usual cut is blank, returns the best one that isn't. It only cuts a span or a word that
+// would be cut even at the start of the next piece.
+fn MarkdownCutter.cut_past_blank(
+  self,
+  usual: Cut,
+  resumed: [Range],
+  room: Int,
+  next_room: Int,
+  prized: Boundary,
+  goal: Goal?,
+) -> Cut? {
+  require @base.text.is_boundary(usual.shown.start)
+  claim if result is some(cut) {
+    cut.shown.start == usual.shown.start and @ends_well(cut, room)
+  }
+
+  if @first_seen(usual.shown) is not none { return none }
+  start = usual.shown.start
+  stops = @stops_that_fit(start, room, @window_for(usual))
+  reach = Range { start, end: (try stops.last()).end }
+  first = try @first_seen(reach)
+
+  begun = @base.spans.starting_in(reach)
+  word = @base.word_start(stops, first) else start
+  alone = @best_cut(word, resumed + begun, next_room, :word, none) catch _ { return none }
+  spared =
+    begun.filter(span => span.start > first or @fits_alone(span, start, max(room, next_room)))
+  allowed = @base.stops_past(first, stops, reach, spared, alone.end, prized)
+  @best_of(allowed, start, resumed, room, prized, goal)
+}
+
+// As `Cutter.joined`. A heading doesn't give up its line break to make room.
+pub fn MarkdownCutter.joined(self, piece: Piece, next: Piece, room: Int) -> Piece? {
+  proved require piece.range.end == next.range.start, @is_sound(piece), @is_sound(next)
+  claim if result is some(longer) {
+    longer.range == Range { ..piece.range, end: next.range.end }
+      and @is_sound(longer)
+      and @base.options.exact_cost(longer.markdown) <= room
+  }
+
+  shown = Range { ..piece.shown, end: next.shown.end }
+  cut = @front_heading(try @cut(shown, next.range.end, room), room)
+  if @lacks_break(shown.start, cut.markdown) and not @lacks_break(shown.start, piece.markdown) {
+    return none
+  }
+
+  longer = Piece {
+    range: Range { ..piece.range, end: cut.end },
+    shown,
+    cut_spans: next.cut_spans,
+    markdown: cut.markdown,
+  }
+
+  if @span_cut_early(longer, room) is none { longer } else { none }
+}
