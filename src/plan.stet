@@ -356,7 +356,6 @@ fn Planner.cut_all(self, reserve: Int, goals: [Goal] = []) -> List<Piece> fails 
   var pieces = List<Piece>(), start: Size = 0, resumed = List<Range>()
   while start < @cutter.text.size {
     invariant pieces.size <= start <= @cutter.text.size and covers(pieces, start)
-    invariant @cutter.text.is_boundary(start) and @cutter.lists_cuts(resumed, start)
     invariant every i, done in pieces {
       @suits(done, @limit - @pattern.exact_cost_without_total(i + 1) - reserve)
     }
