@@ -89,6 +89,11 @@ pub fn settle(cutter: Cutter, pattern: Numbering, options: Options) -> Plan fail
     markup.cost_is_styled(cutter.markup, pieces[0].shown)
   }
 
+  // This spares the next step a long search.
+  prove every piece in pieces {
+    every span in piece.cut_spans { meaning.is_range_of(cutter.text, span) }
+  }
+
   prove every i, piece in pieces {
     every span in piece.cut_spans {
       if piece.range.start <= span.start {
