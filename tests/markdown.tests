@@ -158,6 +158,7 @@ test "white space that's kept goes outside a style's markers" {
 test "white space in a link, inline code or a quote goes in a neighbor if it can" {
   expect cut("**[aaaa bbbbbbb](c)**", 9) == "**[aaaa**!| **bbbb**!|**bbb](**!|**c)**"
   expect cut("`aaaa bbbbb`", 6) == "`aaaa`!|` bbb`!|`bb`"
+  expect cut(">  **_bbbbb_**", 12) == ">  **_bbb_**|> **_bb_**"
   expect cut("aaaaaa\n> \n> b c d", 6) == "aaaaaa|> \n> b|> c d"
 }
 

@@ -312,9 +312,12 @@ test "a word of random Markdown isn't cut if its part could have ended at a spac
         continue
       }
 
-      expect not page.seen.any(each => {
-        each.c == ' ' and each.kind == :text and part.shown.start < each.at < end
-      })
+      // It can't end at a space that would leave it blank. blank_rules.tests judges those words.
+      first = page.seen.first_where(each => each.at >= part.shown.start and not each.c.is_space())
+        else panic("it has a letter")
+      expect not page.seen.any(
+        each => each.c == ' ' and each.kind == :text and first.at < each.at < end
+      )
     }
   }
 }
