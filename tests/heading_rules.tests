@@ -9,7 +9,8 @@ import ./markdown_rules {
 import ./model
 import ./reader { Page, page_of }
 
-// If a list's marker is the first thing that's shown after this offset, returns where it ends.
+// If a list's marker is the first thing that's shown after this offset, and has text, returns where
+// the marker ends.
 fn list_marker_end(markdown: Str, page: Page, start: Size) -> Size? {
   first = try page.seen.first_where(each => each.at >= start and not each.c.is_space())
   (marker, rest) = markdown[first.at..].cut(' ')
@@ -17,11 +18,14 @@ fn list_marker_end(markdown: Str, page: Page, start: Size) -> Size? {
   is_marker =
     marker is "-" | "*" | "+" or (not number.is_empty() and number.chars.all(c => c.is_digit()))
   begins_line = markdown[..first.at].trim_end_chars(" ").ends_with("\n")
-  if is_marker and rest is not none and begins_line and first.kind == :text {
-    first.at + marker.size
-  } else {
-    none
-  }
+  if not (is_marker and rest is not none and begins_line and first.kind == :text) { return none }
+
+  // A marker is all of the text if the message's end or another heading comes next.
+  end = first.at + marker.size
+  next = page.seen.first_where(each => each.at >= end and not each.c.is_space())
+  has_code = page.spans.any(span => end <= span.range.start < (next?.at else markdown.size))
+  has_word = next is some(each) and not page.headings.any(heading => heading.start == each.at)
+  if has_code or has_word { end } else { none }
 }
 
 // Returns the heading that a part ends in or after, if it has no text or code after that. A list's
