@@ -1,15 +1,8 @@
-// How a heading is kept with what follows it. The first tests are the ticket's cases.
+// How a heading is kept with what follows it, by example.
 
-import parts { Options, Part, Range }
+import parts { Options }
+import ./helpers { cut, range, split, texts }
 import ./markdown_rules { lumpy }
-
-fn range(start: Size, end: Size) -> Range { Range { start, end } }
-
-fn split(markdown: Str, limit: Size) -> List<Part> {
-  parts.split_markdown(markdown, Options { limit })
-}
-
-fn texts(all: [Part]) -> List<Text> { all.map(part => part.text) }
 
 const harbor = "The harbor is shut today.\n\n## Tides\n\nHigh water is at noon."
 
@@ -63,14 +56,6 @@ test "a list's number isn't enough to keep a heading with" {
   expect texts(
     split("## How to moor a boat\n\n1. Come in slowly against the tide.\n2. Tie up.", 42)
   ) == ["## How to moor a boat\n\n1. Come in (1/2)", "slowly against the tide.\n2. Tie up. (2/2)"]
-}
-
-// Splits without numbering, joins the parts with bars, and gives each a ! for every span it
-// reports.
-fn cut(markdown: Str, limit: Size, keeps_spaces: Bool = false) -> Text {
-  parts.split_markdown(markdown, Options { limit, numbering: `{text}`, keeps_spaces })
-    .map(part => part.text + "!".repeat(part.cut_spans.size))
-    .join("|")
 }
 
 test "a part ends at the best of the other places, before the heading or after it" {

@@ -1,16 +1,7 @@
-// How Markdown is split. The first tests are the ticket's cases.
+// How Markdown is split, by example.
 
-import parts { Options, Part, Range }
-
-fn range(start: Size, end: Size) -> Range { Range { start, end } }
-
-fn split(markdown: Str, limit: Size) -> List<Part> {
-  parts.split_markdown(markdown, Options { limit })
-}
-
-fn texts(all: [Part]) -> List<Text> { all.map(part => part.text) }
-
-fn reports_nothing(all: [Part]) -> Bool { all.all(part => part.cut_spans.is_empty()) }
+import parts { Options }
+import ./helpers { cut, range, reports_nothing, split, texts }
 
 test "a style is closed and reopened, and its opener goes with the text after it" {
   all = split("Gale warning. **All boats stay in until noon.** Call us.", 32)
@@ -119,14 +110,6 @@ test "the README's example" {
     "```sh\ntide --pier north\n```\n (3/4)",
     "```sh\nwind\n```\n (4/4)",
   ]
-}
-
-// Splits without numbering, joins the parts with bars, and gives each a ! for every span it
-// reports.
-fn cut(markdown: Str, limit: Size, keeps_spaces: Bool = false) -> Text {
-  parts.split_markdown(markdown, Options { limit, numbering: `{text}`, keeps_spaces })
-    .map(part => part.text + "!".repeat(part.cut_spans.size))
-    .join("|")
 }
 
 test "a message that fits is unchanged, but for white space that makes no difference" {

@@ -1,8 +1,7 @@
 // When an unbreakable span is cut, and how that's reported.
 
-import parts { Message, Options, Part, Range, Style }
-
-fn range(start: Size, end: Size) -> Range { Range { start, end } }
+import parts { Message, Options, Part, Style }
+import ./helpers { barred, range }
 
 // Square brackets mark the unbreakable spans.
 fn bracketed(source: Str) -> Message {
@@ -24,12 +23,7 @@ fn unnumbered(message: Message, limit: Size) -> List<Part> {
   parts.split(message, Options { limit, numbering: `{text}` })
 }
 
-// Joins the parts with bars, and gives each a ! for every span that it reports.
-fn report(split: [Part]) -> Text {
-  split.map(part => part.text + "!".repeat(part.cut_spans.size)).join("|")
-}
-
-fn cut(source: Str, limit: Size) -> Text { report(unnumbered(bracketed(source), limit)) }
+fn cut(source: Str, limit: Size) -> Text { barred(unnumbered(bracketed(source), limit)) }
 
 test cut {
   "call [555 0100] now", 10 => "call|555 0100|now"
@@ -74,9 +68,9 @@ test "a span has to fit with its markers and the numbering" {
   var message = Message { text: "Run " }
   message.add_unbreakable("ls -l", [Style { open: "`", close: "`" }])
   message.add(" now, please")
-  expect report(parts.split(message, Options { limit: 13 }))
+  expect barred(parts.split(message, Options { limit: 13 }))
     == "Run (1/4)|`ls -l` (2/4)|now, (3/4)|please (4/4)"
-  expect report(parts.split(message, Options { limit: 12 }))
+  expect barred(parts.split(message, Options { limit: 12 }))
     == "Run (1/5)|`ls ` (2/5)!|`-l` (3/5)|now, (4/5)|please (5/5)"
 }
 
