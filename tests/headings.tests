@@ -1,7 +1,7 @@
 // How a heading is kept with what follows it, by example.
 
 import parts { Options }
-import ./helpers { cut, range, split, texts }
+import ./helpers { cut, range, reports_nothing, split, texts }
 import ./markdown_rules { lumpy }
 
 const harbor = "The harbor is shut today.\n\n## Tides\n\nHigh water is at noon."
@@ -23,6 +23,14 @@ test "a line break goes between the numbering and a heading" {
     == ["1/2 The harbor is shut today.", "2/2 \n## Tides\n\nHigh water is at noon."]
 }
 
+test "that line break is LF, though the message has CR LF" {
+  markdown = "Shut today.\r\n\r\n## Steps\r\n\r\n1) Come in slowly against the tide."
+  all = parts.split_markdown(markdown, Options { limit: 36, numbering: `{part}/{total} {text}` })
+  expect texts(all)
+    == ["1/3 Shut today.", "2/3 \n## Steps\r\n\r\n1) Come in slowly", "3/3 against the tide."]
+  expect reports_nothing(all)
+}
+
 test "headings in a row move together" {
   expect texts(
     split("The harbor is shut today.\n\n# Sea\n\n## Tides\n\nHigh water is at noon.", 48)
@@ -40,6 +48,17 @@ test "a block that's too long for a part begins beside its heading" {
     == ["## Run\n```sh\ntide north\n```\n (1/2)", "```sh\nwind east\nswell west\n```\n (2/2)"]
   expect all.map(part => part.range) == [range(0, 24), range(24, 48)]
   expect all.map(part => part.cut_spans) == [[range(7, 48)], []]
+}
+
+test "a heading stays behind before an address that's too long for any part" {
+  address = "https://example.com/tides/north-pier/2027/january/high-water"
+  all = split("The harbor is shut.\n\n## Link\n\n{address}", 42)
+  expect texts(all) == [
+    "The harbor is shut.\n\n## Link (1/3)",
+    "https://example.com/tides/north- (2/3)",
+    "pier/2027/january/high-water (3/3)",
+  ]
+  expect all.map(part => part.cut_spans) == [[], [range(30, 90)], []]
 }
 
 test "a heading that fills its part stays there" {
@@ -190,6 +209,13 @@ test "numbering that ends its line needs no line break, and nor does the rest of
 test "a style that crosses into a heading is reopened after its #" {
   expect cut("*aaaa\n# b\nc*", 8) == "*aaaa*|# *b\nc*"
   expect after_numbers("*aaaaa\n# b\nc*", 12) == ["1/2 *aaaaa*", "2/2 \n# *b\nc*"]
+}
+
+test "it's reopened before the # if the part begins with white space that's kept" {
+  options = Options { limit: 15, numbering: `{text}`, keeps_spaces: true }
+  all = parts.split_markdown("*one two three\n# Tides now\nhigh water* at noon", options)
+  expect texts(all) == ["*one two three*", "\n*# Tides now*\n", "*high water* at", " noon"]
+  expect reports_nothing(all)
 }
 
 // Room for "10" makes 11 parts, and room for "11" makes 10, as in totals.tests.

@@ -11,6 +11,14 @@ test "a style is closed and reopened, and its opener goes with the text after it
   expect reports_nothing(all)
 }
 
+test "a limit in UTF-16 units counts an emoji twice, and ranges are still bytes" {
+  options = Options { limit: 20, cost: parts.utf16_units }
+  all = parts.split_markdown("Gale 🌊 **stay in 🚢 until noon** ok", options)
+  expect texts(all) == ["Gale 🌊 (1/4)", "**stay in 🚢** (2/4)", "**until noon** (3/4)", "ok (4/4)"]
+  expect all.map(part => part.range) == [range(0, 10), range(10, 25), range(25, 38), range(38, 40)]
+  expect reports_nothing(all)
+}
+
 test "styles are reopened in their order" {
   expect texts(split("~~old **very old news** here~~", 22))
     == ["~~old **very**~~ (1/3)", "~~**old news**~~ (2/3)", "~~here~~ (3/3)"]
@@ -52,6 +60,19 @@ test "a block's blank first line goes with the next one" {
       "```python\nimport re\n```\n (2/3)",
       "```python\nprint(1)\n```\n (3/3)",
     ]
+}
+
+test "a block that's never closed is ordinary text, so no fence is added" {
+  all = split("```sh\ntide north\nwind east\nswell west", 30)
+  expect texts(all) == ["```sh\ntide north (1/2)", "wind east\nswell west (2/2)"]
+  expect reports_nothing(all)
+}
+
+test "a table is cut between its rows, and its header isn't repeated" {
+  all = split("| Pier | Tide |\n|-|-|\n| North | 12:10 |\n| South | 12:25 |", 42)
+  expect texts(all)
+    == ["| Pier | Tide |\n|-|-| (1/2)", "| North | 12:10 |\n| South | 12:25 | (2/2)"]
+  expect reports_nothing(all)
 }
 
 test "a quote gets its marker again, on a line of its own after the numbering" {

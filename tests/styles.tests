@@ -1,6 +1,7 @@
 // How styles are closed and reopened, and how their markers count against the limit.
 
 import parts { Message, Options, Range, Style, Styled }
+import ./helpers { range, reports_nothing }
 
 const bold = Style { open: "<b>", close: "</b>" }
 const italic = Style { open: "<i>", close: "</i>" }
@@ -35,6 +36,14 @@ test "the markers count against the limit" {
 test "a style that ends or begins at a cut leaves no empty pair of markers" {
   message = Message { text: "aa bb", styled: [styled(0, 3, star), styled(3, 5, bold)] }
   expect texts(message, 9) == ["*aa*", "<b>bb</b>"]
+}
+
+test "white space that's kept is inside its style, and goes before a word that's too long" {
+  message = Message { text: "North pier harbormasters", styled: [styled(0, 24, star)] }
+  split = parts.split(message, Options { limit: 12, numbering: `{text}`, keeps_spaces: true })
+  expect split.map(part => part.text) == ["*North pier*", "* harbormas*", "*ters*"]
+  expect split.map(part => part.range) == [range(0, 10), range(10, 20), range(20, 24)]
+  expect reports_nothing(split)
 }
 
 test "nested styles are reopened in order, however they're listed" {
