@@ -1,6 +1,7 @@
 // Splits messages of a few megabytes, in shapes that would be slow if any step were quadratic.
 
 import parts { Message, Options, Range, Style }
+import ../tests/costs { narrow_font }
 
 const size = 2_000_000
 const bold = Style { open: "<b>", close: "</b>" }
@@ -52,16 +53,12 @@ fn prose() -> Message {
 
 fn free(_c: Char) -> u32 { 0 }
 
-fn pixels(c: Char) -> u32 {
-  if c is ' ' | '1' { 2 } else { 4 }
-}
-
 fn main() {
   var message = prose()
   check("prose", message, Options { limit: 160 })
   check("prose, in huge parts", message, Options { limit: size / 3, min_fill: 0 })
   check("prose that costs nothing", message, Options { limit: 0, cost: free })
-  check("prose whose total takes a search", message, Options { limit: 118, cost: pixels })
+  check("prose whose total takes a search", message, Options { limit: 118, cost: narrow_font })
   message.unbreakable.push(Range { start: 0, end: message.text.size })
   check("prose in one span", message, Options { limit: 40 })
 

@@ -95,7 +95,7 @@ test "an empty message has no parts, and a blank one has an empty part" {
   expect texts(" \n ", Options { limit: 1 }) == [""]
 }
 
-fn pixels(c: Char, wide: u32) -> u32 {
+fn wide_m(c: Char, wide: u32) -> u32 {
   if c == 'm' { wide } else { 1 }
 }
 
@@ -103,7 +103,7 @@ test "the caller chooses what a character costs" {
   expect texts("éé éé", Options { limit: 5 }) == ["éé éé"]
   expect texts("éé éé", Options { limit: 5, cost: parts.utf8_bytes }) == ["éé", "éé"]
   expect texts("é😀😀", Options { limit: 4, cost: parts.utf16_units }) == ["é😀", "😀"]
-  expect texts("ii ii mm i", Options { limit: 6, cost: pixels(_, 3) }) == ["ii ii", "mm", "i"]
+  expect texts("ii ii mm i", Options { limit: 6, cost: wide_m(_, 3) }) == ["ii ii", "mm", "i"]
 }
 
 test "a character that fits in no part is refused" {

@@ -1,8 +1,8 @@
 // How a heading is kept with what follows it, by example.
 
 import parts { Options }
+import ./costs { lumpy_uneven_digits, narrow_font }
 import ./helpers { cut, range, reports_nothing, split, texts }
-import ./markdown_rules { lumpy }
 
 const harbor = "The harbor is shut today.\n\n## Tides\n\nHigh water is at noon."
 
@@ -132,7 +132,7 @@ test "a row that can't be kept is cut as usual" {
 test "a heading that can't be kept is cut as usual, even if the best cut can't be written" {
   markdown =
     "\n\n__ * _é * _\n# 7~ ***bc *** #7_ *~~ 7_ _\n# \n\n## a\n *7 **你~~ **  * ~~ Def *  * 你*你"
-  options = Options { limit: 13, numbering: `{text}`, cost: lumpy }
+  options = Options { limit: 13, numbering: `{text}`, cost: lumpy_uneven_digits }
   expect parts.split_markdown(markdown, options)[2].range == range(12, 17)
 }
 
@@ -219,12 +219,8 @@ test "it's reopened before the # if the part begins with white space that's kept
 }
 
 // Room for "10" makes 11 parts, and room for "11" makes 10, as in totals.tests.
-fn pixels(c: Char) -> u32 {
-  if c is ' ' | '1' { 2 } else { 4 }
-}
-
 fn with_uneven_digits(markdown: Str) -> List<Text> {
-  options = Options { limit: 40, cost: pixels, numbering: `{text} {part}/{total}` }
+  options = Options { limit: 40, cost: narrow_font, numbering: `{text} {part}/{total}` }
   texts(parts.split_markdown(markdown, options))
 }
 

@@ -1,6 +1,7 @@
 // How Markdown is split, by example.
 
 import parts { Options }
+import ./costs { font_with_wide_w }
 import ./helpers { cut, range, reports_nothing, split, texts }
 
 test "a style is closed and reopened, and its opener goes with the text after it" {
@@ -242,15 +243,15 @@ test "a minimum fill of 100 may save a span from a longer total" {
   expect reports_nothing(parts.split_markdown(markdown, Options { limit: 80, min_fill: 100 }))
 }
 
-// Room for "10" makes 11 parts, and room for "11" makes 10, as in totals.tests.
-fn pixels(c: Char) -> u32 {
-  if c is '`' | '*' { 0 } else if c is ' ' | '1' { 2 } else if c == 'W' { 14 } else { 4 }
+fn font_with_free_markers(c: Char) -> u32 {
+  if c is '`' | '*' { 0 } else { font_with_wide_w(c) }
 }
 
+// Room for "10" makes 11 parts, and room for "11" makes 10, as in totals.tests.
 fn with_uneven_digits(markdown: Str) -> List<Text> {
   texts(parts.split_markdown(markdown, Options {
     limit: 40,
-    cost: pixels,
+    cost: font_with_free_markers,
     numbering: `{part}/{total} {text}`,
   }))
 }

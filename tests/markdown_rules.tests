@@ -2,6 +2,7 @@
 
 import parts { Message, Options, Part, Problem, Range, Style }
 import random { Rng }
+import ./costs { lumpy_uneven_digits }
 import ./model
 import ./reader { Kind, Page, Seen, Span, page_of }
 
@@ -50,9 +51,6 @@ pub fn random_markdown(edit rng: Rng) -> Text {
   markdown
 }
 
-// Some characters are free, and digits differ.
-pub fn lumpy(c: Char) -> u32 { u32(Int(c) % 3) }
-
 pub fn random_options(edit rng: Rng, patterns: [Text]) -> Options {
   var options = Options {
     limit: rng.below(pick(edit rng, [12, 24, 60])) + 10,
@@ -64,7 +62,7 @@ pub fn random_options(edit rng: Rng, patterns: [Text]) -> Options {
 
   match rng.below(4) {
     0 => options.cost = parts.utf8_bytes
-    1 => options.cost = lumpy
+    1 => options.cost = lumpy_uneven_digits
     else => {}
   }
 

@@ -5,6 +5,7 @@ import random { Rng }
 import unicode
 import ./blanks { Layout, needless_blank }
 import ./breaks
+import ./costs { lumpy_even_digits, lumpy_uneven_digits, narrow_font }
 import ./exhaustive
 import ./model
 
@@ -64,13 +65,6 @@ fn random_message(edit rng: Rng) -> Message {
   message
 }
 
-// Some characters are free, and every digit costs the same.
-fn lumpy(c: Char) -> u32 {
-  if c.is_digit() { 2 } else { u32(Int(c) % 4) }
-}
-
-fn uneven_digits(c: Char) -> u32 { u32(Int(c) % 3) }
-
 fn random_options(edit rng: Rng) -> Options {
   var options = Options {
     limit: rng.below(pick(edit rng, [16, 24, 60])) + 2,
@@ -82,7 +76,7 @@ fn random_options(edit rng: Rng) -> Options {
 
   match rng.below(3) {
     0 => options.cost = parts.utf8_bytes
-    1 => options.cost = lumpy
+    1 => options.cost = lumpy_even_digits
     else => {}
   }
 
@@ -307,7 +301,7 @@ test "digits of different costs break no rule" (seed: u32) {
     message = random_message(edit rng)
     expect_rules_with_any_digits(message, Options {
       ..random_options(edit rng),
-      cost: uneven_digits,
+      cost: lumpy_uneven_digits,
     })
   }
 }
@@ -333,10 +327,6 @@ test "no limit breaks a rule, whatever each digit costs" (seed: u32) {
   }
 }
 
-fn pixels(c: Char) -> u32 {
-  if c is ' ' | '1' { 2 } else { 4 }
-}
-
 // Words and spans, of which some fit in a part, some don't, and some only fit beside a narrow 1.
 fn random_list(edit rng: Rng) -> Message {
   var message = Message {}
@@ -352,7 +342,12 @@ fn random_list(edit rng: Rng) -> Message {
 test "a long list is sent, though each added cut gives the parts after it new numbers" (seed: u32) {
   var rng = random.new(seed)
   message = random_list(edit rng)
-  options = Options { limit: rng.below(30) + 64, cost: pixels, numbering: `{part}/{total} {text}` }
+  options = Options {
+    limit: rng.below(30) + 64,
+    cost: narrow_font,
+    numbering: `{part}/{total} {text}`,
+  }
+
   split = parts.split(message, options)
   expect_whole_and_within_limit(message, split, options)
   expect_no_needless_cut(message, split, options)

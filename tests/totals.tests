@@ -2,14 +2,14 @@
 // 10.
 
 import parts { Message, Options, Range }
-
-fn pixels(c: Char) -> u32 {
-  if c is ' ' | '1' { 2 } else if c == 'W' { 14 } else { 4 }
-}
+import ./costs { font_with_wide_w }
 
 fn texts(message: Message, limit: Size = 40) -> List<Text> {
-  parts.split(message, Options { limit, cost: pixels, numbering: `{part}/{total} {text}` })
-    .map(part => part.text)
+  parts.split(message, Options {
+    limit,
+    cost: font_with_wide_w,
+    numbering: `{part}/{total} {text}`,
+  }).map(part => part.text)
 }
 
 // The span fits after "1/11 ", and not after "1/10 ".
