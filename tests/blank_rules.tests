@@ -4,8 +4,10 @@
 import parts { Options, Range }
 import random { Rng }
 import ./blanks { Layout, needless_blank }
-import ./markdown_rules { expect_rules, pick, random_options }
+import ./helpers { pick }
+import ./markdown_checks { expect_rules }
 import ./model
+import ./random_markdown { random_options }
 import ./reader { Page, page_of }
 
 fn random_words(edit rng: Rng) -> Text {

@@ -3,10 +3,10 @@
 
 import parts { Options, Part, Range }
 import random { Rng }
-import ./markdown_rules {
-  awkward_patterns, expect_rules, pick, plain_patterns, random_markdown, random_options, sides,
-}
+import ./helpers { pick }
+import ./markdown_checks { expect_rules, sides }
 import ./model
+import ./random_markdown { awkward_patterns, plain_patterns, random_markdown, random_options }
 import ./reader { Page, page_of }
 
 // If a list's marker is the first thing that's shown after this offset, and has text, returns where

@@ -1,6 +1,9 @@
-// Short ways to split a message, and to show its parts in a form that's easy to compare.
+// Small helpers that several files of tests share.
 
 import parts { Options, Part, Range }
+import random { Rng }
+
+pub fn pick<T: Copy>(edit rng: Rng, items: [T]) -> T { items[rng.below(items.size)] }
 
 pub fn range(start: Size, end: Size) -> Range { Range { start, end } }
 

@@ -7,6 +7,7 @@ import ./blanks { Layout, needless_blank }
 import ./breaks
 import ./costs { lumpy_even_digits, lumpy_uneven_digits, narrow_font }
 import ./exhaustive
+import ./helpers { pick }
 import ./model
 
 // A message draws on one or two of these, so that rare boundaries also get to be the best ones.
@@ -32,8 +33,6 @@ const patterns: List<Text> = [
   `{part}/{total}{text}`,
   `{part}é{text}{total}{total}`,
 ]
-
-fn pick<T: Copy>(edit rng: Rng, items: [T]) -> T { items[rng.below(items.size)] }
 
 fn random_range(edit rng: Rng, text: Str) -> Range {
   var start = rng.below(text.size + 1)
