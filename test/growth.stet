@@ -2,32 +2,10 @@
 // deeper. It compares two sizes, so the machine's speed doesn't matter.
 
 import parts { Message, Options, Range, Style, Styled }
+import ./support/runs { best_time, check_growth, factor, timed }
 
 const small = 10_000
-const factor = 5
 const star = Style { open: "*", close: "*" }
-
-data TooSlow { name: Text }
-
-// The best of a few runs, since any one may be held up.
-fn time_of(input: (Message, Options)) -> Duration {
-  (message, options) = input
-  var best = 1h
-  for _ in 0..3 {
-    began = Clock.monotonic()
-    _ = parts.split(message, options) catch :no_room(_) { [] }
-    best = min(best, Clock.monotonic() - began)
-  }
-
-  best
-}
-
-fn check(name: Str, input_of: fn(Size) -> (Message, Options)) {
-  before = time_of(input_of(small))
-  after = time_of(input_of(small * factor))
-  Console.print("{name}: {before}, and {after} at {factor} times the size")
-  if after > before * factor * 2 + 100ms { fail TooSlow { name } }
-}
 
 type Outer = plain | long_opener | long_closer | span
 type Inner = styles | overlapping_styles | spans
@@ -58,13 +36,19 @@ fn marked(size: Size, outer: Outer, inner: Inner) -> Message {
   message
 }
 
+fn time_of(name: Str, message: Message, has_large_parts: Bool) -> Duration {
+  options = Options { limit: if has_large_parts { message.text.size } else { 160 } }
+  best_time(3, () => timed(name, () => parts.split(message, options)).time)
+}
+
 fn main() {
   for outer in Outer.all {
     for inner in Inner.all {
       for has_large_parts in [false, true] {
-        check("{inner} in {outer}, large parts: {has_large_parts}", size => {
-          (marked(size, outer, inner), Options { limit: if has_large_parts { size } else { 160 } })
-        })
+        name = "{inner} in {outer}, large parts: {has_large_parts}"
+        before = time_of(name, marked(small, outer, inner), has_large_parts)
+        after = time_of(name, marked(small * factor, outer, inner), has_large_parts)
+        check_growth(name, before, after)
       }
     }
   }

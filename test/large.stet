@@ -2,40 +2,22 @@
 
 import parts { Message, Options, Range, Style }
 import ../tests/costs { narrow_font }
+import ./support/runs { WrongAnswer, timed }
 
 const size = 2_000_000
 const bold = Style { open: "<b>", close: "</b>" }
 
-data Broken { name: Text, part: Int }
-
 fn check(name: Str, message: Message, options: Options) {
-  began = Clock.monotonic()
-  split = parts.split(message, options)
-  Console.print("{name}: {split.size} parts in {Clock.monotonic() - began}")
-
-  var at = 0
-  for index, part in split {
-    if part.range.start != at or options.cost_of(part.text) > options.limit {
-      fail Broken { name, part: index + 1 }
-    }
-
-    at = part.range.end
-  }
-
-  if at != message.text.size { fail Broken { name, part: split.size } }
+  run = timed(name, () => parts.split(message, options))
+  Console.print("{name}: {run.split.size} parts in {run.time}")
+  run.check_parts(message.text.size, options)
 }
-
-data NotRefused { name: Text }
 
 // A refusal comes after every way of cutting has been tried.
 fn check_refusal(name: Str, message: Message, options: Options) {
-  began = Clock.monotonic()
-  _ = parts.split(message, options) catch :no_room(_) {
-    Console.print("{name}: refused in {Clock.monotonic() - began}")
-    return
-  }
-
-  fail NotRefused { name }
+  run = timed(name, () => parts.split(message, options))
+  if run.refused_at is none { fail WrongAnswer { name } }
+  Console.print("{name}: refused in {run.time}")
 }
 
 fn prose() -> Message {

@@ -2,13 +2,10 @@
 // so the machine's speed doesn't matter, and then splits two megabytes.
 
 import parts { Options }
+import ./support/runs { best_time, check_growth, factor, timed }
 
 const small = 40_000
-const factor = 5
 const large = 2_000_000
-
-data TooSlow { name: Text }
-data Broken { name: Text, part: Int }
 
 // Repeats a text until it has about this size.
 fn fill(text: Str, size: Size) -> Text { text.repeat(size / text.size) }
@@ -66,48 +63,28 @@ fn shapes(size: Size) -> List<(Text, Text)> {
   ]
 }
 
-fn time_of(name: Str, markdown: Str, options: Options) -> Duration {
-  began = Clock.monotonic()
-  split = parts.split_markdown(markdown, options) catch :no_room(_) {
-    return Clock.monotonic() - began
-  }
-
-  time = Clock.monotonic() - began
-
-  var at = 0
-  for index, part in split {
-    if part.range.start != at or options.cost_of(part.text) > options.limit {
-      fail Broken { name, part: index + 1 }
-    }
-
-    at = part.range.end
-  }
-
-  if at != markdown.size { fail Broken { name, part: split.size } }
-  time
+fn checked_time(name: Str, markdown: Str, options: Options) -> Duration {
+  run = timed(name, () => parts.split_markdown(markdown, options))
+  if run.refused_at is none { run.check_parts(markdown.size, options) }
+  run.time
 }
 
-// The best of a few runs, since any one may be held up. A large part holds a quarter of the
-// message.
-fn best_time(name: Str, markdown: Str, has_large_parts: Bool) -> Duration {
+// A large part holds a quarter of the message.
+fn time_of(name: Str, markdown: Str, has_large_parts: Bool) -> Duration {
   options = Options { limit: if has_large_parts { markdown.size / 4 } else { 160 } }
-  var best = 1h
-  for _ in 0..2 { best = min(best, time_of(name, markdown, options)) }
-  best
+  best_time(2, () => checked_time(name, markdown, options))
 }
 
 fn main() {
   larger = shapes(small * factor)
-  for index, (name, markdown) in shapes(small) {
+  for index, (shape, markdown) in shapes(small) {
     for has_large_parts in [false, true] {
-      before = best_time(name, markdown, has_large_parts)
-      after = best_time(name, larger[index].1, has_large_parts)
-      Console.print(
-        "{name}, large parts: {has_large_parts}: {before}, and {after} at {factor} times the size"
-      )
-      if after > before * factor * 2 + 100ms { fail TooSlow { name } }
+      name = "{shape}, large parts: {has_large_parts}"
+      before = time_of(name, markdown, has_large_parts)
+      after = time_of(name, larger[index].1, has_large_parts)
+      check_growth(name, before, after)
     }
   }
 
-  Console.print("two megabytes: {time_of("prose", prose(large), Options { limit: 2000 })}")
+  Console.print("two megabytes: {checked_time("prose", prose(large), Options { limit: 2000 })}")
 }

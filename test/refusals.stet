@@ -1,13 +1,11 @@
 // Checks that a refusal takes at most ten times as long as sending the rest of the message. It
 // compares the two, so the machine's speed doesn't matter.
 
-import parts { Message, Options, Problem, Style }
+import parts { Message, Options, Part, Problem, Style }
+import ./support/runs { TooSlow, WrongAnswer, timed }
 
 const section = "## Tides\n\nHigh water is at noon, and **low** at six.\n\n"
 const digit_widths: [u32; 10] = [61, 43, 56, 55, 57, 53, 58, 50, 60, 59]
-
-data TooSlow { name: Text }
-data WrongAnswer { name: Text }
 
 fn width(c: Char) -> u32 {
   if c.to_digit(10) is some(digit) { digit_widths[digit] } else if c == ' ' { 24 } else { 50 }
@@ -16,24 +14,18 @@ fn width(c: Char) -> u32 {
 fn block(name_size: Size) -> Text { "```{"x".repeat(name_size)}\ncode\n```" }
 
 // Returns how long a split takes, which has to be refused at this offset, or else be sent.
-fn time_of(name: Str, expected: Size?, split: fn() -> Size fails Problem) -> Duration {
-  began = Clock.monotonic()
-  var found: Size? = none
-  _ = split() catch :no_room(at) {
-    found = at
-    0
-  }
-
-  if found != expected { fail WrongAnswer { name } }
-  Clock.monotonic() - began
+fn time_of(name: Str, expected: Size?, split: fn() -> List<Part> fails Problem) -> Duration {
+  run = timed(name, split)
+  if run.refused_at != expected { fail WrongAnswer { name } }
+  run.time
 }
 
 // It has a few tries, since any one may be held up.
 fn check(
   name: Str,
   at: Size,
-  send: fn() -> Size fails Problem,
-  refuse: fn() -> Size fails Problem,
+  send: fn() -> List<Part> fails Problem,
+  refuse: fn() -> List<Part> fails Problem,
 ) {
   for _ in 0..3 {
     sent = time_of(name, none, send)
@@ -51,8 +43,8 @@ fn check_markdown(name_size: Size, sections_after: Size, options: Options) {
   check(
     "a fence of {name_size} before {sections_after} sections, at {options.limit}",
     before.size + name_size + 4,
-    () => parts.split_markdown(before + after, options).size,
-    () => parts.split_markdown(before + block(name_size) + after, options).size,
+    () => parts.split_markdown(before + after, options),
+    () => parts.split_markdown(before + block(name_size) + after, options),
   )
 }
 
@@ -63,8 +55,8 @@ fn check_ranges(marker_size: Size, options: Options) {
   check(
     "a marker of {marker_size}, at {options.limit}",
     prose.text.size,
-    () => parts.split(prose, options).size,
-    () => parts.split(linked, options).size,
+    () => parts.split(prose, options),
+    () => parts.split(linked, options),
   )
 }
 
