@@ -9,15 +9,9 @@ import ./meaning {
 import ./message { Message, Range }
 import ./monotone
 import ./options { Options }
+import ./pieces { Goal, Piece, Request }
 import ./problem { Problem }
 import ./spans { Spans }
-
-// A part that hasn't been numbered yet. Only Markdown is written as it's cut, since that's the way
-// to learn its cost.
-pub data Piece { range: Range, shown: Range, cut_spans: List<Range>, markdown: Text = "" }
-
-// Where a piece should end, and the worst boundary that it may end at to get there.
-pub data Goal { end: Size, worst: Boundary }
 
 pub type Cutter {
   pub readonly text: Str,
@@ -57,52 +51,44 @@ pub fn Cutter.new(message: Message, options: Options, take found: List<Boundary>
   }
 }
 
-// Returns the piece that begins at start, whose text may cost up to room. `resumed` has the spans
-// that the piece before it cut. It ends at its best stop, unless it has a goal that it can reach.
-pub fn Cutter.piece_from(
-  self,
-  start: Size,
-  resumed: [Range],
-  room: Int,
-  prized: Boundary = :paragraph,
-  goal: Goal? = none,
-) -> Piece fails Problem {
-  require start < @text.size
-  proved require @text.is_boundary(start), @lists_cuts(resumed, start)
+// Returns the piece that ends at the stop that's chosen for this request.
+pub fn Cutter.piece_from(self, request: Request) -> Piece fails Problem {
+  spec room = request.room
+
+  require request.start < @text.size
+  proved require @text.is_boundary(request.start), @lists_cuts(request.resumed, request.start)
   claim if succeeds { is_trimmed(@message, @options, result.range, result.shown) }
-  claim if succeeds { start == result.range.start < result.range.end <= @text.size }
+  claim if succeeds {
+    request.start == result.range.start < result.range.end <= @text.size
+  }
+
   claim if succeeds { @markup.exact_cost(result.shown) <= room }
   claim if succeeds { @accounts_for_spans(result) }
   claim if succeeds { @spares_spans(result, room) }
-  claim if succeeds and start == 0 and goal is none and result.range.end < @text.size {
-    not fits_whole(@message, @options, room)
+  claim if succeeds and request.start == 0 and request.goal is none {
+    result.range.end == @text.size or not fits_whole(@message, @options, room)
   }
 
   claim if fails problem {
-    problem is :no_room(at) and start <= at and @lacks_room(at, room)
+    problem is :no_room(at) and request.start <= at and @lacks_room(at, room)
   }
 
+  start = request.start
   shown_start = @skip_spaces(start)
-  if shown_start == @text.size and room >= 0 {
+  if shown_start == @text.size and request.room >= 0 {
     shown = Range { start: shown_start, end: shown_start }
     return Piece { range: Range { start, end: shown_start }, shown, cut_spans: [] }
   }
 
-  stops = @stops_that_fit(shown_start, room)
+  stops = @stops_that_fit(shown_start, request.room)
   prove if shown_start < @text.size { @text.is_boundary(char_end(@text, shown_start)) } by {
     char_is_whole(@text, shown_start)
   }
 
   furthest = stops.last() else fail :no_room(shown_start)
   reach = Range { start: shown_start, end: furthest.end }
-  nearby = resumed + @spans.starting_in(Range { start, end: reach.end })
-  stop = @stop_for_goal(stops, reach, nearby, goal)
-    else if reach.end == @text.size {
-      furthest
-    } else {
-      @best_stop(stops, reach, nearby, room, prized)
-    }
-
+  nearby = request.resumed + @spans.starting_in(Range { start, end: reach.end })
+  stop = @chosen_stop(request, stops, reach, nearby)
   Piece {
     range: Range { start, end: stop.end },
     shown: Range { start: shown_start, end: stop.shown_end },
@@ -129,45 +115,32 @@ pub fn Cutter.first_seen(self, range: Range) -> Size? {
 
 // Returns the best piece that begins as a blank one does, and goes on past the white space. It only
 // cuts a span or a word that would be cut even at the start of the next piece.
-pub fn Cutter.piece_past_blank(
-  self,
-  blank: Piece,
-  resumed: [Range],
-  room: Int,
-  next_room: Int,
-  prized: Boundary,
-  goal: Goal?,
-) -> Piece? {
+pub fn Cutter.piece_past_blank(self, request: Request, blank: Piece) -> Piece? {
   proved require is_trimmed(@message, @options, blank.range, blank.shown)
-  proved require @lists_cuts(resumed, blank.range.start)
+  proved require @lists_cuts(request.resumed, blank.range.start)
   require blank.shown.start < blank.shown.end
   claim if result is some(piece) {
-    blank.range.start == piece.range.start < piece.range.end <= @text.size and @is_good(piece, room)
+    blank.range.start == piece.range.start < piece.range.end <= @text.size
+      and @is_good(piece, request.room)
   }
 
   start = blank.shown.start
-  stops = @stops_that_fit(start, room)
+  stops = @stops_that_fit(start, request.room)
   reach = Range { start, end: (try stops.last()).end }
   first = try @first_seen(reach)
-  nearby = resumed + @spans.starting_in(Range { start: blank.range.start, end: reach.end })
-  alone = try @end_alone(@word_start(stops, first) else start, nearby, next_room)
+  nearby = request.resumed + @spans.starting_in(Range { start: blank.range.start, end: reach.end })
+  alone = try @end_alone(@word_start(stops, first) else start, nearby, request.next_room)
   spared = nearby.filter(span => span.start > first or span.end <= reach.end)
-  allowed = @stops_past(first, stops, reach, spared, alone, prized)
-  furthest = try allowed.last()
-  stop = @stop_for_goal(allowed, reach, [], goal)
-    else if furthest.end == @text.size {
-      furthest
-    } else {
-      @best_stop(allowed, reach, [], room, prized)
-    }
-
+  allowed = @stops_past(first, stops, reach, spared, alone, request.prized)
+  if allowed.is_empty() { return none }
+  stop = @chosen_stop(request, allowed, reach)
   piece = Piece {
     range: Range { ..blank.range, end: stop.end },
     shown: Range { start, end: stop.shown_end },
     cut_spans: nearby.filter(span => span.is_cut_at(stop.end)),
   }
 
-  if @span_cut_early(piece, max(room, next_room)) is none { piece } else { none }
+  if @span_cut_early(piece, max(request.room, request.next_room)) is none { piece } else { none }
 }
 
 // Where a piece would end if it began with this word, and were filled to the last word that fits.
@@ -257,9 +230,26 @@ pub fn Cutter.may_drop(self, c: Char, at: Size) -> Bool {
   boundaries.is_gap(c) and not @options.keeps_spaces and not @spans.is_covered[at]
 }
 
-// `reach` is all that the piece could hold. A span may only be cut if it takes up all of that, and
-// still goes on. One that begins later waits for the next piece, which it can have to itself.
-pub fn Cutter.best_stop(
+// Returns the goal's stop, or else the one at the text's end, or else the best. `reach` is all that
+// the piece could hold, and `nearby` has any spans that the stops weren't picked to spare.
+pub fn Cutter.chosen_stop(
+  self,
+  request: Request,
+  stops: [Stop],
+  reach: Range,
+  nearby: [Range] = [],
+) -> Stop {
+  require not stops.is_empty()
+
+  if @stop_for_goal(stops, reach, nearby, request.goal) is some(stop) { return stop }
+  furthest = stops[stops.size - 1]
+  if furthest.end == @text.size { return furthest }
+  @best_stop(stops, reach, nearby, request.room, request.prized)
+}
+
+// A span may only be cut if it takes up all of the reach, and still goes on. One that begins later
+// waits for the next piece, which it can have to itself.
+fn Cutter.best_stop(
   self,
   stops: [Stop],
   reach: Range,
@@ -281,13 +271,7 @@ pub fn Cutter.best_stop(
 
 // Returns the stop at the goal, or if the rules forbid that, the first one after it that they
 // allow. It may be in a span that has been cut already.
-pub fn Cutter.stop_for_goal(
-  self,
-  stops: [Stop],
-  reach: Range,
-  nearby: [Range],
-  goal: Goal?,
-) -> Stop? {
+fn Cutter.stop_for_goal(self, stops: [Stop], reach: Range, nearby: [Range], goal: Goal?) -> Stop? {
   claim if result is some(stop) {
     goal is not none and stops.has(stop) and every span in nearby {
       if span.is_cut_at(stop.end) {
@@ -349,8 +333,7 @@ fn Cutter.stops_that_fit(self, start: Size, room: Int) -> List<Stop> {
   stops
 }
 
-// The best stop has the best boundary, and then comes last. No boundary counts for more than
-// `prized`, so a low one packs the text tighter.
+// The best stop has the best boundary, up to the one that's prized, and then comes last.
 fn Cutter.merit(self, stop: Stop, room: Int, prized: Boundary) -> (Int, Int) {
   boundary = @boundaries[stop.end]
   is_full_enough = i128(stop.cost) * 100 >= i128(room) * @options.min_fill

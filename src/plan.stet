@@ -3,7 +3,7 @@
 part proofs/plan
 
 import ./boundaries { Boundary }
-import ./cuts { Cutter, Goal, Piece }
+import ./cuts { Cutter }
 import ./markdown/cutting { MarkdownCutter }
 import ./markup
 import ./meaning {
@@ -13,6 +13,7 @@ import ./message { Range }
 import ./monotone
 import ./numbering { Numbering }
 import ./options { Options }
+import ./pieces { Goal, Piece, Request }
 import ./problem { Problem }
 
 pub data Plan { pieces: List<Piece>, numbering: Numbering }
@@ -158,7 +159,7 @@ fn Planner.lone_piece(self) -> Piece? fails Problem {
 
   if @cutter.text.is_empty() { return none }
   proof lone_refusals_are_fair(self)
-  piece = @cutter.piece_from(0, [], @limit)
+  piece = @cutter.piece_from(Request { start: 0, room: @limit, next_room: @limit })
   if piece.range.end == @cutter.text.size { piece } else { none }
 }
 
@@ -358,9 +359,10 @@ fn Planner.cut_all(self, reserve: Int, goals: [Goal] = []) -> List<Piece> fails 
   claim if succeeds { @fit(result, reserve) and @spare_spans(result, reserve) }
   claim if fails problem and @is_reserve(reserve) { @justifies(problem) }
 
-  var pieces = List<Piece>(), start: Size = 0, resumed = List<Range>()
+  var pieces = List<Piece>(), start: Size = 0, resumed = List<Range>(), room = @room(1, reserve)
   while start < @cutter.text.size {
     invariant pieces.size <= start <= @cutter.text.size and covers(pieces, start)
+    invariant room == @limit - @pattern.exact_cost_without_total(pieces.size + 1) - reserve
     invariant every i, done in pieces {
       @suits(done, @limit - @pattern.exact_cost_without_total(i + 1) - reserve)
     }
@@ -368,7 +370,9 @@ fn Planner.cut_all(self, reserve: Int, goals: [Goal] = []) -> List<Piece> fails 
     decreases @cutter.text.size - start
 
     proof refusals_are_fair(self, pieces.size + 1, reserve)
-    piece = @piece_from(start, resumed, pieces.size + 1, reserve, goals.get(pieces.size))
+    next_room = @room(pieces.size + 2, reserve)
+    goal = goals.get(pieces.size)
+    piece = @piece_from(Request { start, resumed, room, next_room, prized: @prized, goal })
     start = piece.range.end
     resumed = piece.cut_spans
     if @avoids_blanks
@@ -377,49 +381,30 @@ fn Planner.cut_all(self, reserve: Int, goals: [Goal] = []) -> List<Piece> fails 
       pieces[pieces.size - 1] = longer
     } else {
       pieces.push(piece)
+      room = next_room
     }
   }
 
   pieces
 }
 
-fn Planner.piece_from(
-  self,
-  start: Size,
-  resumed: [Range],
-  part: Int,
-  reserve: Int,
-  goal: Goal?,
-) -> Piece fails Problem {
-  spec exact_room = @limit - @pattern.exact_cost_without_total(part) - reserve
-
-  require start < @cutter.text.size
-  proved require @cutter.text.is_boundary(start), @cutter.lists_cuts(resumed, start)
+fn Planner.piece_from(self, request: Request) -> Piece fails Problem {
+  require request.start < @cutter.text.size
+  proved require @cutter.text.is_boundary(request.start)
+  proved require @cutter.lists_cuts(request.resumed, request.start)
   claim if succeeds {
-    start == result.range.start < result.range.end <= @cutter.text.size
-      and @suits(result, exact_room)
+    request.start == result.range.start < result.range.end <= @cutter.text.size
+      and @suits(result, request.room)
   }
 
   claim if fails problem and @markdown is none {
-    problem is :no_room(at) and start <= at and @cutter.lacks_room(at, exact_room)
+    problem is :no_room(at) and request.start <= at and @cutter.lacks_room(at, request.room)
   }
 
-  room = @room(part, reserve)
-  if @markdown is some(markdown) {
-    return markdown.piece_from(
-      start,
-      resumed,
-      room,
-      @room(part + 1, reserve),
-      @prized,
-      goal,
-      @avoids_blanks,
-    )
-  }
-
-  piece = @cutter.piece_from(start, resumed, room, @prized, goal)
+  if @markdown is some(markdown) { return markdown.piece_from(request, @avoids_blanks) }
+  piece = @cutter.piece_from(request)
   if not @is_blank(piece.range) { return piece }
-  @cutter.piece_past_blank(piece, resumed, room, @room(part + 1, reserve), @prized, goal) else piece
+  @cutter.piece_past_blank(request, piece) else piece
 }
 
 // Returns a piece and the next as one, if either is blank and there's room.
@@ -459,8 +444,16 @@ fn Planner.misplaces_space(self, pieces: [Piece], index: Size, reserve: Int) -> 
     return true
   }
 
-  resumed = if index == 0 { [] } else { pieces[index - 1].cut_spans }
-  again = @piece_from(piece.range.start, resumed, index + 1, reserve, none) catch _ { return false }
+  again = @piece_from(Request {
+    start: piece.range.start,
+    resumed: if index == 0 { [] } else { pieces[index - 1].cut_spans },
+    room: @room(index + 1, reserve),
+    next_room: @room(index + 2, reserve),
+    prized: @prized,
+  }) catch _ {
+    return false
+  }
+
   @is_blank(again.range) != @is_blank(piece.range)
 }
 

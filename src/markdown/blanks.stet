@@ -14,21 +14,14 @@ pub fn MarkdownCutter.first_seen(self, range: Range) -> Size? {
 
 // If the usual cut is blank, returns the best one that isn't. It only cuts a span or a word that
 // would be cut even at the start of the next piece.
-fn MarkdownCutter.cut_past_blank(
-  self,
-  usual: Cut,
-  resumed: [Range],
-  room: Int,
-  next_room: Int,
-  prized: Boundary,
-  goal: Goal?,
-) -> Cut? {
+fn MarkdownCutter.cut_past_blank(self, request: Request, usual: Cut) -> Cut? {
   require @base.text.is_boundary(usual.shown.start)
   claim if result is some(cut) {
-    cut.shown.start == usual.shown.start and @ends_well(cut, room)
+    cut.shown.start == usual.shown.start and @ends_well(cut, request.room)
   }
 
   if @first_seen(usual.shown) is not none { return none }
+  Request { resumed, room, next_room, .. } = request
   start = usual.shown.start
   stops = @stops_that_fit(start, room, @window_for(usual))
   reach = Range { start, end: (try stops.last()).end }
@@ -36,11 +29,11 @@ fn MarkdownCutter.cut_past_blank(
 
   begun = @base.spans.starting_in(reach)
   word = @base.word_start(stops, first) else start
-  alone = @best_cut(word, resumed + begun, next_room, :word, none) catch _ { return none }
+  alone = @best_cut(Request.to_last_word(word, next_room, resumed + begun)) catch _ { return none }
   spared =
     begun.filter(span => span.start > first or @fits_alone(span, start, max(room, next_room)))
-  allowed = @base.stops_past(first, stops, reach, spared, alone.end, prized)
-  @best_of(allowed, start, resumed, room, prized, goal)
+  allowed = @base.stops_past(first, stops, reach, spared, alone.end, request.prized)
+  @best_of(request, allowed, start, nearby: resumed)
 }
 
 // As `Cutter.joined`. A heading doesn't give up its line break to make room.

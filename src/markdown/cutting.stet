@@ -5,10 +5,11 @@ part blanks, keeping
 
 import unicode
 import ../boundaries { Boundary }
-import ../cuts { Cutter, Goal, Piece, Stop }
+import ../cuts { Cutter, Stop }
 import ../meaning { char_is_whole, is_all_spaces, lacks_only_spaces }
 import ../message { Range }
 import ../numbering { Numbering }
+import ../pieces { Piece, Request }
 import ../problem { Problem }
 import ../spans
 import ./headings { Headings }
@@ -63,38 +64,29 @@ pub fn MarkdownCutter.lone_piece(self, room: Int) -> Piece? {
     writer: Writer { ..@writer, frame: Frame {} },
   }
 
-  piece = unnumbered.piece_from(0, [], room, room) catch _ { return none }
+  piece = unnumbered.piece_from(Request { start: 0, room, next_room: room }) catch _ { return none }
   if piece.range.end == @base.text.size { piece } else { none }
 }
 
-// As `Cutter.piece_from`. A heading may move on to the next piece, which has `next_room`.
-pub fn MarkdownCutter.piece_from(
-  self,
-  start: Size,
-  resumed: [Range],
-  room: Int,
-  next_room: Int,
-  prized: Boundary = :paragraph,
-  goal: Goal? = none,
-  avoids_blank: Bool = false,
-) -> Piece fails Problem {
-  require start < @base.text.size
-  proved require @base.text.is_boundary(start), @base.lists_cuts(resumed, start)
+// As `Cutter.piece_from`, but a heading may move on to the next piece.
+pub fn MarkdownCutter.piece_from(self, request: Request, avoids_blank: Bool = false) -> Piece
+    fails Problem {
+  require request.start < @base.text.size
+  proved require @base.text.is_boundary(request.start)
+  proved require @base.lists_cuts(request.resumed, request.start)
   claim if succeeds {
-    start == result.range.start < result.range.end <= @base.text.size
+    request.start == result.range.start < result.range.end <= @base.text.size
   }
 
   claim if succeeds {
-    @is_sound(result) and @base.options.exact_cost(result.markdown) <= room
+    @is_sound(result) and @base.options.exact_cost(result.markdown) <= request.room
   }
 
-  var usual = @front_heading(@best_cut(start, resumed, room, prized, goal), room)
-  if avoids_blank and @cut_past_blank(usual, resumed, room, next_room, prized, goal) is some(cut) {
-    usual = cut
-  }
-
+  Request { start, resumed, room, .. } = request
+  var usual = @front_heading(@best_cut(request), room)
+  if avoids_blank and @cut_past_blank(request, usual) is some(cut) { usual = cut }
   first = (if avoids_blank { @first_seen(usual.shown) } else { none }) else usual.shown.start
-  if @cut_for_headings(usual, first, resumed, room, next_room, prized, goal) is some(cut) {
+  if @cut_for_headings(request, usual, first) is some(cut) {
     return @piece_of(start, resumed, @front_heading(cut, room))
   }
 
@@ -117,17 +109,11 @@ fn MarkdownCutter.piece_of(self, start: Size, resumed: [Range], take cut: Cut) -
   Piece { range, shown: cut.shown, cut_spans, markdown: cut.markdown }
 }
 
-fn MarkdownCutter.best_cut(
-  self,
-  start: Size,
-  resumed: [Range],
-  room: Int,
-  prized: Boundary,
-  goal: Goal?,
-) -> Cut fails Problem {
-  proved require start < @base.text.size, @base.text.is_boundary(start)
-  claim if succeeds { @is_cut_from(start, result, room) }
+fn MarkdownCutter.best_cut(self, request: Request) -> Cut fails Problem {
+  proved require request.start < @base.text.size, @base.text.is_boundary(request.start)
+  claim if succeeds { @is_cut_from(request.start, result, request.room) }
 
+  Request { start, resumed, room, goal, .. } = request
   shown_start = @base.skip_spaces(start)
   if shown_start == @base.text.size {
     if room < 0 { fail :no_room(shown_start) }
@@ -152,7 +138,7 @@ fn MarkdownCutter.best_cut(
     stops = @stops_that_fit(shown_start, room, window)
     furthest = stops.last() else break
     nearby = resumed + @base.spans.starting_in(Range { start: shown_start, end: furthest.end })
-    found = @best_of(stops, shown_start, nearby, room, prized, goal)
+    found = @best_of(request, stops, shown_start, nearby)
     if found is some(cut) and not (cut.is_forced and cut.end < (best?.end else 0)) { best = cut }
     if furthest.end - shown_start <= window or furthest.end == @base.text.size { break }
     is_forced = found?.is_forced else true
@@ -169,18 +155,19 @@ fn MarkdownCutter.window_for(self, cut: Cut) -> Int {
   if cut.is_forced { 4 * max(cut.end - cut.shown.start, first_window) } else { @base.text.size }
 }
 
-// Returns a cut at the best of the stops, or at an earlier one if that can't be written.
+// Returns a cut at the stop that's chosen, or at an earlier one if that can't be written. `nearby`
+// has any spans that the stops weren't picked to spare.
 fn MarkdownCutter.best_of(
   self,
+  request: Request,
   all: [Stop],
   shown_start: Size,
-  nearby: [Range],
-  room: Int,
-  prized: Boundary,
-  goal: Goal?,
+  nearby: [Range] = [],
 ) -> Cut? {
   proved require every stop in all { @is_stop_from(shown_start, stop.shown_end, stop.end) }
-  claim if result is some(cut) { cut.shown.start == shown_start and @ends_well(cut, room) }
+  claim if result is some(cut) {
+    cut.shown.start == shown_start and @ends_well(cut, request.room)
+  }
 
   // A span that only has openers before it begins the piece.
   first = @skip_openers(shown_start)
@@ -191,14 +178,9 @@ fn MarkdownCutter.best_of(
     decreases stops.size
 
     reach = Range { start: first, end: furthest.end }
-    stop = @base.stop_for_goal(stops, reach, nearby, goal)
-      else if reach.end == @base.text.size {
-        furthest
-      } else {
-        @base.best_stop(stops, reach, nearby, room, prized)
-      }
-
-    if @cut(Range { start: shown_start, end: stop.shown_end }, stop.end, room) is some(cut) {
+    stop = @base.chosen_stop(request, stops, reach, nearby)
+    shown = Range { start: shown_start, end: stop.shown_end }
+    if @cut(shown, stop.end, request.room) is some(cut) {
       return Cut { ..cut, is_forced: stops.size < all.size }
     }
 
@@ -302,7 +284,7 @@ fn MarkdownCutter.fits_alone(self, span: Range, earliest: Size, room: Int) -> Bo
 pub fn MarkdownCutter.cuts_word_early(self, piece: Piece, room: Int) -> Bool {
   require piece.range.start < @base.text.size, @base.text.is_boundary(piece.range.start)
 
-  cut = @best_cut(piece.range.start, [], room, :word, none) catch _ { return false }
+  cut = @best_cut(Request.to_last_word(piece.range.start, room)) catch _ { return false }
   cut.end > piece.range.end
     and @base.wholeness(cut.end).rank > @base.wholeness(piece.range.end).rank
 }

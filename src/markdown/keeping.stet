@@ -4,19 +4,10 @@ part of cutting
 
 // Returns a cut to use in place of the usual one, or none if that's fine or can't be helped. The
 // piece should go on past `first`, since what's before that is blank.
-fn MarkdownCutter.cut_for_headings(
-  self,
-  usual: Cut,
-  first: Size,
-  resumed: [Range],
-  room: Int,
-  next_room: Int,
-  prized: Boundary,
-  goal: Goal?,
-) -> Cut? {
+fn MarkdownCutter.cut_for_headings(self, request: Request, usual: Cut, first: Size) -> Cut? {
   require @base.text.is_boundary(usual.shown.start)
   claim if result is some(cut) {
-    cut.shown.start == usual.shown.start and @ends_well(cut, room)
+    cut.shown.start == usual.shown.start and @ends_well(cut, request.room)
   }
 
   if @headings.rows.is_empty() { return none }
@@ -29,48 +20,45 @@ fn MarkdownCutter.cut_for_headings(
     return none
   }
 
-  stops = @stops_between_words(start, first, resumed, room, @window_for(usual))
+  stops = @stops_between_words(request, start, first, @window_for(usual))
 
   // Room is left for a line break before a heading, unless its text needs that room.
   spare = @cost_of(@heading_break(start))
   if spare > 0 {
-    roomy = stops.filter(stop => stop.cost <= room - spare)
-    if @best_outside_rows(roomy, start, first, room - spare, next_room, prized, goal) is some(cut) {
-      return cut
-    }
+    tighter = Request { ..request, room: request.room - spare }
+    roomy = stops.filter(stop => stop.cost <= tighter.room)
+    if @best_outside_rows(tighter, roomy, start, first) is some(cut) { return cut }
   }
 
-  cut = try @best_outside_rows(stops, start, first, room, next_room, prized, goal)
+  cut = try @best_outside_rows(request, stops, start, first)
   if @headings.row_cut_at(cut.end) == @headings.row_cut_at(usual.end) { none } else { cut }
 }
 
 fn MarkdownCutter.best_outside_rows(
   self,
+  request: Request,
   stops: [Stop],
   start: Size,
   first: Size,
-  room: Int,
-  next_room: Int,
-  prized: Boundary,
-  goal: Goal?,
 ) -> Cut? {
   proved require every stop in stops { @is_stop_from(start, stop.shown_end, stop.end) }
-  claim if result is some(cut) { cut.shown.start == start and @ends_well(cut, room) }
+  claim if result is some(cut) { cut.shown.start == start and @ends_well(cut, request.room) }
 
   // Only the last row that the piece reaches can lack its text. One that the next piece couldn't
   // keep either is cut like any other text.
   last_row = @headings.row_cut_at((try stops.last()).end)
-  is_hopeless =
-    last_row is some(row) and start < row.range.start and not @can_keep(row.range.start, next_room)
+  is_hopeless = last_row is some(row)
+    and start < row.range.start
+    and not @can_keep(row.range.start, request.next_room)
   allowed = stops.filter(stop => {
     row = @headings.row_cut_at(stop.end)
     row is none or (is_hopeless and row == last_row)
   })
 
   // White space is only left alone if it has no room beside a heading and the start of its text.
-  cut = try @best_of(allowed, start, [], room, prized, goal)
+  cut = try @best_of(request, allowed, start)
   if cut.end > first { return cut }
-  @best_of(allowed.filter(stop => stop.end > first), start, [], room, prized, goal) else cut
+  @best_of(request, allowed.filter(stop => stop.end > first), start) else cut
 }
 
 // Whether a piece that begins here, in a row of headings, has room for the start of their text.
@@ -79,9 +67,9 @@ fn MarkdownCutter.can_keep(self, start: Size, room: Int) -> Bool {
 
   row = @headings.row_after(start) else panic("it begins in a row")
   window = (@headings.row_after(row.range.end)?.range.start else @base.text.size) - start
-  stops =
-    @stops_between_words(start, start, [], room, window).filter(stop => stop.end >= row.range.end)
-  @best_of(stops, start, [], room, :word, none) is not none
+  request = Request.to_last_word(start, room)
+  stops = @stops_between_words(request, start, first: start, window: window)
+  @best_of(request, stops.filter(stop => stop.end >= row.range.end), start) is not none
 }
 
 // Whether the piece leaves a heading without its text or its line break, though there's room here.
@@ -105,24 +93,23 @@ pub fn MarkdownCutter.slights_heading(self, piece: Piece, room: Int, next_room: 
 // along with its headings.
 fn MarkdownCutter.stops_between_words(
   self,
+  request: Request,
   start: Size,
   first: Size,
-  resumed: [Range],
-  room: Int,
   window: Int,
 ) -> List<Stop> {
   proved require @base.text.is_boundary(start)
   claim every stop in result { @is_stop_from(start, stop.shown_end, stop.end) }
 
-  stops = @stops_that_fit(start, room, window)
+  stops = @stops_that_fit(start, request.room, window)
   reach = Range { start, end: stops.last()?.end else start }
   text_start = @headings.text_after(first)
   spared = @base.spans.starting_in(reach).filter(span => {
     is_first = text_start is some(at) and span.start <= at < span.end
-    not is_first or @fits_alone(span, start, room)
+    not is_first or @fits_alone(span, start, request.room)
   })
 
-  is_barred = spans.interiors(resumed + spared, reach)
+  is_barred = spans.interiors(request.resumed + spared, reach)
   stops.filter(stop => @base.wholeness(stop.end) == :word and not is_barred[stop.end - start])
 }
 

@@ -1,0 +1,30 @@
+// What the planner asks of a cutter, and what it gets back.
+
+import ./boundaries { Boundary }
+import ./message { Range }
+
+// A part that hasn't been numbered yet. Only Markdown is written as it's cut, since that's the way
+// to learn its cost.
+pub data Piece { range: Range, shown: Range, cut_spans: List<Range>, markdown: Text = "" }
+
+// Where a piece should end, and the worst boundary that it may end at to get there.
+pub data Goal { end: Size, worst: Boundary }
+
+// Asks for one piece.
+pub data Request {
+  start: Size,
+  // The spans that the piece before it cut.
+  resumed: [Range] = [],
+  // What its text may cost, and what the next piece's may.
+  room: Int,
+  next_room: Int,
+  // No boundary counts for more than this one, so a low one packs the text tighter.
+  prized: Boundary = :paragraph,
+  // It ends at its best stop, unless it has a goal that it can reach.
+  goal: Goal? = none,
+}
+
+// Asks for a piece that's filled to the last word that fits, to learn what this room can hold.
+pub fn Request.to_last_word(start: Size, room: Int, resumed: [Range] = []) -> Request {
+  Request { start, resumed, room, next_room: room, prized: :word }
+}
