@@ -51,8 +51,26 @@ pub fn Cutter.new(message: Message, options: Options, take found: List<Boundary>
   }
 }
 
-// Returns the piece that ends at the stop that's chosen for this request.
+// Returns the usual piece, or one that goes further if that's blank and is to be saved.
 pub fn Cutter.piece_from(self, request: Request) -> Piece fails Problem {
+  require request.start < @text.size
+  proved require @text.is_boundary(request.start), @lists_cuts(request.resumed, request.start)
+  claim if succeeds {
+    request.start == result.range.start < result.range.end <= @text.size
+      and @is_good(result, request.room)
+  }
+
+  claim if fails problem {
+    problem is :no_room(at) and request.start <= at and @lacks_room(at, request.room)
+  }
+
+  usual = @usual_piece(request)
+  if not request.saves_blank or @first_seen(usual.range) is not none { return usual }
+  @piece_past_blank(request, usual) else usual
+}
+
+// Returns the piece that ends at the stop that's chosen for this request.
+pub fn Cutter.usual_piece(self, request: Request) -> Piece fails Problem {
   spec room = request.room
 
   require request.start < @text.size
@@ -115,7 +133,7 @@ pub fn Cutter.first_seen(self, range: Range) -> Size? {
 
 // Returns the best piece that begins as a blank one does, and goes on past the white space. It only
 // cuts a span or a word that would be cut even at the start of the next piece.
-pub fn Cutter.piece_past_blank(self, request: Request, blank: Piece) -> Piece? {
+fn Cutter.piece_past_blank(self, request: Request, blank: Piece) -> Piece? {
   proved require is_trimmed(@message, @options, blank.range, blank.shown)
   proved require @lists_cuts(request.resumed, blank.range.start)
   require blank.shown.start < blank.shown.end

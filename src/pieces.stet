@@ -22,6 +22,8 @@ pub data Request {
   prized: Boundary = :paragraph,
   // It ends at its best stop, unless it has a goal that it can reach.
   goal: Goal? = none,
+  // Whether it goes on past white space that would be all it had, if it can.
+  saves_blank: Bool = false,
 }
 
 // Asks for a piece that's filled to the last word that fits, to learn what this room can hold.

@@ -27,7 +27,7 @@ type Planner {
   // If the message is Markdown, this makes the pieces.
   markdown: read MarkdownCutter? = none,
   // Whether white space goes in a neighbor, if it would be a piece by itself and there's room.
-  avoids_blanks: Bool = false,
+  saves_blanks: Bool = false,
 }
   claim agree(@cutter, @pattern) and @limit == @cutter.options.limit
   claim if @markdown is some(markdown) { identical(markdown.base, @cutter) }
@@ -159,7 +159,7 @@ fn Planner.lone_piece(self) -> Piece? fails Problem {
 
   if @cutter.text.is_empty() { return none }
   proof lone_refusals_are_fair(self)
-  piece = @cutter.piece_from(Request { start: 0, room: @limit, next_room: @limit })
+  piece = @cutter.usual_piece(Request { start: 0, room: @limit, next_room: @limit })
   if piece.range.end == @cutter.text.size { piece } else { none }
 }
 
@@ -170,10 +170,9 @@ fn Planner.numbered_pieces(self) -> List<Piece> fails Problem {
   claim if fails problem { @justifies(problem) }
 
   usual = @pieces_with_true_total()
-  avoider = Planner { ..self, avoids_blanks: true }
-  has_blank = usual.any(piece => avoider.is_blank(piece.range))
+  has_blank = usual.any(piece => @is_blank(piece.range))
   if not has_blank or @cutter.text.chars.all(c => c.is_space()) { return usual }
-  avoider.pieces_with_true_total() catch _ { usual }
+  Planner { ..self, saves_blanks: true }.pieces_with_true_total() catch _ { usual }
 }
 
 // The room in each part depends on the total, and the total depends on the room. So this begins by
@@ -244,8 +243,9 @@ fn Planner.keep_or_replace(self, take cramped: List<Piece>, reserve: Int) -> Lis
     }
 
     hurt_span = hurt_span else found
-    hurts_word =
-      hurts_word or @cuts_word_early(piece, room) or @misplaces_space(cramped, index, reserve)
+    hurts_word = hurts_word
+      or @cuts_word_early(piece, room)
+      or (@saves_blanks and @misplaces_space(cramped, index, reserve))
     if @markdown is some(markdown) and not hurts_heading {
       hurts_heading = markdown.slights_heading(piece, room, @room(index + 2, reserve))
     }
@@ -324,17 +324,23 @@ fn Planner.goals_for(self, pieces: [Piece], total: Int, worst: Boundary) -> List
     spare.retain(at => markdown.may_cut(at) and markdown.headings.row_cut_at(at) is none)
   }
 
-  // Two cuts with nothing to see between them would make a blank piece.
+  ends = pieces.map(piece => piece.range.end)
+  count = total - ends.size
+  added = if @saves_blanks { @without_blanks(spare, ends, count) } else { spare.last_items(count) }
+  if added.size < count { return none }
+  (ends + added).sorted().map(end => Goal { end, worst })
+}
+
+// Returns up to `count` of the last spare cuts that leave something to see between any two cuts.
+fn Planner.without_blanks(self, spare: [Size], ends: [Size], count: Size) -> List<Size> {
   seen = @seen_counts()
-  var ends = pieces.map(piece => piece.range.end)
-  var taken = Set.of(ends.map(end => seen[end]) + [0])
-  while ends.size < total {
-    at = try spare.pop()
-    if taken.add(seen[at]) { ends.push(at) }
+  var taken = Set.of(ends.map(end => seen[end]) + [0]), added = List<Size>()
+  for at in reverse spare {
+    if added.size == count { break }
+    if taken.add(seen[at]) { added.push(at) }
   }
 
-  ends.sort()
-  ends.map(end => Goal { end, worst })
+  added
 }
 
 // For each offset, how many characters there are to see before it.
@@ -371,11 +377,19 @@ fn Planner.cut_all(self, reserve: Int, goals: [Goal] = []) -> List<Piece> fails 
 
     proof refusals_are_fair(self, pieces.size + 1, reserve)
     next_room = @room(pieces.size + 2, reserve)
-    goal = goals.get(pieces.size)
-    piece = @piece_from(Request { start, resumed, room, next_room, prized: @prized, goal })
+    piece = @piece_from(Request {
+      start,
+      resumed,
+      room,
+      next_room,
+      prized: @prized,
+      goal: goals.get(pieces.size),
+      saves_blank: @saves_blanks,
+    })
+
     start = piece.range.end
     resumed = piece.cut_spans
-    if @avoids_blanks
+    if @saves_blanks
         and pieces.last() is some(last)
         and @joined(last, piece, @room(pieces.size, reserve)) is some(longer) {
       pieces[pieces.size - 1] = longer
@@ -401,10 +415,10 @@ fn Planner.piece_from(self, request: Request) -> Piece fails Problem {
     problem is :no_room(at) and request.start <= at and @cutter.lacks_room(at, request.room)
   }
 
-  if @markdown is some(markdown) { return markdown.piece_from(request, @avoids_blanks) }
-  piece = @cutter.piece_from(request)
-  if not @is_blank(piece.range) { return piece }
-  @cutter.piece_past_blank(request, piece) else piece
+  match @markdown {
+    some(markdown) => markdown.piece_from(request)
+    none => @cutter.piece_from(request)
+  }
 }
 
 // Returns a piece and the next as one, if either is blank and there's room.
@@ -421,11 +435,10 @@ fn Planner.joined(self, piece: Piece, next: Piece, room: Int) -> Piece? {
   }
 }
 
-// Whether a range has nothing to see, if that's to be avoided.
+// Whether a range has nothing to see.
 fn Planner.is_blank(self, range: Range) -> Bool {
   claim if result and @markdown is none { meaning.is_blank(@cutter.text, range.start, range.end) }
 
-  if not @avoids_blanks { return false }
   first = match @markdown {
     some(markdown) => markdown.first_seen(range)
     none => @cutter.first_seen(range)
@@ -438,7 +451,6 @@ fn Planner.is_blank(self, range: Range) -> Bool {
 fn Planner.misplaces_space(self, pieces: [Piece], index: Size, reserve: Int) -> Bool {
   proved require @fit(pieces, reserve)
 
-  if not @avoids_blanks { return false }
   piece = pieces[index]
   if index > 0 and @joined(pieces[index - 1], piece, @room(index, reserve)) is not none {
     return true
@@ -450,6 +462,7 @@ fn Planner.misplaces_space(self, pieces: [Piece], index: Size, reserve: Int) -> 
     room: @room(index + 1, reserve),
     next_room: @room(index + 2, reserve),
     prized: @prized,
+    saves_blank: true,
   }) catch _ {
     return false
   }

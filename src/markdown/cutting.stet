@@ -68,9 +68,12 @@ pub fn MarkdownCutter.lone_piece(self, room: Int) -> Piece? {
   if piece.range.end == @base.text.size { piece } else { none }
 }
 
-// As `Cutter.piece_from`, but a heading may move on to the next piece.
-pub fn MarkdownCutter.piece_from(self, request: Request, avoids_blank: Bool = false) -> Piece
-    fails Problem {
+// As `Cutter.piece_from`, but the usual cut may give way to these rules, from the weakest up:
+// 1. The piece isn't blank.
+// 2. A heading stays with its text, even if that leaves the piece blank.
+// 3. A span that fits is whole. The first two never cut one, but the usual cut may have been forced
+//    back into it.
+pub fn MarkdownCutter.piece_from(self, request: Request) -> Piece fails Problem {
   require request.start < @base.text.size
   proved require @base.text.is_boundary(request.start)
   proved require @base.lists_cuts(request.resumed, request.start)
@@ -83,17 +86,24 @@ pub fn MarkdownCutter.piece_from(self, request: Request, avoids_blank: Bool = fa
   }
 
   Request { start, resumed, room, .. } = request
-  var usual = @front_heading(@best_cut(request), room)
-  if avoids_blank and @cut_past_blank(request, usual) is some(cut) { usual = cut }
-  first = (if avoids_blank { @first_seen(usual.shown) } else { none }) else usual.shown.start
-  if @cut_for_headings(request, usual, first) is some(cut) {
-    return @piece_of(start, resumed, @front_heading(cut, room))
+
+  // Whether a heading's cut has to move depends on whether this leaves room for its line break.
+  var cut = @front_heading(@best_cut(request), room)
+  if request.saves_blank and @cut_past_blank(request, cut) is some(further) { cut = further }
+  piece = @piece_of(start, resumed, cut)
+  moved = @cut_for_headings(request, cut) else @cut_past_span(piece, room) else return piece
+  @piece_of(start, resumed, @front_heading(moved, room))
+}
+
+// If the piece cuts a span that fits, returns the first cut that leaves it whole.
+fn MarkdownCutter.cut_past_span(self, piece: Piece, room: Int) -> Cut? {
+  proved require @is_sound(piece)
+  claim if result is some(cut) {
+    cut.shown.start == piece.shown.start and @ends_well(cut, room)
   }
 
-  piece = @piece_of(start, resumed, usual)
-  span = @span_cut_early(piece, room) else return piece
-  longer = @cut_after(piece.shown.start, span, room) else panic("the span fits")
-  @piece_of(start, resumed, @front_heading(longer, room))
+  span = try @span_cut_early(piece, room)
+  @cut_after(piece.shown.start, span, room) else panic("the span fits")
 }
 
 fn MarkdownCutter.piece_of(self, start: Size, resumed: [Range], take cut: Cut) -> Piece {

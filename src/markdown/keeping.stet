@@ -2,9 +2,8 @@
 
 part of cutting
 
-// Returns a cut to use in place of the usual one, or none if that's fine or can't be helped. The
-// piece should go on past `first`, since what's before that is blank.
-fn MarkdownCutter.cut_for_headings(self, request: Request, usual: Cut, first: Size) -> Cut? {
+// Returns a cut to use in place of the usual one, or none if that's fine or can't be helped.
+fn MarkdownCutter.cut_for_headings(self, request: Request, usual: Cut) -> Cut? {
   require @base.text.is_boundary(usual.shown.start)
   claim if result is some(cut) {
     cut.shown.start == usual.shown.start and @ends_well(cut, request.room)
@@ -20,6 +19,8 @@ fn MarkdownCutter.cut_for_headings(self, request: Request, usual: Cut, first: Si
     return none
   }
 
+  // The piece should go on past `first`, since what's before that is blank.
+  first = if request.saves_blank { @first_seen(usual.shown) else start } else { start }
   stops = @stops_between_words(request, start, first, @window_for(usual))
 
   // Room is left for a line break before a heading, unless its text needs that room.
