@@ -128,7 +128,7 @@ pub fn split(original: Message, settings: Options) -> List<Part> fails Problem {
 
   pattern = Numbering.parse(settings)
   cutter = Cutter(original, settings, boundaries.find(original.text))
-  settled = plan.settle(cutter, pattern, settings)
+  settled = plan.settle(cutter, pattern)
   var parts = List<Part>()
   for index, piece in settled.pieces {
     invariant parts.size == index
@@ -196,7 +196,7 @@ pub fn split_markdown(markdown: Str, settings: Options) -> List<Part> fails Prob
   original = Message { text: markdown, unbreakable: source.spans }
   found = places.find(source)
   base = Cutter(original, settings, found.map(place => place else :char))
-  settled = plan.settle_markdown(MarkdownCutter(base, source, found, pattern), pattern)
+  settled = plan.settle(MarkdownCutter(base, source, found, pattern), pattern)
   var parts = List<Part>()
   for index, piece in settled.pieces {
     invariant parts.size == index
@@ -206,14 +206,14 @@ pub fn split_markdown(markdown: Str, settings: Options) -> List<Part> fails Prob
         and part.cut_spans == settled.pieces[i].cut_spans
         and part.text == meaning.filled(
           settled.numbering.as_tokens(),
-          settled.pieces[i].markdown,
+          settled.pieces[i].body,
           i + 1,
           settled.pieces.size,
         )
         and settings.exact_cost(part.text) <= settings.limit
     }
 
-    text = settled.numbering.write(piece.markdown, index + 1, settled.pieces.size)
+    text = settled.numbering.write(piece.body, index + 1, settled.pieces.size)
     parts.push(Part { text, range: piece.range, shown: piece.shown, cut_spans: piece.cut_spans })
   }
 

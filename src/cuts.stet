@@ -1,6 +1,7 @@
 // Decides where each part ends.
 
 import ./boundaries { Boundary }
+import ./kinds { Kind }
 import ./markup { Markup }
 import ./meaning {
   char_end, char_is_whole, cuts_for_no_text, is_blank, ends_in_kept, fits_whole, has_good_ranges,
@@ -9,9 +10,14 @@ import ./meaning {
 import ./message { Message, Range }
 import ./monotone
 import ./options { Options }
-import ./pieces { Goal, Piece, Request }
+import ./pieces { Goal, Request }
 import ./problem { Problem }
 import ./spans { Spans }
+
+// A piece's cost is known without its text, so that's only written once the cuts are settled.
+pub data Unwritten {}
+
+type Piece = pieces.Piece<Unwritten>
 
 pub type Cutter {
   pub readonly text: Str,
@@ -51,18 +57,23 @@ pub fn Cutter.new(message: Message, options: Options, take found: List<Boundary>
   }
 }
 
+// Returns the whole message as one piece, if it fits without numbering.
+pub fn Cutter.lone_piece(self) -> Piece? fails Problem {
+  if @text.is_empty() { return none }
+  piece = @usual_piece(Request { start: 0, room: @options.limit, next_room: @options.limit })
+  if piece.range.end == @text.size { piece } else { none }
+}
+
 // Returns the usual piece, or one that goes further if that's blank and is to be saved.
 pub fn Cutter.piece_from(self, request: Request) -> Piece fails Problem {
   require request.start < @text.size
   proved require @text.is_boundary(request.start), @lists_cuts(request.resumed, request.start)
   claim if succeeds {
     request.start == result.range.start < result.range.end <= @text.size
-      and @is_good(result, request.room)
+      and @suits(result, request.room)
   }
 
-  claim if fails problem {
-    problem is :no_room(at) and request.start <= at and @lacks_room(at, request.room)
-  }
+  claim if fails problem { @explains(problem, request.start, request.room) }
 
   usual = @usual_piece(request)
   if not request.saves_blank or @first_seen(usual.range) is not none { return usual }
@@ -70,32 +81,31 @@ pub fn Cutter.piece_from(self, request: Request) -> Piece fails Problem {
 }
 
 // Returns the piece that ends at the stop that's chosen for this request.
-pub fn Cutter.usual_piece(self, request: Request) -> Piece fails Problem {
+fn Cutter.usual_piece(self, request: Request) -> Piece fails Problem {
   spec room = request.room
 
   require request.start < @text.size
   proved require @text.is_boundary(request.start), @lists_cuts(request.resumed, request.start)
-  claim if succeeds { is_trimmed(@message, @options, result.range, result.shown) }
   claim if succeeds {
-    request.start == result.range.start < result.range.end <= @text.size
+    request.start == result.range.start < result.range.end <= @text.size and @suits(result, room)
   }
 
-  claim if succeeds { @markup.exact_cost(result.shown) <= room }
-  claim if succeeds { @accounts_for_spans(result) }
-  claim if succeeds { @spares_spans(result, room) }
   claim if succeeds and request.start == 0 and request.goal is none {
     result.range.end == @text.size or not fits_whole(@message, @options, room)
   }
 
-  claim if fails problem {
-    problem is :no_room(at) and request.start <= at and @lacks_room(at, room)
-  }
+  claim if fails problem { @explains(problem, request.start, room) }
 
   start = request.start
   shown_start = @skip_spaces(start)
   if shown_start == @text.size and request.room >= 0 {
     shown = Range { start: shown_start, end: shown_start }
-    return Piece { range: Range { start, end: shown_start }, shown, cut_spans: [] }
+    return Piece {
+      range: Range { start, end: shown_start },
+      shown,
+      cut_spans: [],
+      body: Unwritten {},
+    }
   }
 
   stops = @stops_that_fit(shown_start, request.room)
@@ -111,6 +121,7 @@ pub fn Cutter.usual_piece(self, request: Request) -> Piece fails Problem {
     range: Range { start, end: stop.end },
     shown: Range { start: shown_start, end: stop.shown_end },
     cut_spans: nearby.filter(span => span.is_cut_at(stop.end)),
+    body: Unwritten {},
   }
 }
 
@@ -139,7 +150,7 @@ fn Cutter.piece_past_blank(self, request: Request, blank: Piece) -> Piece? {
   require blank.shown.start < blank.shown.end
   claim if result is some(piece) {
     blank.range.start == piece.range.start < piece.range.end <= @text.size
-      and @is_good(piece, request.room)
+      and @suits(piece, request.room)
   }
 
   start = blank.shown.start
@@ -156,6 +167,7 @@ fn Cutter.piece_past_blank(self, request: Request, blank: Piece) -> Piece? {
     range: Range { ..blank.range, end: stop.end },
     shown: Range { start, end: stop.shown_end },
     cut_spans: nearby.filter(span => span.is_cut_at(stop.end)),
+    body: Unwritten {},
   }
 
   if @span_cut_early(piece, max(request.room, request.next_room)) is none { piece } else { none }
@@ -202,21 +214,19 @@ pub fn Cutter.stops_past(
 
 // Returns a piece and the next as one, if that fits and cuts no span that would fit alone.
 pub fn Cutter.joined(self, piece: Piece, next: Piece, room: Int) -> Piece? {
-  proved require piece.range.end == next.range.start
-  proved require @accounts_for_spans(piece),
-    is_trimmed(@message, @options, piece.range, piece.shown)
-  proved require @accounts_for_spans(next), is_trimmed(@message, @options, next.range, next.shown)
+  proved require piece.range.end == next.range.start, @is_sound(piece), @is_sound(next)
   proved require is_blank(@text, piece.range.start, piece.range.end)
     or is_blank(@text, next.range.start, next.range.end)
   require piece.shown.start < piece.shown.end, next.shown.start < next.shown.end
   claim if result is some(longer) {
-    longer.range == Range { ..piece.range, end: next.range.end } and @is_good(longer, room)
+    longer.range == Range { ..piece.range, end: next.range.end } and @suits(longer, room)
   }
 
   longer = Piece {
     range: Range { ..piece.range, end: next.range.end },
     shown: Range { ..piece.shown, end: next.shown.end },
     cut_spans: next.cut_spans,
+    body: Unwritten {},
   }
 
   if @markup.cost(longer.shown) > room or @span_cut_early(longer, room) is not none { return none }
@@ -406,14 +416,18 @@ pub fn Cutter.cuts_word_early(self, piece: Piece, room: Int) -> Bool {
 // Returns the places where the pieces could be divided, at boundaries that are no worse than
 // `worst`, and without cutting a span that's still whole. The best come last: those outside spans,
 // then those between words, and then those that renumber the fewest pieces.
-pub fn Cutter.spare_cuts(self, pieces: [Piece], worst: Boundary) -> List<Size> {
+pub fn Cutter.spare_cuts<Body>(
+  self,
+  all_pieces: [pieces.Piece<Body>],
+  worst: Boundary,
+) -> List<Size> {
   all = Range { start: 0, end: @text.size }
-  cut = Set.of(pieces.flat_map(piece => piece.cut_spans))
+  cut = Set.of(all_pieces.flat_map(piece => piece.cut_spans))
   is_barred = spans.interiors(@spans.sorted.filter(span => not cut.has(span)), all)
   is_in_span = spans.interiors(@spans.sorted, all)
 
   var found = List<Size>()
-  for piece in pieces {
+  for piece in all_pieces {
     for at in piece.shown.start + 1..piece.shown.end {
       if not is_barred[at] and @may_add_cut(at, worst) { found.push(at) }
     }
@@ -475,21 +489,6 @@ proof fn nothing_more_fits(cutter: Cutter, start: Size, reached: Size, room: Int
   } by {
     monotone.cost_never_falls(cutter.message, cutter.options, start, next, end)
   }
-}
-
-// Whether each span that begins in the piece and is cut at its end is too long for this room.
-pub spec fn Cutter.spares_spans(self, piece: Piece, room: Int) -> Bool {
-  every span in piece.cut_spans {
-    if span.start >= piece.range.start { @exact_cost(span.start, span.end) > room }
-  }
-}
-
-// Whether the piece keeps all of the rules, in this room.
-pub spec fn Cutter.is_good(self, piece: Piece, room: Int) -> Bool {
-  is_trimmed(@message, @options, piece.range, piece.shown)
-    and @markup.exact_cost(piece.shown) <= room
-    and @accounts_for_spans(piece)
-    and @spares_spans(piece, room)
 }
 
 // Whether the list has just the spans that a cut at this offset would divide.

@@ -3,9 +3,8 @@
 import ./boundaries { Boundary }
 import ./message { Range }
 
-// A part that hasn't been numbered yet. Only Markdown is written as it's cut, since that's the way
-// to learn its cost.
-pub data Piece { range: Range, shown: Range, cut_spans: List<Range>, markdown: Text = "" }
+// A part that hasn't been numbered yet. Its body is what it holds of its own text.
+pub data Piece<Body> { range: Range, shown: Range, cut_spans: List<Range>, body: Body }
 
 // Where a piece should end, and the worst boundary that it may end at to get there.
 pub data Goal { end: Size, worst: Boundary }

@@ -3,187 +3,76 @@
 part proofs/plan
 
 import ./boundaries { Boundary }
-import ./cuts { Cutter }
-import ./markdown/cutting { MarkdownCutter }
+import ./cuts { Cutter, Unwritten }
+import ./kinds { Kind }
 import ./markup
-import ./meaning {
-  Token, char_end, char_is_whole, fits_whole, is_justified, is_trimmed, part_cost, tokens,
-}
+import ./meaning { Token, char_end, char_is_whole, fits_whole, is_justified, part_cost, tokens }
 import ./message { Range }
 import ./monotone
 import ./numbering { Numbering }
-import ./options { Options }
 import ./pieces { Goal, Piece, Request }
 import ./problem { Problem }
 
-pub data Plan { pieces: List<Piece>, numbering: Numbering }
+pub data Plan<Body> { pieces: List<Piece<Body>>, numbering: Numbering }
 
 // Cuts one message with one pattern, as often as it takes to find the total.
-type Planner {
-  cutter: read Cutter,
+type Planner<K: Kind> {
+  cutter: read K,
   pattern: read Numbering,
-  limit: Size,
-  prized: Boundary,
-  // If the message is Markdown, this makes the pieces.
-  markdown: read MarkdownCutter? = none,
+  prized: Boundary = :paragraph,
   // Whether white space goes in a neighbor, if it would be a piece by itself and there's room.
   saves_blanks: Bool = false,
 }
-  claim agree(@cutter, @pattern) and @limit == @cutter.options.limit
-  claim if @markdown is some(markdown) { identical(markdown.base, @cutter) }
+  claim agree(@cutter.base(), @pattern)
 
 // How far a search goes on each side of the total that didn't work. Ten in a row have every last
 // digit, and a total that's much larger could only be reached by shredding the text.
 const search_distance = 10
 
-pub fn settle(cutter: Cutter, pattern: Numbering, options: Options) -> Plan fails Problem {
-  proved require agree(cutter, pattern), identical(cutter.options, options)
-  claim if succeeds { covers(result.pieces, cutter.text.size) }
-  claim if succeeds {
-    every piece in result.pieces {
-      cutter.accounts_for_spans(piece)
-        and is_trimmed(cutter.message, cutter.options, piece.range, piece.shown)
-    }
-  }
+// Returns one piece with no numbering if that will do, and otherwise numbered ones.
+pub fn settle<K: Kind>(cutter: K, pattern: Numbering) -> Plan<K.Body> fails Problem {
+  proved require agree(cutter.base(), pattern)
+  claim if succeeds { is_settled(result, cutter, pattern) }
+  claim if fails problem { cutter.justifies(problem) }
 
-  claim if succeeds { identical(result.numbering.options, pattern.options) }
-  claim if succeeds {
-    if result.pieces.size == 1 and not options.numbers_lone_part {
-      result.numbering.as_tokens() == [Token.text]
-    } else {
-      identical(result.numbering, pattern)
-    }
-  }
-
-  claim if succeeds and result.pieces.size > 1 and not options.numbers_lone_part {
-    not fits_whole(cutter.message, cutter.options, options.limit)
-  }
-
-  claim if succeeds {
-    every i, piece in result.pieces {
-      cutter.markup.exact_cost(piece.shown) + result.numbering.exact_cost(i + 1, result.pieces.size)
-        <= options.limit
-    }
-  }
-
-  claim if succeeds {
-    every i, piece in result.pieces {
-      every span in piece.cut_spans {
-        if piece.range.start <= span.start {
-          part_cost(cutter.message, options, span.start, span.end, i + 1, result.pieces.size)
-            > options.limit
-        }
-      }
-    }
-  }
-
-  claim if fails problem { is_justified(problem, cutter.message, options) }
-
-  planner = Planner { cutter, pattern, limit: options.limit, prized: :paragraph }
-  if not options.numbers_lone_part and planner.lone_piece() is some(piece) {
+  proof lone_refusals_are_fair(cutter.base(), pattern)
+  if not pattern.options.numbers_lone_part and cutter.lone_piece() is some(piece) {
     return Plan { pieces: [piece], numbering: Numbering.blank(pattern.options) }
   }
 
-  pieces = planner.numbered_pieces() catch problem { planner.packed_pieces() else fail problem }
-  prove planner.is_final(pieces)
-  prove if pieces.size == 1 { fits_whole(cutter.message, cutter.options, options.limit) } by {
-    markup.cost_is_styled(cutter.markup, pieces[0].shown)
-  }
-
-  // This spares the next step a long search.
-  prove every piece in pieces {
-    every span in piece.cut_spans { meaning.is_range_of(cutter.text, span) }
-  }
-
-  prove every i, piece in pieces {
-    every span in piece.cut_spans {
-      if piece.range.start <= span.start {
-        part_cost(cutter.message, options, span.start, span.end, i + 1, pieces.size) > options.limit
-      }
-    }
-  } by {
-    part_cost_adds(planner, span.start, span.end, i + 1, pieces.size)
-  }
-
-  Plan { pieces, numbering: pattern }
-}
-
-pub fn settle_markdown(markdown: MarkdownCutter, pattern: Numbering) -> Plan fails Problem {
-  spec base = markdown.base
-
-  proved require agree(base, pattern)
-  claim if succeeds { covers(result.pieces, base.text.size) }
-  claim if succeeds { identical(result.numbering.options, pattern.options) }
-  claim if succeeds and (result.pieces.size > 1 or base.options.numbers_lone_part) {
-    identical(result.numbering, pattern)
-  }
-
-  claim if succeeds {
-    every i, piece in result.pieces {
-      markdown.is_sound(piece)
-        and base.options.exact_cost(piece.markdown)
-            + result.numbering.exact_cost(i + 1, result.pieces.size)
-          <= base.options.limit
+  // What a relaxed cutter gives up isn't worth a cut word or a refusal.
+  planner = Planner { cutter, pattern }
+  pieces = match cutter.relaxed() {
+    none => planner.packed_pieces()
+    some(relaxed) => planner.packed_pieces(tighter: [:word]) catch _ {
+      Planner { cutter: relaxed, pattern }.packed_pieces()
     }
   }
 
-  options = markdown.base.options
-  if not options.numbers_lone_part and markdown.lone_piece(options.limit) is some(piece) {
-    return Plan { pieces: [piece], numbering: Numbering.blank(pattern.options) }
-  }
-
-  keeper = Planner {
-    cutter: markdown.base,
-    pattern,
-    limit: options.limit,
-    prized: :paragraph,
-    markdown,
-  }
-
-  if not markdown.headings.rows.is_empty()
-      and keeper.packed_pieces([:paragraph, :word]) is some(pieces) {
-    return Plan { pieces, numbering: pattern }
-  }
-
-  // Keeping headings may lengthen the numbers, and isn't worth a cut word or a refusal.
-  heedless = markdown.without_headings()
-  planner = Planner { ..keeper, markdown: heedless }
-  pieces = planner.numbered_pieces() catch problem { planner.packed_pieces() else fail problem }
   Plan { pieces, numbering: pattern }
-}
-
-// Returns the whole message as one piece, if it fits without numbering.
-fn Planner.lone_piece(self) -> Piece? fails Problem {
-  proved require @markdown is none
-  claim if fails problem { @justifies(problem) }
-
-  if @cutter.text.is_empty() { return none }
-  proof lone_refusals_are_fair(self)
-  piece = @cutter.usual_piece(Request { start: 0, room: @limit, next_room: @limit })
-  if piece.range.end == @cutter.text.size { piece } else { none }
 }
 
 // Saving a blank piece can change the total, and with it any other cut. So that's only tried if the
 // usual cuts leave one, and they stand if no total is then true.
-fn Planner.numbered_pieces(self) -> List<Piece> fails Problem {
+fn Planner.numbered_pieces(self) -> List<Piece<K.Body>> fails Problem {
   claim if succeeds { @is_final(result) }
-  claim if fails problem { @justifies(problem) }
+  claim if fails problem { @cutter.justifies(problem) }
 
   usual = @pieces_with_true_total()
-  has_blank = usual.any(piece => @is_blank(piece.range))
-  if not has_blank or @cutter.text.chars.all(c => c.is_space()) { return usual }
+  has_blank = usual.any(piece => @cutter.is_blank(piece.range))
+  if not has_blank or @text().chars.all(c => c.is_space()) { return usual }
   Planner { ..self, saves_blanks: true }.pieces_with_true_total() catch _ { usual }
 }
 
 // The room in each part depends on the total, and the total depends on the room. So this begins by
 // reserving nothing for the total, and cuts again until the reserve is just what the total costs.
-fn Planner.pieces_with_true_total(self) -> List<Piece> fails Problem {
+fn Planner.pieces_with_true_total(self) -> List<Piece<K.Body>> fails Problem {
   claim if succeeds { @is_final(result) }
-  claim if fails problem { @justifies(problem) }
+  claim if fails problem { @cutter.justifies(problem) }
 
   var total: Size = 0, reserve = 0, tried = Set<Int>()
   loop {
-    invariant @is_reserve(reserve)
+    invariant is_reserve(@cutter.base(), @pattern, reserve)
 
     // Each round goes on to a reserve that's new, or that's larger.
     decreases (@untried_count(tried.keys(), reserve), @dearer_count(reserve))
@@ -193,7 +82,7 @@ fn Planner.pieces_with_true_total(self) -> List<Piece> fails Problem {
       return @search(@totals_with_room(total, problem), [:word, :grapheme, :char]) else fail problem
     }
 
-    proof each_takes_a_byte(pieces, @cutter.text.size)
+    proof each_takes_a_byte(pieces, @text().size)
     total = pieces.size
     needed = @pattern.cost_of_total(total)
     if needed == reserve { return pieces }
@@ -209,49 +98,52 @@ fn Planner.pieces_with_true_total(self) -> List<Piece> fails Problem {
 
 // Fuller parts are fewer, so their numbering may leave more room. A natural boundary is only a
 // preference, so each kind is given up in turn before a message is refused.
-fn Planner.packed_pieces(self, packings: [Boundary] = [:word, :grapheme, :char]) -> List<Piece>? {
-  claim if result is some(pieces) { @is_final(pieces) }
+fn Planner.packed_pieces(
+  self,
+  tighter: [Boundary] = [:word, :grapheme, :char],
+) -> List<Piece<K.Body>> fails Problem {
+  claim if succeeds { @is_final(result) }
+  claim if fails problem { @cutter.justifies(problem) }
 
-  for prized in packings {
-    packer = Planner { ..self, prized }
-    return packer.numbered_pieces() catch _ { continue }
+  @numbered_pieces() catch problem {
+    for prized in tighter {
+      return Planner { ..self, prized }.numbered_pieces() catch _ { continue }
+    }
+
+    fail problem
   }
-
-  none
 }
 
 // These pieces were cut with less room than their total leaves them. They'll do, unless that cut a
 // span, a word or a heading. A word is only given up where that's the way to keep a span whole.
-fn Planner.keep_or_replace(self, take cramped: List<Piece>, reserve: Int) -> List<Piece>
-    fails Problem {
-  proved require reserve == @pattern.exact_cost_of_total(cramped.size), @fit(cramped, reserve)
-  proved require any total in 1..@cutter.text.size + 1 {
-    @spare_spans(cramped, @pattern.exact_cost_of_total(total))
+fn Planner.keep_or_replace(
+  self,
+  take cramped: List<Piece<K.Body>>,
+  reserve: Int,
+) -> List<Piece<K.Body>> fails Problem {
+  proved require reserve == @pattern.exact_cost_of_total(cramped.size)
+  proved require any total in 1..@text().size + 1 {
+    @pattern.exact_cost_of_total(total) >= reserve
+      and @fit(cramped, @pattern.exact_cost_of_total(total))
   }
 
   claim if succeeds { @is_final(result) }
-  claim if fails problem { @justifies(problem) }
+  claim if fails problem { @cutter.justifies(problem) }
 
-  var hurt_span: Range? = none, hurts_word = false, hurts_heading = false
+  var hurt_span: Range? = none, ends_badly = false
   for index, piece in cramped {
-    invariant if hurt_span is none { @spare_spans(cramped[..index], reserve) }
-
-    room = @room(index + 1, reserve)
-    found = @span_cut_early(piece, room)
-    prove if found is some(span) { @justifies(:no_total(span)) } by {
-      if @markdown is none and found is some(span) { total_decides(self, cramped, index, span) }
+    invariant if hurt_span is none {
+      every i, done in cramped[..index] { @cutter.spares_spans(done, @exact_room(i + 1, reserve)) }
     }
 
-    hurt_span = hurt_span else found
-    hurts_word = hurts_word
-      or @cuts_word_early(piece, room)
+    request = @request_again(cramped, index, reserve)
+    hurt_span = hurt_span else @cutter.span_cut_early(piece, request.room)
+    ends_badly = ends_badly
+      or @cutter.ends_badly(piece, request)
       or (@saves_blanks and @misplaces_space(cramped, index, reserve))
-    if @markdown is some(markdown) and not hurts_heading {
-      hurts_heading = markdown.slights_heading(piece, room, @room(index + 2, reserve))
-    }
   }
 
-  if hurt_span is none and not hurts_word and not hurts_heading { return cramped }
+  if hurt_span is none and not ends_badly { return cramped }
   totals = totals_near(cramped.size)
   if @search(totals, [:word]) is some(pieces) { return pieces }
   span = hurt_span else return cramped
@@ -273,7 +165,7 @@ fn Planner.totals_with_room(self, near: Size, problem: Problem) -> List<Int> {
   var kept = List<Int>(), most_room = @room(least, 0)
   for number in least..=near + search_distance {
     most_room = max(most_room, @room(number, 0))
-    if totals.has(number) and @may_fit(at, most_room - @pattern.cost_of_total(number)) {
+    if totals.has(number) and @cutter.may_fit(at, most_room - @pattern.cost_of_total(number)) {
       kept.push(number)
     }
   }
@@ -284,24 +176,16 @@ fn Planner.totals_with_room(self, near: Size, problem: Problem) -> List<Int> {
 // The part with this character has no lower number, if there are at least `total`. The parts up to
 // it have to hold all that's sent before it, and each later one has a byte.
 fn Planner.least_number(self, at: Size, total: Int) -> Int {
-  before =
-    @cutter.text[..at].chars.filter(c => not c.is_space()).sum(c => Int(@cutter.options.cost(c)))
-  max(before.ceil_div(max(@limit, 1)), max(total - (@cutter.text.size - at), 1))
-}
-
-fn Planner.may_fit(self, at: Size, room: Int) -> Bool {
-  match @markdown {
-    some(markdown) => markdown.may_fit(at, room)
-    none => @cutter.may_fit(at, room)
-  }
+  before = @text()[..at].chars.filter(c => not c.is_space()).sum(c => Int(@pattern.options.cost(c)))
+  max(before.ceil_div(max(@pattern.options.limit, 1)), max(total - (@text().size - at), 1))
 }
 
 // Tries the totals in order, each with just the room that it leaves. If one makes too few pieces,
 // some are divided, at boundaries that are no worse than the first of `worsts` that will do.
-fn Planner.search(self, totals: [Int], worsts: [Boundary]) -> List<Piece>? {
+fn Planner.search(self, totals: [Int], worsts: [Boundary]) -> List<Piece<K.Body>>? {
   claim if result is some(pieces) { @is_final(pieces) }
 
-  var by_reserve = Map<Int, List<Piece>?>()
+  var by_reserve = Map<Int, List<Piece<K.Body>>?>()
   for worst in worsts {
     for total in totals {
       reserve = @pattern.cost_of_total(total)
@@ -317,13 +201,9 @@ fn Planner.search(self, totals: [Int], worsts: [Boundary]) -> List<Piece>? {
 }
 
 // Returns where the pieces should end in order to make this many, or none if they can't.
-fn Planner.goals_for(self, pieces: [Piece], total: Int, worst: Boundary) -> List<Goal>? {
+fn Planner.goals_for(self, pieces: [Piece<K.Body>], total: Int, worst: Boundary) -> List<Goal>? {
   if pieces.size > total { return none }
-  var spare = @cutter.spare_cuts(pieces, worst)
-  if @markdown is some(markdown) {
-    spare.retain(at => markdown.may_cut(at) and markdown.headings.row_cut_at(at) is none)
-  }
-
+  spare = @cutter.spare_cuts(pieces, worst)
   ends = pieces.map(piece => piece.range.end)
   count = total - ends.size
   added = if @saves_blanks { @without_blanks(spare, ends, count) } else { spare.last_items(count) }
@@ -346,38 +226,41 @@ fn Planner.without_blanks(self, spare: [Size], ends: [Size], count: Size) -> Lis
 // For each offset, how many characters there are to see before it.
 fn Planner.seen_counts(self) -> List<Size> {
   var counts: List<Size> = [0], count: Size = 0
-  for c in @cutter.text.chars {
+  for c in @text().chars {
     at = counts.size - 1
-    if not @is_blank(Range { start: at, end: at + c.utf8_size() }) { count += 1 }
+    if not @cutter.is_blank(Range { start: at, end: at + c.utf8_size() }) { count += 1 }
     counts.grow_by(c.utf8_size(), count)
   }
 
   counts
 }
 
-fn Planner.try_cut_all(self, reserve: Int, goals: [Goal]) -> List<Piece>? {
+fn Planner.try_cut_all(self, reserve: Int, goals: [Goal]) -> List<Piece<K.Body>>? {
   @cut_all(reserve, goals) catch _ { none }
 }
 
 // A piece has the goal for its number, wherever it begins. So if one falls short or has to go on,
 // those after it make up for that, and the count stays as it was planned.
-fn Planner.cut_all(self, reserve: Int, goals: [Goal] = []) -> List<Piece> fails Problem {
-  claim if succeeds { @fit(result, reserve) and @spare_spans(result, reserve) }
-  claim if fails problem and @is_reserve(reserve) { @justifies(problem) }
+fn Planner.cut_all(self, reserve: Int, goals: [Goal] = []) -> List<Piece<K.Body>> fails Problem {
+  claim if succeeds { @fit(result, reserve) }
+  claim if fails problem and is_reserve(@cutter.base(), @pattern, reserve) {
+    @cutter.justifies(problem)
+  }
 
-  var pieces = List<Piece>(), start: Size = 0, resumed = List<Range>(), room = @room(1, reserve)
-  while start < @cutter.text.size {
-    invariant pieces.size <= start <= @cutter.text.size and covers(pieces, start)
-    invariant room == @limit - @pattern.exact_cost_without_total(pieces.size + 1) - reserve
-    invariant every i, done in pieces {
-      @suits(done, @limit - @pattern.exact_cost_without_total(i + 1) - reserve)
-    }
+  var pieces = List<Piece<K.Body>>()
+  var start: Size = 0
+  var resumed = List<Range>()
+  var room = @room(1, reserve)
+  while start < @text().size {
+    invariant pieces.size <= start <= @text().size and covers(pieces, start)
+    invariant room == @exact_room(pieces.size + 1, reserve)
+    invariant every i, done in pieces { @cutter.suits(done, @exact_room(i + 1, reserve)) }
 
-    decreases @cutter.text.size - start
+    decreases @text().size - start
 
-    proof refusals_are_fair(self, pieces.size + 1, reserve)
+    proof refusals_are_fair(@cutter.base(), @pattern, pieces.size + 1, reserve)
     next_room = @room(pieces.size + 2, reserve)
-    piece = @piece_from(Request {
+    piece = @cutter.piece_from(Request {
       start,
       resumed,
       room,
@@ -402,145 +285,88 @@ fn Planner.cut_all(self, reserve: Int, goals: [Goal] = []) -> List<Piece> fails 
   pieces
 }
 
-fn Planner.piece_from(self, request: Request) -> Piece fails Problem {
-  require request.start < @cutter.text.size
-  proved require @cutter.text.is_boundary(request.start)
-  proved require @cutter.lists_cuts(request.resumed, request.start)
-  claim if succeeds {
-    request.start == result.range.start < result.range.end <= @cutter.text.size
-      and @suits(result, request.room)
-  }
-
-  claim if fails problem and @markdown is none {
-    problem is :no_room(at) and request.start <= at and @cutter.lacks_room(at, request.room)
-  }
-
-  match @markdown {
-    some(markdown) => markdown.piece_from(request)
-    none => @cutter.piece_from(request)
-  }
-}
-
 // Returns a piece and the next as one, if either is blank and there's room.
-fn Planner.joined(self, piece: Piece, next: Piece, room: Int) -> Piece? {
-  proved require piece.range.end == next.range.start, @is_sound(piece), @is_sound(next)
+fn Planner.joined(self, piece: Piece<K.Body>, next: Piece<K.Body>, room: Int) -> Piece<K.Body>? {
+  proved require piece.range.end == next.range.start,
+    @cutter.is_sound(piece),
+    @cutter.is_sound(next)
   claim if result is some(longer) {
-    longer.range == Range { ..piece.range, end: next.range.end } and @suits(longer, room)
+    longer.range == Range { ..piece.range, end: next.range.end } and @cutter.suits(longer, room)
   }
 
-  if not @is_blank(piece.range) and not @is_blank(next.range) { return none }
-  match @markdown {
-    some(markdown) => markdown.joined(piece, next, room)
-    none => @cutter.joined(piece, next, room)
-  }
-}
-
-// Whether a range has nothing to see.
-fn Planner.is_blank(self, range: Range) -> Bool {
-  claim if result and @markdown is none { meaning.is_blank(@cutter.text, range.start, range.end) }
-
-  first = match @markdown {
-    some(markdown) => markdown.first_seen(range)
-    none => @cutter.first_seen(range)
-  }
-
-  first is none
+  if not @cutter.is_blank(piece.range) and not @cutter.is_blank(next.range) { return none }
+  @cutter.joined(piece, next, room)
 }
 
 // Whether this reserve would save a blank piece, or a word that was cut to save one.
-fn Planner.misplaces_space(self, pieces: [Piece], index: Size, reserve: Int) -> Bool {
-  proved require @fit(pieces, reserve)
+fn Planner.misplaces_space(self, pieces: [Piece<K.Body>], index: Size, reserve: Int) -> Bool {
+  proved require covers(pieces, @text().size), every piece in pieces { @cutter.is_sound(piece) }
 
   piece = pieces[index]
   if index > 0 and @joined(pieces[index - 1], piece, @room(index, reserve)) is not none {
     return true
   }
 
-  again = @piece_from(Request {
-    start: piece.range.start,
+  again = @cutter.piece_from(@request_again(pieces, index, reserve)) catch _ { return false }
+  @cutter.is_blank(again.range) != @cutter.is_blank(piece.range)
+}
+
+// Asks for one of these pieces again, with the room that this reserve leaves it.
+fn Planner.request_again(self, pieces: [Piece<K.Body>], index: Size, reserve: Int) -> Request {
+  Request {
+    start: pieces[index].range.start,
     resumed: if index == 0 { [] } else { pieces[index - 1].cut_spans },
     room: @room(index + 1, reserve),
     next_room: @room(index + 2, reserve),
     prized: @prized,
-    saves_blank: true,
-  }) catch _ {
-    return false
-  }
-
-  @is_blank(again.range) != @is_blank(piece.range)
-}
-
-fn Planner.span_cut_early(self, piece: Piece, room: Int) -> Range? {
-  proved require @is_sound(piece)
-
-  match @markdown {
-    some(markdown) => markdown.span_cut_early(piece, room)
-    none => @cutter.span_cut_early(piece, room)
+    saves_blank: @saves_blanks,
   }
 }
 
-fn Planner.cuts_word_early(self, piece: Piece, room: Int) -> Bool {
-  proved require @is_sound(piece)
-
-  match @markdown {
-    some(markdown) => markdown.cuts_word_early(piece, room)
-    none => @cutter.cuts_word_early(piece, room)
-  }
-}
+fn Planner.text(self) -> Str { @cutter.base().text }
 
 fn Planner.room(self, part: Int, reserve: Int) -> Int {
-  @limit - @pattern.cost_without_total(part) - reserve
+  @pattern.options.limit - @pattern.cost_without_total(part) - reserve
 }
 
 // Whether the pieces run from 0 to size with no gap and no overlap, and none is empty.
-pub spec fn covers(pieces: [Piece], size: Int) -> Bool {
+pub spec fn covers<Body>(pieces: [Piece<Body>], size: Int) -> Bool {
   (pieces.last()?.range.end else 0) == size and every i, piece in pieces {
     piece.range.start == (if i == 0 { 0 } else { pieces[i - 1].range.end })
       and piece.range.start < piece.range.end
   }
 }
 
-// Whether the pieces cover the text and are within the limit, if the total costs this much.
-spec fn Planner.fit(self, pieces: [Piece], reserve: Int) -> Bool {
-  covers(pieces, @cutter.text.size) and every i, piece in pieces {
-    @is_sound(piece)
-      and @exact_cost(piece) + @pattern.exact_cost_without_total(i + 1) + reserve <= @limit
-  }
+// Whether the pieces cover the text and keep the rules with their numbering. That's the pattern,
+// unless it isn't needed.
+pub spec fn is_settled<K: Kind>(plan: Plan<K.Body>, cutter: K, pattern: Numbering) -> Bool {
+  options = cutter.base().options
+  is_lone = plan.pieces.size == 1
+    and not options.numbers_lone_part
+    and plan.numbering.as_tokens() == [Token.text]
+  is_numbered =
+    identical(plan.numbering, pattern) and (options.numbers_lone_part or cutter.needs_numbers())
+  (is_lone or is_numbered)
+    and identical(plan.numbering.options, options)
+    and covers(plan.pieces, cutter.base().text.size)
+    and every i, piece in plan.pieces {
+      cutter.suits(piece, options.limit - plan.numbering.exact_cost(i + 1, plan.pieces.size))
+    }
 }
 
-spec fn Planner.is_sound(self, piece: Piece) -> Bool {
-  if @markdown is some(markdown) { return markdown.is_sound(piece) }
-  @cutter.accounts_for_spans(piece)
-    and is_trimmed(@cutter.message, @cutter.options, piece.range, piece.shown)
+// Whether the pieces cover the text and keep the rules, if the total costs this much.
+spec fn Planner.fit(self, pieces: [Piece<K.Body>], reserve: Int) -> Bool {
+  covers(pieces, @text().size)
+    and every i, piece in pieces { @cutter.suits(piece, @exact_room(i + 1, reserve)) }
 }
 
-// Whether a piece keeps the rules in this room.
-spec fn Planner.suits(self, piece: Piece, room: Int) -> Bool {
-  @is_sound(piece)
-    and @exact_cost(piece) <= room
-    and (@markdown is not none or @cutter.spares_spans(piece, room))
+// Whether they do with their own total.
+spec fn Planner.is_final(self, pieces: [Piece<K.Body>]) -> Bool {
+  @fit(pieces, @pattern.exact_cost_of_total(pieces.size))
 }
 
-spec fn Planner.exact_cost(self, piece: Piece) -> Int {
-  if @markdown is none {
-    @cutter.markup.exact_cost(piece.shown)
-  } else {
-    @cutter.options.exact_cost(piece.markdown)
-  }
-}
-
-// Whether they only cut spans that don't fit, if the total costs this much. For Markdown that's
-// only tested.
-spec fn Planner.spare_spans(self, pieces: [Piece], reserve: Int) -> Bool {
-  @markdown is not none or every i, piece in pieces {
-    @cutter.spares_spans(piece, @limit - @pattern.exact_cost_without_total(i + 1) - reserve)
-  }
-}
-
-// Whether they do both with their own total.
-spec fn Planner.is_final(self, pieces: [Piece]) -> Bool {
-  reserve = @pattern.exact_cost_of_total(pieces.size)
-  @fit(pieces, reserve) and @spare_spans(pieces, reserve)
+spec fn Planner.exact_room(self, part: Int, reserve: Int) -> Int {
+  @pattern.options.limit - @pattern.exact_cost_without_total(part) - reserve
 }
 
 // Whether the pattern is the one in the cutter's options.

@@ -40,14 +40,12 @@ fn MarkdownCutter.cut_past_blank(self, request: Request, usual: Cut) -> Cut? {
 pub fn MarkdownCutter.joined(self, piece: Piece, next: Piece, room: Int) -> Piece? {
   proved require piece.range.end == next.range.start, @is_sound(piece), @is_sound(next)
   claim if result is some(longer) {
-    longer.range == Range { ..piece.range, end: next.range.end }
-      and @is_sound(longer)
-      and @base.options.exact_cost(longer.markdown) <= room
+    longer.range == Range { ..piece.range, end: next.range.end } and @suits(longer, room)
   }
 
   shown = Range { ..piece.shown, end: next.shown.end }
   cut = @front_heading(try @cut(shown, next.range.end, room), room)
-  if @lacks_break(shown.start, cut.markdown) and not @lacks_break(shown.start, piece.markdown) {
+  if @lacks_break(shown.start, cut.markdown) and not @lacks_break(shown.start, piece.body) {
     return none
   }
 
@@ -55,7 +53,7 @@ pub fn MarkdownCutter.joined(self, piece: Piece, next: Piece, room: Int) -> Piec
     range: Range { ..piece.range, end: cut.end },
     shown,
     cut_spans: next.cut_spans,
-    markdown: cut.markdown,
+    body: cut.markdown,
   }
 
   if @span_cut_early(longer, room) is none { longer } else { none }

@@ -6,10 +6,11 @@ part blanks, keeping
 import unicode
 import ../boundaries { Boundary }
 import ../cuts { Cutter, Stop }
+import ../kinds { Kind }
 import ../meaning { char_is_whole, is_all_spaces, lacks_only_spaces }
 import ../message { Range }
 import ../numbering { Numbering }
-import ../pieces { Piece, Request }
+import ../pieces { Request }
 import ../problem { Problem }
 import ../spans
 import ./headings { Headings }
@@ -23,6 +24,9 @@ pub type MarkdownCutter {
   // Those that are to be kept with their text.
   pub readonly headings: Headings,
 }
+
+// Markdown is written as it's cut, since that's the way to learn its cost.
+type Piece = pieces.Piece<Text>
 
 // A piece, before its spans are listed. It's forced if a better one couldn't be written.
 type Cut { end: Size, shown: Range, markdown: Text, is_forced: Bool = false }
@@ -50,12 +54,11 @@ pub fn MarkdownCutter.without_headings(self) -> MarkdownCutter {
 }
 
 // Returns the whole message as one piece, if it fits without numbering.
-pub fn MarkdownCutter.lone_piece(self, room: Int) -> Piece? {
+pub fn MarkdownCutter.lone_piece(self) -> Piece? {
   claim if result is some(piece) {
     piece.range.start == 0
       and 0 < piece.range.end == @base.text.size
-      and @is_sound(piece)
-      and @base.options.exact_cost(piece.markdown) <= room
+      and @suits(piece, @base.options.limit)
   }
 
   if @base.text.is_empty() { return none }
@@ -64,6 +67,7 @@ pub fn MarkdownCutter.lone_piece(self, room: Int) -> Piece? {
     writer: Writer { ..@writer, frame: Frame {} },
   }
 
+  room = @base.options.limit
   piece = unnumbered.piece_from(Request { start: 0, room, next_room: room }) catch _ { return none }
   if piece.range.end == @base.text.size { piece } else { none }
 }
@@ -81,9 +85,7 @@ pub fn MarkdownCutter.piece_from(self, request: Request) -> Piece fails Problem 
     request.start == result.range.start < result.range.end <= @base.text.size
   }
 
-  claim if succeeds {
-    @is_sound(result) and @base.options.exact_cost(result.markdown) <= request.room
-  }
+  claim if succeeds { @suits(result, request.room) }
 
   Request { start, resumed, room, .. } = request
 
@@ -111,12 +113,12 @@ fn MarkdownCutter.piece_of(self, start: Size, resumed: [Range], take cut: Cut) -
   claim @base.lists_cuts(result.cut_spans, cut.end)
   claim result.range == Range { start, end: cut.end }
     and result.shown == cut.shown
-    and result.markdown == cut.markdown
+    and result.body == cut.markdown
 
   range = Range { start, end: cut.end }
   nearby = resumed + @base.spans.starting_in(range)
   cut_spans = nearby.filter(span => span.is_cut_at(range.end))
-  Piece { range, shown: cut.shown, cut_spans, markdown: cut.markdown }
+  Piece { range, shown: cut.shown, cut_spans, body: cut.markdown }
 }
 
 fn MarkdownCutter.best_cut(self, request: Request) -> Cut fails Problem {
@@ -368,12 +370,6 @@ fn MarkdownCutter.may_drop(self, c: Char, at: Size) -> Bool {
 fn MarkdownCutter.skip_openers(self, start: Size) -> Size {
   rest = @writer.source.looks[start..]
   start + (rest.find_where(look => look.role.side != :opens) else rest.size)
-}
-
-// Whether the piece reports the spans that it cuts, and only leaves out white space.
-pub spec fn MarkdownCutter.is_sound(self, piece: Piece) -> Bool {
-  @base.lists_cuts(piece.cut_spans, piece.range.end)
-    and lacks_only_spaces(@base.text, @base.options, piece.range, piece.shown)
 }
 
 spec fn MarkdownCutter.is_stop_from(self, start: Int, shown_end: Int, end: Int) -> Bool {

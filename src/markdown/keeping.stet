@@ -74,19 +74,19 @@ fn MarkdownCutter.can_keep(self, start: Size, room: Int) -> Bool {
 }
 
 // Whether the piece leaves a heading without its text or its line break, though there's room here.
-pub fn MarkdownCutter.slights_heading(self, piece: Piece, room: Int, next_room: Int) -> Bool {
+pub fn MarkdownCutter.slights_heading(self, piece: Piece, request: Request) -> Bool {
   if @headings.rows.is_empty() { return false }
   start = piece.shown.start
-  if @lacks_break(start, piece.markdown) {
-    cut = Cut { end: piece.range.end, shown: piece.shown, markdown: piece.markdown }
-    if not @lacks_break(start, @front_heading(cut, room).markdown) { return true }
+  if @lacks_break(start, piece.body) {
+    cut = Cut { end: piece.range.end, shown: piece.shown, markdown: piece.body }
+    if not @lacks_break(start, @front_heading(cut, request.room).markdown) { return true }
   }
 
   row = @headings.stranded_by(Range { start, end: piece.range.end }) else return false
   if start < row.range.start {
-    @can_keep(row.range.start, next_room)
+    @can_keep(row.range.start, request.next_room)
   } else {
-    @can_keep(start, room)
+    @can_keep(start, request.room)
   }
 }
 

@@ -2,114 +2,80 @@
 
 part of plan
 
-// Refusals of Markdown are only tested.
-spec fn Planner.justifies(self, problem: Problem) -> Bool {
-  @markdown is not none or is_justified(problem, @cutter.message, @cutter.options)
-}
-
 // Whether this is nothing, or what some total that the text could have costs.
-spec fn Planner.is_reserve(self, reserve: Int) -> Bool {
-  reserve == 0 or any total in min(@cutter.text.size, 1)..@cutter.text.size + 1 {
-    reserve == @pattern.exact_cost_of_total(total)
+spec fn is_reserve(cutter: Cutter, pattern: Numbering, reserve: Int) -> Bool {
+  reserve == 0 or any total in min(cutter.text.size, 1)..cutter.text.size + 1 {
+    reserve == pattern.exact_cost_of_total(total)
   }
 }
 
-proof fn part_cost_adds(planner: Planner, start: Int, end: Int, part: Int, total: Int) {
-  spec cutter = planner.cutter
-
-  require cutter.text.is_boundary(start), cutter.text.is_boundary(end)
+proof fn part_cost_adds(
+  cutter: Cutter,
+  pattern: Numbering,
+  start: Int,
+  end: Int,
+  part: Int,
+  total: Int,
+) {
+  require agree(cutter, pattern), cutter.text.is_boundary(start), cutter.text.is_boundary(end)
 
   claim part_cost(cutter.message, cutter.options, start, end, part, total)
-    == cutter.exact_cost(start, end) + planner.pattern.exact_cost(part, total)
+    == cutter.exact_cost(start, end) + pattern.exact_cost(part, total)
 
   if start < end {
     monotone.styled_cost_adds(cutter.message, cutter.options, start, end)
   }
 
-  numbering.cost_of_filled(
-    planner.pattern,
-    meaning.styled_text(cutter.message, start, end),
-    part,
-    total,
-  )
+  numbering.cost_of_filled(pattern, meaning.styled_text(cutter.message, start, end), part, total)
 }
 
-proof fn each_takes_a_byte(pieces: [Piece], size: Int) {
+proof fn each_takes_a_byte<Body>(pieces: [Piece<Body>], size: Int) {
   require covers(pieces, size)
   claim every i, piece in pieces { i <= piece.range.start }
   claim pieces.size <= size and (pieces.size == 0) == (size == 0)
 }
 
-proof fn refusal_is_fair(planner: Planner, at: Size, part: Int, total: Int) {
-  spec cutter = planner.cutter
+proof fn refusal_is_fair(cutter: Cutter, pattern: Numbering, at: Size, part: Int, total: Int) {
+  require agree(cutter, pattern), 1 <= part <= at + 1, 1 <= total <= cutter.text.size
+  require cutter.lacks_room(at, cutter.options.limit - pattern.exact_cost(part, total))
 
-  require 1 <= part <= at + 1, 1 <= total <= cutter.text.size
-  require cutter.lacks_room(at, planner.limit - planner.pattern.exact_cost(part, total))
-
-  claim planner.justifies(:no_room(at))
+  claim cutter.justifies(:no_room(at))
 
   if at < cutter.text.size { char_is_whole(cutter.text, at) }
-  part_cost_adds(planner, at, char_end(cutter.text, at), part, total)
+  part_cost_adds(cutter, pattern, at, char_end(cutter.text, at), part, total)
 }
 
-proof fn lone_refusals_are_fair(planner: Planner) {
-  require planner.cutter.text.size > 0
+proof fn lone_refusals_are_fair(cutter: Cutter, pattern: Numbering) {
+  require agree(cutter, pattern)
   claim every at: Size {
-    if planner.cutter.lacks_room(at, planner.limit) { planner.justifies(:no_room(at)) }
+    if cutter.text.size > 0 and cutter.lacks_room(at, cutter.options.limit) {
+      cutter.justifies(:no_room(at))
+    }
   } by {
-    refusal_is_fair(planner, at, 1, 1)
+    refusal_is_fair(cutter, pattern, at, 1, 1)
   }
 }
 
-proof fn refusals_are_fair(planner: Planner, part: Int, reserve: Int) {
-  require planner.cutter.text.size > 0, part >= 1
+proof fn refusals_are_fair(cutter: Cutter, pattern: Numbering, part: Int, reserve: Int) {
+  require agree(cutter, pattern), cutter.text.size > 0, part >= 1
 
-  spec room = planner.limit - planner.pattern.exact_cost_without_total(part) - reserve
+  spec room = cutter.options.limit - pattern.exact_cost_without_total(part) - reserve
   claim every at: Size {
-    if planner.is_reserve(reserve) and part <= at + 1 and planner.cutter.lacks_room(at, room) {
-      planner.justifies(:no_room(at))
+    if is_reserve(cutter, pattern, reserve) and part <= at + 1 and cutter.lacks_room(at, room) {
+      cutter.justifies(:no_room(at))
     }
   } by {
-    if reserve == 0 { refusal_is_fair(planner, at, part, 1) }
-    prove every total in 1..planner.cutter.text.size + 1 {
-      if reserve == planner.pattern.exact_cost_of_total(total) { planner.justifies(:no_room(at)) }
+    if reserve == 0 { refusal_is_fair(cutter, pattern, at, part, 1) }
+    prove every total in 1..cutter.text.size + 1 {
+      if reserve == pattern.exact_cost_of_total(total) { cutter.justifies(:no_room(at)) }
     } by {
-      refusal_is_fair(planner, at, part, total)
+      refusal_is_fair(cutter, pattern, at, part, total)
     }
-  }
-}
-
-proof fn total_decides(planner: Planner, pieces: [Piece], index: Int, span: Range) {
-  spec cutter = planner.cutter
-  spec reserve = planner.pattern.exact_cost_of_total(pieces.size)
-
-  require planner.markdown is none, planner.fit(pieces, reserve), 0 <= index < pieces.size
-  require any total in 1..cutter.text.size + 1 {
-    planner.spare_spans(pieces, planner.pattern.exact_cost_of_total(total))
-  }
-
-  require pieces[index].cut_spans.has(span), span.start >= pieces[index].range.start
-  require cutter.exact_cost(span.start, span.end)
-      + planner.pattern.exact_cost(index + 1, pieces.size)
-    <= planner.limit
-
-  claim planner.justifies(:no_total(span))
-
-  each_takes_a_byte(pieces, cutter.text.size)
-  prove cutter.message.unbreakable.has(span)
-  part_cost_adds(planner, span.start, span.end, index + 1, pieces.size)
-  prove every total in 1..cutter.text.size + 1 {
-    if planner.spare_spans(pieces, planner.pattern.exact_cost_of_total(total)) {
-      part_cost(cutter.message, cutter.options, span.start, span.end, index + 1, total)
-        > planner.limit
-    }
-  } by {
-    part_cost_adds(planner, span.start, span.end, index + 1, total)
   }
 }
 
 spec fn Planner.reserves(self) -> [Int] {
-  range_list(0, @cutter.text.size + 1).map(total => @pattern.exact_cost_of_total(total))
+  range_list(0, @text().size + 1).map(total => @pattern.exact_cost_of_total(total))
 }
 
 spec fn Planner.untried_count(self, tried: [Int], reserve: Int) -> Int {
@@ -141,8 +107,8 @@ proof fn counts_fall(reserves: [Int], before: [Int], after: [Int], reserve: Int,
   }
 }
 
-proof fn round_makes_progress(
-  planner: Planner,
+proof fn round_makes_progress<K: Kind>(
+  planner: Planner<K>,
   before: [Int],
   after: [Int],
   reserve: Int,
@@ -151,7 +117,7 @@ proof fn round_makes_progress(
   spec needed = planner.pattern.exact_cost_of_total(total)
 
   require after.has(reserve), every each in before { after.has(each) }, needed != reserve
-  require 0 <= total <= planner.cutter.text.size
+  require 0 <= total <= planner.text().size
 
   claim planner.untried_count(after, needed)
     <= planner.untried_count(before, reserve) - if before.has(needed) { 0 } else { 1 }
