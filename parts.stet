@@ -206,14 +206,14 @@ pub fn split_markdown(markdown: Str, settings: Options) -> List<Part> fails Prob
         and part.cut_spans == settled.pieces[i].cut_spans
         and part.text == meaning.filled(
           settled.numbering.as_tokens(),
-          settled.pieces[i].body,
+          settled.pieces[i].body.text,
           i + 1,
           settled.pieces.size,
         )
         and settings.exact_cost(part.text) <= settings.limit
     }
 
-    text = settled.numbering.write(piece.body, index + 1, settled.pieces.size)
+    text = settled.numbering.write(piece.body.text, index + 1, settled.pieces.size)
     parts.push(Part { text, range: piece.range, shown: piece.shown, cut_spans: piece.cut_spans })
   }
 

@@ -222,13 +222,7 @@ pub fn Cutter.joined(self, piece: Piece, next: Piece, room: Int) -> Piece? {
     longer.range == Range { ..piece.range, end: next.range.end } and @suits(longer, room)
   }
 
-  longer = Piece {
-    range: Range { ..piece.range, end: next.range.end },
-    shown: Range { ..piece.shown, end: next.shown.end },
-    cut_spans: next.cut_spans,
-    body: Unwritten {},
-  }
-
+  longer = piece.joined_to(next, Unwritten {})
   if @markup.cost(longer.shown) > room or @span_cut_early(longer, room) is not none { return none }
   longer
 }

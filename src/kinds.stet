@@ -2,7 +2,7 @@
 
 import ./boundaries { Boundary }
 import ./cuts { Cutter, Unwritten }
-import ./markdown/cutting { MarkdownCutter }
+import ./markdown/cutting { MarkdownCutter, Written }
 import ./meaning { fits_whole, is_justified, is_trimmed, lacks_only_spaces }
 import ./message { Range }
 import ./pieces { Piece, Request }
@@ -151,7 +151,7 @@ pub Cutter is Kind {
 
 // Markdown has headings to keep, and markers that can't be cut and are nothing to see.
 pub MarkdownCutter is Kind {
-  Body = Text
+  Body = Written
 
   fn base(self) -> read Cutter { @base }
 
@@ -160,17 +160,17 @@ pub MarkdownCutter is Kind {
     if @headings.rows.is_empty() { none } else { @without_headings() }
   }
 
-  fn lone_piece(self) -> Piece<Text>? { @lone_piece() }
+  fn lone_piece(self) -> Piece<Written>? { @lone_piece() }
 
-  fn piece_from(self, request: Request) -> Piece<Text> { @piece_from(request) }
+  fn piece_from(self, request: Request) -> Piece<Written> { @piece_from(request) }
 
   fn is_blank(self, range: Range) -> Bool { @first_seen(range) is none }
 
-  fn joined(self, piece: Piece<Text>, next: Piece<Text>, room: Int) -> Piece<Text>? {
+  fn joined(self, piece: Piece<Written>, next: Piece<Written>, room: Int) -> Piece<Written>? {
     @joined(piece, next, room)
   }
 
-  fn spare_cuts(self, pieces: [Piece<Text>], worst: Boundary) -> List<Size> {
+  fn spare_cuts(self, pieces: [Piece<Written>], worst: Boundary) -> List<Size> {
     var spare = @base.spare_cuts(pieces, worst)
     spare.retain(at => @may_cut(at) and @headings.row_cut_at(at) is none)
     spare
@@ -178,20 +178,24 @@ pub MarkdownCutter is Kind {
 
   fn may_fit(self, at: Size, room: Int) -> Bool { @may_fit(at, room) }
 
-  fn span_cut_early(self, piece: Piece<Text>, room: Int) -> Range? { @span_cut_early(piece, room) }
+  fn span_cut_early(self, piece: Piece<Written>, room: Int) -> Range? {
+    @span_cut_early(piece, room)
+  }
 
-  fn ends_badly(self, piece: Piece<Text>, request: Request) -> Bool {
+  fn ends_badly(self, piece: Piece<Written>, request: Request) -> Bool {
     @cuts_word_early(piece, request.room) or @slights_heading(piece, request)
   }
 
-  spec fn is_sound(self, piece: Piece<Text>) -> Bool {
+  spec fn is_sound(self, piece: Piece<Written>) -> Bool {
     @base.lists_cuts(piece.cut_spans, piece.range.end)
       and lacks_only_spaces(@base.text, @base.options, piece.range, piece.shown)
   }
 
-  spec fn text_cost(self, piece: Piece<Text>) -> Int { @base.options.exact_cost(piece.body) }
+  spec fn text_cost(self, piece: Piece<Written>) -> Int {
+    @base.options.exact_cost(piece.body.text)
+  }
 
-  spec fn spares_spans(self, _piece: Piece<Text>, _room: Int) -> Bool { true }
+  spec fn spares_spans(self, _piece: Piece<Written>, _room: Int) -> Bool { true }
 
   spec fn needs_numbers(self) -> Bool { true }
 

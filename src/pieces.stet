@@ -6,6 +6,16 @@ import ./message { Range }
 // A part that hasn't been numbered yet. Its body is what it holds of its own text.
 pub data Piece<Body> { range: Range, shown: Range, cut_spans: List<Range>, body: Body }
 
+// Returns this piece and the next as one.
+pub fn Piece.joined_to(self, next: Piece<Body>, take body: Body) -> Piece<Body> {
+  Piece {
+    range: Range { ..@range, end: next.range.end },
+    shown: Range { ..@shown, end: next.shown.end },
+    cut_spans: next.cut_spans,
+    body,
+  }
+}
+
 // Where a piece should end, and the worst boundary that it may end at to get there.
 pub data Goal { end: Size, worst: Boundary }
 

@@ -12,12 +12,12 @@ pub fn MarkdownCutter.first_seen(self, range: Range) -> Size? {
   none
 }
 
-// If the usual cut is blank, returns the best one that isn't. It only cuts a span or a word that
+// If the usual piece is blank, returns the best one that isn't. It only cuts a span or a word that
 // would be cut even at the start of the next piece.
-fn MarkdownCutter.cut_past_blank(self, request: Request, usual: Cut) -> Cut? {
+fn MarkdownCutter.piece_past_blank(self, request: Request, usual: Piece) -> Piece? {
   require @base.text.is_boundary(usual.shown.start)
-  claim if result is some(cut) {
-    cut.shown.start == usual.shown.start and @ends_well(cut, request.room)
+  claim if result is some(piece) {
+    piece.shown.start == usual.shown.start and @ends_well(request, piece)
   }
 
   if @first_seen(usual.shown) is not none { return none }
@@ -29,10 +29,13 @@ fn MarkdownCutter.cut_past_blank(self, request: Request, usual: Cut) -> Cut? {
 
   begun = @base.spans.starting_in(reach)
   word = @base.word_start(stops, first) else start
-  alone = @best_cut(Request.to_last_word(word, next_room, resumed + begun)) catch _ { return none }
+  alone = @usual_piece(Request.to_last_word(word, next_room, resumed + begun)) catch _ {
+    return none
+  }
+
   spared =
     begun.filter(span => span.start > first or @fits_alone(span, start, max(room, next_room)))
-  allowed = @base.stops_past(first, stops, reach, spared, alone.end, request.prized)
+  allowed = @base.stops_past(first, stops, reach, spared, alone.range.end, request.prized)
   @best_of(request, allowed, start, nearby: resumed)
 }
 
@@ -43,18 +46,8 @@ pub fn MarkdownCutter.joined(self, piece: Piece, next: Piece, room: Int) -> Piec
     longer.range == Range { ..piece.range, end: next.range.end } and @suits(longer, room)
   }
 
-  shown = Range { ..piece.shown, end: next.shown.end }
-  cut = @front_heading(try @cut(shown, next.range.end, room), room)
-  if @lacks_break(shown.start, cut.markdown) and not @lacks_break(shown.start, piece.body) {
-    return none
-  }
-
-  longer = Piece {
-    range: Range { ..piece.range, end: cut.end },
-    shown,
-    cut_spans: next.cut_spans,
-    body: cut.markdown,
-  }
-
+  text = try @write(Range { ..piece.shown, end: next.shown.end }, room)
+  longer = @front_heading(piece.joined_to(next, Written { text }), room)
+  if @lacks_break(longer) and not @lacks_break(piece) { return none }
   if @span_cut_early(longer, room) is none { longer } else { none }
 }

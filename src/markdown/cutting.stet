@@ -25,11 +25,11 @@ pub type MarkdownCutter {
   pub readonly headings: Headings,
 }
 
-// Markdown is written as it's cut, since that's the way to learn its cost.
-type Piece = pieces.Piece<Text>
+// Markdown is written as it's cut, since that's the way to learn its cost. A piece is forced if a
+// better one couldn't be written.
+pub data Written { text: Text, is_forced: Bool = false }
 
-// A piece, before its spans are listed. It's forced if a better one couldn't be written.
-type Cut { end: Size, shown: Range, markdown: Text, is_forced: Bool = false }
+type Piece = pieces.Piece<Written>
 
 // How many bytes the search for a cut looks at first.
 const first_window = 32
@@ -87,98 +87,88 @@ pub fn MarkdownCutter.piece_from(self, request: Request) -> Piece fails Problem 
 
   claim if succeeds { @suits(result, request.room) }
 
-  Request { start, resumed, room, .. } = request
-
   // Whether a heading's cut has to move depends on whether this leaves room for its line break.
-  var cut = @front_heading(@best_cut(request), room)
-  if request.saves_blank and @cut_past_blank(request, cut) is some(further) { cut = further }
-  piece = @piece_of(start, resumed, cut)
-  moved = @cut_for_headings(request, cut) else @cut_past_span(piece, room) else return piece
-  @piece_of(start, resumed, @front_heading(moved, room))
+  var piece = @front_heading(@usual_piece(request), request.room)
+  if request.saves_blank and @piece_past_blank(request, piece) is some(further) { piece = further }
+  moved =
+    @piece_for_headings(request, piece) else @piece_past_span(request, piece) else return piece
+  @front_heading(moved, request.room)
 }
 
-// If the piece cuts a span that fits, returns the first cut that leaves it whole.
-fn MarkdownCutter.cut_past_span(self, piece: Piece, room: Int) -> Cut? {
-  proved require @is_sound(piece)
-  claim if result is some(cut) {
-    cut.shown.start == piece.shown.start and @ends_well(cut, room)
+// If the piece cuts a span that fits, returns the shortest one that leaves it whole.
+fn MarkdownCutter.piece_past_span(self, request: Request, usual: Piece) -> Piece? {
+  proved require @is_sound(usual)
+  claim if result is some(piece) {
+    piece.shown.start == usual.shown.start and @ends_well(request, piece)
   }
 
-  span = try @span_cut_early(piece, room)
-  @cut_after(piece.shown.start, span, room) else panic("the span fits")
+  span = try @span_cut_early(usual, request.room)
+  shown = Range { ..usual.shown, end: @place_after(span) }
+  @piece_to(request, shown, @base.skip_spaces(shown.end)) else panic("the span fits")
 }
 
-fn MarkdownCutter.piece_of(self, start: Size, resumed: [Range], take cut: Cut) -> Piece {
-  proved require @base.lists_cuts(resumed, start), start < cut.end
-  claim @base.lists_cuts(result.cut_spans, cut.end)
-  claim result.range == Range { start, end: cut.end }
-    and result.shown == cut.shown
-    and result.body == cut.markdown
-
-  range = Range { start, end: cut.end }
-  nearby = resumed + @base.spans.starting_in(range)
-  cut_spans = nearby.filter(span => span.is_cut_at(range.end))
-  Piece { range, shown: cut.shown, cut_spans, body: cut.markdown }
-}
-
-fn MarkdownCutter.best_cut(self, request: Request) -> Cut fails Problem {
+// Returns the piece that ends at the stop that's chosen, of those that can be written.
+fn MarkdownCutter.usual_piece(self, request: Request) -> Piece fails Problem {
   proved require request.start < @base.text.size, @base.text.is_boundary(request.start)
-  claim if succeeds { @is_cut_from(request.start, result, request.room) }
+  claim if succeeds { @answers(request, result) }
 
   Request { start, resumed, room, goal, .. } = request
   shown_start = @base.skip_spaces(start)
   if shown_start == @base.text.size {
     if room < 0 { fail :no_room(shown_start) }
-    return Cut {
-      end: shown_start,
-      shown: Range { start: shown_start, end: shown_start },
-      markdown: "",
-    }
+    return @last_piece(start, Range { start: shown_start, end: shown_start }, "")
   }
 
-  if start == 0 and goal is none and @whole(shown_start, room) is some(cut) { return cut }
+  if start == 0 and goal is none and @whole(shown_start, room) is some(piece) { return piece }
 
   // Some markup can only be sent in short pieces, and looking through all of the room for each
   // would take quadratic time. So the search widens gradually, and ends where it's forced well
   // back.
-  var window = first_window, best: Cut? = none
+  var window = first_window, best: Piece? = none
   loop {
     invariant window > 0
-    invariant if best is some(cut) { cut.shown.start == shown_start and @ends_well(cut, room) }
+    invariant if best is some(piece) {
+      piece.shown.start == shown_start and @ends_well(request, piece)
+    }
+
     decreases max(@base.text.size - window, 0)
 
     stops = @stops_that_fit(shown_start, room, window)
     furthest = stops.last() else break
     nearby = resumed + @base.spans.starting_in(Range { start: shown_start, end: furthest.end })
     found = @best_of(request, stops, shown_start, nearby)
-    if found is some(cut) and not (cut.is_forced and cut.end < (best?.end else 0)) { best = cut }
+    is_forced = found?.body.is_forced else true
+    if found is some(piece) and not (is_forced and piece.range.end < (best?.range.end else 0)) {
+      best = piece
+    }
+
     if furthest.end - shown_start <= window or furthest.end == @base.text.size { break }
-    is_forced = found?.is_forced else true
-    if is_forced and best is some(cut) and cut.end - shown_start < window / 2 { break }
+    if is_forced and best is some(piece) and piece.range.end - shown_start < window / 2 { break }
     window *= 4
   }
 
   best else fail :no_room(@skip_openers(shown_start))
 }
 
-// How far to look for a cut to use in place of this one. As in `best_cut`, a short piece that was
-// forced mustn't cost a look through all of the room.
-fn MarkdownCutter.window_for(self, cut: Cut) -> Int {
-  if cut.is_forced { 4 * max(cut.end - cut.shown.start, first_window) } else { @base.text.size }
+// How far to look for a piece to use in place of this one. As in `usual_piece`, a short one that
+// was forced mustn't cost a look through all of the room.
+fn MarkdownCutter.window_for(self, piece: Piece) -> Int {
+  if not piece.body.is_forced { return @base.text.size }
+  4 * max(piece.range.end - piece.shown.start, first_window)
 }
 
-// Returns a cut at the stop that's chosen, or at an earlier one if that can't be written. `nearby`
-// has any spans that the stops weren't picked to spare.
+// Returns a piece that ends at the stop that's chosen, or at an earlier one if that can't be
+// written. `nearby` has any spans that the stops weren't picked to spare.
 fn MarkdownCutter.best_of(
   self,
   request: Request,
   all: [Stop],
   shown_start: Size,
   nearby: [Range] = [],
-) -> Cut? {
+) -> Piece? {
   proved require every stop in all { @is_stop_from(shown_start, stop.shown_end, stop.end) }
-  claim if result is some(cut) {
-    cut.shown.start == shown_start and @ends_well(cut, request.room)
+  claim if result is some(piece) {
+    piece.shown.start == shown_start and @ends_well(request, piece)
   }
 
   // A span that only has openers before it begins the piece.
@@ -192,8 +182,8 @@ fn MarkdownCutter.best_of(
     reach = Range { start: first, end: furthest.end }
     stop = @base.chosen_stop(request, stops, reach, nearby)
     shown = Range { start: shown_start, end: stop.shown_end }
-    if @cut(shown, stop.end, request.room) is some(cut) {
-      return Cut { ..cut, is_forced: stops.size < all.size }
+    if @piece_to(request, shown, stop.end, is_forced: stops.size < all.size) is some(piece) {
+      return piece
     }
 
     // Each try costs as much as the piece is long, so each goes further back than the last.
@@ -207,10 +197,12 @@ fn MarkdownCutter.best_of(
 
 // Returns all of the message unchanged, if it fits. It keeps a character of the white space at an
 // end if it would be misread without, as " > a" would.
-fn MarkdownCutter.whole(self, shown_start: Size, room: Int) -> Cut? {
+fn MarkdownCutter.whole(self, shown_start: Size, room: Int) -> Piece? {
   proved require shown_start < @base.text.size,
     is_all_spaces(@base.text, @base.options, 0, shown_start)
-  claim if result is some(cut) { @is_cut_from(0, cut, room) }
+  claim if result is some(piece) {
+    piece.range == Range { start: 0, end: @base.text.size } and @suits(piece, room)
+  }
 
   text = @base.text
   var shown_end = text.size
@@ -235,7 +227,7 @@ fn MarkdownCutter.whole(self, shown_start: Size, room: Int) -> Cut? {
     if @base.markup.cost(shown) > room { continue }
     markdown =
       @writer.write_escaping(shown, :no_signs, each => @cost_of(each) <= room) else continue
-    return Cut { end: text.size, shown, markdown }
+    return @last_piece(0, shown, markdown)
   }
 
   none
@@ -253,23 +245,45 @@ fn MarkdownCutter.count_to_first_word(self, stops: [Stop], reach: Range, nearby:
   if index is some(found) { found + 1 } else { 0 }
 }
 
-fn MarkdownCutter.cut(self, shown: Range, end: Size, room: Int) -> Cut? {
-  claim if result is some(cut) {
-    cut.shown == shown and cut.end == end and @base.options.exact_cost(cut.markdown) <= room
+// Returns the piece that shows this range and runs to `end`, if it can be written.
+fn MarkdownCutter.piece_to(
+  self,
+  request: Request,
+  shown: Range,
+  end: Size,
+  is_forced: Bool = false,
+) -> Piece? {
+  claim if result is some(piece) {
+    piece.range.end == end and piece.shown == shown and @is_for(request, piece)
   }
 
-  if @base.markup.cost(shown) > room { return none }
-  Cut { end, shown, markdown: try @writer.write(shown, text => @cost_of(text) <= room) }
+  text = try @write(shown, request.room)
+  range = Range { start: request.start, end }
+  nearby = request.resumed + @base.spans.starting_in(range)
+  cut_spans = nearby.filter(span => span.is_cut_at(end))
+  Piece { range, shown, cut_spans, body: Written { text, is_forced } }
 }
 
-// Returns the first cut that leaves a span whole, if that fits.
-fn MarkdownCutter.cut_after(self, shown_start: Size, span: Range, room: Int) -> Cut? {
-  proved require shown_start < span.end
-  claim if result is some(cut) { cut.shown.start == shown_start and @ends_well(cut, room) }
+// A piece that runs to the message's end cuts no span.
+fn MarkdownCutter.last_piece(self, start: Size, shown: Range, take text: Text) -> Piece {
+  range = Range { start, end: @base.text.size }
+  Piece { range, shown, cut_spans: [], body: Written { text } }
+}
+
+fn MarkdownCutter.write(self, shown: Range, room: Int) -> Text? {
+  claim if result is some(text) { @base.options.exact_cost(text) <= room }
+
+  if @base.markup.cost(shown) > room { return none }
+  @writer.write(shown, text => @cost_of(text) <= room)
+}
+
+// Returns the first place to cut that leaves a span whole.
+fn MarkdownCutter.place_after(self, span: Range) -> Size {
+  claim span.end <= result and @base.text.is_boundary(result)
 
   var end = span.end
   while not @may_cut(end) { end += 1 }
-  @cut(Range { start: shown_start, end }, @base.skip_spaces(end), room)
+  end
 }
 
 // As `Cutter.span_cut_early`.
@@ -289,16 +303,16 @@ fn MarkdownCutter.fits_alone(self, span: Range, earliest: Size, room: Int) -> Bo
 
   var start = max(span.start, earliest)
   while start > earliest and @writer.source.looks[start - 1].role.side == :opens { start -= 1 }
-  @cut_after(start, span, room) is not none
+  @write(Range { start, end: @place_after(span) }, room) is not none
 }
 
 // As `Cutter.cuts_word_early`.
 pub fn MarkdownCutter.cuts_word_early(self, piece: Piece, room: Int) -> Bool {
   require piece.range.start < @base.text.size, @base.text.is_boundary(piece.range.start)
 
-  cut = @best_cut(Request.to_last_word(piece.range.start, room)) catch _ { return false }
-  cut.end > piece.range.end
-    and @base.wholeness(cut.end).rank > @base.wholeness(piece.range.end).rank
+  fullest = @usual_piece(Request.to_last_word(piece.range.start, room)) catch _ { return false }
+  fullest.range.end > piece.range.end
+    and @base.wholeness(fullest.range.end).rank > @base.wholeness(piece.range.end).rank
 }
 
 // As `Cutter.may_fit`. A backtick in inline code may cost less further into a piece, where it
@@ -379,13 +393,24 @@ spec fn MarkdownCutter.is_stop_from(self, start: Int, shown_end: Int, end: Int) 
     and is_all_spaces(@base.text, @base.options, shown_end, end)
 }
 
-spec fn MarkdownCutter.ends_well(self, cut: Cut, room: Int) -> Bool {
-  @is_stop_from(cut.shown.start, cut.shown.end, cut.end)
-    and @base.options.exact_cost(cut.markdown) <= room
+// Whether the piece begins where it was asked to and fits. It also reports the spans that it cuts,
+// unless the request was only a trial that didn't list those before it.
+spec fn MarkdownCutter.is_for(self, request: Request, piece: Piece) -> Bool {
+  is_trial =
+    piece.range.end <= request.start or not @base.lists_cuts(request.resumed, request.start)
+  piece.range.start == request.start
+    and @text_cost(piece) <= request.room
+    and (is_trial or @base.lists_cuts(piece.cut_spans, piece.range.end))
 }
 
-spec fn MarkdownCutter.is_cut_from(self, start: Size, cut: Cut, room: Int) -> Bool {
-  start < cut.end
-    and lacks_only_spaces(@base.text, @base.options, Range { start, end: cut.end }, cut.shown)
-    and @base.options.exact_cost(cut.markdown) <= room
+// Whether it also ends at a stop.
+spec fn MarkdownCutter.ends_well(self, request: Request, piece: Piece) -> Bool {
+  @is_for(request, piece) and @is_stop_from(piece.shown.start, piece.shown.end, piece.range.end)
+}
+
+// Whether it also has some text, and only leaves out white space at either end.
+spec fn MarkdownCutter.answers(self, request: Request, piece: Piece) -> Bool {
+  @is_for(request, piece)
+    and request.start < piece.range.end
+    and lacks_only_spaces(@base.text, @base.options, piece.range, piece.shown)
 }

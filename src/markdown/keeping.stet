@@ -2,20 +2,20 @@
 
 part of cutting
 
-// Returns a cut to use in place of the usual one, or none if that's fine or can't be helped.
-fn MarkdownCutter.cut_for_headings(self, request: Request, usual: Cut) -> Cut? {
+// Returns a piece to use in place of the usual one, or none if that's fine or can't be helped.
+fn MarkdownCutter.piece_for_headings(self, request: Request, usual: Piece) -> Piece? {
   require @base.text.is_boundary(usual.shown.start)
-  claim if result is some(cut) {
-    cut.shown.start == usual.shown.start and @ends_well(cut, request.room)
+  claim if result is some(piece) {
+    piece.shown.start == usual.shown.start and @ends_well(request, piece)
   }
 
   if @headings.rows.is_empty() { return none }
 
   // A message that fits in one part isn't split to make room for a line break.
   start = usual.shown.start
-  is_whole = usual.end == @base.text.size and start == @base.skip_spaces(0)
-  lacks_break = not is_whole and @lacks_break(start, usual.markdown)
-  if @headings.stranded_by(Range { start, end: usual.end }) is none and not lacks_break {
+  is_whole = usual.range.end == @base.text.size and start == @base.skip_spaces(0)
+  lacks_break = not is_whole and @lacks_break(usual)
+  if @headings.stranded_by(Range { start, end: usual.range.end }) is none and not lacks_break {
     return none
   }
 
@@ -28,11 +28,12 @@ fn MarkdownCutter.cut_for_headings(self, request: Request, usual: Cut) -> Cut? {
   if spare > 0 {
     tighter = Request { ..request, room: request.room - spare }
     roomy = stops.filter(stop => stop.cost <= tighter.room)
-    if @best_outside_rows(tighter, roomy, start, first) is some(cut) { return cut }
+    if @best_outside_rows(tighter, roomy, start, first) is some(piece) { return piece }
   }
 
-  cut = try @best_outside_rows(request, stops, start, first)
-  if @headings.row_cut_at(cut.end) == @headings.row_cut_at(usual.end) { none } else { cut }
+  piece = try @best_outside_rows(request, stops, start, first)
+  is_no_better = @headings.row_cut_at(piece.range.end) == @headings.row_cut_at(usual.range.end)
+  if is_no_better { none } else { piece }
 }
 
 fn MarkdownCutter.best_outside_rows(
@@ -41,9 +42,9 @@ fn MarkdownCutter.best_outside_rows(
   stops: [Stop],
   start: Size,
   first: Size,
-) -> Cut? {
+) -> Piece? {
   proved require every stop in stops { @is_stop_from(start, stop.shown_end, stop.end) }
-  claim if result is some(cut) { cut.shown.start == start and @ends_well(cut, request.room) }
+  claim if result is some(piece) { piece.shown.start == start and @ends_well(request, piece) }
 
   // Only the last row that the piece reaches can lack its text. One that the next piece couldn't
   // keep either is cut like any other text.
@@ -57,9 +58,9 @@ fn MarkdownCutter.best_outside_rows(
   })
 
   // White space is only left alone if it has no room beside a heading and the start of its text.
-  cut = try @best_of(request, allowed, start)
-  if cut.end > first { return cut }
-  @best_of(request, allowed.filter(stop => stop.end > first), start) else cut
+  piece = try @best_of(request, allowed, start)
+  if piece.range.end > first { return piece }
+  @best_of(request, allowed.filter(stop => stop.end > first), start) else piece
 }
 
 // Whether a piece that begins here, in a row of headings, has room for the start of their text.
@@ -76,12 +77,8 @@ fn MarkdownCutter.can_keep(self, start: Size, room: Int) -> Bool {
 // Whether the piece leaves a heading without its text or its line break, though there's room here.
 pub fn MarkdownCutter.slights_heading(self, piece: Piece, request: Request) -> Bool {
   if @headings.rows.is_empty() { return false }
+  if @lacks_break(piece) and not @lacks_break(@front_heading(piece, request.room)) { return true }
   start = piece.shown.start
-  if @lacks_break(start, piece.body) {
-    cut = Cut { end: piece.range.end, shown: piece.shown, markdown: piece.body }
-    if not @lacks_break(start, @front_heading(cut, request.room).markdown) { return true }
-  }
-
   row = @headings.stranded_by(Range { start, end: piece.range.end }) else return false
   if start < row.range.start {
     @can_keep(row.range.start, request.next_room)
@@ -114,17 +111,19 @@ fn MarkdownCutter.stops_between_words(
   stops.filter(stop => @base.wholeness(stop.end) == :word and not is_barred[stop.end - start])
 }
 
-// Rewrites a cut so that a heading at its start begins its line, if there's room for that.
-fn MarkdownCutter.front_heading(self, take cut: Cut, room: Int) -> Cut {
-  claim result.end == cut.end and result.shown == cut.shown
-  claim result.markdown == cut.markdown or @base.options.exact_cost(result.markdown) <= room
+// Rewrites a piece so that a heading at its start begins its line, if there's room for that.
+fn MarkdownCutter.front_heading(self, take piece: Piece, room: Int) -> Piece {
+  claim result.range == piece.range
+    and result.shown == piece.shown
+    and result.cut_spans == piece.cut_spans
+  claim result.body.text == piece.body.text or @text_cost(result) <= room
 
-  start = cut.shown.start
-  if headings.marker_size(@writer.source, start) is none { return cut }
-  if @heading_break(start).is_empty() and cut.markdown.starts_with("#") { return cut }
+  start = piece.shown.start
+  if headings.marker_size(@writer.source, start) is none { return piece }
+  if @heading_break(start).is_empty() and piece.body.text.starts_with("#") { return piece }
   fronter = Writer { ..@writer, fronts_heading: true }
-  markdown = fronter.write(cut.shown, text => @cost_of(text) <= room) else return cut
-  Cut { ..cut, markdown }
+  text = fronter.write(piece.shown, each => @cost_of(each) <= room) else return piece
+  Piece { ..piece, body: Written { ..piece.body, text } }
 }
 
 // What has to go between the numbering and a heading that begins here, if one does.
@@ -132,6 +131,6 @@ fn MarkdownCutter.heading_break(self, start: Size) -> Str {
   if headings.marker_size(@writer.source, start) is none { "" } else { @writer.frame.line_break() }
 }
 
-fn MarkdownCutter.lacks_break(self, start: Size, markdown: Str) -> Bool {
-  not markdown.starts_with(@heading_break(start))
+fn MarkdownCutter.lacks_break(self, piece: Piece) -> Bool {
+  not piece.body.text.starts_with(@heading_break(piece.shown.start))
 }
