@@ -118,7 +118,12 @@ fn Numbering.write_fields(self, fields: [Field], part: Int, total: Int) -> Text 
 pub fn Numbering.cost_without_total(self, part: Int) -> Int {
   claim result == @exact_cost_without_total(part)
 
-  fields = @before + @after
+  @side_cost(@before, part) + @side_cost(@after, part)
+}
+
+fn Numbering.side_cost(self, fields: [Field], part: Int) -> Int {
+  claim result == fields.sum(each => @share_without_total(each, part))
+
   var cost = 0
   for index, field in fields {
     invariant cost == fields[..index].sum(each => @share_without_total(each, part))
