@@ -129,6 +129,7 @@ pub fn split(original: Message, settings: Options) -> List<Part> fails Problem {
   pattern = Numbering.parse(settings)
   cutter = Cutter(original, settings, boundaries.find(original.text))
   settled = plan.settle(cutter, pattern)
+  proof plan.settled_ranges(settled, cutter, pattern)
   var parts = List<Part>()
   for index, piece in settled.pieces {
     invariant parts.size == index

@@ -215,8 +215,7 @@ pub fn Cutter.stops_past(
 // Returns a piece and the next as one, if that fits and cuts no span that would fit alone.
 pub fn Cutter.joined(self, piece: Piece, next: Piece, room: Int) -> Piece? {
   proved require piece.range.end == next.range.start, @is_sound(piece), @is_sound(next)
-  proved require is_blank(@text, piece.range.start, piece.range.end)
-    or is_blank(@text, next.range.start, next.range.end)
+  proved require @shows_nothing(piece.range) or @shows_nothing(next.range)
   require piece.shown.start < piece.shown.end, next.shown.start < next.shown.end
   claim if result is some(longer) {
     longer.range == Range { ..piece.range, end: next.range.end } and @suits(longer, room)
@@ -262,6 +261,16 @@ pub fn Cutter.chosen_stop(
   nearby: [Range] = [],
 ) -> Stop {
   require not stops.is_empty()
+  claim stops.has(result)
+  claim if request.goal is none and stops[stops.size - 1].end == @text.size {
+    result.end == @text.size
+  }
+
+  claim every span in nearby {
+    if span.is_cut_at(result.end) and result.end != @text.size {
+      span.start < reach.start or (span.start == reach.start and span.end > reach.end)
+    }
+  }
 
   if @stop_for_goal(stops, reach, nearby, request.goal) is some(stop) { return stop }
   furthest = stops[stops.size - 1]

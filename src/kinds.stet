@@ -1,4 +1,5 @@
 // All that the planner needs of a cutter, and how the two kinds of message differ in that.
+// Where an answer calls a method of the same name, that's the cutter's own.
 
 import ./boundaries { Boundary }
 import ./cuts { Cutter, Unwritten }
@@ -15,8 +16,7 @@ pub trait Kind {
   // The cutter that has the text, its spans and the options.
   base(self) -> read Cutter
 
-  // A cutter that gives up what's only worth keeping if it costs no word or refusal, if this one
-  // keeps any such thing.
+  // If this cutter has a rule that isn't worth a cut word or a refusal, returns one without it.
   relaxed(self) -> Self?
     claim if result is some(other) { identical(other.base(), @base()) }
 
@@ -44,11 +44,12 @@ pub trait Kind {
 
   // Whether a range has nothing to see.
   is_blank(self, range: Range) -> Bool
+    claim if result { @shows_nothing(range) }
 
   // Returns a piece and the next as one, if there's room.
   joined(self, piece: Piece<Self.Body>, next: Piece<Self.Body>, room: Int) -> Piece<Self.Body>?
     proved require piece.range.end == next.range.start, @is_sound(piece), @is_sound(next)
-    proved require @is_blank(piece.range) or @is_blank(next.range)
+    proved require @shows_nothing(piece.range) or @shows_nothing(next.range)
     claim if result is some(longer) {
       longer.range == Range { ..piece.range, end: next.range.end } and @suits(longer, room)
     }
@@ -63,8 +64,12 @@ pub trait Kind {
   span_cut_early(self, piece: Piece<Self.Body>, room: Int) -> Range?
     proved require @is_sound(piece)
     claim if result is none { @spares_spans(piece, room) }
+    claim if result is some(span) {
+      piece.cut_spans.has(span) and span.start >= piece.range.start
+    }
 
-  // Whether the piece hurts something less than a span, which the request has room to spare.
+  // Whether the piece does a lesser harm, such as cutting a word, that this request has room to
+  // avoid.
   ends_badly(self, piece: Piece<Self.Body>, request: Request) -> Bool
     proved require @is_sound(piece)
 
@@ -74,10 +79,13 @@ pub trait Kind {
   // What the piece's text costs.
   spec text_cost(self, piece: Piece<Self.Body>) -> Int
 
-  // The rest are only tested for Markdown, so its answer to each is true.
+  // None of the rest is proved of Markdown, so its answer to each is just true.
 
   // Whether each span that begins in the piece and is cut at its end is too long for this room.
   spec spares_spans(self, piece: Piece<Self.Body>, room: Int) -> Bool
+
+  // Whether a range is all white space.
+  spec shows_nothing(self, range: Range) -> Bool
 
   // Whether the message is empty, or doesn't fit in one part without numbering.
   spec needs_numbers(self) -> Bool
@@ -138,6 +146,10 @@ pub Cutter is Kind {
     }
   }
 
+  spec fn shows_nothing(self, range: Range) -> Bool {
+    meaning.is_blank(@text, range.start, range.end)
+  }
+
   spec fn needs_numbers(self) -> Bool {
     @text.is_empty() or not fits_whole(@message, @options, @options.limit)
   }
@@ -155,7 +167,7 @@ pub MarkdownCutter is Kind {
 
   fn base(self) -> read Cutter { @base }
 
-  // Keeping headings may lengthen the numbers.
+  // Keeping headings makes more parts, whose longer numbers may leave no room.
   fn relaxed(self) -> MarkdownCutter? {
     if @headings.rows.is_empty() { none } else { @without_headings() }
   }
@@ -196,6 +208,8 @@ pub MarkdownCutter is Kind {
   }
 
   spec fn spares_spans(self, _piece: Piece<Written>, _room: Int) -> Bool { true }
+
+  spec fn shows_nothing(self, _range: Range) -> Bool { true }
 
   spec fn needs_numbers(self) -> Bool { true }
 

@@ -36,7 +36,7 @@ pub fn settle<K: Kind>(cutter: K, pattern: Numbering) -> Plan<K.Body> fails Prob
     return Plan { pieces: [piece], numbering: Numbering.blank(pattern.options) }
   }
 
-  // A cutter that can be relaxed is, before any word is cut to pack the text.
+  // If the cutter has a rule to give up, that goes before any word is cut to pack the text.
   planner = Planner { cutter, pattern }
   pieces = match cutter.relaxed() {
     none => planner.packed_pieces()

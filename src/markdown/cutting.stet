@@ -289,7 +289,9 @@ fn MarkdownCutter.place_after(self, span: Range) -> Size {
 // As `Cutter.span_cut_early`.
 pub fn MarkdownCutter.span_cut_early(self, piece: Piece, room: Int) -> Range? {
   proved require @is_sound(piece)
-  claim if result is some(span) { piece.shown.start < span.end }
+  claim if result is some(span) {
+    piece.cut_spans.has(span) and span.start >= piece.range.start and piece.shown.start < span.end
+  }
 
   piece.cut_spans.first_where(span => {
     span.start >= piece.range.start and @fits_alone(span, piece.shown.start, room)

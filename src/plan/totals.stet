@@ -93,7 +93,10 @@ fn Planner.span_cut_early(self, cramped: [Piece<K.Body>]) -> Range? {
       @cutter.spares_spans(done, @exact_room(i + 1, reserve))
     }
 
-    if @cutter.span_cut_early(piece, @room(index + 1, reserve)) is some(span) { return span }
+    span = @cutter.span_cut_early(piece, @room(index + 1, reserve)) else continue
+    proof each_takes_a_byte(cramped, @text().size)
+    proof total_decides(@cutter.base(), @pattern, span, index + 1, cramped.size)
+    return span
   }
 
   none

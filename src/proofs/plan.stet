@@ -74,6 +74,69 @@ proof fn refusals_are_fair(cutter: Cutter, pattern: Numbering, part: Int, reserv
   }
 }
 
+proof fn total_decides(cutter: Cutter, pattern: Numbering, span: Range, part: Int, total: Int) {
+  spec room = cutter.options.limit - cutter.exact_cost(span.start, span.end)
+
+  require agree(cutter, pattern), cutter.spans.sorted.has(span)
+  require 1 <= part <= span.start + 1, 1 <= total <= cutter.text.size
+
+  claim every other in 1..cutter.text.size + 1 {
+    if pattern.exact_cost(part, total) <= room < pattern.exact_cost(part, other) {
+      cutter.justifies(:no_total(span))
+    }
+  } by {
+    prove cutter.message.unbreakable.has(span)
+    part_cost_adds(cutter, pattern, span.start, span.end, part, total)
+    part_cost_adds(cutter, pattern, span.start, span.end, part, other)
+  }
+}
+
+// For a message that's marked by ranges, says what a settled plan means in the terms of `split`.
+pub proof fn settled_ranges(plan: Plan<Unwritten>, cutter: Cutter, pattern: Numbering) {
+  spec pieces = plan.pieces
+  spec options = cutter.options
+
+  require agree(cutter, pattern), is_settled(plan, cutter, pattern)
+
+  claim if pieces.size == 1 and not options.numbers_lone_part {
+    plan.numbering.as_tokens() == [Token.text]
+  } else {
+    identical(plan.numbering, pattern)
+  }
+
+  claim if pieces.size > 1 and not options.numbers_lone_part {
+    not fits_whole(cutter.message, options, options.limit)
+  }
+
+  claim every i, piece in pieces {
+    every span in piece.cut_spans {
+      if piece.range.start <= span.start {
+        part_cost(cutter.message, options, span.start, span.end, i + 1, pieces.size) > options.limit
+      }
+    }
+  }
+
+  each_takes_a_byte(pieces, cutter.text.size)
+  prove if pieces.size == 1 { fits_whole(cutter.message, options, options.limit) } by {
+    markup.cost_is_styled(cutter.markup, pieces[0].shown)
+  }
+
+  // This spares the next step a long search.
+  prove every piece in pieces {
+    every span in piece.cut_spans { meaning.is_range_of(cutter.text, span) }
+  }
+
+  prove every i, piece in pieces {
+    every span in piece.cut_spans {
+      if piece.range.start <= span.start {
+        part_cost(cutter.message, options, span.start, span.end, i + 1, pieces.size) > options.limit
+      }
+    }
+  } by {
+    part_cost_adds(cutter, pattern, span.start, span.end, i + 1, pieces.size)
+  }
+}
+
 spec fn Planner.reserves(self) -> [Int] {
   range_list(0, @text().size + 1).map(total => @pattern.exact_cost_of_total(total))
 }
