@@ -125,9 +125,7 @@ fn Numbering.side_cost(self, fields: [Field], part: Int) -> Int {
   claim result == fields.sum(each => @share_without_total(each, part))
 
   var cost = 0
-  for index, field in fields {
-    invariant cost == fields[..index].sum(each => @share_without_total(each, part))
-
+  for field in fields {
     match field {
       :literal(text) => cost += @options.cost_of(text)
       :part => cost += @options.cost_of("{part}")

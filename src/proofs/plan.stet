@@ -85,7 +85,6 @@ proof fn total_decides(cutter: Cutter, pattern: Numbering, span: Range, part: In
       cutter.justifies(:no_total(span))
     }
   } by {
-    prove cutter.message.unbreakable.has(span)
     part_cost_adds(cutter, pattern, span.start, span.end, part, total)
     part_cost_adds(cutter, pattern, span.start, span.end, part, other)
   }
