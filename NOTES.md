@@ -26,17 +26,16 @@ These are the ones that neither SPEC.md nor README.md gives.
   4. The least such total that's made true by cuts inside words. So rule 7 gives way to rule 3.
   5. The same four steps with the text packed tighter, since fewer parts may have shorter numbers. Every part then ends at the last word that fits, or failing that at the last grapheme, or the last character. Markdown keeps its headings only as far as the first of those, and is then cut from the start as if it had none.
   6. The message is refused, with `no_total`, since a rare refusal is better than cutting a span that fits.
-- Not every split is tried. So where digits differ in cost, a message that has one may be refused, if a character or a span only fits with certain numbers.
 - Cuts that are added in steps 2 and 4 go as late as they can, so the last parts may have one word each. They're never in a heading or between one and its text. If they can, they go outside spans and leave no part blank, but a span that's cut already may get one, even if the rest of it would fit.
 
 ### Words, sentences and spans
-- A word or a span that's too long for a part begins a new one, after any white space that would be alone. A word is then cut at a hyphen or a slash only if that reaches `min_fill`. A span is cut at its best boundaries, and a span inside it is still kept whole if it fits.
+- A word or a span that's too long for a part begins a new one, after any white space that would be alone, or any heading that's kept with it. A word is then cut at a hyphen or a slash only if that reaches `min_fill`. A span is cut at its best boundaries, and a span inside it is still kept whole if it fits. Where the total is exact, the rest of a cut span isn't cut again if it fits.
 - Whether a span or a character fits is judged with the number of the part that it would begin.
 - A no-break space isn't a place to cut between words. In Chinese and Japanese each character counts as a word, along with its punctuation.
 - A space that has a combining mark or a joiner after it doesn't separate words. At a part's start it's dropped like any other, and the mark is sent.
 - A sentence ends between words, after a stop such as . ! ? or 。 and any closing quotes or brackets, but not after a period that a small letter follows. No abbreviations are known, so one ends after the "Dr." of "Dr. Lee".
 - Each style is written as it's given, so two equal ones that touch aren't merged. Of two that overlap, the one that begins first is outside, then the longer, then the one listed first. A cut in a bold span may send `*one two *`, since a span's white space is sent.
-- A style or a span on no text is ignored, and a span that's listed twice is reported once.
+- A style or a span on no text is ignored, and a span that's listed twice is reported once. Outer spans are reported first.
 
 ### Blank parts
 - An empty message has no parts. One that's all white space has one part, which shows nothing, unless that white space has to be sent.
@@ -54,15 +53,13 @@ These are the ones that neither SPEC.md nor README.md gives.
 - A block's span runs from the start of its first line to its last backtick, and a line's span leaves out the line break.
 - Boundaries are found in the text without its markers, so a sentence ends after `**noon.**`.
 - A cut block is closed by its own closing fence, with that fence's indentation. An added line break is LF, even in a message that has CR LF.
-- Inline code is cut beside a backtick of its own only as a last resort, and a space then keeps that backtick off the marker. A line of code is never cut so as to leave a closing fence.
+- Inline code is cut beside a backtick of its own only as a last resort, and a space then keeps that backtick off the marker. A line of code is never cut so as to leave a closing fence, and no cut leaves an empty block.
 - A message that fits in one part keeps a character of white space at an end if it would read differently without, as ` > a` would.
 
 ### Headings
 - A heading's text begins at the first character after it that isn't white space or an opener, so a blank line of a quote or a block isn't enough.
 - A list's marker is `-`, `*` or `+`, or digits and then `.` or `)`. It begins its line, after any spaces, and has a space after it. If it's alone on its line, the word that goes with it is the first on a later line. The marker is only enough if another heading or the message's end comes next.
-- No word or span is cut to keep a heading with it. So a heading stays behind if the block or link after it fits in a part alone but not beside it, or if not even the first word fits there. That includes a word or a bare address that's too long for any part.
-- A row of headings counts as one. If it can't be kept with its text, the part ends as it would without them, even if the last of them could be kept.
 - A heading only moves on if it can be kept in the next part, judged with that part's number. The rest of a heading that was cut is kept with its text too, if it can be.
 - Headings in a row at the message's end stay together if they fit in one part, though a cut inside the last of them isn't moved.
 - A part ends earlier to make room for the line break between the numbering and a heading, as it does for a quote. The break is only left out if making room would part the heading from its text, move the cut of a heading that can't be kept, or split a message that fits in one numbered part.
-- A heading doesn't end a paragraph's styles. One that crosses into a heading is reopened after the `#` and its space, if the part begins with that `#`. If the part begins with white space that's kept, the style is reopened before the `#`, as in `\n*# Tides now*`, and the line isn't sent as a heading.
+- A style that crosses into a heading is reopened after the `#` and its space, if the part begins with that `#`. If the part begins with white space that's kept, the style is reopened before the `#`, as in `\n*# Tides now*`, and the line isn't sent as a heading.

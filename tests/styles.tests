@@ -25,6 +25,18 @@ test "a style that crosses a cut is closed and reopened, inside the numbering" {
   expect split.map(part => part.range) == [Range { start: 0, end: 8 }, Range { start: 8, end: 15 }]
 }
 
+test "the README's example" {
+  var message = Message {}
+  message.add("Gale warning. ")
+  message.add("All boats stay in until noon.", [star])
+  message.add(" Call ")
+  message.add_unbreakable("555 0100")
+  split = parts.split(message, Options { limit: 32 })
+  expect split.map(part => part.text)
+    == ["Gale warning. (1/3)", "*All boats stay in until* (2/3)", "*noon.* Call 555 0100 (3/3)"]
+  expect reports_nothing(split)
+}
+
 test "the markers count against the limit" {
   message = Message { text: "aa bb cc", styled: [styled(0, 8, bold)] }
   expect texts(message, 15) == ["<b>aa bb cc</b>"]
